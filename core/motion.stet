@@ -1,0 +1,83 @@
+// Raw scroll events, and the exact form in which the rest of the package reads them.
+
+// Lengths are whole millionths of a pixel, so that fractions of a step add up without drift.
+pub const pixel = 1_000_000
+
+// Lengths are returned as floats, which can't count much further than this in millionths.
+pub const max_length = 9_000_000_000 * pixel
+
+pub type Length = Int where 0 <= it <= max_length
+pub type Offset = Int where -max_length <= it <= max_length
+
+pub table Unit | in_pixels: F64 {
+  pixels       | 1.0
+  lines        | 40.0
+}
+
+// The time is when the event happened, from any fixed origin. Right and down are positive.
+pub data Event { time: Duration, x: F64 = 0.0, y: F64 = 0.0, unit: Unit = :pixels }
+
+pub type BadEvent = not_finite | too_far | out_of_order
+
+pub BadEvent is Shown {
+  fn text(self) -> Text {
+    match self {
+      :not_finite => "a scroll amount isn't a finite number"
+      :too_far => "a gesture can't be longer than 9 billion pixels"
+      :out_of_order => "a scroll event is older than the one before it"
+    }
+  }
+}
+
+pub type Axis = horizontal | vertical
+
+pub table Direction | axis: Axis  | sign: Int {
+  up                | :vertical   | -1
+  down              | :vertical   | 1
+  left              | :horizontal | -1
+  right             | :horizontal | 1
+}
+
+pub fn Direction.opposes(self, other: Direction) -> Bool { @axis == other.axis and self != other }
+
+// An event whose amounts have been checked.
+pub data Motion { time: Duration, x: Offset, y: Offset }
+
+pub fn Motion.from_event(event: Event) -> Motion fails BadEvent {
+  Motion {
+    time: event.time,
+    x: read_amount(event.x, event.unit),
+    y: read_amount(event.y, event.unit),
+  }
+}
+
+fn read_amount(amount: F64, unit: Unit) -> Offset fails BadEvent {
+  if not amount.is_finite() { fail :not_finite }
+  from_pixels(amount * unit.in_pixels) else fail :too_far
+}
+
+pub fn from_pixels(pixels: F64) -> Offset? { Offset.of(try (pixels * F64(pixel)).round().to_int()) }
+
+pub fn to_pixels(offset: Int) -> F64 { F64(offset) / F64(pixel) }
+
+// The way that it mostly goes. A tie is vertical, as most scrolling is.
+pub fn Motion.direction(self) -> Direction {
+  if @x.abs() > @y.abs() {
+    if @x < 0 { :left } else { :right }
+  } else {
+    if @y < 0 { :up } else { :down }
+  }
+}
+
+// How far it goes in its own direction.
+pub fn Motion.size(self) -> Length { max(@x.abs(), @y.abs()) }
+
+// How far it goes in the given direction, which is negative if it goes against it.
+pub fn Motion.along(self, direction: Direction) -> Offset {
+  match direction {
+    :up => -@y
+    :down => @y
+    :left => -@x
+    :right => @x
+  }
+}
