@@ -81,3 +81,8 @@ pub fn Motion.along(self, direction: Direction) -> Offset {
     :right => @x
   }
 }
+
+// The two as one motion, at the later time.
+pub fn Motion.followed_by(self, next: Motion) -> Motion {
+  Motion { time: next.time, x: @x + next.x, y: @y + next.y }
+}

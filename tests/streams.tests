@@ -1,0 +1,51 @@
+// Builds streams of events, and plays them through the package as a user would.
+
+import wheelstream { Cause, Event, Gesture, Interpreter, Options, Update, interpret }
+
+pub const paging = Options { mode: :paging }
+
+pub data Stream { events: List<Event> = [], now: Duration = 0s }
+
+pub fn stream() -> Stream { Stream {} }
+
+// Adds an event for each (x, y), one gap after the event before it.
+pub fn Stream.moves(take self, amounts: [(F64, F64)], gap: Duration = 16ms) -> Stream {
+  for (x, y) in amounts {
+    @now += gap
+    @events.push(Event { time: @now, x, y })
+  }
+
+  self
+}
+
+pub fn Stream.vertical(take self, amounts: [F64], gap: Duration = 16ms) -> Stream {
+  @moves(amounts.map(y => (0.0, y)), gap)
+}
+
+pub fn Stream.horizontal(take self, amounts: [F64], gap: Duration = 16ms) -> Stream {
+  @moves(amounts.map(x => (x, 0.0)), gap)
+}
+
+pub fn Stream.wait(take self, silence: Duration) -> Stream {
+  @now += silence
+  self
+}
+
+pub fn Stream.updates(self, options: Options = Options {}) -> List<Update> {
+  var interpreter = Interpreter.new(options)
+  @events.map(event => interpreter.push(event))
+}
+
+// The steps that each event gave.
+pub fn Stream.steps(self, options: Options = Options {}) -> List<Int> {
+  @updates(options).map(update => update.steps)
+}
+
+pub fn Stream.gestures(self, options: Options = Options {}) -> List<Gesture> {
+  interpret(@events, options)
+}
+
+pub fn Stream.causes(self) -> List<Cause> { @gestures().map(gesture => gesture.cause) }
+
+// The pages that each gesture turned.
+pub fn Stream.pages(self) -> List<Int> { @gestures(paging).map(gesture => gesture.steps) }
