@@ -4,7 +4,7 @@
 pub module
 
 import ./core/motion { Length, Motion, from_pixels, max_length, pixel, to_pixels }
-import ./core/track { StepSize, Track }
+import ./core/track { StepSize, Track, clear_change }
 
 pub type Event = motion.Event
 pub type Unit = motion.Unit
@@ -77,7 +77,8 @@ export fn Interpreter.push(edit self, event: Event) -> Update fails BadEvent {
 
   // Systems send empty events as fingers land and lift. They don't keep a gesture going.
   if next.size() == 0 { return Update { gesture: @gesture(), ended: paused } }
-  Update { ..@follow(next), ended: paused }
+  update = @follow(next)
+  Update { ..update, ended: paused else update.ended }
 }
 
 // Ends the gesture and returns it, if the stream has been silent for long enough by now. Only a
@@ -116,19 +117,30 @@ fn Interpreter.is_over_by(self, now: Duration) -> Bool {
 
 // How far an event at this time may go without making a gesture too long to measure.
 fn Interpreter.room_at(self, time: Duration) -> Int {
-  used = if @track is some(current) and not @is_over_by(time) {
-    max(current.distance, current.behind)
-  } else {
-    0
-  }
-
-  max_length - dead_zone - used
+  used = if @track is some(current) and not @is_over_by(time) { current.distance } else { 0 }
+  max_length - clear_change - used
 }
 
 fn Interpreter.follow(edit self, next: Motion) -> Update {
   @last = next
-  if @track is some(current) { return @advance(current, next) }
+  current = @track else return @begin(next)
+  cause = boundary(current, next) else return @advance(current, next)
 
+  // The slip that led up to a reversal was the new gesture's beginning.
+  first = if cause == :reversal { next.longer_by(current.behind) } else { next }
+  update = @advance(Track.new(next.direction(), cause, next.time), first)
+  Update { ..update, ended: current.gesture() }
+}
+
+// Why the next motion begins a new gesture, if it does.
+fn boundary(current: Track, next: Motion) -> Cause? {
+  if current.is_reversed_by(next) { return :reversal }
+  if current.is_turned_by(next) and not current.is_locked() { return :turn }
+  none
+}
+
+// Begins the first gesture after a pause, once the movement has left the dead zone.
+fn Interpreter.begin(edit self, next: Motion) -> Update {
   total = if @drift is some(drift) { drift.followed_by(next) } else { next }
   if total.size() < dead_zone {
     @drift = total

@@ -86,3 +86,21 @@ pub fn Motion.along(self, direction: Direction) -> Offset {
 pub fn Motion.followed_by(self, next: Motion) -> Motion {
   Motion { time: next.time, x: @x + next.x, y: @y + next.y }
 }
+
+// The same motion, but going further in its own direction.
+pub fn Motion.longer_by(self, extra: Length) -> Motion {
+  match @direction() {
+    :up => Motion { ..self, y: @y - extra }
+    :down => Motion { ..self, y: @y + extra }
+    :left => Motion { ..self, x: @x - extra }
+    :right => Motion { ..self, x: @x + extra }
+  }
+}
+
+// Whether it goes more than twice as far across this axis as along it. A diagonal doesn't.
+pub fn Motion.is_across(self, axis: Axis) -> Bool {
+  match axis {
+    :horizontal => @y.abs() > 2 * @x.abs()
+    :vertical => @x.abs() > 2 * @y.abs()
+  }
+}

@@ -1,13 +1,21 @@
 // The running account of one gesture: how far it has gone, and how many steps that has earned.
 
-import ./motion { Direction, Length, Motion, to_pixels }
+import ./motion { Direction, Length, Motion, pixel, to_pixels }
+
+// Going back this far, or off to one side, is deliberate. Less is a slip.
+pub const clear_change = 8 * pixel
+
+// A gesture that has gone less far than this may have taken its axis from a wobble.
+const lock_distance = 16 * pixel
+
+type Slip = Int where 0 <= it <= clear_change
 
 pub type Mode = scrolling | paging
 
 pub type StepSize = Length where it > 0
 
 // Why a gesture began. The first gesture of a stream counts as following a pause.
-pub type Cause = pause
+pub type Cause = pause | reversal | turn
 
 // A gesture so far. Its distance and steps are negative if it goes up or left.
 pub data Gesture {
@@ -28,12 +36,26 @@ pub type Track {
   pub readonly distance: Length = 0,
   pub readonly steps: Length = 0,
   // How far the fingers have slipped back from the furthest point that they reached.
-  pub readonly behind: Length = 0,
+  pub readonly behind: Slip = 0,
+  // How far its latest unbroken run of sideways events went, up to the most that matters.
+  aside: Slip = 0,
 }
 
 pub fn Track.new(direction: Direction, cause: Cause, time: Duration) -> Track {
   Track { direction, cause, start: time, end: time }
 }
+
+// Whether this motion, with the slip before it, clearly goes the other way.
+pub fn Track.is_reversed_by(self, motion: Motion) -> Bool {
+  motion.direction().opposes(@direction) and @behind + motion.size() >= clear_change
+}
+
+// Whether this motion, with the sideways ones before it, clearly goes along the other axis.
+pub fn Track.is_turned_by(self, motion: Motion) -> Bool {
+  motion.is_across(@direction.axis) and @aside + motion.size() >= clear_change
+}
+
+pub fn Track.is_locked(self) -> Bool { @distance >= lock_distance or @steps > 0 }
 
 // A gesture never moves backward. A slip has to be made up before it moves on, so that trembling
 // fingers don't creep.
@@ -41,7 +63,15 @@ pub fn Track.advance(edit self, motion: Motion) {
   ahead = motion.along(@direction) - @behind
   @end = motion.time
   @distance += max(ahead, 0)
-  @behind = max(-ahead, 0)
+
+  // Fingers that curve off to one side can drift back a long way without reversing. Only a slip's
+  // worth of that is kept, or a reversal would begin with a jump.
+  @behind = (-ahead).clamp(0, clear_change)
+  @aside = if motion.is_across(@direction.axis) {
+    min(@aside + motion.size(), clear_change)
+  } else {
+    0
+  }
 }
 
 pub fn Track.count_distance(edit self, mode: Mode, step_size: StepSize) {

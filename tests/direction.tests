@@ -1,0 +1,41 @@
+import ./streams { stream }
+
+test "a clear reversal begins a new gesture" {
+  there_and_back = stream().vertical([9.0, 41.0, -8.0, -35.0])
+  expect there_and_back.causes() == [:pause, :reversal]
+  expect there_and_back.pages() == [1, -1]
+}
+
+test "the old direction's fraction counts neither for a reversal nor against it" {
+  leftover = each(1.0, 21.0, 39.0)
+  expect stream().vertical([7.0, 33.0, leftover, -11.0, -28.0, -1.0]).steps() == [0, 1, 0, 0, 0, -1]
+}
+
+test "the fraction doesn't come back with the old direction" {
+  expect stream().vertical([9.0, 30.0, -11.0, 25.0]).pages() == [0, 0, 0]
+}
+
+test "a slow reversal keeps the distance that showed it to be one" {
+  gestures = stream().vertical([9.0, 41.0]).vertical([-2.0; 5]).gestures()
+  expect gestures.map(gesture => gesture.distance) == [50.0, -10.0]
+}
+
+test "a slip in the middle of a swipe doesn't turn a second page" {
+  expect stream().vertical([9.0, 41.0, -7.0, 45.0, -3.0, -4.0, 50.0]).pages() == [1]
+}
+
+test "a swipe that curves stays on its axis" {
+  curve = stream().moves([(1.0, 9.0), (10.0, 35.0), (30.0, 20.0), (45.0, 2.0), (50.0, -12.0)])
+  expect curve.gestures().map(gesture => (gesture.direction, gesture.distance)) == [(:down, 66.0)]
+}
+
+test "drifting back along a curve doesn't make a later reversal jump" {
+  expect stream().vertical([9.0, 41.0]).moves([(30.0, -10.0); 20]).vertical([-1.0]).pages()
+    == [1, 0]
+}
+
+test "a wobble as the fingers land doesn't lock out the swipe" {
+  gestures = stream().moves([(4.0, 1.0), (1.0, 5.0), (0.0, 15.0), (2.0, 40.0)]).gestures()
+  expect gestures.map(gesture => (gesture.cause, gesture.direction, gesture.steps))
+    == [(:pause, :right, 0), (:turn, :down, 1)]
+}
