@@ -4,6 +4,7 @@
 pub module
 
 import ./core/motion { Length, Motion, from_pixels, max_length, pixel, to_pixels }
+import ./core/pace { Pace, frame }
 import ./core/track { StepSize, Track, clear_change }
 
 pub type Event = motion.Event
@@ -49,15 +50,23 @@ pub data Update {
   ended: Gesture? = none,
 }
 
-pub type Interpreter {
-  mode: Mode,
-  step_size: StepSize,
-  pause: Duration,
-  // The latest event that moved, unless the stream has paused since.
-  last: Motion? = none,
-  // The sum of the movement since a pause, for as long as it's inside the dead zone.
-  drift: Motion? = none,
-  track: Track? = none,
+pub type Interpreter { mode: Mode, step_size: StepSize, pause: Duration, state: State = :idle }
+
+type State =
+  | idle
+  // The sum of the movement since a pause, which is still inside the dead zone.
+  | drifting(Motion)
+  | active(Active)
+
+// A gesture that's under way, and its latest event.
+data Active { track: Track, pace: Pace, last: Motion }
+
+fn Active.new(cause: Cause, first: Motion, gap: Duration) -> Active {
+  Active {
+    track: Track.new(first.direction(), cause, first.time),
+    pace: Pace.new(first, gap),
+    last: first,
+  }
 }
 
 export fn Interpreter.new(options: Options = Options {}) -> Interpreter fails BadOptions {
@@ -70,7 +79,7 @@ export fn Interpreter.new(options: Options = Options {}) -> Interpreter fails Ba
 // Takes the next event of the stream. One that's refused changes nothing.
 export fn Interpreter.push(edit self, event: Event) -> Update fails BadEvent {
   next = Motion.from_event(event)
-  if @last is some(last) and next.time < last.time { fail :out_of_order }
+  if @last_moved() is some(time) and next.time < time { fail :out_of_order }
   if next.size() > @room_at(next.time) { fail :too_far }
 
   paused = @tick(next.time)
@@ -90,14 +99,14 @@ export fn Interpreter.tick(edit self, now: Duration) -> Gesture? {
 // Ends the gesture at once and returns it. The next event may have any time.
 export fn Interpreter.finish(edit self) -> Gesture? {
   ended = @gesture()
-  @last = none
-  @drift = none
-  @track = none
+  @state = :idle
   ended
 }
 
 // The gesture that's under way.
-export fn Interpreter.gesture(self) -> Gesture? { @track?.gesture() }
+export fn Interpreter.gesture(self) -> Gesture? {
+  if @state is :active(active) { active.track.gesture() } else { none }
+}
 
 // Splits a whole recording into its gestures.
 export fn interpret(events: [Event], options: Options = Options {}) -> List<Gesture>
@@ -111,51 +120,66 @@ export fn interpret(events: [Event], options: Options = Options {}) -> List<Gest
   gestures
 }
 
+fn Interpreter.last_moved(self) -> Duration? {
+  match @state {
+    :idle => none
+    :drifting(drift) => drift.time
+    :active(active) => active.last.time
+  }
+}
+
 fn Interpreter.is_over_by(self, now: Duration) -> Bool {
-  @last is some(last) and now - last.time > @pause
+  @last_moved() is some(time) and now - time > @pause
 }
 
 // How far an event at this time may go without making a gesture too long to measure.
 fn Interpreter.room_at(self, time: Duration) -> Int {
-  used = if @track is some(current) and not @is_over_by(time) { current.distance } else { 0 }
+  used = if @state is :active(active) and not @is_over_by(time) { active.track.distance } else { 0 }
   max_length - clear_change - used
 }
 
 fn Interpreter.follow(edit self, next: Motion) -> Update {
-  @last = next
-  current = @track else return @begin(next)
-  cause = boundary(current, next) else return @advance(current, next)
-
-  // The slip that led up to a reversal was the new gesture's beginning.
-  first = if cause == :reversal { next.longer_by(current.behind) } else { next }
-  update = @advance(Track.new(next.direction(), cause, next.time), first)
-  Update { ..update, ended: current.gesture() }
-}
-
-// Why the next motion begins a new gesture, if it does.
-fn boundary(current: Track, next: Motion) -> Cause? {
-  if current.is_reversed_by(next) { return :reversal }
-  if current.is_turned_by(next) and not current.is_locked() { return :turn }
-  none
+  match @state {
+    :idle => @begin(next)
+    :drifting(drift) => @begin(drift.followed_by(next))
+    :active(active) => @carry_on(active, next)
+  }
 }
 
 // Begins the first gesture after a pause, once the movement has left the dead zone.
-fn Interpreter.begin(edit self, next: Motion) -> Update {
-  total = if @drift is some(drift) { drift.followed_by(next) } else { next }
-  if total.size() < dead_zone {
-    @drift = total
-    return Update {}
-  }
-
-  @drift = none
-  @advance(Track.new(total.direction(), :pause, next.time), total)
+fn Interpreter.begin(edit self, total: Motion) -> Update {
+  if total.size() >= dead_zone { return @advance(Active.new(:pause, total, frame), total) }
+  @state = :drifting(total)
+  Update {}
 }
 
-fn Interpreter.advance(edit self, before: Track, next: Motion) -> Update {
+fn Interpreter.carry_on(edit self, take active: Active, next: Motion) -> Update {
+  gap = next.time - active.last.time
+  if active.boundary(next) is some(cause) {
+    // The slip that led up to a reversal was the new gesture's beginning.
+    first = if cause == :reversal { next.longer_by(active.track.behind) } else { next }
+    return Update { ..@advance(Active.new(cause, next, gap), first), ended: active.track.gesture() }
+  }
+
+  active.pace.observe(next, gap)
+  active.last = next
+  @advance(active, next)
+}
+
+// Why the next motion begins a new gesture, if it does.
+fn Active.boundary(self, next: Motion) -> Cause? {
+  if @track.is_reversed_by(next) { return :reversal }
+  if @track.is_turned_by(next) and not @track.is_locked() { return :turn }
+  none
+}
+
+// Moves a gesture on, and makes it the one that's under way.
+fn Interpreter.advance(edit self, active: Active, next: Motion) -> Update {
+  before = active.track
   var after = before
-  after.advance(next)
+  after.advance(next, active.pace.is_fading)
   after.count_distance(@mode, @step_size)
-  @track = after
+  @state = :active(Active { ..active, track: after })
 
   sign = after.direction.sign
   Update {

@@ -25,6 +25,9 @@ pub data Gesture {
   end: Duration,  // The time of its latest event.
   distance: F64,
   steps: Int,
+  // Whether it's now coasting on momentum, and how much of the distance it has coasted.
+  is_momentum: Bool,
+  momentum_distance: F64,
 }
 
 // Unlike a Gesture's, these numbers are exact, and are measured in the gesture's own direction.
@@ -35,6 +38,8 @@ pub type Track {
   end: Duration,
   pub readonly distance: Length = 0,
   pub readonly steps: Length = 0,
+  is_momentum: Bool = false,
+  momentum_distance: Length = 0,
   // How far the fingers have slipped back from the furthest point that they reached.
   pub readonly behind: Slip = 0,
   // How far its latest unbroken run of sideways events went, up to the most that matters.
@@ -59,10 +64,12 @@ pub fn Track.is_locked(self) -> Bool { @distance >= lock_distance or @steps > 0 
 
 // A gesture never moves backward. A slip has to be made up before it moves on, so that trembling
 // fingers don't creep.
-pub fn Track.advance(edit self, motion: Motion) {
+pub fn Track.advance(edit self, motion: Motion, is_momentum: Bool) {
   ahead = motion.along(@direction) - @behind
   @end = motion.time
   @distance += max(ahead, 0)
+  @is_momentum = is_momentum
+  if is_momentum { @momentum_distance += max(ahead, 0) }
 
   // Fingers that curve off to one side can drift back a long way without reversing. Only a slip's
   // worth of that is kept, or a reversal would begin with a jump.
@@ -90,5 +97,7 @@ pub fn Track.gesture(self) -> Gesture {
     end: @end,
     distance: to_pixels(@direction.sign * @distance),
     steps: @direction.sign * @steps,
+    is_momentum: @is_momentum,
+    momentum_distance: to_pixels(@direction.sign * @momentum_distance),
   }
 }

@@ -49,3 +49,22 @@ pub fn Stream.causes(self) -> List<Cause> { @gestures().map(gesture => gesture.c
 
 // The pages that each gesture turned.
 pub fn Stream.pages(self) -> List<Int> { @gestures(paging).map(gesture => gesture.steps) }
+
+// What the fingers send in a brisk swipe.
+pub const flick = [3.0, 8.0, 19.0, 37.0, 58.0, 71.0]
+
+// Momentum in whole pixels, which loses 5% each frame until it's below the last size.
+pub fn fade(first: F64, last: F64 = 0.5) -> List<F64> {
+  var amounts = List<F64>(), amount = first
+  while amount >= last {
+    amounts.push(amount.round())
+    amount *= 0.95
+  }
+
+  amounts
+}
+
+// A flick downward, and its momentum until that's below the last size.
+pub fn Stream.swipe(take self, last: F64 = 0.5) -> Stream {
+  @vertical(flick).vertical(fade(70.0, last))
+}

@@ -1,0 +1,101 @@
+// Follows how fast a gesture is going, to tell the fingers' own movement from fading momentum.
+//
+// Single events can't be trusted. A busy program gets several frames merged into one event, which
+// is larger but no faster, or a burst of late ones, which are faster but no larger. So a change of
+// pace only counts if it shows in both size and speed, for two events in a row.
+
+import ./motion { Length, Motion, pixel }
+
+// Fingers slow down for a few frames as they lift. A fade has to outlast that.
+const shortest_fade = 60ms
+const fewest_falls = 3
+
+// Momentum keeps falling, so a pace that holds for this long is the fingers'. The exception is a
+// tail's last crawl, where rounding to whole pixels hides the fall.
+const longest_plateau = 300ms
+const crawl = 2 * pixel
+
+// The first event has no gap before it, and is taken to cover one frame.
+pub const frame = 16ms
+
+// The speed is in millionths of a pixel each millisecond.
+data Level { size: Length, speed: Length }
+
+fn Level.new(motion: Motion, gap: Duration) -> Level {
+  // Many clocks only count milliseconds, and give two events the same time.
+  Level { size: motion.size(), speed: motion.size() * 1000 / max(gap, 1ms).micros() }
+}
+
+fn higher(a: Level, b: Level) -> Level {
+  Level { size: max(a.size, b.size), speed: max(a.speed, b.speed) }
+}
+
+fn lower(a: Level, b: Level) -> Level {
+  Level { size: min(a.size, b.size), speed: min(a.speed, b.speed) }
+}
+
+// Whether both its size and its speed are at least this percentage of the other's.
+fn Level.reaches(self, percent: Percent, other: Level) -> Bool {
+  @size * 100 >= other.size * percent and @speed * 100 >= other.speed * percent
+}
+
+type Percent = Int where 0 <= it <= 1000
+
+// A stretch of events in which the pace hasn't clearly risen.
+type Descent {
+  peak: Level,
+  floor: Level,
+  // How often the floor has dropped while it was well below the peak, up to the most that matters.
+  falls: Falls = 0,
+  first_fall: Duration,
+  last_fall: Duration,
+}
+
+type Falls = Int where 0 <= it <= fewest_falls
+
+fn Descent.new(level: Level, time: Duration) -> Descent {
+  Descent { peak: level, floor: level, first_fall: time, last_fall: time }
+}
+
+fn Descent.extend(edit self, level: Level, time: Duration) {
+  if level.size < @floor.size and @peak.reaches(110, level) {
+    if @falls == 0 { @first_fall = time }
+    @last_fall = time
+    @falls = min(@falls + 1, fewest_falls)
+  }
+
+  @floor = lower(@floor, level)
+}
+
+// A gentle tail, such as 3 3 2 2 1 1, has too few sizes to fall often, so halving counts too.
+fn Descent.is_fade(self, now: Duration) -> Bool {
+  is_steady = @falls == fewest_falls and @last_fall - @first_fall >= shortest_fade
+  is_deep = @falls > 0 and @peak.reaches(200, @floor) and now - @first_fall >= shortest_fade
+  is_steady or is_deep
+}
+
+pub type Pace { last: Level, descent: Descent, pub readonly is_fading: Bool = false }
+
+pub fn Pace.new(first: Motion, gap: Duration) -> Pace {
+  level = Level.new(first, gap)
+  Pace { last: level, descent: Descent.new(level, first.time) }
+}
+
+pub fn Pace.observe(edit self, next: Motion, gap: Duration) {
+  level = Level.new(next, gap)
+  at_least = lower(@last, level)
+  at_most = higher(@last, level)
+  @last = level
+  @descent.extend(at_most, next.time)
+
+  if @is_fading {
+    if at_least.size > crawl and next.time - @descent.last_fall > longest_plateau {
+      @is_fading = false
+      @descent = Descent.new(at_least, next.time)
+    }
+  } else if at_least.reaches(115, @descent.floor) {
+    @descent = Descent.new(at_least, next.time)
+  } else if @descent.is_fade(next.time) and not level.reaches(115, @descent.floor) {
+    @is_fading = true
+  }
+}

@@ -1,0 +1,38 @@
+import ./streams { fade, flick, stream }
+
+test "a swipe and its tail are one gesture, which turns one page and keeps all of its distance" {
+  swipe = stream().swipe()
+  expect swipe.pages() == [1]
+  expect swipe.gestures()[0].distance == swipe.events.sum(event => event.y)
+}
+
+test "a tail is labeled as momentum from its eighth frame to its end" {
+  labels = stream().swipe().updates().map(update => update.gesture?.is_momentum == true)
+  expect not labels[..flick.size].has(true)
+  expect not labels[flick.size + 7..].has(false)
+}
+
+test "the momentum distance is the sum of the updates that were labeled so" {
+  swipe = stream().swipe()
+  coasted = swipe.updates().filter(update => update.gesture?.is_momentum == true)
+  expect swipe.gestures()[0].momentum_distance == coasted.sum(update => update.distance)
+}
+
+test "a gentle tail is momentum too" {
+  expect stream().vertical([1.0, 2.0]).vertical(fade(3.4)).gestures()[0].is_momentum
+}
+
+test "an uneven drag isn't momentum" {
+  var drag = stream()
+  for _ in 0..9 {
+    drag = drag.vertical([9.0, 12.0, 10.0, 11.0, 8.0, 13.0, 12.0, 9.0])
+  }
+
+  expect drag.gestures().map(gesture => gesture.momentum_distance) == [0.0]
+}
+
+test "a drag that slows and then holds its pace stops being momentum" {
+  slowing = stream().swipe(10.0)
+  expect slowing.gestures()[0].is_momentum
+  expect not slowing.vertical([10.0; 30]).gestures()[0].is_momentum
+}
