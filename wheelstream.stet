@@ -155,7 +155,7 @@ fn Interpreter.begin(edit self, total: Motion) -> Update {
 
 fn Interpreter.carry_on(edit self, take active: Active, next: Motion) -> Update {
   gap = next.time - active.last.time
-  if active.boundary(next) is some(cause) {
+  if active.boundary(next, gap) is some(cause) {
     // The slip that led up to a reversal was the new gesture's beginning.
     first = if cause == :reversal { next.longer_by(active.track.behind) } else { next }
     return Update { ..@advance(Active.new(cause, next, gap), first), ended: active.track.gesture() }
@@ -167,9 +167,18 @@ fn Interpreter.carry_on(edit self, take active: Active, next: Motion) -> Update 
 }
 
 // Why the next motion begins a new gesture, if it does.
-fn Active.boundary(self, next: Motion) -> Cause? {
+fn Active.boundary(self, next: Motion, gap: Duration) -> Cause? {
   if @track.is_reversed_by(next) { return :reversal }
-  if @track.is_turned_by(next) and not @track.is_locked() { return :turn }
+
+  // Fingers can curve, but momentum can't, so whatever crosses it is new.
+  may_turn = not @track.is_locked() or @pace.fade == @track.direction.axis
+  if may_turn and @track.is_turned_by(next) { return :turn }
+
+  // A push the other way waits until it's a clear reversal.
+  if @pace.is_pushed_by(next, gap) and not next.direction().opposes(@track.direction) {
+    return :push
+  }
+
   none
 }
 
@@ -177,8 +186,10 @@ fn Active.boundary(self, next: Motion) -> Cause? {
 fn Interpreter.advance(edit self, active: Active, next: Motion) -> Update {
   before = active.track
   var after = before
-  after.advance(next, active.pace.is_fading)
-  after.count_distance(@mode, @step_size)
+  after.advance(next, active.pace.fade is not none)
+
+  // If the start of a push could complete the old gesture's page, that swipe would turn two.
+  if @mode == :scrolling or not active.pace.is_surging() { after.count_distance(@mode, @step_size) }
   @state = :active(Active { ..active, track: after })
 
   sign = after.direction.sign

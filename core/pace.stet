@@ -1,10 +1,11 @@
-// Follows how fast a gesture is going, to tell the fingers' own movement from fading momentum.
+// Follows how fast a gesture is going, to tell the fingers' own movement from fading momentum,
+// and to spot a new push.
 //
 // Single events can't be trusted. A busy program gets several frames merged into one event, which
 // is larger but no faster, or a burst of late ones, which are faster but no larger. So a change of
 // pace only counts if it shows in both size and speed, for two events in a row.
 
-import ./motion { Length, Motion, pixel }
+import ./motion { Axis, Length, Motion, pixel }
 
 // Fingers slow down for a few frames as they lift. A fade has to outlast that.
 const shortest_fade = 60ms
@@ -14,6 +15,9 @@ const fewest_falls = 3
 // tail's last crawl, where rounding to whole pixels hides the fall.
 const longest_plateau = 300ms
 const crawl = 2 * pixel
+
+// Fingers take at least this long to land and start moving again.
+const shortest_landing = 60ms
 
 // The first event has no gap before it, and is taken to cover one frame.
 pub const frame = 16ms
@@ -37,6 +41,11 @@ fn lower(a: Level, b: Level) -> Level {
 // Whether both its size and its speed are at least this percentage of the other's.
 fn Level.reaches(self, percent: Percent, other: Level) -> Bool {
   @size * 100 >= other.size * percent and @speed * 100 >= other.speed * percent
+}
+
+// Whether it's further above the other than noise or rounding would explain.
+fn Level.surges_over(self, other: Level) -> Bool {
+  @reaches(150, other) and @size >= other.size + crawl
 }
 
 type Percent = Int where 0 <= it <= 1000
@@ -74,28 +83,52 @@ fn Descent.is_fade(self, now: Duration) -> Bool {
   is_steady or is_deep
 }
 
-pub type Pace { last: Level, descent: Descent, pub readonly is_fading: Bool = false }
+pub type Pace {
+  last: Level,
+  descent: Descent,
+  // The axis that the momentum goes along, while there is any.
+  pub readonly fade: Axis? = none,
+  // The slowest pace since the gesture faded or the fingers lifted. Until then, speeding up is part
+  // of the same swipe.
+  trough: Level? = none,
+}
 
 pub fn Pace.new(first: Motion, gap: Duration) -> Pace {
   level = Level.new(first, gap)
   Pace { last: level, descent: Descent.new(level, first.time) }
 }
 
+// Whether the latest event may be the first of a new push. The next one will tell.
+pub fn Pace.is_surging(self) -> Bool { @trough is some(trough) and @last.surges_over(trough) }
+
+pub fn Pace.is_pushed_by(self, next: Motion, gap: Duration) -> Bool {
+  @trough is some(trough) and lower(@last, Level.new(next, gap)).surges_over(trough)
+}
+
 pub fn Pace.observe(edit self, next: Motion, gap: Duration) {
   level = Level.new(next, gap)
   at_least = lower(@last, level)
   at_most = higher(@last, level)
+  has_landed = gap >= shortest_landing and @last.reaches(300, level)
   @last = level
   @descent.extend(at_most, next.time)
 
-  if @is_fading {
+  if @fade is not none {
     if at_least.size > crawl and next.time - @descent.last_fall > longest_plateau {
-      @is_fading = false
+      @fade = none
       @descent = Descent.new(at_least, next.time)
     }
   } else if at_least.reaches(115, @descent.floor) {
     @descent = Descent.new(at_least, next.time)
   } else if @descent.is_fade(next.time) and not level.reaches(115, @descent.floor) {
-    @is_fading = true
+    @fade = next.direction().axis
+  }
+
+  // A slow event after a silence needs no second one to back it up.
+  slowest = if has_landed { level } else { at_most }
+  if @trough is some(trough) {
+    @trough = lower(trough, slowest)
+  } else if has_landed or @fade is not none {
+    @trough = slowest
   }
 }

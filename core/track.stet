@@ -15,7 +15,7 @@ pub type Mode = scrolling | paging
 pub type StepSize = Length where it > 0
 
 // Why a gesture began. The first gesture of a stream counts as following a pause.
-pub type Cause = pause | reversal | turn
+pub type Cause = pause | reversal | turn | push
 
 // A gesture so far. Its distance and steps are negative if it goes up or left.
 pub data Gesture {
