@@ -104,3 +104,6 @@ pub fn Motion.is_across(self, axis: Axis) -> Bool {
     :vertical => @x.abs() > 2 * @y.abs()
   }
 }
+
+// Whether it keeps exactly to one axis.
+pub fn Motion.is_straight(self) -> Bool { @x == 0 or @y == 0 }

@@ -1,0 +1,155 @@
+// Infers whether events come from a notched wheel or a smooth source, and how large a notch is.
+//
+// A wheel starts at full size, keeps to one axis at a time, and repeats one amount or its
+// multiples. Mistaking a touchpad for a wheel skips pages, while the other mistake only makes
+// scrolling slower. So the easier a notch is for a touchpad to imitate, the more is asked of it.
+
+import ./motion { Length, Motion, pixel }
+
+pub type Source = unknown | wheel | smooth
+
+// What came before an event: a pause, movement that it breaks with, or movement that it continues.
+pub type Context = at_rest | interrupted | moving
+
+// A finger that creeps sends the same one or two pixels again and again, at any rhythm.
+const smallest_notch = 3 * pixel
+
+pub type Notch = Length where it >= smallest_notch
+
+// The first event and two repeats of it.
+const repeats_to_recognize = 2
+
+// shortest_gap: events that are closer than this are a touchpad's, unless the wheel is known.
+// is_distinct: a touchpad seldom starts this large, so the notch may be rounded to whole pixels,
+// and is remembered while the touchpad is in use.
+table Scale | shortest_gap: Duration | is_distinct: Bool {
+  tiny      | 45ms                   | false
+  small     | 45ms                   | false
+  medium    | 25ms                   | true
+  large     | 0ms                    | true
+}
+
+fn scale_of(size: Length) -> Scale {
+  if size < 10 * pixel { return :tiny }
+  if size < 30 * pixel { return :small }
+  if size < 90 * pixel { :medium } else { :large }
+}
+
+pub fn nearest_notches(size: Length, notch: Notch) -> Length { (size + notch / 2) / notch }
+
+fn is_whole_notches(size: Length, notch: Notch) -> Bool {
+  count = nearest_notches(size, notch)
+
+  // Amounts have often been through a 32-bit float. The allowance for whole pixels stops growing
+  // before it would let any large amount pass.
+  float_error = count + size / 1_000_000
+  rounding = if scale_of(notch).is_distinct { min(count, 4) * pixel } else { 0 }
+  count > 0 and (size - count * notch).abs() <= float_error + rounding
+}
+
+type Count = Int where 0 <= it <= repeats_to_recognize
+
+// A notch size that would explain the latest events.
+data Guess { notch: Notch, last_size: Length, repeats: Count = 0 }
+
+fn Guess.starting_at(size: Length) -> Guess? {
+  Guess { notch: try Notch.of(size), last_size: size }
+}
+
+// The guess after one more event, or none if no wheel would have sent that.
+fn Guess.extended(self, size: Length, gap: Duration) -> Guess? {
+  next = if is_whole_notches(size, @notch) { @counting(size) } else { try @refined(size) }
+  if gap >= scale_of(next.notch).shortest_gap { next } else { none }
+}
+
+// Only exact repeats are evidence, since a slow fade is a run of near ones.
+fn Guess.counting(self, size: Length) -> Guess {
+  is_repeat = size == @notch or (size == @last_size and scale_of(@notch).is_distinct)
+  repeats = if is_repeat { min(@repeats + 1, repeats_to_recognize) } else { @repeats }
+  Guess { notch: @notch, last_size: size, repeats }
+}
+
+// The first event may have been several notches, as in 240 120 or 240 360.
+fn Guess.refined(self, size: Length) -> Guess? {
+  notch = try Notch.of(min(size, (size - @notch).abs()))
+  explains_both = is_whole_notches(size, notch) and is_whole_notches(@notch, notch)
+  if explains_both and scale_of(notch).is_distinct {
+    Guess { notch, last_size: size }
+  } else {
+    none
+  }
+}
+
+pub type Device {
+  pub readonly source: Source = :unknown,
+  // The notch of the wheel that was last recognized.
+  pub readonly notch: Notch? = none,
+  guess: Guess? = none,
+  // How many events the wheel has sent since a pause, up to the most that matters.
+  run: Count = 0,
+}
+
+// Takes the next motion, and returns the size of its notches if it's a wheel's.
+pub fn Device.observe(edit self, next: Motion, gap: Duration, context: Context) -> Notch? {
+  if @is_known_wheel(next, context) {
+    @source = :wheel
+    @run = if context == :at_rest { 1 } else { min(@run + 1, repeats_to_recognize) }
+    @guess = @coarser_guess(next.size(), context)
+  } else {
+    @guess = @next_guess(next, gap, context)
+    is_open = context == :at_rest or @source != :smooth
+    @source = if is_open and @guess is not none { :unknown } else { :smooth }
+    @run = 0
+  }
+
+  if @guess is some(guess) and guess.repeats == repeats_to_recognize {
+    self = Device { source: :wheel, notch: guess.notch, run: repeats_to_recognize }
+  }
+
+  notch = try @notch
+  if @source == :smooth and not scale_of(notch).is_distinct { @notch = none }
+  if @source == :wheel { notch } else { none }
+}
+
+fn Device.is_known_wheel(self, next: Motion, context: Context) -> Bool {
+  notch = @notch else return false
+  if not next.is_straight() or not is_whole_notches(next.size(), notch) { return false }
+
+  // A tail passes through many sizes, so being one of them isn't enough.
+  if @source != :wheel and context != :at_rest {
+    return context == :interrupted and next.size() == notch
+  }
+
+  // Too many swipes begin like 3 6 12.
+  scale_of(notch) != :tiny
+    or nearest_notches(next.size(), notch) == 1
+    or (context != :at_rest and @run == repeats_to_recognize)
+}
+
+fn Device.next_guess(self, next: Motion, gap: Duration, context: Context) -> Guess? {
+  if not next.is_straight() { return none }
+  size = next.size()
+  if @guess is some(guess) and (@source != :smooth or size == guess.notch) {
+    if guess.extended(size, gap) is some(extended) { return extended }
+  }
+
+  // A touchpad repeats itself too, but only in the middle of its movement.
+  may_start = match context {
+    :at_rest => true
+    :interrupted => @source == :wheel or scale_of(size).is_distinct
+    :moving => @source == :wheel or @notch == size
+  }
+
+  if may_start { Guess.starting_at(size) } else { none }
+}
+
+// If whole gestures keep being made of one multiple, such as 200 200 200 from a notch of 100, then
+// the user has zoomed the page or picked up another mouse.
+fn Device.coarser_guess(self, size: Length, context: Context) -> Guess? {
+  if nearest_notches(size, try @notch) == 1 { return none }
+  if @guess is some(guess) and guess.notch == size {
+    return if context == :at_rest { guess.counting(size) } else { guess }
+  }
+
+  if context == :at_rest { Guess.starting_at(size) } else { none }
+}
