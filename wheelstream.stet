@@ -3,6 +3,7 @@
 
 pub module
 
+import ./core/device { Context, Device }
 import ./core/motion { Length, Motion, from_pixels, max_length, pixel, to_pixels }
 import ./core/pace { Pace, frame }
 import ./core/track { StepSize, Track, clear_change }
@@ -12,6 +13,7 @@ pub type Unit = motion.Unit
 pub type BadEvent = motion.BadEvent
 pub type Axis = motion.Axis
 pub type Direction = motion.Direction
+pub type Source = device.Source
 pub type Mode = track.Mode
 pub type Cause = track.Cause
 pub type Gesture = track.Gesture
@@ -50,7 +52,13 @@ pub data Update {
   ended: Gesture? = none,
 }
 
-pub type Interpreter { mode: Mode, step_size: StepSize, pause: Duration, state: State = :idle }
+pub type Interpreter {
+  mode: Mode,
+  step_size: StepSize,
+  pause: Duration,
+  device: Device,
+  state: State = :idle,
+}
 
 type State =
   | idle
@@ -73,7 +81,7 @@ export fn Interpreter.new(options: Options = Options {}) -> Interpreter fails Ba
   offset = from_pixels(options.step_size) else fail :step_size
   step_size = StepSize.of(offset) else fail :step_size
   if options.pause <= 0s { fail :pause }
-  Interpreter { mode: options.mode, step_size, pause: options.pause }
+  Interpreter { mode: options.mode, step_size, pause: options.pause, device: Device.new() }
 }
 
 // Takes the next event of the stream. One that's refused changes nothing.
@@ -108,6 +116,9 @@ export fn Interpreter.gesture(self) -> Gesture? {
   if @state is :active(active) { active.track.gesture() } else { none }
 }
 
+// The notch size in pixels of the wheel that's been recognized.
+export fn Interpreter.notch_size(self) -> F64? { to_pixels(try @device.notch) }
+
 // Splits a whole recording into its gestures.
 export fn interpret(events: [Event], options: Options = Options {}) -> List<Gesture>
     fails BadOptions | BadEvent {
@@ -140,8 +151,14 @@ fn Interpreter.room_at(self, time: Duration) -> Int {
 
 fn Interpreter.follow(edit self, next: Motion) -> Update {
   match @state {
-    :idle => @begin(next)
-    :drifting(drift) => @begin(drift.followed_by(next))
+    :idle => {
+      @device.observe(next, 0s, :at_rest)
+      @begin(next)
+    }
+    :drifting(drift) => {
+      @device.observe(next, next.time - drift.time, :interrupted)
+      @begin(if @device.source == :wheel { next } else { drift.followed_by(next) })
+    }
     :active(active) => @carry_on(active, next)
   }
 }
@@ -155,9 +172,11 @@ fn Interpreter.begin(edit self, total: Motion) -> Update {
 
 fn Interpreter.carry_on(edit self, take active: Active, next: Motion) -> Update {
   gap = next.time - active.last.time
-  if active.boundary(next, gap) is some(cause) {
-    // The slip that led up to a reversal was the new gesture's beginning.
-    first = if cause == :reversal { next.longer_by(active.track.behind) } else { next }
+  @device.observe(next, gap, active.context_for(next, gap))
+  if active.boundary(next, gap, @device.source) is some(cause) {
+    // The slip that led up to the fingers' reversal was the new gesture's beginning.
+    has_slipped = cause == :reversal and @device.source == :smooth
+    first = if has_slipped { next.longer_by(active.track.behind) } else { next }
     return Update { ..@advance(Active.new(cause, next, gap), first), ended: active.track.gesture() }
   }
 
@@ -166,32 +185,54 @@ fn Interpreter.carry_on(edit self, take active: Active, next: Motion) -> Update 
   @advance(active, next)
 }
 
+fn Active.context_for(self, next: Motion, gap: Duration) -> Context {
+  is_break = next.direction() != @last.direction() or @pace.is_interrupted_by(next, gap)
+  if is_break { :interrupted } else { :moving }
+}
+
 // Why the next motion begins a new gesture, if it does.
-fn Active.boundary(self, next: Motion, gap: Duration) -> Cause? {
+fn Active.boundary(self, next: Motion, gap: Duration, source: Source) -> Cause? {
+  is_backward = next.direction().opposes(@track.direction)
+
+  // A wheel doesn't slip, so each of its changes of direction is meant.
+  if source != :smooth and next.direction() != @track.direction {
+    return if is_backward { :reversal } else { :turn }
+  }
+
   if @track.is_reversed_by(next) { return :reversal }
+  if source == :wheel {
+    return if @track.source == :smooth { :new_device } else { none }
+  }
+
+  // A single notch may have been the start of this swipe, which then has had its page.
+  if @track.source == :wheel and @track.steps > 1 { return :new_device }
+  if source == :unknown { return none }
 
   // Fingers can curve, but momentum can't, so whatever crosses it is new.
   may_turn = not @track.is_locked() or @pace.fade == @track.direction.axis
   if may_turn and @track.is_turned_by(next) { return :turn }
 
   // A push the other way waits until it's a clear reversal.
-  if @pace.is_pushed_by(next, gap) and not next.direction().opposes(@track.direction) {
-    return :push
-  }
-
-  none
+  if @pace.is_pushed_by(next, gap) and not is_backward { :push } else { none }
 }
 
 // Moves a gesture on, and makes it the one that's under way.
 fn Interpreter.advance(edit self, active: Active, next: Motion) -> Update {
   before = active.track
   var after = before
-  after.advance(next, active.pace.fade is not none)
+  if @device.turning_notch() is some(notch) {
+    after.turn_wheel(next, notch)
+  } else {
+    after.relabel(@device.source)
+    after.advance(next, @device.source == :smooth and active.pace.fade is not none)
 
-  // If the start of a push could complete the old gesture's page, that swipe would turn two.
-  if @mode == :scrolling or not active.pace.is_surging() { after.count_distance(@mode, @step_size) }
+    // If the start of a push could complete the old gesture's page, that swipe would turn two.
+    if @mode == :scrolling or not active.pace.is_surging() {
+      after.count_distance(@mode, @step_size)
+    }
+  }
+
   @state = :active(Active { ..active, track: after })
-
   sign = after.direction.sign
   Update {
     distance: to_pixels(sign * (after.distance - before.distance)),

@@ -89,8 +89,10 @@ pub type Device {
   run: Count = 0,
 }
 
-// Takes the next motion, and returns the size of its notches if it's a wheel's.
-pub fn Device.observe(edit self, next: Motion, gap: Duration, context: Context) -> Notch? {
+pub fn Device.new() -> Device { Device {} }
+
+// The gap is the time since the motion before, and is ignored at rest.
+pub fn Device.observe(edit self, next: Motion, gap: Duration, context: Context) {
   if @is_known_wheel(next, context) {
     @source = :wheel
     @run = if context == :at_rest { 1 } else { min(@run + 1, repeats_to_recognize) }
@@ -106,9 +108,14 @@ pub fn Device.observe(edit self, next: Motion, gap: Duration, context: Context) 
     self = Device { source: :wheel, notch: guess.notch, run: repeats_to_recognize }
   }
 
-  notch = try @notch
-  if @source == :smooth and not scale_of(notch).is_distinct { @notch = none }
-  if @source == :wheel { notch } else { none }
+  if @source == :smooth and @notch is some(notch) and not scale_of(notch).is_distinct {
+    @notch = none
+  }
+}
+
+// The notch size, if the latest motion was a wheel's.
+pub fn Device.turning_notch(self) -> Notch? {
+  if @source == :wheel { @notch } else { none }
 }
 
 fn Device.is_known_wheel(self, next: Motion, context: Context) -> Bool {
@@ -130,7 +137,12 @@ fn Device.next_guess(self, next: Motion, gap: Duration, context: Context) -> Gue
   if not next.is_straight() { return none }
   size = next.size()
   if @guess is some(guess) and (@source != :smooth or size == guess.notch) {
-    if guess.extended(size, gap) is some(extended) { return extended }
+    if context != :at_rest {
+      if guess.extended(size, gap) is some(extended) { return extended }
+    } else if nearest_notches(size, guess.notch) == 1 and is_whole_notches(size, guess.notch) {
+      // Across a pause, a multiple could as well be another device's.
+      return guess.counting(size)
+    }
   }
 
   // A touchpad repeats itself too, but only in the middle of its movement.

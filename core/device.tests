@@ -5,7 +5,7 @@ fn Device.play(edit self, amounts: [F64], gap: Duration = 80ms) -> List<Source> 
   var sources = List<Source>()
   for at, y in amounts {
     next = Motion.from_event(Event { time: 0s, y })
-    _ = if at == 0 { @observe(next, 1s, :at_rest) } else { @observe(next, gap, :moving) }
+    if at == 0 { @observe(next, 1s, :at_rest) } else { @observe(next, gap, :moving) }
     sources.push(@source)
   }
 
@@ -50,7 +50,7 @@ test "what a touchpad sends isn't a wheel" {
 test "a wheel doesn't move on both axes at once" {
   var device = Device {}
   _ = device.play([120.0; 3])
-  expect device.observe(Motion { time: 0s, x: pixel, y: 120 * pixel }, 1s, :at_rest) is none
+  device.observe(Motion { time: 0s, x: pixel, y: 120 * pixel }, 1s, :at_rest)
   expect device.source == :smooth
 }
 

@@ -105,6 +105,11 @@ pub fn Pace.is_pushed_by(self, next: Motion, gap: Duration) -> Bool {
   @trough is some(trough) and lower(@last, Level.new(next, gap)).surges_over(trough)
 }
 
+// Whether this one event leaps out of the momentum, as a wheel's would.
+pub fn Pace.is_interrupted_by(self, next: Motion, gap: Duration) -> Bool {
+  @fade is not none and next.size() >= 3 * @last.size and Level.new(next, gap).surges_over(@last)
+}
+
 pub fn Pace.observe(edit self, next: Motion, gap: Duration) {
   level = Level.new(next, gap)
   at_least = lower(@last, level)

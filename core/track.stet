@@ -1,5 +1,6 @@
 // The running account of one gesture: how far it has gone, and how many steps that has earned.
 
+import ./device { Notch, Source, nearest_notches }
 import ./motion { Direction, Length, Motion, pixel, to_pixels }
 
 // Going back this far, or off to one side, is deliberate. Less is a slip.
@@ -15,11 +16,12 @@ pub type Mode = scrolling | paging
 pub type StepSize = Length where it > 0
 
 // Why a gesture began. The first gesture of a stream counts as following a pause.
-pub type Cause = pause | reversal | turn | push
+pub type Cause = pause | reversal | turn | push | new_device
 
 // A gesture so far. Its distance and steps are negative if it goes up or left.
 pub data Gesture {
   direction: Direction,
+  source: Source,
   cause: Cause,
   start: Duration,
   end: Duration,  // The time of its latest event.
@@ -33,6 +35,7 @@ pub data Gesture {
 // Unlike a Gesture's, these numbers are exact, and are measured in the gesture's own direction.
 pub type Track {
   pub readonly direction: Direction,
+  pub readonly source: Source = :unknown,
   pub readonly cause: Cause,
   start: Duration,
   end: Duration,
@@ -81,17 +84,34 @@ pub fn Track.advance(edit self, motion: Motion, is_momentum: Bool) {
   }
 }
 
+// Takes a step for each notch. The event that gets a wheel recognized also makes up for the
+// gesture's earlier notches.
+pub fn Track.turn_wheel(edit self, motion: Motion, notch: Notch) {
+  if @source != :wheel { @steps = max(@steps, nearest_notches(@distance, notch)) }
+  @source = :wheel
+  @steps += nearest_notches(motion.size(), notch)
+  @advance(motion, false)
+}
+
+pub fn Track.relabel(edit self, source: Source) { @source = source }
+
+// Takes the steps that the distance has earned.
 pub fn Track.count_distance(edit self, mode: Mode, step_size: StepSize) {
   earned = @distance / step_size
-  @steps = match mode {
-    :scrolling => earned
+  allowed = match mode {
     :paging => min(earned, 1)
+    // Each event may yet turn out to have been a single notch, and a step can't be taken back.
+    :scrolling if @source == :unknown => min(earned, @steps + 1)
+    :scrolling => earned
   }
+
+  @steps = max(@steps, allowed)
 }
 
 pub fn Track.gesture(self) -> Gesture {
   Gesture {
     direction: @direction,
+    source: @source,
     cause: @cause,
     start: @start,
     end: @end,

@@ -1,0 +1,67 @@
+import wheelstream { Event, Interpreter, Options }
+import ./streams { Stream, fade, paging, stream }
+
+// A stream in which a wheel has been recognized, and has come to rest.
+fn known_wheel(notch: F64) -> Stream { stream().vertical([notch; 3], 80ms).wait(2s) }
+
+test "ten notches are ten steps, whatever their size and the mode" {
+  notch = each(3.0, 4.000244, 15.0, 53.0, 100.0, 120.0)
+  steps = stream().vertical([notch; 10], 60ms).steps(each(Options {}, paging))
+  expect steps[..3].sum() == 3 and steps[3..] == [1; 7]
+}
+
+test "a usual wheel steps from its very first notch" {
+  expect stream().vertical([each(40.0, 120.0); 4], 1s).steps(each(Options {}, paging)) == [1; 4]
+}
+
+test "the notch size is reported, and outlasts a finish" {
+  var interpreter = Interpreter.new()
+  for n in 0..3 {
+    expect interpreter.notch_size() is none
+    _ = interpreter.push(Event { time: n * 50ms, y: 1.0, unit: :lines })
+  }
+
+  expect interpreter.finish()?.source == :wheel
+  expect interpreter.notch_size() == 40.0
+}
+
+test "a recognized wheel steps for each notch, at any speed and in any direction" {
+  notch = each(15.0, 53.0, 120.0)
+  gap = each(0ms, 4ms, 90ms, 3s)
+  turns = known_wheel(notch).vertical([3.0, 1.0, -1.0, -7.0, 1.0].map(n => n * notch), gap)
+  expect turns.horizontal([-notch], gap).steps(paging)[3..] == [3, 1, -1, -7, 1, -1]
+}
+
+test "notches that are rounded to whole pixels don't drift" {
+  var amounts = List<F64>()
+  for _ in 0..200 { amounts.extend([53.0, 54.0, 53.0]) }
+  expect stream().vertical(amounts, 40ms).pages() == [600]
+}
+
+test "a wheel that spins down has no momentum, and spinning it up isn't a push" {
+  spin = known_wheel(100.0)
+    .vertical([9.0, 7.0, 5.0, 4.0, 3.0, 2.0, 1.0, 1.0, 6.0, 8.0].map(n => n * 100.0))
+  expect spin.pages() == [3, 46]
+  expect spin.gestures()[1].momentum_distance == 0.0
+}
+
+test "a swipe after a wheel turns one page, even if it starts at the size of a notch" {
+  expect known_wheel(each(3.0, 19.0, 120.0)).swipe().pages() == [3, 1]
+  expect known_wheel(120.0).vertical(fade(120.0)).pages() == [3, 1]
+}
+
+test "a change of device begins a new gesture without a pause" {
+  mixed = stream().vertical([120.0; 4], 80ms).swipe(10.0).vertical([120.0; 4], 50ms)
+  expect mixed.gestures().map(gesture => gesture.source) == [:wheel, :smooth, :wheel]
+  expect mixed.causes() == [:pause, :new_device, :new_device]
+  expect mixed.pages() == [4, 1, 4]
+}
+
+test "a wheel can be recognized in the middle of a fade" {
+  steps = stream().swipe(10.0).vertical([120.0; 6], 50ms).steps(paging)
+  expect steps.last_items(4) == [1; 4]
+}
+
+test "a nudge that divides the notch doesn't hide the wheel" {
+  expect stream().vertical([4.0]).wait(2s).vertical([120.0; 5], 20ms).pages() == [0, 5]
+}
