@@ -3,7 +3,7 @@
 
 pub module
 
-import ./core/device { Context, Device }
+import ./core/device { Device }
 import ./core/motion { Length, Motion, from_pixels, max_length, pixel, to_pixels }
 import ./core/pace { Pace, frame }
 import ./core/track { StepSize, Track, clear_change }
@@ -21,11 +21,15 @@ pub type Gesture = track.Gesture
 // Less than this is a resting finger's tremor, and says too little about the axis.
 const dead_zone = 3 * pixel
 
+// Turning a page can keep a program too busy to take events. A swipe that stops at speed is given
+// this long to carry on, or the rest of it would turn another page.
+const longest_stall = 1s
+
 pub data Options {
   mode: Mode = :scrolling,
   // How many pixels of smooth movement make a step.
   step_size: F64 = 40.0,
-  // A silence that's longer than this ends a gesture.
+  // A silence that's longer than this ends a gesture, unless it turns out to be a stall.
   pause: Duration = 200ms,
 }
 
@@ -90,10 +94,13 @@ export fn Interpreter.push(edit self, event: Event) -> Update fails BadEvent {
   if @last_moved() is some(time) and next.time < time { fail :out_of_order }
   if next.size() > @room_at(next.time) { fail :too_far }
 
-  paused = @tick(next.time)
-
   // Systems send empty events as fingers land and lift. They don't keep a gesture going.
-  if next.size() == 0 { return Update { gesture: @gesture(), ended: paused } }
+  if next.size() == 0 {
+    ended = @tick(next.time)
+    return Update { gesture: @gesture(), ended }
+  }
+
+  paused = if @has_paused_before(next) { @finish() } else { none }
   update = @follow(next)
   Update { ..update, ended: paused else update.ended }
 }
@@ -139,8 +146,20 @@ fn Interpreter.last_moved(self) -> Duration? {
   }
 }
 
+// Whether no event could still belong to the movement that's under way.
 fn Interpreter.is_over_by(self, now: Duration) -> Bool {
-  @last_moved() is some(time) and now - time > @pause
+  silence = now - (@last_moved() else return false)
+  may_be_stalled =
+    @state is :active(active) and active.track.source != :wheel and active.pace.is_moving()
+  silence > @pause and (silence > longest_stall or not may_be_stalled)
+}
+
+fn Interpreter.has_paused_before(self, next: Motion) -> Bool {
+  if @is_over_by(next.time) { return true }
+  :active(active) = @state else return false
+  gap = next.time - active.last.time
+  gap > @pause
+    and not (next.direction() == active.last.direction() and active.pace.is_resumed_by(next, gap))
 }
 
 // How far an event at this time may go without making a gesture too long to measure.
@@ -172,7 +191,11 @@ fn Interpreter.begin(edit self, total: Motion) -> Update {
 
 fn Interpreter.carry_on(edit self, take active: Active, next: Motion) -> Update {
   gap = next.time - active.last.time
-  @device.observe(next, gap, active.context_for(next, gap))
+  is_break = gap > @pause
+    or next.direction() != active.last.direction()
+    or active.pace.is_interrupted_by(next, gap)
+  @device.observe(next, gap, if is_break { :interrupted } else { :moving })
+
   if active.boundary(next, gap, @device.source) is some(cause) {
     // The slip that led up to the fingers' reversal was the new gesture's beginning.
     has_slipped = cause == :reversal and @device.source == :smooth
@@ -183,11 +206,6 @@ fn Interpreter.carry_on(edit self, take active: Active, next: Motion) -> Update 
   active.pace.observe(next, gap)
   active.last = next
   @advance(active, next)
-}
-
-fn Active.context_for(self, next: Motion, gap: Duration) -> Context {
-  is_break = next.direction() != @last.direction() or @pace.is_interrupted_by(next, gap)
-  if is_break { :interrupted } else { :moving }
 }
 
 // Why the next motion begins a new gesture, if it does.

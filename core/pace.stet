@@ -19,6 +19,9 @@ const crawl = 2 * pixel
 // Fingers take at least this long to land and start moving again.
 const shortest_landing = 60ms
 
+// Momentum that's slower than this, each millisecond, has only a few dozen pixels left in it.
+const resting_speed = pixel / 10
+
 // The first event has no gap before it, and is taken to cover one frame.
 pub const frame = 16ms
 
@@ -110,6 +113,19 @@ pub fn Pace.is_interrupted_by(self, next: Motion, gap: Duration) -> Bool {
   @fade is not none and next.size() >= 3 * @last.size and Level.new(next, gap).surges_over(@last)
 }
 
+pub fn Pace.is_moving(self) -> Bool { @last.speed >= resting_speed }
+
+// Whether an event after a long silence is the same movement, held up by a busy program. A new
+// swipe starts from rest, so it's much smaller than either the missed frames or the momentum.
+pub fn Pace.is_resumed_by(self, next: Motion, gap: Duration) -> Bool {
+  level = Level.new(next, gap)
+  is_merged = level.speed * 4 >= @last.speed
+  if @fade is none { return is_merged }
+
+  is_next_frame = level.size > crawl and @last.size / 4 <= level.size <= @last.size
+  is_next_frame or (is_merged and not level.surges_over(@last))
+}
+
 pub fn Pace.observe(edit self, next: Motion, gap: Duration) {
   level = Level.new(next, gap)
   at_least = lower(@last, level)
@@ -119,6 +135,8 @@ pub fn Pace.observe(edit self, next: Motion, gap: Duration) {
   @descent.extend(at_most, next.time)
 
   if @fade is not none {
+    // A stall isn't a plateau.
+    if gap > longest_plateau / 3 { @descent.last_fall = next.time }
     if at_least.size > crawl and next.time - @descent.last_fall > longest_plateau {
       @fade = none
       @descent = Descent.new(at_least, next.time)

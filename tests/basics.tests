@@ -47,7 +47,8 @@ test "empty events don't keep a gesture going" {
 
 test "a tick reports the end once, after the pause" {
   var interpreter = Interpreter.new()
-  _ = interpreter.push(Event { time: 1s, y: 50.0 })
+  _ = interpreter.push(Event { time: 984ms, y: 49.0 })
+  _ = interpreter.push(Event { time: 1s, y: 1.0 })
   expect interpreter.tick(each(0s, 1200ms)) is none
   expect interpreter.tick(1201ms)?.distance == 50.0
   expect interpreter.tick(2s) is none and interpreter.gesture() is none

@@ -1,0 +1,31 @@
+import wheelstream { Interpreter }
+import ./streams { fade, flick, stream }
+
+test "a stall as the page turns doesn't turn another" {
+  expect stream().vertical(flick).vertical([1011.0], 400ms).vertical(fade(19.0)).pages() == [1]
+}
+
+test "a tail carries on as momentum after a stall, whether its frames were merged or lost" {
+  stalled = stream().swipe(40.0).vertical([each(520.0, 14.0)], 350ms).vertical(fade(13.0))
+  expect stalled.pages() == [1]
+  expect stalled.updates()[flick.size + 7..].all(update => update.gesture?.is_momentum == true)
+}
+
+test "a drag after a pause isn't taken for the end of a stall" {
+  expect stream().vertical([10.0; 9]).wait(300ms).vertical([10.0; 9]).causes() == [:pause, :pause]
+  expect stream().swipe(30.0).wait(300ms).vertical([2.0; 20]).pages() == [1, 1]
+}
+
+test "nor is a known wheel" {
+  turns =
+    stream().vertical([120.0; 3], 80ms).wait(2s).vertical([10.0; 9]).vertical([120.0; 2], 300ms)
+  expect turns.pages() == [3, 1, 1, 1]
+}
+
+test "a tick waits a second for a swipe that stopped at speed" {
+  var interpreter = Interpreter.new()
+  swipe = stream().vertical(flick)
+  for event in swipe.events { _ = interpreter.push(event) }
+  expect interpreter.tick(swipe.now + 1s) is none
+  expect interpreter.tick(swipe.now + 1001ms) is not none
+}
