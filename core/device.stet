@@ -127,9 +127,16 @@ fn Device.is_known_wheel(self, next: Motion, context: Context) -> Bool {
     return context == :interrupted and next.size() == notch
   }
 
+  // A swipe's first frames may be merged into something near a multiple, such as 359. A notch
+  // that's a round number wouldn't have needed that rounding.
+  is_several = nearest_notches(next.size(), notch) > 1
+  if context == :at_rest and is_several and notch % (10 * pixel) == 0 {
+    return next.size() % notch == 0
+  }
+
   // Too many swipes begin like 3 6 12.
   scale_of(notch) != :tiny
-    or nearest_notches(next.size(), notch) == 1
+    or not is_several
     or (context != :at_rest and @run == repeats_to_recognize)
 }
 

@@ -9,7 +9,7 @@ import ./motion { Axis, Length, Motion, pixel }
 
 // Fingers slow down for a few frames as they lift. A fade has to outlast that.
 const shortest_fade = 60ms
-const fewest_falls = 3
+const fewest_falls = 4
 
 // Momentum keeps falling, so a pace that holds for this long is the fingers'. The exception is a
 // tail's last crawl, where rounding to whole pixels hides the fall.
@@ -17,7 +17,7 @@ const longest_plateau = 300ms
 const crawl = 2 * pixel
 
 // Fingers take at least this long to land and start moving again.
-const shortest_landing = 60ms
+const shortest_landing = 40ms
 
 // Momentum that's slower than this, each millisecond, has only a few dozen pixels left in it.
 const resting_speed = pixel / 10
@@ -46,9 +46,11 @@ fn Level.reaches(self, percent: Percent, other: Level) -> Bool {
   @size * 100 >= other.size * percent and @speed * 100 >= other.speed * percent
 }
 
-// Whether it's further above the other than noise or rounding would explain.
+// Whether it's further above the other than noise or rounding would explain. Rounding to whole
+// pixels can double the speed of a small event.
 fn Level.surges_over(self, other: Level) -> Bool {
-  @reaches(150, other) and @size >= other.size + crawl
+  percent = if @size < 8 * pixel { 250 } else { 150 }
+  @reaches(percent, other) and @size >= other.size + crawl
 }
 
 type Percent = Int where 0 <= it <= 1000
@@ -70,19 +72,21 @@ fn Descent.new(level: Level, time: Duration) -> Descent {
 }
 
 fn Descent.extend(edit self, level: Level, time: Duration) {
-  if level.size < @floor.size and @peak.reaches(110, level) {
+  floor = lower(@floor, level)
+  if floor != @floor and @peak.reaches(110, floor) {
     if @falls == 0 { @first_fall = time }
     @last_fall = time
     @falls = min(@falls + 1, fewest_falls)
   }
 
-  @floor = lower(@floor, level)
+  @floor = floor
 }
 
-// A gentle tail, such as 3 3 2 2 1 1, has too few sizes to fall often, so halving counts too.
+// A gentle tail, such as 3 3 2 2 1 1, has too few sizes to fall often, so staying at half of
+// the peak counts too.
 fn Descent.is_fade(self, now: Duration) -> Bool {
   is_steady = @falls == fewest_falls and @last_fall - @first_fall >= shortest_fade
-  is_deep = @falls > 0 and @peak.reaches(200, @floor) and now - @first_fall >= shortest_fade
+  is_deep = @falls > 0 and @peak.reaches(200, @floor) and now - @last_fall >= shortest_fade
   is_steady or is_deep
 }
 
@@ -97,8 +101,11 @@ pub type Pace {
 }
 
 pub fn Pace.new(first: Motion, gap: Duration) -> Pace {
-  level = Level.new(first, gap)
-  Pace { last: level, descent: Descent.new(level, first.time) }
+  // The first event may be many frames merged, so it can't be the peak by itself.
+  Pace {
+    last: Level.new(first, gap),
+    descent: Descent.new(Level { size: 0, speed: 0 }, first.time),
+  }
 }
 
 // Whether the latest event may be the first of a new push. The next one will tell.
@@ -130,7 +137,12 @@ pub fn Pace.observe(edit self, next: Motion, gap: Duration) {
   level = Level.new(next, gap)
   at_least = lower(@last, level)
   at_most = higher(@last, level)
-  has_landed = gap >= shortest_landing and @last.reaches(300, level)
+
+  // Fingers that land stop the movement for a moment. If it then starts small, that one event needs
+  // no second one to back it up.
+  has_landed =
+    gap >= shortest_landing and level.speed * 4 <= @last.speed and level.size < @last.size
+  slowest = if has_landed and @last.reaches(300, level) { level } else { at_most }
   @last = level
   @descent.extend(at_most, next.time)
 
@@ -147,8 +159,6 @@ pub fn Pace.observe(edit self, next: Motion, gap: Duration) {
     @fade = next.direction().axis
   }
 
-  // A slow event after a silence needs no second one to back it up.
-  slowest = if has_landed { level } else { at_most }
   if @trough is some(trough) {
     @trough = lower(trough, slowest)
   } else if has_landed or @fade is not none {

@@ -51,3 +51,17 @@ test "the start of a push doesn't complete the page of the nudge before it" {
   nudge = stream().vertical([3.0, 8.0, 6.0, 5.0, 4.0, 3.0, 2.0, 1.0, 1.0, 1.0])
   expect nudge.vertical([12.0, 31.0, 50.0]).pages() == [0, 1]
 }
+
+test "fingers that waver and then lift haven't faded" {
+  drag = stream().vertical([9.0, 28.0, 28.0, 25.0, 25.0, 10.0, 9.0])
+  expect drag.vertical(fade(22.0)).pages() == [1]
+}
+
+test "rounding at the end of a tail isn't a push" {
+  expect stream().swipe().vertical([3.0, 3.0], 28ms).vertical([1.0; 50]).pages() == [1]
+}
+
+test "merged first frames aren't a peak to fade from" {
+  start = stream().vertical([127.0, 60.0, 89.0, 79.0, 78.0, 29.0, 43.0])
+  expect start.vertical(fade(87.0)).pages() == [1]
+}

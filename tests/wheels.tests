@@ -65,3 +65,7 @@ test "a wheel can be recognized in the middle of a fade" {
 test "a nudge that divides the notch doesn't hide the wheel" {
   expect stream().vertical([4.0]).wait(2s).vertical([120.0; 5], 20ms).pages() == [0, 5]
 }
+
+test "a swipe whose first frames are merged into nearly three notches turns one page" {
+  expect known_wheel(120.0).vertical([359.0]).vertical(fade(158.0)).pages() == [3, 1]
+}

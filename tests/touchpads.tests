@@ -1,0 +1,125 @@
+// Simulated touchpads. The model moves fingers and momentum through time, and knows nothing of the
+// package's thresholds.
+
+import random
+import wheelstream { Event }
+import ./streams { Stream, stream }
+
+fn between(edit rng: random.Rng, low: F64, high: F64) -> F64 { low + (high - low) * rng.float() }
+
+data Touchpad {
+  rng: random.Rng,
+  frame_ms: F64,
+  is_whole_pixels: Bool,
+  // How long momentum takes to lose 63% of its speed.
+  decay_ms: F64,
+  // How often the program misses a frame, which is then merged into the next.
+  busy_share: F64,
+  now_ms: F64,
+  unsent: (F64, F64) = (0.0, 0.0),
+  sent: Stream,
+}
+
+fn Touchpad.new(seed: Int, before: Stream) -> Touchpad {
+  var rng = random.new(seed)
+  frame_ms = 1000.0 / [60.0, 90.0, 120.0, 144.0][rng.below(4)]
+  is_whole_pixels = rng.chance(0.5)
+  decay_ms = between(edit rng, 150.0, 500.0)
+  busy_share = [0.0, 0.1, 0.4][rng.below(3)]
+  Touchpad {
+    rng,
+    frame_ms,
+    is_whole_pixels,
+    decay_ms,
+    busy_share,
+    now_ms: F64(before.now.ms()),
+    sent: before,
+  }
+}
+
+// One frame at a speed in pixels each millisecond. The slope is the share that goes sideways.
+fn Touchpad.frame(edit self, speed: F64, slope: F64) {
+  @now_ms += @frame_ms
+  @unsent = (@unsent.0 + speed * slope * @frame_ms, @unsent.1 + speed * @frame_ms)
+  if not @rng.chance(@busy_share) { @send() }
+}
+
+fn Touchpad.send(edit self) {
+  (x, y) = if @is_whole_pixels { (@unsent.0.trunc(), @unsent.1.trunc()) } else { @unsent }
+  @unsent = (@unsent.0 - x, @unsent.1 - y)
+  late_ms = between(edit @rng, 0.0, 0.3 * @frame_ms)
+  @sent.now = max(@sent.now, ((@now_ms + late_ms).to_int() else panic("a time")) * 1ms)
+  @sent.events.push(Event { time: @sent.now, x, y })
+}
+
+// Unsteady fingers speed up and lift. Momentum follows, until it dies or the time is up.
+fn Touchpad.swipe(edit self, sign: F64, coast_ms: F64) {
+  top_speed = sign * between(edit @rng, 1.0, 8.0)
+  push_ms = between(edit @rng, 70.0, 200.0)
+  slope = if @rng.chance(0.5) { 0.0 } else { between(edit @rng, -0.4, 0.4) }
+  landed = @now_ms
+  while @now_ms - landed < push_ms {
+    progress = min((@now_ms - landed + @frame_ms) / push_ms, 1.0)
+    unsteadiness = between(edit @rng, 0.75, 1.25)
+    @frame(top_speed * progress * progress * (3.0 - 2.0 * progress) * unsteadiness, slope)
+  }
+
+  // They may drag for a frame or two as they lift.
+  for _ in 0..@rng.below(3) {
+    drag = between(edit @rng, 0.2, 0.9)
+    @frame(top_speed * drag, slope)
+  }
+
+  lifted = @now_ms
+  var speed = top_speed * between(edit @rng, 0.8, 1.4)
+  while speed.abs() > 0.02 and @now_ms - lifted < coast_ms {
+    @frame(speed, slope)
+    speed *= (-@frame_ms / @decay_ms).exp()
+  }
+
+  @send()
+}
+
+const runs = 2000
+
+// Half of the users have a wheel as well, and have just used it.
+fn history(seed: Int) -> Stream {
+  if seed % 2 == 0 { return stream() }
+  stream().vertical([[4.000244, 100.0, 120.0][seed % 3]; 3], 80ms).wait(2s)
+}
+
+// The seeds of the runs in which the touchpad didn't turn exactly these pages.
+fn misread(pages: [Int], use: fn(edit Touchpad)) -> List<Int> {
+  var seeds = List<Int>()
+  for seed in 0..runs {
+    var touchpad = Touchpad.new(seed, history(seed))
+    use(edit touchpad)
+    if touchpad.sent.pages().filter(turned => turned != 0) != history(seed).pages() + pages {
+      seeds.push(seed)
+    }
+  }
+
+  seeds
+}
+
+test "one swipe turns one page" {
+  expect misread([1], (edit touchpad) => touchpad.swipe(1.0, F64.infinity())) == []
+}
+
+fn Touchpad.swipe_twice(edit self, second_sign: F64) {
+  coast_ms = between(edit @rng, 200.0, 1500.0)
+  @swipe(1.0, coast_ms)
+  @now_ms += between(edit @rng, 30.0, 150.0)
+  @swipe(second_sign, F64.infinity())
+}
+
+test "a second swipe during the fade turns a second page" {
+  // In these two, a busy program merged the second swipe's slow start into one event, and the rest
+  // is hardly faster than the tail was. A tail with one late event looks the same.
+  hidden = [131, 1161]
+  expect misread([1, 1], (edit touchpad) => touchpad.swipe_twice(1.0)) == hidden
+}
+
+test "a swipe back during the fade turns the page back" {
+  expect misread([1, -1], (edit touchpad) => touchpad.swipe_twice(-1.0)) == []
+}
