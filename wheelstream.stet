@@ -3,6 +3,8 @@
 
 pub module
 
+must not panic
+
 import ./core/device { Device }
 import ./core/motion { Length, Motion, from_pixels, max_length, pixel, to_pixels }
 import ./core/pace { Pace, frame }
@@ -63,12 +65,15 @@ pub type Interpreter {
   device: Device,
   state: State = :idle,
 }
+  claim if @state is :active(active) { active.track.source == @device.source }
 
 type State =
   | idle
   // The sum of the movement since a pause, which is still inside the dead zone.
-  | drifting(Motion)
+  | drifting(Drift)
   | active(Active)
+
+type Drift = Motion where it.size() < dead_zone
 
 // A gesture that's under way, and its latest event.
 data Active { track: Track, pace: Pace, last: Motion }
@@ -169,43 +174,56 @@ fn Interpreter.room_at(self, time: Duration) -> Int {
 }
 
 fn Interpreter.follow(edit self, next: Motion) -> Update {
+  proved require next.size() <= @room_at(next.time) and not @is_over_by(next.time)
+
+  var sender = copy @device
   match @state {
     :idle => {
-      @device.observe(next, 0s, :at_rest)
-      @begin(next)
+      sender.observe(next, 0s, :at_rest)
+      @begin(next, sender)
     }
     :drifting(drift) => {
-      @device.observe(next, next.time - drift.time, :interrupted)
-      @begin(if @device.source == :wheel { next } else { drift.followed_by(next) })
+      sender.observe(next, next.time - drift.time, :interrupted)
+      @begin(if sender.source == :wheel { next } else { drift.followed_by(next) }, sender)
     }
-    :active(active) => @carry_on(active, next)
+    :active(active) => {
+      gap = next.time - active.last.time
+      is_break = gap > @pause
+        or next.direction() != active.last.direction()
+        or active.pace.is_interrupted_by(next, gap)
+      sender.observe(next, gap, if is_break { :interrupted } else { :moving })
+      @carry_on(active, next, sender)
+    }
   }
 }
 
 // Begins the first gesture after a pause, once the movement has left the dead zone.
-fn Interpreter.begin(edit self, total: Motion) -> Update {
-  if total.size() >= dead_zone { return @advance(Active.new(:pause, total, frame), total) }
+fn Interpreter.begin(edit self, total: Motion, sender: Device) -> Update {
+  if total.size() >= dead_zone {
+    return @advance(Active.new(:pause, total, frame), total, sender)
+  }
+
+  @device = sender
   @state = :drifting(total)
   Update {}
 }
 
-fn Interpreter.carry_on(edit self, take active: Active, next: Motion) -> Update {
-  gap = next.time - active.last.time
-  is_break = gap > @pause
-    or next.direction() != active.last.direction()
-    or active.pace.is_interrupted_by(next, gap)
-  @device.observe(next, gap, if is_break { :interrupted } else { :moving })
+fn Interpreter.carry_on(edit self, active: Active, next: Motion, sender: Device) -> Update {
+  proved require active.track.distance + next.size() <= max_length - clear_change
+  proved require active.track.source != :smooth or sender.source != :unknown
 
-  if active.boundary(next, gap, @device.source) is some(cause) {
+  gap = next.time - active.last.time
+  if active.boundary(next, gap, sender.source) is some(cause) {
     // The slip that led up to the fingers' reversal was the new gesture's beginning.
-    has_slipped = cause == :reversal and @device.source == :smooth
+    has_slipped = cause == :reversal and sender.source == :smooth
     first = if has_slipped { next.longer_by(active.track.behind) } else { next }
-    return Update { ..@advance(Active.new(cause, next, gap), first), ended: active.track.gesture() }
+    update = @advance(Active.new(cause, next, gap), first, sender)
+    return Update { ..update, ended: active.track.gesture() }
   }
 
-  active.pace.observe(next, gap)
-  active.last = next
-  @advance(active, next)
+  var continued = Active { ..active, last: next }
+  continued.pace.observe(next, gap)
+  @advance(continued, next, sender)
 }
 
 // Why the next motion begins a new gesture, if it does.
@@ -235,14 +253,15 @@ fn Active.boundary(self, next: Motion, gap: Duration, source: Source) -> Cause? 
 }
 
 // Moves a gesture on, and makes it the one that's under way.
-fn Interpreter.advance(edit self, active: Active, next: Motion) -> Update {
+fn Interpreter.advance(edit self, active: Active, next: Motion, sender: Device) -> Update {
+  proved require active.track.can_take(next, sender.source)
+
   before = active.track
   var after = before
-  if @device.turning_notch() is some(notch) {
+  if sender.turning_notch() is some(notch) {
     after.turn_wheel(next, notch)
   } else {
-    after.relabel(@device.source)
-    after.advance(next, @device.source == :smooth and active.pace.fade is not none)
+    after.glide(next, sender.source, active.pace.fade is not none)
 
     // If the start of a push could complete the old gesture's page, that swipe would turn two.
     if @mode == :scrolling or not active.pace.is_surging() {
@@ -250,6 +269,7 @@ fn Interpreter.advance(edit self, active: Active, next: Motion) -> Update {
     }
   }
 
+  @device = sender
   @state = :active(Active { ..active, track: after })
   sign = after.direction.sign
   Update {

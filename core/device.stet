@@ -88,6 +88,7 @@ pub type Device {
   // How many events the wheel has sent since a pause, up to the most that matters.
   run: Count = 0,
 }
+  claim @source != :wheel or @notch is not none
 
 pub fn Device.new() -> Device { Device {} }
 

@@ -84,11 +84,15 @@ pub fn Motion.along(self, direction: Direction) -> Offset {
 
 // The two as one motion, at the later time.
 pub fn Motion.followed_by(self, next: Motion) -> Motion {
+  require @size() + next.size() <= max_length
+
   Motion { time: next.time, x: @x + next.x, y: @y + next.y }
 }
 
 // The same motion, but going further in its own direction.
 pub fn Motion.longer_by(self, extra: Length) -> Motion {
+  require @size() + extra <= max_length
+
   match @direction() {
     :up => Motion { ..self, y: @y - extra }
     :down => Motion { ..self, y: @y + extra }

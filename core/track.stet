@@ -1,7 +1,7 @@
 // The running account of one gesture: how far it has gone, and how many steps that has earned.
 
 import ./device { Notch, Source, nearest_notches }
-import ./motion { Direction, Length, Motion, pixel, to_pixels }
+import ./motion { Direction, Length, Motion, max_length, pixel, to_pixels }
 
 // Going back this far, or off to one side, is deliberate. Less is a slip.
 pub const clear_change = 8 * pixel
@@ -43,11 +43,15 @@ pub type Track {
   pub readonly steps: Length = 0,
   is_momentum: Bool = false,
   momentum_distance: Length = 0,
+  // How far it has gone while its source was unknown.
+  unknown_distance: Length = 0,
   // How far the fingers have slipped back from the furthest point that they reached.
   pub readonly behind: Slip = 0,
   // How far its latest unbroken run of sideways events went, up to the most that matters.
   aside: Slip = 0,
 }
+  claim @steps <= @distance and @momentum_distance <= @distance and @unknown_distance <= @distance
+  claim @source == :smooth or @behind == 0
 
 pub fn Track.new(direction: Direction, cause: Cause, time: Duration) -> Track {
   Track { direction, cause, start: time, end: time }
@@ -65,14 +69,23 @@ pub fn Track.is_turned_by(self, motion: Motion) -> Bool {
 
 pub fn Track.is_locked(self) -> Bool { @distance >= lock_distance or @steps > 0 }
 
+// There has to be room for the motion, and only fingers may stray from the gesture's direction.
+pub spec fn Track.can_take(self, motion: Motion, source: Source) -> Bool {
+  @distance + motion.size() <= max_length
+    and (source == :smooth or (@source != :smooth and motion.direction() == @direction))
+}
+
 // A gesture never moves backward. A slip has to be made up before it moves on, so that trembling
 // fingers don't creep.
-pub fn Track.advance(edit self, motion: Motion, is_momentum: Bool) {
+fn Track.advance(edit self, motion: Motion, is_momentum: Bool) {
+  proved require @can_take(motion, @source)
+
   ahead = motion.along(@direction) - @behind
   @end = motion.time
   @distance += max(ahead, 0)
   @is_momentum = is_momentum
   if is_momentum { @momentum_distance += max(ahead, 0) }
+  if @source == :unknown { @unknown_distance += max(ahead, 0) }
 
   // Fingers that curve off to one side can drift back a long way without reversing. Only a slip's
   // worth of that is kept, or a reversal would begin with a jump.
@@ -87,13 +100,24 @@ pub fn Track.advance(edit self, motion: Motion, is_momentum: Bool) {
 // Takes a step for each notch. The event that gets a wheel recognized also makes up for the
 // gesture's earlier notches.
 pub fn Track.turn_wheel(edit self, motion: Motion, notch: Notch) {
-  if @source != :wheel { @steps = max(@steps, nearest_notches(@distance, notch)) }
+  proved require @can_take(motion, :wheel)
+
+  if @source != :wheel {
+    @steps = max(@steps, nearest_notches(@unknown_distance, notch))
+  }
+
   @source = :wheel
-  @steps += nearest_notches(motion.size(), notch)
   @advance(motion, false)
+  @steps += nearest_notches(motion.size(), notch)
 }
 
-pub fn Track.relabel(edit self, source: Source) { @source = source }
+// Moves on by a motion that isn't known to be a wheel's.
+pub fn Track.glide(edit self, motion: Motion, source: Source, is_fading: Bool) {
+  proved require @can_take(motion, source)
+
+  @source = source
+  @advance(motion, source == :smooth and is_fading)
+}
 
 // Takes the steps that the distance has earned.
 pub fn Track.count_distance(edit self, mode: Mode, step_size: StepSize) {

@@ -69,3 +69,7 @@ test "a nudge that divides the notch doesn't hide the wheel" {
 test "a swipe whose first frames are merged into nearly three notches turns one page" {
   expect known_wheel(120.0).vertical([359.0]).vertical(fade(158.0)).pages() == [3, 1]
 }
+
+test "one wheel's notch isn't counted again in a finer wheel's notches" {
+  expect known_wheel(120.0).vertical([120.0, 3.0, 3.0, 3.0, 3.0], 80ms).pages() == [3, 4]
+}

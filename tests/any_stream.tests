@@ -1,0 +1,89 @@
+// Rules that hold for every stream, tried on jumbles of wheels, swipes and noise.
+
+import wheelstream { Event, Gesture, Interpreter, Mode, Options }
+import ./streams { Stream, fade, flick, stream }
+
+type Count = Int where 1 <= it <= 6
+type Gap = instant | frame | notch | stall | rest
+
+table length(gap: Gap) -> Duration {
+  :instant => 0ms
+  :frame   => 16ms
+  :notch   => 80ms
+  :stall   => 400ms
+  :rest    => 3s
+}
+
+type Piece = swipe(Bool, u8) | wheel(i8, Count, Gap) | noise(i8, i8, Gap) | leap(i16, Gap)
+
+fn jumble(pieces: [Piece]) -> Stream {
+  var all = stream()
+  for piece in pieces {
+    all = match piece {
+      :swipe(true, last) => all.swipe(F64(last) + 1.0)
+      :swipe(false, last) => all.horizontal(flick).horizontal(fade(70.0, F64(last) + 1.0))
+      :wheel(notch, count, gap) => all.vertical(List.filled(count, F64(notch)), length(gap))
+      :noise(x, y, gap) => all.moves([(F64(x), F64(y))], length(gap))
+      :leap(y, gap) => all.vertical([F64(y)], length(gap))
+    }
+  }
+
+  all
+}
+
+test "a gesture's updates go one way, and add up to its totals" (pieces: List<Piece>, mode: Mode) {
+  var open: Gesture? = none
+  for update in jumble(pieces).updates(Options { mode }) {
+    if update.ended is not none {
+      expect update.ended == open
+      open = none
+    }
+
+    if update.gesture is some(gesture) {
+      expect gesture.direction == (open?.direction else gesture.direction)
+      expect gesture.steps == (open?.steps else 0) + update.steps
+      expect gesture.distance == (open?.distance else 0.0) + update.distance
+      expect update.steps * gesture.direction.sign >= 0
+      expect update.distance * F64(gesture.direction.sign) >= 0.0
+    } else {
+      expect open is none and update.steps == 0 and update.distance == 0.0
+    }
+
+    open = update.gesture
+  }
+}
+
+test "a smooth gesture's steps follow from its distance" (pieces: List<Piece>) {
+  // A swipe that begins with a known wheel's notch keeps that notch's step.
+  var notches = 0
+  for update in jumble(pieces).updates() {
+    if update.ended is not none { notches = 0 }
+    gesture = update.gesture else continue
+    if gesture.source == :wheel { notches = gesture.steps.abs() }
+    if gesture.source == :smooth {
+      expect notches <= 1
+      expect F64(gesture.steps.abs()) == max(F64(notches), (gesture.distance.abs() / 40.0).floor())
+    }
+  }
+}
+
+test "ticks and refused events don't change the gestures" (pieces: List<Piece>, mode: Mode) {
+  var interpreter = Interpreter.new(Options { mode }), gestures = List<Gesture>()
+  for event in jumble(pieces).events {
+    expect interpreter.push(Event { time: event.time + 1h, x: 5.0, y: F64.nan() }) fails :not_finite
+    if interpreter.tick(event.time) is some(ended) { gestures.push(ended) }
+    if interpreter.push(event).ended is some(ended) { gestures.push(ended) }
+  }
+
+  if interpreter.finish() is some(ended) { gestures.push(ended) }
+  expect gestures == jumble(pieces).gestures(Options { mode })
+}
+
+test "any event at all is either taken or refused" (events: List<Event>, options: Options) {
+  var interpreter = Interpreter.new(options) catch _ { Interpreter.new() }
+  for event in events {
+    before = interpreter.gesture()
+    after = interpreter.push(event).gesture catch _ { before }
+    expect interpreter.gesture() == after
+  }
+}
