@@ -59,13 +59,17 @@ pub data Update {
 }
 
 pub type Interpreter {
-  mode: Mode,
-  step_size: StepSize,
-  pause: Duration,
-  device: Device,
+  internal readonly mode: Mode,
+  internal readonly step_size: StepSize,
+  internal readonly pause: Duration,
+  internal readonly device: Device,
   state: State = :idle,
 }
   claim if @state is :active(active) { active.track.source == @device.source }
+  // Only a wheel can turn more than one page in a gesture.
+  claim if @state is :active(active) and @mode == :paging {
+    active.track.source == :wheel or active.track.steps <= 1
+  }
 
 type State =
   | idle
@@ -78,12 +82,8 @@ type Drift = Motion where it.size() < dead_zone
 // A gesture that's under way, and its latest event.
 data Active { track: Track, pace: Pace, last: Motion }
 
-fn Active.new(cause: Cause, first: Motion, gap: Duration) -> Active {
-  Active {
-    track: Track.new(first.direction(), cause, first.time),
-    pace: Pace.new(first, gap),
-    last: first,
-  }
+fn Active.new(direction: Direction, cause: Cause, first: Motion, gap: Duration) -> Active {
+  Active { track: Track.new(direction, cause, first.time), pace: Pace.new(first, gap), last: first }
 }
 
 export fn Interpreter.new(options: Options = Options {}) -> Interpreter fails BadOptions {
@@ -95,6 +95,10 @@ export fn Interpreter.new(options: Options = Options {}) -> Interpreter fails Ba
 
 // Takes the next event of the stream. One that's refused changes nothing.
 export fn Interpreter.push(edit self, event: Event) -> Update fails BadEvent {
+  claim if fails { identical(self, old self) }
+  claim if succeeds { identical(result.gesture, @gesture()) }
+  claim @mode == old @mode and @step_size == old @step_size and @pause == old @pause
+
   next = Motion.from_event(event)
   if @last_moved() is some(time) and next.time < time { fail :out_of_order }
   if next.size() > @room_at(next.time) { fail :too_far }
@@ -124,9 +128,7 @@ export fn Interpreter.finish(edit self) -> Gesture? {
 }
 
 // The gesture that's under way.
-export fn Interpreter.gesture(self) -> Gesture? {
-  if @state is :active(active) { active.track.gesture() } else { none }
-}
+export fn Interpreter.gesture(self) -> Gesture? { @current_track()?.gesture() }
 
 // The notch size in pixels of the wheel that's been recognized.
 export fn Interpreter.notch_size(self) -> F64? { to_pixels(try @device.notch) }
@@ -141,6 +143,10 @@ export fn interpret(events: [Event], options: Options = Options {}) -> List<Gest
 
   if interpreter.finish() is some(ended) { gestures.push(ended) }
   gestures
+}
+
+internal fn Interpreter.current_track(self) -> Track? {
+  if @state is :active(active) { active.track } else { none }
 }
 
 fn Interpreter.last_moved(self) -> Duration? {
@@ -180,11 +186,11 @@ fn Interpreter.follow(edit self, next: Motion) -> Update {
   match @state {
     :idle => {
       sender.observe(next, 0s, :at_rest)
-      @begin(next, sender)
+      @begin(next, next, sender)
     }
     :drifting(drift) => {
       sender.observe(next, next.time - drift.time, :interrupted)
-      @begin(if sender.source == :wheel { next } else { drift.followed_by(next) }, sender)
+      @begin(if sender.source == :wheel { next } else { drift.followed_by(next) }, next, sender)
     }
     :active(active) => {
       gap = next.time - active.last.time
@@ -198,9 +204,9 @@ fn Interpreter.follow(edit self, next: Motion) -> Update {
 }
 
 // Begins the first gesture after a pause, once the movement has left the dead zone.
-fn Interpreter.begin(edit self, total: Motion, sender: Device) -> Update {
+fn Interpreter.begin(edit self, total: Motion, next: Motion, sender: Device) -> Update {
   if total.size() >= dead_zone {
-    return @advance(Active.new(:pause, total, frame), total, sender)
+    return @advance(Active.new(total.direction(), :pause, next, frame), total, sender)
   }
 
   @device = sender
@@ -211,13 +217,14 @@ fn Interpreter.begin(edit self, total: Motion, sender: Device) -> Update {
 fn Interpreter.carry_on(edit self, active: Active, next: Motion, sender: Device) -> Update {
   proved require active.track.distance + next.size() <= max_length - clear_change
   proved require active.track.source != :smooth or sender.source != :unknown
+  proved require @mode == :scrolling or active.track.source == :wheel or active.track.steps <= 1
 
   gap = next.time - active.last.time
   if active.boundary(next, gap, sender.source) is some(cause) {
     // The slip that led up to the fingers' reversal was the new gesture's beginning.
     has_slipped = cause == :reversal and sender.source == :smooth
     first = if has_slipped { next.longer_by(active.track.behind) } else { next }
-    update = @advance(Active.new(cause, next, gap), first, sender)
+    update = @advance(Active.new(next.direction(), cause, next, gap), first, sender)
     return Update { ..update, ended: active.track.gesture() }
   }
 
@@ -255,6 +262,7 @@ fn Active.boundary(self, next: Motion, gap: Duration, source: Source) -> Cause? 
 // Moves a gesture on, and makes it the one that's under way.
 fn Interpreter.advance(edit self, active: Active, next: Motion, sender: Device) -> Update {
   proved require active.track.can_take(next, sender.source)
+  proved require @mode == :scrolling or sender.source == :wheel or active.track.steps <= 1
 
   before = active.track
   var after = before
@@ -277,4 +285,16 @@ fn Interpreter.advance(edit self, active: Active, next: Motion, sender: Device) 
     steps: sign * (after.steps - before.steps),
     gesture: after.gesture(),
   }
+}
+
+// For the laws in proved.stet: the gesture under way goes this way, as did its latest motion.
+internal spec fn Interpreter.is_following(self, last: Motion) -> Bool {
+  @state is :active(active)
+    and active.last == last
+    and active.pace.is_settled_at(last)
+    and active.track.direction == last.direction()
+}
+
+internal spec fn Interpreter.has_never_slowed(self) -> Bool {
+  @state is :active(active) and active.pace.has_never_slowed()
 }

@@ -35,7 +35,12 @@ fn scale_of(size: Length) -> Scale {
   if size < 90 * pixel { :medium } else { :large }
 }
 
-pub fn nearest_notches(size: Length, notch: Notch) -> Length { (size + notch / 2) / notch }
+pub fn nearest_notches(size: Length, notch: Notch) -> Length {
+  claim if size % notch == 0 { result == size / notch and result * notch == size }
+  claim if size == notch { result == 1 }
+
+  (size + notch / 2) / notch
+}
 
 fn is_whole_notches(size: Length, notch: Notch) -> Bool {
   count = nearest_notches(size, notch)
@@ -89,6 +94,8 @@ pub type Device {
   run: Count = 0,
 }
   claim @source != :wheel or @notch is not none
+  claim if @source == :smooth and @notch is some(notch) { scale_of(notch).is_distinct }
+  claim if @source == :smooth and @guess is some(guess) { scale_of(guess.notch).is_distinct }
 
 pub fn Device.new() -> Device { Device {} }
 
@@ -157,7 +164,7 @@ fn Device.next_guess(self, next: Motion, gap: Duration, context: Context) -> Gue
   may_start = match context {
     :at_rest => true
     :interrupted => @source == :wheel or scale_of(size).is_distinct
-    :moving => @source == :wheel or @notch == size
+    :moving => @source == :wheel or (@source == :smooth and @notch == size)
   }
 
   if may_start { Guess.starting_at(size) } else { none }
@@ -172,4 +179,17 @@ fn Device.coarser_guess(self, size: Length, context: Context) -> Guess? {
   }
 
   if context == :at_rest { Guess.starting_at(size) } else { none }
+}
+
+// The rest is for the laws in proved.stet.
+
+// Nothing but the latest motion, at most, is suspected of being a notch.
+pub spec fn Device.suspects_only(self, last: Motion) -> Bool {
+  (@guess?.notch else last.size()) == last.size()
+}
+
+pub spec fn Device.suspects_no_wheel(self) -> Bool { @notch is none and @guess is none }
+
+pub spec fn Device.suspects_nothing_over(self, size: Int) -> Bool {
+  (@guess?.notch else size) <= size
 }

@@ -134,6 +134,8 @@ pub fn Pace.is_resumed_by(self, next: Motion, gap: Duration) -> Bool {
 }
 
 pub fn Pace.observe(edit self, next: Motion, gap: Duration) {
+  claim if (old self).has_never_slowed() and next.size() >= old @last.size { @has_never_slowed() }
+
   level = Level.new(next, gap)
   at_least = lower(@last, level)
   at_most = higher(@last, level)
@@ -164,4 +166,21 @@ pub fn Pace.observe(edit self, next: Motion, gap: Duration) {
   } else if has_landed or @fade is not none {
     @trough = slowest
   }
+}
+
+// The rest is for the laws in proved.stet.
+
+// This was the latest motion, and it's no larger than the trough, so no push is under way.
+pub spec fn Pace.is_settled_at(self, last: Motion) -> Bool {
+  @last.size == last.size() and (@trough?.size else @last.size) >= @last.size
+}
+
+pub spec fn Pace.has_never_slowed(self) -> Bool {
+  @trough is none
+    and @fade is none
+    and @last.size > 0
+    and @descent.falls == 0
+    and @descent.peak.size == @descent.floor.size
+    and @descent.floor.size <= @last.size
+    and (@descent.floor.size > 0 or @descent.floor.speed == 0)
 }

@@ -73,3 +73,7 @@ test "a swipe whose first frames are merged into nearly three notches turns one 
 test "one wheel's notch isn't counted again in a finer wheel's notches" {
   expect known_wheel(120.0).vertical([120.0, 3.0, 3.0, 3.0, 3.0], 80ms).pages() == [3, 4]
 }
+
+test "a swipe that speeds up to exactly a known notch isn't the wheel" {
+  expect known_wheel(120.0).vertical([20.0, 120.0, 120.0]).vertical(fade(120.0)).pages() == [3, 1]
+}
