@@ -79,6 +79,7 @@ pub fn a_swipe_turns_one_page(edit interpreter: Interpreter, first: Event, rest:
   var pages = interpreter.current_track()?.steps else return false
 
   for event in rest {
+    // At no point does the swipe look like a wheel, or like the start of a push.
     invariant is_in_swipe(interpreter, last, has_peaked, may_repeat)
     invariant interpreter.mode == :paging and interpreter.current_track()?.steps == pages
 
