@@ -1,5 +1,11 @@
 # Notes
 
+## Open questions
+- **What unit are the amounts in?** The spec doesn't say, so they're pixels unless an event says lines. A stream of 1s or 2s in pixels is a creeping finger and never a wheel, since the other guess would turn a page for each pixel.
+- **Which rule wins when a swipe looks exactly like a wheel?** The wheel's does. A swipe whose first event is exactly three known notches takes three steps, and one more for the rest of it.
+- **Is a finger that slows down and speeds up again a new push?** It is, if it slowed for as long as a fade takes, since the events are the same.
+- **What's a notch on a wheel that the system accelerates or subdivides?** Amounts that aren't multiples of one size are smooth. Equal fractions of a physical notch each count as a notch.
+
 ## Rules that must always hold
 1. In paging mode, one swipe and its steadily fading tail never turn more than one page.
 2. Once my wheel is recognized, each notch is exactly one step.
@@ -7,3 +13,18 @@
 4. A fresh swipe counts, even while the last one is still fading.
 5. A gesture keeps to one axis and one direction, and its updates add up to its totals.
 6. An event that is refused changes nothing, and no event crashes my program.
+
+## Other rules that a user would notice
+- A gesture begins once the movement adds up to 3 pixels. Less than that between two pauses is dropped.
+- A gesture's leftover fraction of a step is discarded however it ends.
+- A reversal is clear at 8 pixels, or at one notch. A smaller slip moves nothing, and is made up before the gesture moves on.
+- The axis is the larger amount's, and a tie is vertical. It's locked after 16 pixels or a step. After that, only a push, a notch, or a swipe across the momentum changes it, and each begins a new gesture.
+- A wheel is recognized at its third equal amount, with nothing on the other axis. Until then, notches under 30 pixels have to be 45 ms apart, and those under 90 pixels 25 ms apart.
+- While the source is unknown, an event takes at most one step. The event that gets a wheel recognized also takes the steps that its gesture's earlier notches missed.
+- A notch of 30 pixels or more may be off by a pixel, and is remembered while a touchpad is used. A smaller one has to be recognized again.
+- Multiples of a notch under 10 pixels only count as notches from the third event after a pause.
+- A new notch size is learned as the first was. If it's a multiple of the old one, that takes three gestures.
+- Momentum is labeled after about 60 ms of clear fading, so its first frames count as the fingers'. The label comes off if the pace holds for 300 ms.
+- A push is two events in a row that are half as large and fast again as the slowest since the fade, or since the fingers lifted. Under 8 pixels it takes two and a half times. The new gesture begins at the second.
+- Movement that stops at speed, other than a wheel's, can carry on up to a second later if the next event looks like the rest of it. `tick` waits that long to end it.
+- An event with no movement only acts as a `tick`.
