@@ -51,7 +51,7 @@ A Gesture has a `direction`, a `source` (`wheel`, `smooth` or still `unknown`), 
 
 ## What's proved
 - In paging mode, a gesture that isn't labeled as a wheel's never has more than one step.
-- In paging mode, a swipe whose amounts rise and then fall, in one direction and with no pause, stays one gesture and turns at most one page, whatever came before it. That's for a swipe that doesn't imitate a wheel: it's labeled smooth at once, or starts with at most 25 pixels that aren't a known notch and goes on in under 45 ms. It also mustn't repeat an amount of 30 pixels or more, unless it started that gently and no wheel is known.
+- In paging mode, a swipe whose amounts rise and then fall, in one direction and with no pause, stays one gesture and turns at most one page, whatever came before it. That's for a swipe that doesn't imitate a wheel: its gesture's first event is labeled smooth, or else is labeled unknown, has at most 25 pixels and is followed in under 45 ms. It also mustn't repeat an amount of 30 pixels or more, unless it started that gently and no wheel is known.
 - While a recognized wheel is the device in use, an event of exactly one notch is exactly one step, at any speed and in any direction. For notches of 10 pixels or more, an exact multiple is as many steps, unless it has just been learned as the new notch size.
 - An event that goes 8 pixels the other way begins a new gesture. That has the event's distance and at most 8 pixels more, and unless it's a wheel's, no step that this distance doesn't earn.
 - A gesture keeps its direction, and its updates' steps go that way and add up to its total.
