@@ -92,6 +92,8 @@ fn Descent.is_fade(self, now: Duration) -> Bool {
 
 pub type Pace {
   last: Level,
+  // The shortest gap so far, which is about one of the device's frames.
+  shortest_gap: Duration? = none,
   descent: Descent,
   // The axis that the momentum goes along, while there is any.
   pub readonly fade: Axis? = none,
@@ -133,6 +135,11 @@ pub fn Pace.is_resumed_by(self, next: Motion, gap: Duration) -> Bool {
   is_next_frame or (is_merged and not level.surges_over(@last))
 }
 
+// Whether this gap is too short for a frame to have been missed.
+fn Pace.is_one_frame(self, gap: Duration) -> Bool {
+  @shortest_gap is some(shortest) and gap < shortest * 2
+}
+
 pub fn Pace.observe(edit self, next: Motion, gap: Duration) {
   claim if (old self).has_never_slowed() and next.size() >= old @last.size { @has_never_slowed() }
 
@@ -142,10 +149,13 @@ pub fn Pace.observe(edit self, next: Motion, gap: Duration) {
 
   // Fingers that land stop the movement for a moment. If it then starts small, that one event needs
   // no second one to back it up.
-  has_landed =
-    gap >= shortest_landing and level.speed * 4 <= @last.speed and level.size < @last.size
+  has_landed = gap >= shortest_landing
+    and not @is_one_frame(gap)
+    and level.speed * 4 <= @last.speed
+    and level.size < @last.size
   slowest = if has_landed and @last.reaches(300, level) { level } else { at_most }
   @last = level
+  @shortest_gap = min(gap, @shortest_gap else gap)
   @descent.extend(at_most, next.time)
 
   if @fade is not none {

@@ -65,3 +65,8 @@ test "merged first frames aren't a peak to fade from" {
   start = stream().vertical([127.0, 60.0, 89.0, 79.0, 78.0, 29.0, 43.0])
   expect start.vertical(fade(87.0)).pages() == [1]
 }
+
+test "at 30 events a second, one late frame as the fingers lift isn't a landing" {
+  lift = stream().vertical([65.0, 181.0, 164.0], 33ms).vertical([47.0], 41ms)
+  expect lift.vertical(fade(220.0), 33ms).pages() == [1]
+}

@@ -7,6 +7,21 @@ import ./streams { Stream, stream }
 
 fn between(edit rng: random.Rng, low: F64, high: F64) -> F64 { low + (high - low) * rng.float() }
 
+fn pick(edit rng: random.Rng, choices: [F64]) -> F64 { choices[rng.below(choices.size)] }
+
+// What a run's touchpad is drawn from. The defaults are the commonest hardware.
+data Conditions {
+  frame_rates: List<F64> = [60.0, 90.0, 120.0, 144.0],
+  decay_ms: (F64, F64) = (150.0, 500.0),
+  busy_shares: List<F64> = [0.0, 0.1, 0.4],
+}
+
+const usual = Conditions {}
+
+// A browser that's saving power. It has already missed every other frame, so it misses few more.
+const low_rate = Conditions { frame_rates: [30.0], busy_shares: [0.0, 0.1] }
+const high_rate = Conditions { frame_rates: [240.0, 360.0] }
+
 data Touchpad {
   rng: random.Rng,
   frame_ms: F64,
@@ -20,12 +35,12 @@ data Touchpad {
   sent: Stream,
 }
 
-fn Touchpad.new(seed: Int, before: Stream) -> Touchpad {
+fn Touchpad.new(seed: Int, conditions: Conditions, before: Stream) -> Touchpad {
   var rng = random.new(seed)
-  frame_ms = 1000.0 / [60.0, 90.0, 120.0, 144.0][rng.below(4)]
+  frame_ms = 1000.0 / pick(edit rng, conditions.frame_rates)
   is_whole_pixels = rng.chance(0.5)
-  decay_ms = between(edit rng, 150.0, 500.0)
-  busy_share = [0.0, 0.1, 0.4][rng.below(3)]
+  decay_ms = between(edit rng, conditions.decay_ms.0, conditions.decay_ms.1)
+  busy_share = pick(edit rng, conditions.busy_shares)
   Touchpad {
     rng,
     frame_ms,
@@ -89,10 +104,10 @@ fn history(seed: Int) -> Stream {
 }
 
 // The seeds of the runs in which the touchpad didn't turn exactly these pages.
-fn misread(pages: [Int], use: fn(edit Touchpad)) -> List<Int> {
+fn misread(conditions: Conditions, pages: [Int], use: fn(edit Touchpad)) -> List<Int> {
   var seeds = List<Int>()
   for seed in 0..runs {
-    var touchpad = Touchpad.new(seed, history(seed))
+    var touchpad = Touchpad.new(seed, conditions, history(seed))
     use(edit touchpad)
     if touchpad.sent.pages().filter(turned => turned != 0) != history(seed).pages() + pages {
       seeds.push(seed)
@@ -103,7 +118,8 @@ fn misread(pages: [Int], use: fn(edit Touchpad)) -> List<Int> {
 }
 
 test "one swipe turns one page" {
-  expect misread([1], (edit touchpad) => touchpad.swipe(1.0, F64.infinity())) == []
+  conditions = each(usual, low_rate, high_rate)
+  expect misread(conditions, [1], (edit touchpad) => touchpad.swipe(1.0, F64.infinity())) == []
 }
 
 fn Touchpad.swipe_twice(edit self, second_sign: F64) {
@@ -117,9 +133,10 @@ test "a second swipe during the fade turns a second page" {
   // In these two, a busy program merged the second swipe's slow start into one event, and the rest
   // is hardly faster than the tail was. A tail with one late event looks the same.
   hidden = [131, 1161]
-  expect misread([1, 1], (edit touchpad) => touchpad.swipe_twice(1.0)) == hidden
+  expect misread(usual, [1, 1], (edit touchpad) => touchpad.swipe_twice(1.0)) == hidden
 }
 
 test "a swipe back during the fade turns the page back" {
-  expect misread([1, -1], (edit touchpad) => touchpad.swipe_twice(-1.0)) == []
+  conditions = each(usual, low_rate, high_rate)
+  expect misread(conditions, [1, -1], (edit touchpad) => touchpad.swipe_twice(-1.0)) == []
 }
