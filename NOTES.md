@@ -27,5 +27,5 @@
 - Momentum is labeled after about 60 ms of clear fading, so its first frames count as the fingers'. The label comes off if the pace holds for 300 ms.
 - A push is two events in a row that are half as large and fast again as the slowest since the fade, or since the fingers lifted. Under 8 pixels it takes two and a half times. The new gesture begins at the second.
 - Fingers have landed again if the movement stops for 40 ms and two frames, and comes back smaller and at a quarter of its speed.
-- Movement that stops at speed, other than a wheel's, can carry on up to a second later if the next event looks like the rest of it. `tick` waits that long to end it.
+- Movement that stops at speed, other than a wheel's, can carry on up to a second later if the next event looks like the rest of it. So can a fade that's slow enough to have a few dozen pixels left. `tick` waits that long to end either.
 - An event with no movement only acts as a `tick`.

@@ -22,6 +22,10 @@ const shortest_landing = 40ms
 // Momentum that's slower than this, each millisecond, has only a few dozen pixels left in it.
 const resting_speed = pixel / 10
 
+// A long fade has more. What's left of a fade is about a third of what its present speed would
+// cover in the time that it has lasted, so it isn't at rest while that's as far as this.
+const long_reach = 100 * pixel
+
 // The first event has no gap before it, and is taken to cover one frame.
 pub const frame = 16ms
 
@@ -100,6 +104,8 @@ pub type Pace {
   // The slowest pace since the gesture faded or the fingers lifted. Until then, speeding up is part
   // of the same swipe.
   trough: Level? = none,
+  // How long there has been a trough.
+  coasted: Duration = 0s,
 }
 
 pub fn Pace.new(first: Motion, gap: Duration) -> Pace {
@@ -122,7 +128,9 @@ pub fn Pace.is_interrupted_by(self, next: Motion, gap: Duration) -> Bool {
   @fade is not none and next.size() >= 3 * @last.size and Level.new(next, gap).surges_over(@last)
 }
 
-pub fn Pace.is_moving(self) -> Bool { @last.speed >= resting_speed }
+pub fn Pace.is_moving(self) -> Bool {
+  @last.speed >= min(resting_speed, long_reach / max(@coasted.ms(), 1))
+}
 
 // Whether an event after a long silence is the same movement, held up by a busy program. A new
 // swipe starts from rest, so it's much smaller than either the missed frames or the momentum.
@@ -173,6 +181,7 @@ pub fn Pace.observe(edit self, next: Motion, gap: Duration) {
 
   if @trough is some(trough) {
     @trough = lower(trough, slowest)
+    @coasted += gap
   } else if has_landed or @fade is not none {
     @trough = slowest
   }

@@ -29,3 +29,17 @@ test "a tick waits a second for a swipe that stopped at speed" {
   expect interpreter.tick(swipe.now + 1s) is none
   expect interpreter.tick(swipe.now + 1001ms) is not none
 }
+
+test "a stall late in a long fade doesn't let the rest of it turn a page" {
+  // This tail loses 1% each frame, so at 1.5 pixels a frame it still has 150 to go.
+  tail = List.filled_by(500, n => 70.0 * F64.powi(0.99, n))
+  stalled = stream().vertical(flick).vertical(tail[..385]).vertical([tail[385..400].sum()], 240ms)
+  expect stalled.vertical(tail[400..]).pages() == [1]
+}
+
+test "a tick doesn't wait for a usual tail that has died away" {
+  var interpreter = Interpreter.new()
+  swipe = stream().swipe()
+  for event in swipe.events { _ = interpreter.push(event) }
+  expect interpreter.tick(swipe.now + 201ms) is not none
+}

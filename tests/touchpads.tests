@@ -21,6 +21,7 @@ const usual = Conditions {}
 // A browser that's saving power. It has already missed every other frame, so it misses few more.
 const low_rate = Conditions { frame_rates: [30.0], busy_shares: [0.0, 0.1] }
 const high_rate = Conditions { frame_rates: [240.0, 360.0] }
+const long_fade = Conditions { decay_ms: (500.0, 2000.0) }
 
 data Touchpad {
   rng: random.Rng,
@@ -118,7 +119,7 @@ fn misread(conditions: Conditions, pages: [Int], use: fn(edit Touchpad)) -> List
 }
 
 test "one swipe turns one page" {
-  conditions = each(usual, low_rate, high_rate)
+  conditions = each(usual, low_rate, high_rate, long_fade)
   expect misread(conditions, [1], (edit touchpad) => touchpad.swipe(1.0, F64.infinity())) == []
 }
 
@@ -137,6 +138,6 @@ test "a second swipe during the fade turns a second page" {
 }
 
 test "a swipe back during the fade turns the page back" {
-  conditions = each(usual, low_rate, high_rate)
+  conditions = each(usual, low_rate, high_rate, long_fade)
   expect misread(conditions, [1, -1], (edit touchpad) => touchpad.swipe_twice(-1.0)) == []
 }
