@@ -143,10 +143,8 @@ pub fn Pace.is_resumed_by(self, next: Motion, gap: Duration) -> Bool {
   is_next_frame or (is_merged and not level.surges_over(@last))
 }
 
-// Whether this gap is too short for a frame to have been missed.
-fn Pace.is_one_frame(self, gap: Duration) -> Bool {
-  @shortest_gap is some(shortest) and gap < shortest * 2
-}
+// Whether this gap is too short for a frame to have been missed, as far as is known.
+fn Pace.is_one_frame(self, gap: Duration) -> Bool { gap < (@shortest_gap else gap) * 2 }
 
 pub fn Pace.observe(edit self, next: Motion, gap: Duration) {
   claim if (old self).has_never_slowed() and next.size() >= old @last.size { @has_never_slowed() }
@@ -162,6 +160,12 @@ pub fn Pace.observe(edit self, next: Motion, gap: Duration) {
     and level.speed * 4 <= @last.speed
     and level.size < @last.size
   slowest = if has_landed and @last.reaches(300, level) { level } else { at_most }
+
+  // Momentum never rises. If a single frame does, then the falls before it were unsteady fingers'.
+  is_wobble = @is_one_frame(gap)
+    and level.reaches(115, @descent.floor)
+    and level.size > @descent.floor.size + pixel
+
   @last = level
   @shortest_gap = min(gap, @shortest_gap else gap)
   @descent.extend(at_most, next.time)
@@ -175,6 +179,8 @@ pub fn Pace.observe(edit self, next: Motion, gap: Duration) {
     }
   } else if at_least.reaches(115, @descent.floor) {
     @descent = Descent.new(at_least, next.time)
+  } else if is_wobble {
+    @descent.falls = 0
   } else if @descent.is_fade(next.time) and not level.reaches(115, @descent.floor) {
     @fade = next.direction().axis
   }

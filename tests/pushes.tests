@@ -70,3 +70,8 @@ test "at 30 events a second, one late frame as the fingers lift isn't a landing"
   lift = stream().vertical([65.0, 181.0, 164.0], 33ms).vertical([47.0], 41ms)
   expect lift.vertical(fade(220.0), 33ms).pages() == [1]
 }
+
+test "unsteady fingers that start at speed haven't faded, though their slowest frames fall" {
+  fingers = [134.0, 140.0, 135.0, 112.0, 109.0, 106.0, 103.0, 145.0, 97.0, 90.0, 87.0]
+  expect stream().vertical(fingers).vertical(fade(177.0)).pages() == [1]
+}

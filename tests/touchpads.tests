@@ -14,6 +14,10 @@ data Conditions {
   frame_rates: List<F64> = [60.0, 90.0, 120.0, 144.0],
   decay_ms: (F64, F64) = (150.0, 500.0),
   busy_shares: List<F64> = [0.0, 0.1, 0.4],
+  // The share of their top speed that the fingers may already have when they're first reported.
+  head_start: F64 = 0.0,
+  unsteadiness: F64 = 0.25,
+  notches: List<F64> = [4.000244, 100.0, 120.0],
 }
 
 const usual = Conditions {}
@@ -23,6 +27,12 @@ const low_rate = Conditions { frame_rates: [30.0], busy_shares: [0.0, 0.1] }
 const high_rate = Conditions { frame_rates: [240.0, 360.0] }
 const long_fade = Conditions { decay_ms: (500.0, 2000.0) }
 
+// Fingers that are already moving when they're first reported. Those at nearly full speed are
+// steadier, since if they wander downward for as long as a fade takes, they send a fade's events.
+const abrupt = Conditions { frame_rates: rates_to_240, head_start: 0.5, notches: [] }
+const flying = Conditions { ..abrupt, head_start: 1.0, unsteadiness: 0.05 }
+const rates_to_240: List<F64> = [60.0, 90.0, 120.0, 144.0, 240.0]
+
 data Touchpad {
   rng: random.Rng,
   frame_ms: F64,
@@ -31,6 +41,8 @@ data Touchpad {
   decay_ms: F64,
   // How often the program misses a frame, which is then merged into the next.
   busy_share: F64,
+  head_start: F64,
+  unsteadiness: F64,
   now_ms: F64,
   unsent: (F64, F64) = (0.0, 0.0),
   sent: Stream,
@@ -48,6 +60,8 @@ fn Touchpad.new(seed: Int, conditions: Conditions, before: Stream) -> Touchpad {
     is_whole_pixels,
     decay_ms,
     busy_share,
+    head_start: conditions.head_start,
+    unsteadiness: conditions.unsteadiness,
     now_ms: F64(before.now.ms()),
     sent: before,
   }
@@ -73,11 +87,13 @@ fn Touchpad.swipe(edit self, sign: F64, coast_ms: F64) {
   top_speed = sign * between(edit @rng, 1.0, 8.0)
   push_ms = between(edit @rng, 70.0, 200.0)
   slope = if @rng.chance(0.5) { 0.0 } else { between(edit @rng, -0.4, 0.4) }
+  start = if @head_start > 0.0 { between(edit @rng, 0.0, @head_start) } else { 0.0 }
   landed = @now_ms
   while @now_ms - landed < push_ms {
     progress = min((@now_ms - landed + @frame_ms) / push_ms, 1.0)
-    unsteadiness = between(edit @rng, 0.75, 1.25)
-    @frame(top_speed * progress * progress * (3.0 - 2.0 * progress) * unsteadiness, slope)
+    wobble = between(edit @rng, 1.0 - @unsteadiness, 1.0 + @unsteadiness)
+    share = start + (1.0 - start) * progress * progress * (3.0 - 2.0 * progress)
+    @frame(top_speed * share * wobble, slope)
   }
 
   // They may drag for a frame or two as they lift.
@@ -99,18 +115,20 @@ fn Touchpad.swipe(edit self, sign: F64, coast_ms: F64) {
 const runs = 2000
 
 // Half of the users have a wheel as well, and have just used it.
-fn history(seed: Int) -> Stream {
-  if seed % 2 == 0 { return stream() }
-  stream().vertical([[4.000244, 100.0, 120.0][seed % 3]; 3], 80ms).wait(2s)
+fn history(conditions: Conditions, seed: Int) -> Stream {
+  if seed % 2 == 0 or conditions.notches.is_empty() { return stream() }
+  notch = conditions.notches[seed % conditions.notches.size]
+  stream().vertical([notch; 3], 80ms).wait(2s)
 }
 
 // The seeds of the runs in which the touchpad didn't turn exactly these pages.
 fn misread(conditions: Conditions, pages: [Int], use: fn(edit Touchpad)) -> List<Int> {
   var seeds = List<Int>()
   for seed in 0..runs {
-    var touchpad = Touchpad.new(seed, conditions, history(seed))
+    before = history(conditions, seed)
+    var touchpad = Touchpad.new(seed, conditions, before)
     use(edit touchpad)
-    if touchpad.sent.pages().filter(turned => turned != 0) != history(seed).pages() + pages {
+    if touchpad.sent.pages().filter(turned => turned != 0) != before.pages() + pages {
       seeds.push(seed)
     }
   }
@@ -119,7 +137,7 @@ fn misread(conditions: Conditions, pages: [Int], use: fn(edit Touchpad)) -> List
 }
 
 test "one swipe turns one page" {
-  conditions = each(usual, low_rate, high_rate, long_fade)
+  conditions = each(usual, low_rate, high_rate, long_fade, abrupt, flying)
   expect misread(conditions, [1], (edit touchpad) => touchpad.swipe(1.0, F64.infinity())) == []
 }
 
@@ -138,6 +156,6 @@ test "a second swipe during the fade turns a second page" {
 }
 
 test "a swipe back during the fade turns the page back" {
-  conditions = each(usual, low_rate, high_rate, long_fade)
+  conditions = each(usual, low_rate, high_rate, long_fade, abrupt, flying)
   expect misread(conditions, [1, -1], (edit touchpad) => touchpad.swipe_twice(-1.0)) == []
 }
