@@ -5,7 +5,7 @@ pub module
 
 must not panic
 
-import ./core/device { Device }
+import ./core/device { Device, continuing }
 import ./core/motion { Length, Motion, from_pixels, max_length, pixel, to_pixels }
 import ./core/pace { Pace, frame }
 import ./core/track { StepSize, Track, clear_change }
@@ -197,7 +197,7 @@ fn Interpreter.follow(edit self, next: Motion) -> Update {
       is_break = gap > @pause
         or next.direction() != active.last.direction()
         or active.pace.is_interrupted_by(next, gap)
-      sender.observe(next, gap, if is_break { :interrupted } else { :moving })
+      sender.observe(next, gap, if is_break { :interrupted } else { continuing(active.last, next) })
       @carry_on(active, next, sender)
     }
   }

@@ -9,7 +9,14 @@ import ./motion { Length, Motion, pixel }
 pub type Source = unknown | wheel | smooth
 
 // What came before an event: a pause, movement that it breaks with, or movement that it continues.
-pub type Context = at_rest | interrupted | moving
+// It's easing if it continues as a slow fade would, a frame later and at nearly the same size.
+pub type Context = at_rest | interrupted | moving | easing
+
+// The context of a motion that doesn't break with the one before it.
+pub fn continuing(last: Motion, next: Motion) -> Context {
+  is_easing = next.time - last.time < 45ms and (next.size() - last.size()).abs() <= 3 * pixel
+  if is_easing { :easing } else { :moving }
+}
 
 // A finger that creeps sends the same one or two pixels again and again, at any rhythm.
 const smallest_notch = 3 * pixel
@@ -165,6 +172,7 @@ fn Device.next_guess(self, next: Motion, gap: Duration, context: Context) -> Gue
     :at_rest => true
     :interrupted => @source == :wheel or scale_of(size).is_distinct
     :moving => @source == :wheel or (@source == :smooth and @notch == size)
+    :easing => @source == :wheel
   }
 
   if may_start { Guess.starting_at(size) } else { none }

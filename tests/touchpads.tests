@@ -159,3 +159,26 @@ test "a swipe back during the fade turns the page back" {
   conditions = each(usual, low_rate, high_rate, long_fade, abrupt, flying)
   expect misread(conditions, [1, -1], (edit touchpad) => touchpad.swipe_twice(-1.0)) == []
 }
+
+// Whether a swipe's first event is one that this wheel could have sent. The wheel's rule then wins.
+fn opens_like_wheel(swipe: [Event], notch: F64) -> Bool {
+  first = swipe.first_where(event => event.x != 0.0 or event.y != 0.0) else return false
+  count = (first.y / notch).round()
+  rounding = if notch >= 30.0 { min(count, 4.0) } else { 0.0 }
+  first.x == 0.0 and count >= 1.0 and (first.y - count * notch).abs() <= rounding + 0.001
+}
+
+test "a swipe turns one page after a wheel of any notch from 10 to 99 pixels" {
+  conditions = each(usual, low_rate, high_rate, long_fade, abrupt, flying)
+  var tried = 0
+  for seed in 0..runs {
+    notch = F64(10 + seed % 90)
+    var touchpad = Touchpad.new(seed, conditions, stream().vertical([notch; 3], 80ms).wait(2s))
+    touchpad.swipe(1.0, F64.infinity())
+    if opens_like_wheel(touchpad.sent.events[3..], notch) { continue }
+    expect (seed, touchpad.sent.pages().filter(turned => turned != 0)) == (seed, [3, 1])
+    tried += 1
+  }
+
+  expect tried > runs * 9 / 10
+}

@@ -1,0 +1,32 @@
+// Swipes without noise, whose tails fade so slowly that whole pixels repeat.
+
+import ./streams { Stream, flick, stream }
+
+type Notch = Int where 3 <= it <= 240
+type FrameMs = Int where 1 <= it <= 44
+
+// How many thousandths of its speed the tail loses each frame.
+type Loss = Int where 1 <= it <= 50
+
+fn known_wheel(notch: Notch) -> Stream { stream().vertical([F64(notch); 3], 80ms).wait(2s) }
+
+// A tail from 250 pixels, which passes through every notch.
+fn tail(loss: Loss) -> List<F64> {
+  var amounts = List<F64>(), amount = 250.0
+  while amount >= 0.5 {
+    amounts.push(amount.round())
+    amount *= 1.0 - F64(loss) / 1000.0
+  }
+
+  amounts
+}
+
+test "a tail that repeats a known notch isn't the wheel" (notch: Notch, ms: FrameMs, loss: Loss) {
+  swipe = known_wheel(notch).vertical([2.0] + flick + [260.0] + tail(loss), ms * 1ms)
+  expect swipe.pages() == [3, 1]
+}
+
+test "nor is one that repeats the usual notches" {
+  notch = each(40, 53, 100, 120)
+  expect known_wheel(notch).vertical(flick + tail(2), each(16ms, 33ms)).pages() == [3, 1]
+}
