@@ -5,10 +5,10 @@ pub module
 
 must not panic
 
-import ./core/device { Device, continuing }
+import ./core/device { Device, continuing, nearest_notches }
 import ./core/motion { Length, Motion, from_pixels, max_length, pixel, to_pixels }
 import ./core/pace { Pace, frame }
-import ./core/track { StepSize, Track, clear_change }
+import ./core/track { Missed, StepSize, Track, clear_change, most_missed }
 
 pub type Event = motion.Event
 pub type Unit = motion.Unit
@@ -66,6 +66,7 @@ pub type Interpreter {
   state: State = :idle,
 }
   claim if @state is :active(active) { active.track.source == @device.source }
+  claim if @state is :active(active) and active.missed > 0 { @device.returning_notch() is not none }
   // Only a wheel can turn more than one page in a gesture.
   claim if @state is :active(active) and @mode == :paging {
     active.track.source == :wheel or active.track.steps <= 1
@@ -80,7 +81,7 @@ type State =
 type Drift = Motion where it.size() < dead_zone
 
 // A gesture that's under way, and its latest event.
-data Active { track: Track, pace: Pace, last: Motion }
+data Active { track: Track, pace: Pace, last: Motion, missed: Missed = 0 }
 
 fn Active.new(direction: Direction, cause: Cause, first: Motion, gap: Duration) -> Active {
   Active { track: Track.new(direction, cause, first.time), pace: Pace.new(first, gap), last: first }
@@ -220,15 +221,17 @@ fn Interpreter.carry_on(edit self, active: Active, next: Motion, sender: Device)
   proved require @mode == :scrolling or active.track.source == :wheel or active.track.steps <= 1
 
   gap = next.time - active.last.time
+  missed = if next.direction() == active.last.direction() { active.missed } else { 0 }
   if active.boundary(next, gap, sender.source) is some(cause) {
     // The slip that led up to the fingers' reversal was the new gesture's beginning.
     has_slipped = cause == :reversal and sender.source == :smooth
     first = if has_slipped { next.longer_by(active.track.behind) } else { next }
-    update = @advance(Active.new(next.direction(), cause, next, gap), first, sender)
+    begun = Active { ..Active.new(next.direction(), cause, next, gap), missed }
+    update = @advance(begun, first, sender)
     return Update { ..update, ended: active.track.gesture() }
   }
 
-  var continued = Active { ..active, last: next }
+  var continued = Active { ..active, last: next, missed }
   continued.pace.observe(next, gap)
   @advance(continued, next, sender)
 }
@@ -265,20 +268,25 @@ fn Interpreter.advance(edit self, active: Active, next: Motion, sender: Device) 
   proved require @mode == :scrolling or sender.source == :wheel or active.track.steps <= 1
 
   before = active.track
-  var after = before
+  var after = before, missed: Missed = 0
   if sender.turning_notch() is some(notch) {
-    after.turn_wheel(next, notch)
+    after.turn_wheel(next, notch, active.missed)
   } else {
     after.glide(next, sender.source, active.pace.fade is not none)
+    notches = sender.returning_notch().map(notch => nearest_notches(active.last.size(), notch))
 
     // If the start of a push could complete the old gesture's page, that swipe would turn two.
     if @mode == :scrolling or not active.pace.is_surging() {
-      after.count_distance(@mode, @step_size)
+      after.count_distance(@mode, @step_size, notches)
+    }
+
+    if notches is some(count) {
+      missed = (active.missed + count - (after.steps - before.steps)).clamp(0, most_missed)
     }
   }
 
   @device = sender
-  @state = :active(Active { ..active, track: after })
+  @state = :active(Active { ..active, track: after, missed })
   sign = after.direction.sign
   Update {
     distance: to_pixels(sign * (after.distance - before.distance)),

@@ -14,9 +14,15 @@ pub type Context = at_rest | interrupted | moving | easing
 
 // The context of a motion that doesn't break with the one before it.
 pub fn continuing(last: Motion, next: Motion) -> Context {
-  is_easing = next.time - last.time < 45ms and (next.size() - last.size()).abs() <= 3 * pixel
+  is_easing = next.time - last.time < longest_frame and is_near(next.size(), last.size())
   if is_easing { :easing } else { :moving }
 }
+
+// A touchpad's frames come sooner than this, unless they're merged.
+const longest_frame = 45ms
+
+// A tail that's slow enough to repeat itself changes by no more than this from frame to frame.
+fn is_near(size: Length, other: Length) -> Bool { (size - other).abs() <= 3 * pixel }
 
 // A finger that creeps sends the same one or two pixels again and again, at any rhythm.
 const smallest_notch = 3 * pixel
@@ -109,9 +115,13 @@ pub fn Device.new() -> Device { Device {} }
 // The gap is the time since the motion before, and is ignored at rest.
 pub fn Device.observe(edit self, next: Motion, gap: Duration, context: Context) {
   if @is_known_wheel(next, context) {
+    if @source != :wheel { @guess = none }
     @source = :wheel
     @run = if context == :at_rest { 1 } else { min(@run + 1, repeats_to_recognize) }
     @guess = @coarser_guess(next.size(), context)
+  } else if @returning_guess(next, gap, context) is some(guess) {
+    @guess = guess
+    @source = :smooth
   } else {
     @guess = @next_guess(next, gap, context)
     is_open = context == :at_rest or @source != :smooth
@@ -120,7 +130,8 @@ pub fn Device.observe(edit self, next: Motion, gap: Duration, context: Context) 
   }
 
   if @guess is some(guess) and guess.repeats == repeats_to_recognize {
-    self = Device { source: :wheel, notch: guess.notch, run: repeats_to_recognize }
+    notch = @returning_notch() else guess.notch
+    self = Device { source: :wheel, notch, run: repeats_to_recognize }
   }
 
   if @source == :smooth and @notch is some(notch) and not scale_of(notch).is_distinct {
@@ -131,6 +142,12 @@ pub fn Device.observe(edit self, next: Motion, gap: Duration, context: Context) 
 // The notch size, if the latest motion was a wheel's.
 pub fn Device.turning_notch(self) -> Notch? {
   if @source == :wheel { @notch } else { none }
+}
+
+// The notch size, if the latest motion is labeled smooth but may be the known wheel coming back.
+pub fn Device.returning_notch(self) -> Notch? {
+  notch = try @notch
+  if @source == :smooth and is_whole_notches(try @guess?.notch, notch) { notch } else { none }
 }
 
 fn Device.is_known_wheel(self, next: Motion, context: Context) -> Bool {
@@ -155,6 +172,26 @@ fn Device.is_known_wheel(self, next: Motion, context: Context) -> Bool {
     or (context != :at_rest and @run == repeats_to_recognize)
 }
 
+// The guess, if this motion may be the known wheel's, in the middle of another device's movement.
+// It starts at a single notch, and can go on through merged and rounded ones.
+fn Device.returning_guess(self, next: Motion, gap: Duration, context: Context) -> Guess? {
+  notch = try @notch
+  size = next.size()
+  if @source == :wheel or context == :at_rest or not next.is_straight() { return none }
+  if not scale_of(notch).is_distinct or not is_whole_notches(size, notch) { return none }
+  if @guess is some(guess) and @returning_notch() is not none {
+    // At a touchpad's rate, a jump to another multiple is as likely to be its merged frames.
+    is_jump = gap < longest_frame and not is_near(size, guess.last_size)
+    if is_jump and scale_of(size).is_distinct { return Guess.starting_at(size) }
+    if not is_jump and gap >= scale_of(notch).shortest_gap { return guess.counting(size) }
+  }
+
+  // A swipe's second frame can leap to any size, and comes sooner than a hand can change devices.
+  is_second_frame = @source == :unknown and gap < Scale.medium.shortest_gap
+  if context == :easing or is_second_frame or nearest_notches(size, notch) > 1 { return none }
+  if scale_of(size).is_distinct { Guess.starting_at(size) } else { none }
+}
+
 fn Device.next_guess(self, next: Motion, gap: Duration, context: Context) -> Guess? {
   if not next.is_straight() { return none }
   size = next.size()
@@ -171,8 +208,7 @@ fn Device.next_guess(self, next: Motion, gap: Duration, context: Context) -> Gue
   may_start = match context {
     :at_rest => true
     :interrupted => @source == :wheel or scale_of(size).is_distinct
-    :moving => @source == :wheel or (@source == :smooth and @notch == size)
-    :easing => @source == :wheel
+    :moving | :easing => @source == :wheel
   }
 
   if may_start { Guess.starting_at(size) } else { none }

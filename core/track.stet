@@ -11,6 +11,11 @@ const lock_distance = 16 * pixel
 
 type Slip = Int where 0 <= it <= clear_change
 
+// Notches that took no step, since they might have been the touchpad's. The limit only keeps the
+// count in range, since a wheel is recognized long before it.
+pub const most_missed = 1000
+pub type Missed = Int where 0 <= it <= most_missed
+
 pub type Mode = scrolling | paging
 
 pub type StepSize = Length where it > 0
@@ -98,9 +103,9 @@ fn Track.advance(edit self, motion: Motion, is_momentum: Bool) {
 }
 
 // Takes a step for each notch. The event that gets a wheel recognized also makes up for the
-// gesture's earlier notches.
-pub fn Track.turn_wheel(edit self, motion: Motion, notch: Notch) {
-  proved require @can_take(motion, :wheel)
+// gesture's earlier notches, and for those that were missed in the gesture before it.
+pub fn Track.turn_wheel(edit self, motion: Motion, notch: Notch, missed: Missed) {
+  proved require @can_take(motion, :wheel) and motion.size() >= pixel
 
   if @source != :wheel {
     @steps = max(@steps, nearest_notches(@unknown_distance, notch))
@@ -108,7 +113,7 @@ pub fn Track.turn_wheel(edit self, motion: Motion, notch: Notch) {
 
   @source = :wheel
   @advance(motion, false)
-  @steps += nearest_notches(motion.size(), notch)
+  @steps += nearest_notches(motion.size(), notch) + missed
 }
 
 // Moves on by a motion that isn't known to be a wheel's.
@@ -119,13 +124,14 @@ pub fn Track.glide(edit self, motion: Motion, source: Source, is_fading: Bool) {
   @advance(motion, source == :smooth and is_fading)
 }
 
-// Takes the steps that the distance has earned.
-pub fn Track.count_distance(edit self, mode: Mode, step_size: StepSize) {
+// Takes the steps that the distance has earned. If the latest motion may yet turn out to have been
+// some notches, it takes no more steps than that, since a step can't be taken back.
+pub fn Track.count_distance(edit self, mode: Mode, step_size: StepSize, notches: Length?) {
   earned = @distance / step_size
   allowed = match mode {
     :paging => min(earned, 1)
-    // Each event may yet turn out to have been a single notch, and a step can't be taken back.
     :scrolling if @source == :unknown => min(earned, @steps + 1)
+    :scrolling if notches is some(count) => min(earned, @steps + count)
     :scrolling => earned
   }
 

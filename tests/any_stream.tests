@@ -55,14 +55,24 @@ test "a gesture's updates go one way, and add up to its totals" (pieces: List<Pi
 
 test "a smooth gesture's steps follow from its distance" (pieces: List<Piece>) {
   // A swipe that begins with a known wheel's notch keeps that notch's step.
-  var notches = 0
-  for update in jumble(pieces).updates() {
+  var interpreter = Interpreter.new(), notches = 0
+  for event in jumble(pieces).events {
+    update = interpreter.push(event)
     if update.ended is not none { notches = 0 }
     gesture = update.gesture else continue
     if gesture.source == :wheel { notches = gesture.steps.abs() }
     if gesture.source == :smooth {
       expect notches <= 1
-      expect F64(gesture.steps.abs()) == max(F64(notches), (gesture.distance.abs() / 40.0).floor())
+      earned = max(F64(notches), (gesture.distance.abs() / 40.0).floor())
+      if F64(gesture.steps.abs()) == earned { continue }
+
+      // Only an event that may be the known wheel's puts steps off, and it takes one for each
+      // notch.
+      notch = interpreter.notch_size() else panic("a known wheel")
+      size = max(event.x.abs(), event.y.abs())
+      count = F64(update.steps.abs())
+      expect F64(gesture.steps.abs()) < earned
+      expect notch >= 30.0 and (size - count * notch).abs() <= min(count, 4.0)
     }
   }
 }

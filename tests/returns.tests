@@ -1,0 +1,96 @@
+// Going back to a known wheel after using the touchpad.
+
+import wheelstream { Mode, Options }
+import ./streams { Stream, paging, stream }
+
+// Smaller notches aren't remembered. A notch of so many thirds may be rounded to whole pixels.
+type NotchThirds = Int where 90 <= it <= 720
+
+type Pixels = Int where 1 <= it <= 25
+type Frames = Int where 1 <= it <= 40
+
+// A swipe is cut off when its tail is below this size.
+type Touch = swipe(Pixels) | drag(Pixels, Frames)
+
+type SilenceMs = Int where 45 <= it <= 1500
+type GapMs = Int where 45 <= it <= 200
+type Merged = Int where 1 <= it <= 4
+
+fn after_touch(notch: F64, touch: Touch) -> Stream {
+  known = stream().vertical([notch; 3], 80ms).wait(2s)
+  match touch {
+    :swipe(last) => known.swipe(F64(last))
+    :drag(size, frames) => known.vertical(List.filled(frames, F64(size)))
+  }
+}
+
+test "back on a known wheel, each notch is one step" (
+  thirds: NotchThirds,
+  touch: Touch,
+  silence: SilenceMs,
+  middle: List<(Merged, GapMs)>,
+  gap: GapMs,
+  is_back: Bool,
+  mode: Mode,
+) {
+  notch = F64(thirds) / 3.0
+  sign = if is_back { -1 } else { 1 }
+  before = after_touch(notch, touch)
+
+  // However the notches between are merged, three single ones show that it's the wheel.
+  var turns = before.vertical([F64(sign) * notch], silence * 1ms)
+  for (count, ms) in middle {
+    turns = turns.vertical([F64(sign * count) * notch], ms * 1ms)
+  }
+
+  turns = turns.vertical([F64(sign) * notch; 3], gap * 1ms)
+
+  steps = turns.steps(Options { mode })[before.events.size..]
+  expect steps.sum() == sign * (middle.sum(turn => turn.0) + 4)
+  expect steps.last() == sign
+}
+
+test "nor do notches that are rounded to whole pixels get lost" (
+  thirds: NotchThirds,
+  touch: Touch,
+  silence: SilenceMs,
+  gap: GapMs,
+  mode: Mode,
+) {
+  before = after_touch(F64(thirds / 3), touch)
+  amounts = List.filled_by(9, n => F64((n + 1) * thirds / 3 - n * thirds / 3))
+  turns = before.vertical(amounts[..1], silence * 1ms).vertical(amounts[1..], gap * 1ms)
+  expect turns.steps(Options { mode })[before.events.size..].sum() == 9
+}
+
+test "a small notch is learned again after a rest, and its steps are made up" (
+  touch: Touch,
+  gap: GapMs,
+  mode: Mode,
+) {
+  notch = each(3.0, 4.000244, 15.0, 29.0)
+  before = after_touch(notch, touch).vertical([1.0]).wait(2s)
+  steps = before.vertical([notch; 5], gap * 1ms).steps(Options { mode })[before.events.size..]
+  expect steps.sum() == 5 and steps[3..] == [1, 1]
+}
+
+test "a wheel that cuts into a fast tail makes up for its first two notches" {
+  turns = after_touch(40.0, :swipe(20)).vertical([40.0; 4], each(30ms, 80ms))
+  expect turns.pages().sum() == 3 + 1 + 4
+}
+
+test "a wheel that comes back with its notches merged keeps its notch size" {
+  turns = after_touch(120.0, :swipe(10)).vertical([240.0, 240.0, 240.0, 120.0], 20ms)
+  expect turns.pages().sum() == 3 + 1 + 7
+}
+
+test "a nudge that divides the notch doesn't become the notch" {
+  nudge = after_touch(120.0, :drag(1, 1)).wait(2s).vertical([each(15.0, 30.0)])
+  expect nudge.vertical([120.0; 5], 80ms).pages().sum() == 3 + 5
+}
+
+test "a swipe that passes through the notch only has its steps put off by one event" {
+  swipe = after_touch(120.0, :drag(10, 4)).vertical([120.0, 150.0])
+  expect swipe.steps().last_items(2) == [1, 5]
+  expect swipe.steps(paging).last_items(2) == [0, 0]
+}
