@@ -191,7 +191,9 @@ fn Interpreter.follow(edit self, next: Motion) -> Update {
     }
     :drifting(drift) => {
       sender.observe(next, next.time - drift.time, :interrupted)
-      @begin(if sender.source == :wheel { next } else { drift.followed_by(next) }, next, sender)
+      is_reversal = next.direction().opposes(drift.direction()) and next.size() >= clear_change
+      total = if sender.source == :wheel or is_reversal { next } else { drift.followed_by(next) }
+      @begin(total, next, sender)
     }
     :active(active) => {
       gap = next.time - active.last.time

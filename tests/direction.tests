@@ -39,3 +39,24 @@ test "a wobble as the fingers land doesn't lock out the swipe" {
   expect gestures.map(gesture => (gesture.cause, gesture.direction, gesture.steps))
     == [(:pause, :right, 0), (:turn, :down, 1)]
 }
+
+test "a tremor the other way doesn't count against a swipe" {
+  expect stream().vertical([2.0, -9.0, -31.0]).gestures().map(gesture => gesture.distance)
+    == [-40.0]
+}
+
+type Leftover = Int where 0 <= it <= 39
+type Pixels = Int where 1 <= it <= 7
+
+test "a reversal that adds up from small events has their distance, and just its steps" (
+  leftover: Leftover,
+  back: List<Pixels>,
+  is_fading: Bool,
+) {
+  there = if is_fading { stream().swipe(20.0) } else { stream().vertical([9.0, 31.0]) }
+  before = there.vertical([F64(leftover)])
+  gestures = before.vertical(back.sorted().map(size => -F64(size))).gestures()
+  expect gestures[0].distance == before.events.sum(event => event.y)
+  expect gestures[1..].map(gesture => (gesture.cause, gesture.distance, gesture.steps))
+    == if back.sum() < 8 { [] } else { [(:reversal, -F64(back.sum()), -back.sum() / 40)] }
+}
