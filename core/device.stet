@@ -14,15 +14,12 @@ pub type Context = at_rest | interrupted | moving | easing
 
 // The context of a motion that doesn't break with the one before it.
 pub fn continuing(last: Motion, next: Motion) -> Context {
-  is_easing = next.time - last.time < longest_frame and is_near(next.size(), last.size())
-  if is_easing { :easing } else { :moving }
+  is_near = (next.size() - last.size()).abs() <= 3 * pixel
+  if is_near and next.time - last.time < longest_frame { :easing } else { :moving }
 }
 
 // A touchpad's frames come sooner than this, unless they're merged.
 const longest_frame = 45ms
-
-// A tail that's slow enough to repeat itself changes by no more than this from frame to frame.
-fn is_near(size: Length, other: Length) -> Bool { (size - other).abs() <= 3 * pixel }
 
 // A finger that creeps sends the same one or two pixels again and again, at any rhythm.
 const smallest_notch = 3 * pixel
@@ -179,17 +176,24 @@ fn Device.returning_guess(self, next: Motion, gap: Duration, context: Context) -
   size = next.size()
   if @source == :wheel or context == :at_rest or not next.is_straight() { return none }
   if not scale_of(notch).is_distinct or not is_whole_notches(size, notch) { return none }
+  if not scale_of(size).is_distinct { return none }
+
+  // At a touchpad's rate, a slow tail looks like rounded or merged notches, so only exact ones
+  // count.
+  is_frame = gap < longest_frame
   if @guess is some(guess) and @returning_notch() is not none {
-    // At a touchpad's rate, a jump to another multiple is as likely to be its merged frames.
-    is_jump = gap < longest_frame and not is_near(size, guess.last_size)
-    if is_jump and scale_of(size).is_distinct { return Guess.starting_at(size) }
-    if not is_jump and gap >= scale_of(notch).shortest_gap { return guess.counting(size) }
+    is_exact = size == guess.notch and size % notch == 0 and gap >= scale_of(notch).shortest_gap
+    return if is_exact or not is_frame { guess.counting(size) } else { Guess.starting_at(size) }
   }
 
   // A swipe's second frame can leap to any size, and comes sooner than a hand can change devices.
   is_second_frame = @source == :unknown and gap < Scale.medium.shortest_gap
-  if context == :easing or is_second_frame or nearest_notches(size, notch) > 1 { return none }
-  if scale_of(size).is_distinct { Guess.starting_at(size) } else { none }
+  is_one_notch = if is_frame { size == notch } else { nearest_notches(size, notch) == 1 }
+  if is_one_notch and context != :easing and not is_second_frame {
+    Guess.starting_at(size)
+  } else {
+    none
+  }
 }
 
 fn Device.next_guess(self, next: Motion, gap: Duration, context: Context) -> Guess? {

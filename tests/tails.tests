@@ -30,3 +30,8 @@ test "nor is one that repeats the usual notches" {
   notch = each(40, 53, 100, 120)
   expect known_wheel(notch).vertical(flick + tail(2), each(16ms, 33ms)).pages() == [3, 1]
 }
+
+test "nor is one that comes near the notch just after a merged frame" {
+  merged = known_wheel(120).vertical(flick + [125.0, 125.0]).vertical([247.0], 33ms)
+  expect merged.vertical([121.0, 121.0, 119.0, 119.0, 117.0]).pages() == [3, 1]
+}
