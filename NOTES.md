@@ -28,6 +28,6 @@
 - A new notch size is learned as the first was. If it's a multiple of the old one, that takes three gestures.
 - Momentum is labeled after about 60 ms of clear fading, so its first frames count as the fingers'. One frame that's 15% larger and faster starts that count again. The label comes off if the pace holds for 300 ms.
 - A push is two events in a row that are half as large and fast again as the slowest since the fade, or since the fingers lifted. Under 8 pixels it takes two and a half times. The new gesture begins at the second.
-- Fingers have landed again if the movement stops for 40 ms and two frames, and comes back smaller and at a quarter of its speed.
+- Fingers have landed again if the movement stops for 30 ms and two frames, and comes back smaller and at a quarter of its speed.
 - Movement that stops at speed, other than a wheel's, can carry on up to a second later if the next event looks like the rest of it. So can a fade that's slow enough to have a few dozen pixels left. `tick` waits that long to end either.
 - An event with no movement only acts as a `tick`.

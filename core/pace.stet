@@ -17,7 +17,7 @@ const longest_plateau = 300ms
 const crawl = 2 * pixel
 
 // Fingers take at least this long to land and start moving again.
-const shortest_landing = 40ms
+const shortest_landing = 30ms
 
 // Momentum that's slower than this, each millisecond, has only a few dozen pixels left in it.
 const resting_speed = pixel / 10
@@ -87,11 +87,13 @@ fn Descent.extend(edit self, level: Level, time: Duration) {
 }
 
 // A gentle tail, such as 3 3 2 2 1 1, has too few sizes to fall often, so staying at half of
-// the peak counts too.
+// the peak counts too. Merged frames hide a slow tail's falls, so a few count if they're far apart.
 fn Descent.is_fade(self, now: Duration) -> Bool {
-  is_steady = @falls == fewest_falls and @last_fall - @first_fall >= shortest_fade
+  span = @last_fall - @first_fall
+  is_steady = @falls == fewest_falls and span >= shortest_fade
   is_deep = @falls > 0 and @peak.reaches(200, @floor) and now - @last_fall >= shortest_fade
-  is_steady or is_deep
+  is_long = @falls > 1 and @peak.reaches(125, @floor) and span >= shortest_fade * 2
+  is_steady or is_deep or is_long
 }
 
 pub type Pace {

@@ -75,3 +75,8 @@ test "unsteady fingers that start at speed haven't faded, though their slowest f
   fingers = [134.0, 140.0, 135.0, 112.0, 109.0, 106.0, 103.0, 145.0, 97.0, 90.0, 87.0]
   expect stream().vertical(fingers).vertical(fade(177.0)).pages() == [1]
 }
+
+test "a quick landing counts on a fast touchpad, before a slow tail has visibly faded" {
+  coasting = stream().vertical([2.0, 9.0, 25.0, 39.2, 39.1, 39.0, 38.9], 4ms)
+  expect coasting.vertical([0.1], 34ms).vertical([1.0, 3.0, 8.0, 15.0, 24.0], 4ms).pages() == [1, 1]
+}

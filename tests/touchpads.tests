@@ -17,6 +17,8 @@ data Conditions {
   // The share of their top speed that the fingers may already have when they're first reported.
   head_start: F64 = 0.0,
   unsteadiness: F64 = 0.25,
+  // For how long after the fingers land the program misses no frame.
+  prompt_ms: F64 = 0.0,
   notches: List<F64> = [4.000244, 100.0, 120.0],
 }
 
@@ -43,6 +45,7 @@ data Touchpad {
   busy_share: F64,
   head_start: F64,
   unsteadiness: F64,
+  prompt_ms: F64,
   now_ms: F64,
   unsent: (F64, F64) = (0.0, 0.0),
   sent: Stream,
@@ -62,16 +65,17 @@ fn Touchpad.new(seed: Int, conditions: Conditions, before: Stream) -> Touchpad {
     busy_share,
     head_start: conditions.head_start,
     unsteadiness: conditions.unsteadiness,
+    prompt_ms: conditions.prompt_ms,
     now_ms: F64(before.now.ms()),
     sent: before,
   }
 }
 
 // One frame at a speed in pixels each millisecond. The slope is the share that goes sideways.
-fn Touchpad.frame(edit self, speed: F64, slope: F64) {
+fn Touchpad.frame(edit self, speed: F64, slope: F64, is_prompt: Bool = false) {
   @now_ms += @frame_ms
   @unsent = (@unsent.0 + speed * slope * @frame_ms, @unsent.1 + speed * @frame_ms)
-  if not @rng.chance(@busy_share) { @send() }
+  if is_prompt or not @rng.chance(@busy_share) { @send() }
 }
 
 fn Touchpad.send(edit self) {
@@ -93,7 +97,7 @@ fn Touchpad.swipe(edit self, sign: F64, coast_ms: F64) {
     progress = min((@now_ms - landed + @frame_ms) / push_ms, 1.0)
     wobble = between(edit @rng, 1.0 - @unsteadiness, 1.0 + @unsteadiness)
     share = start + (1.0 - start) * progress * progress * (3.0 - 2.0 * progress)
-    @frame(top_speed * share * wobble, slope)
+    @frame(top_speed * share * wobble, slope, is_prompt: @now_ms - landed < @prompt_ms)
   }
 
   // They may drag for a frame or two as they lift.
@@ -148,9 +152,15 @@ fn Touchpad.swipe_twice(edit self, second_sign: F64) {
   @swipe(second_sign, F64.infinity())
 }
 
-test "a second swipe during the fade turns a second page" {
+test "a second swipe during the fade turns a second page, if its start is delivered" {
+  conditions = Conditions { ..each(usual, high_rate, long_fade), prompt_ms: 20.0 }
+  expect misread(conditions, [1, 1], (edit touchpad) => touchpad.swipe_twice(1.0)) == []
+}
+
+test "it nearly always does even if its start is merged away" {
   // In these two, a busy program merged the second swipe's slow start into one event, and the rest
-  // is hardly faster than the tail was. A tail with one late event looks the same.
+  // is hardly faster than the tail was. A tail that loses frames in a stall looks the same, and
+  // every threshold that caught these turned more extra pages there than it saved here.
   hidden = [131, 1161]
   expect misread(usual, [1, 1], (edit touchpad) => touchpad.swipe_twice(1.0)) == hidden
 }
