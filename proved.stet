@@ -1,6 +1,7 @@
 // The package's laws. Each function makes real calls and returns whether its law held, and its
 // claim says that it always does. Users can't import this file.
 
+import ./core/device { Device, continuing, is_whole_notches }
 import ./core/motion { Motion, pixel, to_pixels }
 import ./wheelstream { Event, Interpreter, Update }
 
@@ -62,117 +63,158 @@ pub fn a_reversal_starts_afresh(edit interpreter: Interpreter, event: Event) -> 
     and (after.source == :wheel or after.steps <= after.distance / interpreter.step_size)
 }
 
-// Whatever came before it, a swipe whose sizes rise and then fall is one gesture, and turns at most
-// one page. `first` is the event that begins the gesture, and the law stops at any event that
-// doesn't fit that shape.
-//
-// A wheel's sizes can fit it too, so the swipe has to differ from a wheel in two ways:
-// - It's labeled smooth at once, or starts with at most 25 pixels and goes on in under 45 ms.
-// - It doesn't repeat a size of 30 pixels or more. It may if it starts with at most 25 pixels and
-//   no wheel has been recognized.
+// In paging mode, a swipe whose sizes rise and then fall is one gesture, and turns one page if it
+// goes a step's distance and none otherwise. The only way out is to be labeled as a wheel, and
+// after its first event that only happens if it imitates one. `first` is the event that begins the
+// gesture, and the law stops at any event that doesn't fit the shape.
 pub fn a_swipe_turns_one_page(edit interpreter: Interpreter, first: Event, rest: [Event]) -> Bool {
   claim if succeeds { result }
 
-  var last = Motion.from_event(first), has_peaked = false
-  if interpreter.mode != :paging or not begins_swipe(edit interpreter, first) { return true }
-  may_repeat = last.size() <= 25 * pixel and interpreter.device.notch is none
-  var pages = interpreter.current_track()?.steps else return false
+  if interpreter.mode != :paging { return true }
+  var swipe = begin_swipe(edit interpreter, first) else return true
+  begun = interpreter.current_track() else return false
+  var pages: Int = begun.steps, distance: Int = begun.distance
 
   for event in rest {
-    // At no point does the swipe look like a wheel, or like the start of a push.
-    invariant is_in_swipe(interpreter, last, has_peaked, may_repeat)
-    invariant interpreter.mode == :paging and interpreter.current_track()?.steps == pages
+    invariant swipe.is_followed_by(interpreter) and swipe.explains(interpreter.device)
+    invariant interpreter.current_track()?.steps == pages
+    invariant interpreter.current_track()?.distance == distance
 
     next = Motion.from_event(event)
-    if not fits_swipe(interpreter, last, next, has_peaked, may_repeat) { break }
-    update = continue_swipe(edit interpreter, last, event, has_peaked, may_repeat)
+    if not swipe.fits(next, interpreter.pause) { break }
+    before = interpreter.device
+    update = continue_swipe(edit interpreter, swipe, event)
+    proof only_an_imitation_is_a_wheel(swipe, next, before)
+    swipe = swipe.after(next, before, interpreter.device)
+    if interpreter.device.source == :wheel { return swipe.has_imitated_wheel }
     if update.ended is not none { return false }
-    pages += update.steps.abs()
-    has_peaked = has_peaked or next.size() < last.size()
-    last = next
+    pages += update.steps * next.direction().sign
+    distance += next.size()
   }
 
-  pages <= 1
+  pages == if distance >= interpreter.step_size { 1 } else { 0 }
 }
 
-fn begins_swipe(edit interpreter: Interpreter, first: Event) -> Bool {
-  claim interpreter.mode == old interpreter.mode
-  claim if succeeds and result {
-    is_in_swipe(
-      interpreter,
-      Motion.from_event(first),
-      false,
-      Motion.from_event(first).size() <= 25 * pixel and interpreter.device.notch is none,
-    )
+// What the law knows of a swipe so far.
+data Swipe {
+  last: Motion,
+  has_peaked: Bool = false,
+  // Whether its latest event could be a wheel's.
+  is_in_doubt: Bool,
+  // Whether that's its first event, and a wheel was already suspected from the events before it.
+  follows_suspect: Bool,
+  has_imitated_wheel: Bool = false,
+}
+
+fn Swipe.fits(self, next: Motion, pause: Duration) -> Bool {
+  next.size() > 0
+    and next.direction() == @last.direction()
+    and next.time - @last.time <= pause
+    and (next.size() <= @last.size() or not @has_peaked)
+}
+
+// A swipe is in doubt while it's labeled unknown, and for as long as it keeps to its first size, if
+// that's 30 pixels or more. It's in doubt again if it jumps to a known wheel's notch or comes to it
+// late, for as long as it keeps to whole notches. It imitates a wheel by repeating a size while
+// it's in doubt, or by carrying on from a suspected wheel. Neither counts in under 45 ms after an
+// event of at most 25 pixels.
+fn Swipe.after(self, next: Motion, before: Device, after: Device) -> Swipe {
+  size = next.size()
+  is_late = next.time - @last.time >= 45ms
+  is_repeat = size == @last.size()
+  is_notches = before.notch is some(notch) and is_whole_notches(size, notch)
+  has_jumped = before.notch == size and (size - @last.size()).abs() > 3 * pixel
+  arrives = has_jumped or (is_late and is_notches)
+  lingers = @is_in_doubt and (is_repeat or is_notches)
+  is_gentle = @last.size() <= 25 * pixel and not is_late
+  imitates =
+    (lingers and is_repeat) or (@follows_suspect and (lingers or before.source == :unknown))
+  Swipe {
+    last: next,
+    has_peaked: @has_peaked or size < @last.size(),
+    is_in_doubt: after.source == :unknown or (size >= 30 * pixel and (arrives or lingers)),
+    follows_suspect: false,
+    has_imitated_wheel: @has_imitated_wheel or (imitates and not is_gentle),
   }
+}
+
+// Pushes the event, and returns the swipe if it began a gesture that isn't labeled as a wheel's.
+fn begin_swipe(edit interpreter: Interpreter, first: Event) -> Swipe? {
+  proved require interpreter.mode == :paging
+
+  claim if succeeds and result is some(swipe) { swipe.is_followed_by(interpreter) }
+  claim if succeeds and result is some(swipe) { swipe.explains(interpreter.device) }
 
   next = Motion.from_event(first)
   was_idle = interpreter.gesture() is none
+  follows_suspect = interpreter.device.suspects_a_wheel()
   update = interpreter.push(first)
-  swipe = update.gesture else return false
-  (was_idle or update.ended is not none)
-    and swipe.direction == next.direction()
-    and (swipe.source == :smooth or (swipe.source == :unknown and next.size() <= 25 * pixel))
-}
-
-fn fits_swipe(
-  interpreter: Interpreter,
-  last: Motion,
-  next: Motion,
-  has_peaked: Bool,
-  may_repeat: Bool,
-) -> Bool {
-  gap = next.time - last.time
-  next.size() > 0
-    and next.direction() == last.direction()
-    and gap <= interpreter.pause
-    and (gap < 45ms or interpreter.device.source == :smooth)
-    and (next.size() <= last.size() or not has_peaked)
-    and (next.size() != last.size() or next.size() < 30 * pixel or may_repeat)
+  gesture = try update.gesture
+  has_begun = (was_idle or update.ended is not none) and gesture.direction == next.direction()
+  if not has_begun or gesture.source == :wheel { return none }
+  is_in_doubt = gesture.source == :unknown or next.size() >= 30 * pixel
+  Swipe { last: next, is_in_doubt, follows_suspect }
 }
 
 // This is just a push. Its clauses carry the proof from one event to the next.
-fn continue_swipe(
-  edit interpreter: Interpreter,
-  last: Motion,
-  event: Event,
-  has_peaked: Bool,
-  may_repeat: Bool,
-) -> Update {
+fn continue_swipe(edit interpreter: Interpreter, swipe: Swipe, event: Event) -> Update {
   spec next = Motion.from_event(event)
 
-  proved require is_in_swipe(interpreter, last, has_peaked, may_repeat)
-  proved require fits_swipe(interpreter, last, next, has_peaked, may_repeat)
+  proved require swipe.is_followed_by(interpreter)
+  proved require swipe.fits(next, interpreter.pause)
 
-  claim interpreter.mode == old interpreter.mode
-  claim if succeeds { result.ended is none }
   claim if succeeds {
-    is_in_swipe(interpreter, next, has_peaked or next.size() < last.size(), may_repeat)
+    interpreter.device == observed(old interpreter.device, swipe.last, next)
+  }
+
+  claim if succeeds and interpreter.device.source != :wheel {
+    result.ended is none
+      and swipe.after(next, old interpreter.device, interpreter.device).is_followed_by(interpreter)
   }
 
   claim if succeeds
+      and interpreter.device.source != :wheel
       and (old interpreter).current_track() is some(before)
       and interpreter.current_track() is some(after) {
-    after.steps == before.steps + result.steps.abs()
+    after.steps == before.steps + result.steps * next.direction().sign
+      and after.distance == before.distance + next.size()
   }
 
   interpreter.push(event)
 }
 
-spec fn is_in_swipe(
-  interpreter: Interpreter,
-  last: Motion,
-  has_peaked: Bool,
-  may_repeat: Bool,
-) -> Bool {
-  device = interpreter.device
-  interpreter.is_following(last)
-    and (has_peaked or interpreter.has_never_slowed())
-    and match device.source {
-      :wheel => false
-      :unknown => not has_peaked
-        and device.suspects_nothing_over(26 * pixel)
-        and (not may_repeat or device.notch is none)
-      :smooth => device.suspects_only(last) and (not may_repeat or device.suspects_no_wheel())
-    }
+fn observed(device: Device, last: Motion, next: Motion) -> Device {
+  var after = copy device
+  after.observe(next, next.time - last.time, continuing(last, next))
+  after
+}
+
+proof fn only_an_imitation_is_a_wheel(swipe: Swipe, next: Motion, before: Device) {
+  require before.source != :wheel and swipe.explains(before)
+  require next.size() <= swipe.last.size() or not swipe.has_peaked
+
+  claim swipe.after(next, before, observed(before, swipe.last, next))
+    .explains(observed(before, swipe.last, next))
+}
+
+// The swipe is the gesture under way, has the page that it has earned, and doesn't look like the
+// start of a push.
+spec fn Swipe.is_followed_by(self, interpreter: Interpreter) -> Bool {
+  interpreter.mode == :paging
+    and interpreter.device.source != :wheel
+    and interpreter.is_following(@last)
+    and (@has_peaked or interpreter.has_never_slowed())
+    and interpreter.current_track() is some(track)
+    and track.behind == 0
+    and track.steps == if track.distance >= interpreter.step_size { 1 } else { 0 }
+}
+
+// Until it imitates a wheel, the device only suspects one while the swipe is in doubt, and is short
+// of the evidence to recognize it.
+spec fn Swipe.explains(self, device: Device) -> Bool {
+  @has_imitated_wheel
+    or (device.source != :wheel
+      and (@is_in_doubt or not device.suspects_a_wheel())
+      and device.suspects_from(@last)
+      and (@follows_suspect or device.needs_a_repeat(@last, @has_peaked)))
 }

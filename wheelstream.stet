@@ -220,6 +220,7 @@ fn Interpreter.begin(edit self, total: Motion, next: Motion, sender: Device) -> 
 fn Interpreter.carry_on(edit self, active: Active, next: Motion, sender: Device) -> Update {
   proved require active.track.distance + next.size() <= max_length - clear_change
   proved require active.track.source != :smooth or sender.source != :unknown
+  proved require sender.source != :wheel or next.size() >= pixel
   proved require @mode == :scrolling or active.track.source == :wheel or active.track.steps <= 1
 
   gap = next.time - active.last.time
@@ -267,6 +268,7 @@ fn Active.boundary(self, next: Motion, gap: Duration, source: Source) -> Cause? 
 // Moves a gesture on, and makes it the one that's under way.
 fn Interpreter.advance(edit self, active: Active, next: Motion, sender: Device) -> Update {
   proved require active.track.can_take(next, sender.source)
+  proved require sender.source != :wheel or next.size() >= pixel
   proved require @mode == :scrolling or sender.source == :wheel or active.track.steps <= 1
 
   before = active.track

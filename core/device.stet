@@ -52,7 +52,7 @@ pub fn nearest_notches(size: Length, notch: Notch) -> Length {
   (size + notch / 2) / notch
 }
 
-fn is_whole_notches(size: Length, notch: Notch) -> Bool {
+pub fn is_whole_notches(size: Length, notch: Notch) -> Bool {
   count = nearest_notches(size, notch)
 
   // Amounts have often been through a 32-bit float. The allowance for whole pixels stops growing
@@ -231,13 +231,24 @@ fn Device.coarser_guess(self, size: Length, context: Context) -> Guess? {
 
 // The rest is for the laws in proved.stet.
 
-// Nothing but the latest motion, at most, is suspected of being a notch.
-pub spec fn Device.suspects_only(self, last: Motion) -> Bool {
-  (@guess?.notch else last.size()) == last.size()
+// Whether the latest motions would fit a wheel, other than the one that's in use.
+pub fn Device.suspects_a_wheel(self) -> Bool { @guess is not none }
+
+// Any suspicion comes from this motion, which was the latest.
+pub spec fn Device.suspects_from(self, last: Motion) -> Bool {
+  guess = @guess else return true
+  size = last.size()
+  guess.last_size == size
+    and if @source == :smooth {
+      size >= 30 * pixel and (guess.notch == size or @returning_notch() is not none)
+    } else {
+      size > 25 * pixel or guess.notch <= 26 * pixel
+    }
 }
 
-pub spec fn Device.suspects_no_wheel(self) -> Bool { @notch is none and @guess is none }
-
-pub spec fn Device.suspects_nothing_over(self, size: Int) -> Bool {
-  (@guess?.notch else size) <= size
+// No wheel can be recognized in sizes that rise and then fall from here, unless one is repeated.
+pub spec fn Device.needs_a_repeat(self, last: Motion, has_peaked: Bool) -> Bool {
+  guess = @guess else return true
+  if guess.repeats == 0 { return has_peaked or guess.notch <= last.size() }
+  guess.repeats == 1 and has_peaked and guess.notch >= last.size()
 }
