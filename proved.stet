@@ -1,9 +1,33 @@
-// The package's laws. Each function makes real calls and returns whether its law held, and its
-// claim says that it always does. Users can't import this file.
+// The package's laws. Each function makes real calls. Most return whether their law held, and claim
+// that it always does. Users can't import this file.
 
 import ./core/device { Device, continuing, is_whole_notches }
 import ./core/motion { Motion, pixel, to_pixels }
 import ./wheelstream { Event, Interpreter, Update }
+
+// An event is taken if its amounts are at most a million, it's no older than the event before it,
+// and the gesture under way isn't already 8 billion pixels long. With none before it, any time
+// does.
+pub fn a_valid_event_is_taken(
+  edit interpreter: Interpreter,
+  earlier: Event?,
+  event: Event,
+) -> Bool {
+  claim result
+
+  if earlier is some(before) {
+    _ = interpreter.push(before) catch _ { return true }
+    if event.time < before.time { return true }
+  } else {
+    _ = interpreter.finish()
+  }
+
+  is_measurable = -1e6 <= event.x <= 1e6 and -1e6 <= event.y <= 1e6
+  distance = interpreter.current_track()?.distance else 0
+  if not is_measurable or distance >= 8_000_000_000 * pixel { return true }
+  _ = interpreter.push(event) catch _ { return false }
+  true
+}
 
 // An update's steps are what its gesture's total grew by, and never go against the gesture. A
 // gesture keeps its direction until it's reported as ended.
@@ -18,6 +42,27 @@ pub fn steps_add_up(edit interpreter: Interpreter, event: Event) -> Bool {
   after.steps == (continued?.steps else 0) + update.steps
     and after.direction == (continued?.direction else after.direction)
     and update.steps * after.direction.sign >= 0
+}
+
+// So is its distance, before each is rounded to a float. A gesture is reported as ended just as it
+// was last seen.
+pub fn distances_add_up(edit interpreter: Interpreter, event: Event) -> Update {
+  spec before = (old interpreter).current_track()
+
+  claim if succeeds and result.ended is not none {
+    identical(result.ended, (old interpreter).gesture())
+  }
+
+  claim if succeeds and interpreter.current_track() is none { identical(result.distance, 0.0) }
+  claim if succeeds and interpreter.current_track() is some(after) {
+    start = if result.ended is none { before?.distance else 0 } else { 0 }
+    sign = after.direction.sign
+    after.distance >= start
+      and identical(result.distance, to_pixels(sign * (after.distance - start)))
+      and identical(after.gesture().distance, to_pixels(sign * after.distance))
+  }
+
+  interpreter.push(event)
 }
 
 // One notch of the wheel that's in use is one step, in any direction and at any time.

@@ -52,11 +52,19 @@ pub fn Motion.from_event(event: Event) -> Motion fails BadEvent {
 }
 
 fn read_amount(amount: F64, unit: Unit) -> Offset fails BadEvent {
+  claim if -1e6 <= amount <= 1e6 { succeeds and result.abs() <= 200_000_000 * pixel }
+
   if not amount.is_finite() { fail :not_finite }
   from_pixels(amount * unit.in_pixels) else fail :too_far
 }
 
-pub fn from_pixels(pixels: F64) -> Offset? { Offset.of(try (pixels * F64(pixel)).round().to_int()) }
+pub fn from_pixels(pixels: F64) -> Offset? {
+  claim if -1e8 <= pixels <= 1e8 {
+    result is some(offset) and offset.abs() <= 200_000_000 * pixel
+  }
+
+  Offset.of(try (pixels * F64(pixel)).round().to_int())
+}
 
 pub fn to_pixels(offset: Int) -> F64 { F64(offset) / F64(pixel) }
 
