@@ -1,8 +1,8 @@
 // The package's laws. Each function makes real calls. Most return whether their law held, and claim
 // that it always does. Users can't import this file.
 
-import ./core/device { Device, continuing, is_whole_notches }
-import ./core/motion { Motion, pixel, to_pixels }
+import ./core/device { Device, Notch, continuing, is_whole_notches }
+import ./core/motion { Direction, Motion, pixel, to_pixels }
 import ./wheelstream { Event, Interpreter, Update }
 
 // An event is taken if its amounts are at most a million, it's no older than the event before it,
@@ -65,7 +65,8 @@ pub fn distances_add_up(edit interpreter: Interpreter, event: Event) -> Update {
   interpreter.push(event)
 }
 
-// One notch of the wheel that's in use is one step, in any direction and at any time.
+// One notch of the wheel that's in use is one step, in any direction and at any time. It ends any
+// suspicion of another wheel.
 pub fn a_notch_is_a_step(edit interpreter: Interpreter, event: Event) -> Bool {
   claim if succeeds { result }
 
@@ -73,12 +74,13 @@ pub fn a_notch_is_a_step(edit interpreter: Interpreter, event: Event) -> Bool {
   next = Motion.from_event(event)
   if not next.is_straight() or next.size() != notch { return true }
   interpreter.push(event).steps == (next.x + next.y).sign()
+    and not interpreter.device.suspects_a_wheel()
     and interpreter.device.turning_notch() == notch
 }
 
 // Several notches in one event are as many steps, unless they've just been taken for one notch of a
-// coarser wheel. Notches under 10 pixels are left out, since a swipe may begin with their
-// multiples.
+// coarser wheel, which the next law limits. Notches under 10 pixels are left out, since a swipe may
+// begin with their multiples.
 pub fn merged_notches_are_steps(edit interpreter: Interpreter, event: Event) -> Bool {
   claim if succeeds { result }
 
@@ -90,6 +92,153 @@ pub fn merged_notches_are_steps(edit interpreter: Interpreter, event: Event) -> 
     or interpreter.device.turning_notch() == next.size()
   if interpreter.device.turning_notch() == next.size() { return steps == next.direction().sign }
   steps == next.direction().sign * (next.size() / notch)
+}
+
+// After a single notch, the notch size outlasts any stream of its multiples, until one multiple has
+// followed three pauses with no other size in between.
+pub fn a_notch_outlasts_its_multiples(edit interpreter: Interpreter, events: [Event]) -> Bool {
+  claim if succeeds { result }
+
+  notch = interpreter.device.turning_notch() else return true
+  if notch < 10 * pixel or interpreter.device.suspects_a_wheel() { return true }
+
+  // The latest event's size, and how many pauses it has followed since there was another.
+  var size: Int = notch, pauses = 0
+  for event in events {
+    invariant interpreter.device.turning_notch() == notch and 0 <= pauses < 3
+    invariant interpreter.device.has_seen_at_most(pauses, size)
+
+    next = Motion.from_event(event)
+    if not next.is_straight() or next.size() == 0 or next.size() % notch != 0 { break }
+    if next.size() != size or size == notch { pauses = 0 }
+    size = next.size()
+    if follows_pause(interpreter, next) { pauses += 1 }
+    if pauses == 3 { break }
+    _ = interpreter.push(event)
+    if interpreter.device.turning_notch() != notch { return false }
+  }
+
+  true
+}
+
+fn follows_pause(interpreter: Interpreter, next: Motion) -> Bool {
+  gesture = interpreter.gesture() else return true
+  next.time - gesture.end > interpreter.pause
+}
+
+// A notch of 30 pixels or more is only forgotten for another wheel's.
+pub fn a_large_notch_is_remembered(edit interpreter: Interpreter, event: Event) -> Bool {
+  claim if succeeds { result }
+
+  notch = interpreter.device.notch else return true
+  _ = interpreter.push(event)
+  notch < 30 * pixel or interpreter.device.notch == notch or interpreter.device.source == :wheel
+}
+
+// Whatever was used in between, a known wheel's first notch after a rest is one step.
+pub fn a_wheel_is_back_after_a_rest(edit interpreter: Interpreter, event: Event) -> Bool {
+  claim if succeeds { result }
+
+  notch = interpreter.device.notch else return true
+  next = Motion.from_event(event)
+  if not is_one_notch(next, notch) { return true }
+
+  // A rest is a silence of over a second and over the pause. `finish` makes one too.
+  if interpreter.last_moved() is some(time) and next.time - time <= max(interpreter.pause, 1s) {
+    return true
+  }
+
+  interpreter.push(event).steps == next.direction().sign
+    and interpreter.device.turning_notch() == notch
+}
+
+// A known wheel that cuts into a smooth gesture, on its axis and with notches that are at least
+// 45 ms apart, never takes more steps than notches. From its third notch it has taken exactly as
+// many.
+pub fn a_wheel_is_back_by_its_third_notch(
+  edit interpreter: Interpreter,
+  direction: Direction,
+  events: [Event],
+) -> Bool {
+  claim if succeeds { result }
+
+  notch = interpreter.device.notch else return true
+  touch = interpreter.gesture() else return true
+  if touch.source != :smooth or touch.direction.axis != direction.axis { return true }
+  if interpreter.device.suspects_a_wheel() { return true }
+
+  var notches: Size = 0, steps = 0
+  for at, event in events {
+    invariant notches == at and 0 <= steps <= notches
+    invariant is_coming_back(interpreter, notch, direction, notches, steps)
+
+    next = Motion.from_event(event)
+    if not fits_return(interpreter, notch, direction, notches, next) { break }
+    steps += turn_one_notch(edit interpreter, notch, direction, notches, steps, event)
+    notches += 1
+  }
+
+  if notches < 3 { 0 <= steps <= notches } else { steps == notches }
+}
+
+fn is_one_notch(motion: Motion, notch: Notch) -> Bool {
+  motion.is_straight() and motion.size() == notch
+}
+
+fn fits_return(
+  interpreter: Interpreter,
+  notch: Notch,
+  direction: Direction,
+  notches: Size,
+  next: Motion,
+) -> Bool {
+  gap = next.time - (interpreter.gesture()?.end else return false)
+  is_one_notch(next, notch)
+    and next.direction() == direction
+    and gap >= 45ms
+    and (gap <= interpreter.pause or notches == 0)
+}
+
+// This is just a push, which returns its steps in the wheel's direction.
+fn turn_one_notch(
+  edit interpreter: Interpreter,
+  notch: Notch,
+  direction: Direction,
+  notches: Size,
+  steps: Int,
+  event: Event,
+) -> Int {
+  proved require 0 <= steps <= notches
+  proved require is_coming_back(interpreter, notch, direction, notches, steps)
+  proved require fits_return(interpreter, notch, direction, notches, Motion.from_event(event))
+
+  claim if succeeds { 0 <= steps + result <= notches + 1 }
+  claim if succeeds {
+    is_coming_back(interpreter, notch, direction, notches + 1, steps + result)
+  }
+
+  interpreter.push(event).steps * direction.sign
+}
+
+// Either the wheel is back and has all of its steps, or it's suspected and is owed the rest.
+spec fn is_coming_back(
+  interpreter: Interpreter,
+  notch: Notch,
+  direction: Direction,
+  notches: Int,
+  steps: Int,
+) -> Bool {
+  device = interpreter.device
+  if device.source == :wheel { return device.notch == notch and steps == notches }
+  device.source == :smooth
+    and device.notch == notch
+    and interpreter.current_track()?.direction.axis == direction.axis
+    and notches < 3
+    and if notches == 0 {
+      not device.suspects_a_wheel()
+    } else {
+      device.has_seen_exactly(notches, notch) and interpreter.owes(notches - steps, direction)
+    }
 }
 
 // An event that goes 8 pixels the other way ends the gesture. The new one has just that event's

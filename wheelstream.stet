@@ -67,6 +67,7 @@ pub type Interpreter {
 }
   claim if @state is :active(active) { active.track.source == @device.source }
   claim if @state is :active(active) and active.missed > 0 { @device.returning_notch() is not none }
+  claim if @state is :active(active) { active.track.end == active.last.time }
   // Only a wheel can turn more than one page in a gesture.
   claim if @state is :active(active) and @mode == :paging {
     active.track.source == :wheel or active.track.steps <= 1
@@ -150,7 +151,7 @@ internal fn Interpreter.current_track(self) -> Track? {
   if @state is :active(active) { active.track } else { none }
 }
 
-fn Interpreter.last_moved(self) -> Duration? {
+internal fn Interpreter.last_moved(self) -> Duration? {
   match @state {
     :idle => none
     :drifting(drift) => drift.time
@@ -208,6 +209,8 @@ fn Interpreter.follow(edit self, next: Motion) -> Update {
 
 // Begins the first gesture after a pause, once the movement has left the dead zone.
 fn Interpreter.begin(edit self, total: Motion, next: Motion, sender: Device) -> Update {
+  proved require total.time == next.time
+
   if total.size() >= dead_zone {
     return @advance(Active.new(total.direction(), :pause, next, frame), total, sender)
   }
@@ -267,7 +270,7 @@ fn Active.boundary(self, next: Motion, gap: Duration, source: Source) -> Cause? 
 
 // Moves a gesture on, and makes it the one that's under way.
 fn Interpreter.advance(edit self, active: Active, next: Motion, sender: Device) -> Update {
-  proved require active.track.can_take(next, sender.source)
+  proved require active.track.can_take(next, sender.source) and next.time == active.last.time
   proved require sender.source != :wheel or next.size() >= pixel
   proved require @mode == :scrolling or sender.source == :wheel or active.track.steps <= 1
 
@@ -309,4 +312,9 @@ internal spec fn Interpreter.is_following(self, last: Motion) -> Bool {
 
 internal spec fn Interpreter.has_never_slowed(self) -> Bool {
   @state is :active(active) and active.pace.has_never_slowed()
+}
+
+// The latest motion went this way, and this many suspected notches took no step.
+internal spec fn Interpreter.owes(self, steps: Int, direction: Direction) -> Bool {
+  @state is :active(active) and active.missed == steps and active.last.direction() == direction
 }

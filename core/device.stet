@@ -252,3 +252,13 @@ pub spec fn Device.needs_a_repeat(self, last: Motion, has_peaked: Bool) -> Bool 
   if guess.repeats == 0 { return has_peaked or guess.notch <= last.size() }
   guess.repeats == 1 and has_peaked and guess.notch >= last.size()
 }
+
+// Any suspicion is of this size, and has been counted at most this many times.
+pub spec fn Device.has_seen_at_most(self, count: Int, size: Int) -> Bool {
+  guess = @guess else return true
+  guess.notch == size and guess.repeats < count
+}
+
+pub spec fn Device.has_seen_exactly(self, count: Int, size: Int) -> Bool {
+  @guess is some(guess) and guess.notch == size and guess.repeats + 1 == count
+}

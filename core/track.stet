@@ -43,7 +43,7 @@ pub type Track {
   pub readonly source: Source = :unknown,
   pub readonly cause: Cause,
   start: Duration,
-  end: Duration,
+  pub readonly end: Duration,
   pub readonly distance: Length = 0,
   pub readonly steps: Length = 0,
   is_momentum: Bool = false,
