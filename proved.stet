@@ -3,6 +3,7 @@
 
 import ./core/device { Device, Notch, continuing, is_whole_notches }
 import ./core/motion { Direction, Motion, pixel, to_pixels }
+import ./core/track { StepSize, Track }
 import ./wheelstream { Event, Interpreter, Update }
 
 // An event is taken if its amounts are at most a million, it's no older than the event before it,
@@ -242,7 +243,7 @@ spec fn is_coming_back(
 }
 
 // An event that goes 8 pixels the other way ends the gesture. The new one has just that event's
-// distance and at most 8 pixels that were slipped before it, and no step that those don't earn.
+// distance and at most 8 pixels that were slipped before it, and the steps that those earn.
 pub fn a_reversal_starts_afresh(edit interpreter: Interpreter, event: Event) -> Bool {
   claim if succeeds { result }
 
@@ -254,7 +255,48 @@ pub fn a_reversal_starts_afresh(edit interpreter: Interpreter, event: Event) -> 
   update.ended is not none
     and after.direction == next.direction()
     and next.size() <= after.distance <= next.size() + 8 * pixel
-    and (after.source == :wheel or after.steps <= after.distance / interpreter.step_size)
+    and has_own_steps(after, interpreter.step_size)
+}
+
+// Events that go the other way end the gesture by the time that they add up to 8 pixels, and until
+// then don't move it. The new one has exactly their distance and any slip that came before them, or
+// if the last isn't labeled smooth, just its distance.
+pub fn a_slow_reversal_starts_afresh(edit interpreter: Interpreter, events: [Event]) -> Bool {
+  claim if succeeds { result }
+
+  before = interpreter.current_track() else return true
+  var sent = 0
+  for event in events {
+    invariant 0 <= sent < 8 * pixel
+    invariant interpreter.current_track() is some(held)
+      and held.direction == before.direction
+      and held.distance == before.distance
+      and held.behind == before.behind + sent
+
+    next = Motion.from_event(event)
+    if next.size() == 0 or not next.direction().opposes(before.direction) { break }
+    if follows_pause(interpreter, next) { break }
+    sent += next.size()
+    update = interpreter.push(event)
+    after = interpreter.current_track() else return false
+    if update.ended is not none {
+      return after.direction == next.direction()
+        and after.distance
+          == (if after.source == :smooth { before.behind + sent } else { next.size() })
+        and has_own_steps(after, interpreter.step_size)
+    }
+
+    if sent >= 8 * pixel or after.distance != before.distance { return false }
+  }
+
+  true
+}
+
+// Unless it's a wheel's, a new gesture has no step that its distance doesn't earn, and has its
+// first one if that's earned.
+fn has_own_steps(track: Track, step_size: StepSize) -> Bool {
+  earned = track.distance / step_size
+  track.source == :wheel or min(earned, 1) <= track.steps <= earned
 }
 
 // In paging mode, a swipe whose sizes rise and then fall is one gesture, and turns one page if it
@@ -398,9 +440,9 @@ spec fn Swipe.is_followed_by(self, interpreter: Interpreter) -> Bool {
     and interpreter.device.source != :wheel
     and interpreter.is_following(@last)
     and (@has_peaked or interpreter.has_never_slowed())
-    and interpreter.current_track() is some(track)
-    and track.behind == 0
-    and track.steps == if track.distance >= interpreter.step_size { 1 } else { 0 }
+    and interpreter.current_track() is some(held)
+    and held.behind == 0
+    and held.steps == if held.distance >= interpreter.step_size { 1 } else { 0 }
 }
 
 // Until it imitates a wheel, the device only suspects one while the swipe is in doubt, and is short
