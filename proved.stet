@@ -2,7 +2,7 @@
 // that it always does. Users can't import this file.
 
 import ./core/device { Device, Notch, continuing, is_whole_notches }
-import ./core/motion { Direction, Motion, pixel, to_pixels }
+import ./core/motion { Direction, Length, Motion, pixel, to_pixels }
 import ./core/track { StepSize, Track }
 import ./wheelstream { Event, Interpreter, Update }
 
@@ -453,4 +453,86 @@ spec fn Swipe.explains(self, device: Device) -> Bool {
       and (@is_in_doubt or not device.suspects_a_wheel())
       and device.suspects_from(@last)
       and (@follows_suspect or device.needs_a_repeat(@last, @has_peaked)))
+}
+
+// A fresh swipe ends the gesture, however long after the fade or the landing it comes, and whatever
+// comes between. `earlier` and `slow` are any two events in a row of one smooth gesture, where the
+// second is labeled as momentum or is the fingers' landing. Any two later events in a row that have
+// 8 pixels, and are half as large and fast again as that, have begun a new gesture by the second.
+// In paging mode, the swipe law then gives that its own page.
+pub fn a_push_begins_a_gesture(
+  edit interpreter: Interpreter,
+  earlier: Event,
+  slow: Event,
+  rest: [Event],
+) -> Bool {
+  claim if succeeds { result }
+
+  first = carry_on(edit interpreter, earlier) else return true
+  (base, slow_stride) = slow_down(edit interpreter, first, slow) else return true
+  var last = slow_stride
+  for event in rest {
+    invariant is_watching(interpreter, base, last)
+
+    next = Motion.from_event(event)
+    gesture = interpreter.gesture() else return false
+    if next.size() == 0 or next.direction().opposes(gesture.direction) { break }
+    stride = Stride.new(next, gesture.end)
+    if interpreter.push(event).ended is not none { return true }
+    if last.outruns(base) and stride.outruns(base) { return false }
+    last = stride
+  }
+
+  true
+}
+
+// An event's size, and its speed in millionths of a pixel each millisecond.
+data Stride { gap: Duration, size: Length, speed: Length }
+
+fn Stride.new(motion: Motion, after: Duration) -> Stride {
+  gap = motion.time - after
+  Stride { gap, size: motion.size(), speed: motion.size() * 1000 / max(gap, 1ms).micros() }
+}
+
+fn Stride.outruns(self, base: Stride) -> Bool {
+  @size >= 8 * pixel and @size * 2 >= base.size * 3 and @speed * 2 >= base.speed * 3
+}
+
+// Pushes the event. If it fits the law, returns the stride that a push has to outrun, and its own.
+fn slow_down(edit interpreter: Interpreter, first: Stride, slow: Event) -> (Stride, Stride)? {
+  proved require first.is_latest(interpreter)
+
+  claim if succeeds and result is some((base, last)) { is_watching(interpreter, base, last) }
+
+  second = try carry_on(edit interpreter, slow)
+  gesture = try interpreter.gesture()
+  has_landed = second.gap >= max(30ms, first.gap * 2)
+    and second.size * 3 <= first.size
+    and second.speed * 4 <= first.speed
+  if gesture.source != :smooth { return none }
+  if has_landed { return (second, second) }
+  if not gesture.is_momentum { return none }
+  (
+    Stride { ..second, size: max(first.size, second.size), speed: max(first.speed, second.speed) },
+    second,
+  )
+}
+
+// Pushes the event, and returns its stride if it moved and didn't end the gesture under way.
+fn carry_on(edit interpreter: Interpreter, event: Event) -> Stride? {
+  claim if succeeds and result is some(taken) { taken.is_latest(interpreter) }
+
+  stride = Stride.new(Motion.from_event(event), try interpreter.gesture()?.end)
+  if interpreter.push(event).ended is none and stride.size > 0 { stride } else { none }
+}
+
+spec fn Stride.is_latest(self, interpreter: Interpreter) -> Bool {
+  interpreter.current_pace() is some(pace) and pace.is_at(@size, @speed, @gap)
+}
+
+spec fn is_watching(interpreter: Interpreter, base: Stride, last: Stride) -> Bool {
+  interpreter.device.source == :smooth
+    and last.is_latest(interpreter)
+    and interpreter.current_pace() is some(pace)
+    and pace.has_slowed_to(base.size, base.speed)
 }

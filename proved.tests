@@ -31,3 +31,16 @@ test "it leaves out what a wheel would send" {
   expect not is_plain_swipe(stream(), [15.0; 3], 80ms)
   expect not is_plain_swipe(stream().vertical([120.0; 3], 80ms), flick + [120.0; 3])
 }
+
+test "the push law covers a fading tail and a landing, but not fingers that are speeding up" {
+  (events, is_covered) = each(
+    (stream().swipe(30.0).events, true),
+    (stream().vertical(flick).vertical([4.0], 60ms).events, true),
+    (stream().vertical(flick).events, false),
+  )
+
+  var interpreter = Interpreter.new(paging)
+  for event in events[..events.size - 2] { _ = interpreter.push(event) }
+  first = carry_on(edit interpreter, events[events.size - 2]) else panic("one gesture")
+  expect (slow_down(edit interpreter, first, events[events.size - 1]) is not none) == is_covered
+}

@@ -318,3 +318,7 @@ internal spec fn Interpreter.has_never_slowed(self) -> Bool {
 internal spec fn Interpreter.owes(self, steps: Int, direction: Direction) -> Bool {
   @state is :active(active) and active.missed == steps and active.last.direction() == direction
 }
+
+internal spec fn Interpreter.current_pace(self) -> Pace? {
+  if @state is :active(active) { active.pace } else { none }
+}

@@ -211,3 +211,15 @@ pub spec fn Pace.has_never_slowed(self) -> Bool {
     and @descent.floor.size <= @last.size
     and (@descent.floor.size > 0 or @descent.floor.speed == 0)
 }
+
+// The latest motion was this large and fast, and came after this gap.
+pub spec fn Pace.is_at(self, size: Length, speed: Length, gap: Duration) -> Bool {
+  @last.size == size
+    and @last.speed == speed
+    and @shortest_gap is some(shortest)
+    and shortest <= gap
+}
+
+pub spec fn Pace.has_slowed_to(self, size: Length, speed: Length) -> Bool {
+  @trough is some(trough) and trough.size <= size and trough.speed <= speed
+}

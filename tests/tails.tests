@@ -35,3 +35,19 @@ test "nor is one that comes near the notch just after a merged frame" {
   merged = known_wheel(120).vertical(flick + [125.0, 125.0]).vertical([247.0], 33ms)
   expect merged.vertical([121.0, 121.0, 119.0, 119.0, 117.0]).pages() == [3, 1]
 }
+
+type Share = Int where 1 <= it <= 100
+
+test "a swipe counts anywhere in a tail that has lost half its speed" (
+  ms: FrameMs,
+  loss: Loss,
+  share: Share,
+) {
+  amounts = tail(loss)
+  halved = amounts.count(amount => amount > 125.0)
+
+  // A fade isn't labeled until it has lasted a while, however steep it is.
+  faded = max(halved, 80 / ms + 3)
+  cut = amounts.first_items(faded + max(amounts.size - faded, 0) * share / 100)
+  expect stream().vertical(flick + [260.0] + cut + flick, ms * 1ms).pages() == [1, 1]
+}
