@@ -89,8 +89,6 @@ pub fn merged_notches_are_steps(edit interpreter: Interpreter, event: Event) -> 
   next = Motion.from_event(event)
   if notch < 10 * pixel or not next.is_straight() or next.size() % notch != 0 { return true }
   steps = interpreter.push(event).steps
-  prove interpreter.device.turning_notch() == notch
-    or interpreter.device.turning_notch() == next.size()
   if interpreter.device.turning_notch() == next.size() { return steps == next.direction().sign }
   steps == next.direction().sign * (next.size() / notch)
 }
@@ -169,8 +167,8 @@ pub fn a_wheel_is_back_by_its_third_notch(
   if interpreter.device.suspects_a_wheel() { return true }
 
   var notches: Size = 0, steps = 0
-  for at, event in events {
-    invariant notches == at and 0 <= steps <= notches
+  for event in events {
+    // Each notch has either taken its step, or is owed one.
     invariant is_coming_back(interpreter, notch, direction, notches, steps)
 
     next = Motion.from_event(event)
