@@ -162,9 +162,10 @@ internal fn Interpreter.last_moved(self) -> Duration? {
 // Whether no event could still belong to the movement that's under way.
 fn Interpreter.is_over_by(self, now: Duration) -> Bool {
   silence = now - (@last_moved() else return false)
+  if silence <= @pause { return false }
   may_be_stalled =
     @state is :active(active) and active.track.source != :wheel and active.pace.is_moving()
-  silence > @pause and (silence > longest_stall or not may_be_stalled)
+  silence > longest_stall or not may_be_stalled
 }
 
 fn Interpreter.has_paused_before(self, next: Motion) -> Bool {
@@ -227,7 +228,8 @@ fn Interpreter.carry_on(edit self, active: Active, next: Motion, sender: Device)
   proved require @mode == :scrolling or active.track.source == :wheel or active.track.steps <= 1
 
   gap = next.time - active.last.time
-  missed = if next.direction() == active.last.direction() { active.missed } else { 0 }
+  has_missed = active.missed > 0 and next.direction() == active.last.direction()
+  missed = if has_missed { active.missed } else { 0 }
   if active.boundary(next, gap, sender.source) is some(cause) {
     // The slip that led up to the fingers' reversal was the new gesture's beginning.
     has_slipped = cause == :reversal and sender.source == :smooth

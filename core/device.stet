@@ -62,6 +62,10 @@ pub fn is_whole_notches(size: Length, notch: Notch) -> Bool {
   count > 0 and (size - count * notch).abs() <= float_error + rounding
 }
 
+fn is_about_one_notch(size: Length, notch: Notch) -> Bool {
+  nearest_notches(size, notch) == 1 and is_whole_notches(size, notch)
+}
+
 type Count = Int where 0 <= it <= repeats_to_recognize
 
 // A notch size that would explain the latest events.
@@ -149,12 +153,14 @@ pub fn Device.returning_notch(self) -> Notch? {
 
 fn Device.is_known_wheel(self, next: Motion, context: Context) -> Bool {
   notch = @notch else return false
-  if not next.is_straight() or not is_whole_notches(next.size(), notch) { return false }
+  if not next.is_straight() { return false }
 
   // A tail passes through many sizes, so being one of them isn't enough.
   if @source != :wheel and context != :at_rest {
     return context == :interrupted and next.size() == notch
   }
+
+  if not is_whole_notches(next.size(), notch) { return false }
 
   // A swipe's first frames may be merged into something near a multiple, such as 359. A notch
   // that's a round number wouldn't have needed that rounding.
@@ -175,20 +181,20 @@ fn Device.returning_guess(self, next: Motion, gap: Duration, context: Context) -
   notch = try @notch
   size = next.size()
   if @source == :wheel or context == :at_rest or not next.is_straight() { return none }
-  if not scale_of(notch).is_distinct or not is_whole_notches(size, notch) { return none }
-  if not scale_of(size).is_distinct { return none }
+  if not scale_of(notch).is_distinct or not scale_of(size).is_distinct { return none }
 
   // At a touchpad's rate, a slow tail looks like rounded or merged notches, so only exact ones
   // count.
   is_frame = gap < longest_frame
   if @guess is some(guess) and @returning_notch() is not none {
+    if not is_whole_notches(size, notch) { return none }
     is_exact = size == guess.notch and size % notch == 0 and gap >= scale_of(notch).shortest_gap
     return if is_exact or not is_frame { guess.counting(size) } else { Guess.starting_at(size) }
   }
 
   // A swipe's second frame can leap to any size, and comes sooner than a hand can change devices.
   is_second_frame = @source == :unknown and gap < Scale.medium.shortest_gap
-  is_one_notch = if is_frame { size == notch } else { nearest_notches(size, notch) == 1 }
+  is_one_notch = if is_frame { size == notch } else { is_about_one_notch(size, notch) }
   if is_one_notch and context != :easing and not is_second_frame {
     Guess.starting_at(size)
   } else {
@@ -202,7 +208,7 @@ fn Device.next_guess(self, next: Motion, gap: Duration, context: Context) -> Gue
   if @guess is some(guess) and (@source != :smooth or size == guess.notch) {
     if context != :at_rest {
       if guess.extended(size, gap) is some(extended) { return extended }
-    } else if nearest_notches(size, guess.notch) == 1 and is_whole_notches(size, guess.notch) {
+    } else if is_about_one_notch(size, guess.notch) {
       // Across a pause, a multiple could as well be another device's.
       return guess.counting(size)
     }

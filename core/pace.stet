@@ -98,8 +98,9 @@ fn Descent.is_fade(self, now: Duration) -> Bool {
 
 pub type Pace {
   last: Level,
-  // The shortest gap so far, which is about one of the device's frames.
-  shortest_gap: Duration? = none,
+  // The shortest gap so far, which is about one of the device's frames. Until there is one, any gap
+  // may be a frame.
+  shortest_gap: Duration = 1h,
   descent: Descent,
   // The axis that the momentum goes along, while there is any.
   pub readonly fade: Axis? = none,
@@ -146,7 +147,7 @@ pub fn Pace.is_resumed_by(self, next: Motion, gap: Duration) -> Bool {
 }
 
 // Whether this gap is too short for a frame to have been missed, as far as is known.
-fn Pace.is_one_frame(self, gap: Duration) -> Bool { gap < (@shortest_gap else gap) * 2 }
+fn Pace.is_one_frame(self, gap: Duration) -> Bool { gap < @shortest_gap * 2 }
 
 pub fn Pace.observe(edit self, next: Motion, gap: Duration) {
   claim if (old self).has_never_slowed() and next.size() >= old @last.size { @has_never_slowed() }
@@ -169,7 +170,7 @@ pub fn Pace.observe(edit self, next: Motion, gap: Duration) {
     and level.size > @descent.floor.size + pixel
 
   @last = level
-  @shortest_gap = min(gap, @shortest_gap else gap)
+  @shortest_gap = min(gap, @shortest_gap)
   @descent.extend(at_most, next.time)
 
   if @fade is not none {
@@ -214,10 +215,7 @@ pub spec fn Pace.has_never_slowed(self) -> Bool {
 
 // The latest motion was this large and fast, and came after this gap.
 pub spec fn Pace.is_at(self, size: Length, speed: Length, gap: Duration) -> Bool {
-  @last.size == size
-    and @last.speed == speed
-    and @shortest_gap is some(shortest)
-    and shortest <= gap
+  @last.size == size and @last.speed == speed and @shortest_gap <= gap
 }
 
 pub spec fn Pace.has_slowed_to(self, size: Length, speed: Length) -> Bool {
