@@ -2,7 +2,8 @@
 
 ## Open questions
 - **What unit are the amounts in?** The spec doesn't say, so they're pixels unless an event says lines. A stream of 1s or 2s in pixels is a creeping finger and never a wheel, since the other guess would turn a page for each pixel.
-- **Which rule wins when a swipe looks exactly like a wheel?** The wheel's does. A swipe whose first event is exactly three known notches takes three steps, and one more for the rest of it.
+- **Which rule wins when a swipe looks exactly like a wheel?** The wheel's does. A swipe whose first event is exactly three known notches takes three steps, and one more for the rest of it. This is likeliest with a notch under 50 pixels and a swipe that starts at speed.
+- **Which rule wins when a second swipe looks like the first one's tail?** One swipe's one page does. A second swipe is missed if its slow start is merged away or never reported, and it isn't half as fast again as the tail, since a tail that stalls sends the same events.
 - **Is a finger that slows down and speeds up again a new push?** It is, if it slowed for as long as a fade takes, since the events are the same.
 - **What's a notch on a wheel that the system accelerates or subdivides?** Amounts that aren't multiples of one size are smooth. Equal fractions of a physical notch each count as a notch.
 
@@ -22,12 +23,12 @@
 - A wheel is recognized at its third equal amount, with nothing on the other axis. Until then, notches under 30 pixels have to be 45 ms apart, and those under 90 pixels 25 ms apart.
 - While the source is unknown, an event takes at most one step. The event that gets a wheel recognized also takes the steps that its gesture's earlier notches missed.
 - A notch of 30 pixels or more may be off by a pixel, and is remembered while a touchpad is used. A smaller one has to be recognized again.
-- A remembered wheel is back at its first notch after a pause, in a new direction, or at three times the size of the fade. In the middle of other movement it takes three equal notches, which have to be exact if they're under 45 ms apart. The first two take at most a step each, and the third makes up any that they missed, unless a pause comes first.
+- A remembered wheel is back at its first notch after a pause, in a new direction, or if that's three times the size of the fade's latest event. In the middle of other movement it takes three equal notches, which have to be exact if they're under 45 ms apart. The first two take at most a step each, and the third makes up any that they missed, unless a pause comes first. If they were the touchpad's after all, its next event takes the steps that were put off.
 - Movement that eases onto a remembered notch, by at most 3 pixels in under 45 ms, isn't the wheel, however often it repeats it.
 - Multiples of a notch under 10 pixels only count as notches from the third event after a pause.
 - A new notch size is learned as the first was. If it's a multiple of the old one, that takes three gestures.
 - Momentum is labeled after about 60 ms of clear fading, so its first frames count as the fingers'. One frame that's 15% larger and faster starts that count again. The label comes off if the pace holds for 300 ms.
-- A push is two events in a row that are half as large and fast again as the slowest since the fade, or since the fingers lifted. Under 8 pixels it takes two and a half times. The new gesture begins at the second.
+- A push is two events in a row that are half as large and fast again as the slowest since the fade, or since the fingers lifted. Under 8 pixels it takes two and a half times, and 2 pixels more, so a gentle push can be missed at 500 events a second or more. The new gesture begins at the second.
 - Fingers have landed again if the movement stops for 30 ms and two frames, and comes back smaller and at a quarter of its speed.
 - Movement that stops at speed, other than a wheel's, can carry on up to a second later if the next event looks like the rest of it. So can a fade that's slow enough to have a few dozen pixels left. `tick` waits that long to end either.
 - An event with no movement only acts as a `tick`.

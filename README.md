@@ -50,12 +50,46 @@ Pass each event's own timestamp, and not the time at which you handle it. Amount
 A Gesture has a `direction`, a `source` (`wheel`, `smooth` or still `unknown`), a `cause` (`pause`, `push`, `reversal`, `turn` or `new_device`), its `start` and `end`, its signed `distance` and `steps`, `is_momentum`, and the `momentum_distance` that's part of its distance. NOTES.md has the thresholds, and the streams that can't be told apart.
 
 ## What's proved
+The laws are in proved.stet.
+
+**One swipe, one page**
 - In paging mode, a gesture that isn't labeled as a wheel's never has more than one step.
-- In paging mode, a swipe whose amounts rise and then fall, in one direction and with no pause, stays one gesture and turns at most one page, whatever came before it. That's for a swipe that doesn't imitate a wheel: its gesture's first event is labeled smooth, or else is labeled unknown, has at most 25 pixels and is followed in under 45 ms. It also mustn't repeat an amount of 30 pixels or more, unless it started that gently and no wheel is known.
-- While a recognized wheel is the device in use, an event of exactly one notch is exactly one step, at any speed and in any direction. For notches of 10 pixels or more, an exact multiple is as many steps, unless it has just been learned as the new notch size.
-- An event that goes 8 pixels the other way begins a new gesture. That has the event's distance and at most 8 pixels more, and unless it's a wheel's, no step that this distance doesn't earn.
-- A gesture keeps its direction, and its updates' steps go that way and add up to its total.
+- In paging mode, a swipe whose amounts rise and then fall, in one direction and with no pause, stays one gesture. It turns exactly one page if it goes `step_size`, and none otherwise. That holds at any rate, from any starting size and whatever came before its gesture, unless it gets labeled as a wheel.
+- If its first event isn't labeled so, no later one is, unless the swipe imitates a wheel. That takes repeating an amount at one of these points, or carrying on from earlier events that already looked like a wheel's:
+  - while it's still labeled unknown, or has kept to a first amount of 30 pixels or more
+  - while it keeps to whole notches of a known wheel, after jumping to the notch by over 3 pixels, coming to one 45 ms or more after the event before, or starting at 30 pixels or more.
+
+  So a tail may repeat any amount that it eases into. A swipe that starts with at most 25 pixels and goes on in under 45 ms can only imitate a known wheel.
+
+**One notch, one step**
+- While a recognized wheel is the device in use, an event of exactly one notch is exactly one step, at any speed and in any direction.
+- For notches of 10 pixels or more, an exact multiple is as many steps, unless it has just been learned as the new notch size. After a single notch, that can't happen until one multiple has followed three pauses with no other amount between.
+- A notch of 30 pixels or more is remembered until another wheel is recognized. After a rest of over a second and over the pause, a remembered wheel's first exact notch is one step.
+- If that wheel cuts into a smooth gesture in which no wheel is suspected, it never takes more steps than notches, and has taken exactly as many by its third. That's for exact single notches that go one way along the gesture's axis, at least 45 ms apart and with no pause between them.
+
+**Reversals and fresh swipes**
+- An event that goes 8 pixels the other way begins a new gesture, with that event's distance and at most 8 pixels of slip before it. So do smaller ones by the time that they add up to 8 pixels with no pause, and the new gesture has all of their distance if it's labeled smooth. Unless it's a wheel's, it has no step that this distance doesn't earn, and has its first if that's earned.
+- Once a gesture has been labeled as momentum, or its fingers have landed again, a push ends it, whatever comes between that isn't backward. A push is two events in a row of 8 pixels or more that are half as large and fast again as it was then. Here a landing is an event of at most a third the size and a quarter the speed of the one before, after a gap of at least 30 ms and twice that one's.
+
+**Any stream**
+- A gesture keeps its direction, and its updates' steps and distances go that way and add up to its totals, apart from rounding to floats. It's reported as ended just as it was last seen.
+- An event is taken if its amounts are at most a million, it's no older than the one before, and the gesture is under 8 billion pixels long.
 - A refused event changes nothing, and no call panics.
 
 ## What's only tested
-Recognizing a wheel, rounded notches, switching devices, labeling momentum, spotting a push, surviving a stall, the sums of distances, which events are refused, and that a swipe turns at least one page. So are noisy swipes: the tests simulate 6,000 sessions at 60 to 144 Hz, with unsteady fingers, late timestamps and up to 40% of frames merged. None turns an extra page, and 2 of 2,000 second swipes are missed. No recording of real hardware has been tried.
+Recognizing a new wheel, what counts as a rounded notch, coming back with merged or rounded notches, labeling momentum, pushes under 8 pixels, surviving a stall, converting amounts to and from floats, and that a bad event is refused.
+
+So are noisy swipes. The tests simulate touchpads at 30 to 360 Hz, with fades of up to 2 s, unsteady fingers, abrupt starts, late timestamps, up to 40% of frames merged, and a known wheel of every notch from 10 to 99 pixels. None turns an extra page, leaving out those whose first event is one that the wheel could have sent. At 60 Hz and up, no second swipe from rest is missed if its start is delivered, and 2 of 2,000 usual ones are if it may be merged away.
+
+Noise does sometimes win. These sessions went wrong in one longer run, of 30,000 for each cell:
+
+| Touchpad | One swipe | A second swipe | The same, with its start delivered |
+|-|-:|-:|-:|
+| 60 to 144 Hz | 0 | 53 | 2 |
+| 30 Hz | 0 | 515 | 456 |
+| 240 to 360 Hz | 1 | 2 | 1 |
+| Fades of 0.5 to 2 s | 0 | 168 | 0 |
+| Starts at up to half speed | 1 | 161 | 61 |
+| Starts at up to full speed | 3 | 654 | 576 |
+
+A stall that loses frames, and doesn't just merge them, has only fixed examples. In a trial simulation it turned an extra page in 0.4% of swipes at 60 to 144 Hz, and in 11% if 40% of frames were merged as well. No recording of real hardware has been tried.
