@@ -57,9 +57,9 @@ The laws are in proved.stet.
 - In paging mode, a swipe whose amounts rise and then fall, in one direction and with no pause, stays one gesture. It turns exactly one page if it goes `step_size`, and none otherwise. That holds at any rate, from any starting size and whatever came before its gesture, unless it gets labeled as a wheel.
 - If its first event isn't labeled so, no later one is, unless the swipe imitates a wheel. That takes repeating an amount at one of these points, or carrying on from earlier events that already looked like a wheel's:
   - while it's still labeled unknown, or has kept to a first amount of 30 pixels or more
-  - while it keeps to whole notches of a known wheel, after jumping to the notch by over 3 pixels, coming to one 45 ms or more after the event before, or starting at 30 pixels or more.
+  - while it keeps to whole notches of a known wheel, straight on from that opening, or after jumping to the notch by over 3 pixels, or coming to a multiple 45 ms or more after the event before.
 
-  So a tail may repeat any amount that it eases into. A swipe that starts with at most 25 pixels and goes on in under 45 ms can only imitate a known wheel.
+  Anywhere else it may repeat any amount, even a known notch. A swipe that starts with at most 25 pixels and goes on in under 45 ms can only imitate a known wheel.
 
 **One notch, one step**
 - While a recognized wheel is the device in use, an event of exactly one notch is exactly one step, at any speed and in any direction.
@@ -69,7 +69,7 @@ The laws are in proved.stet.
 
 **Reversals and fresh swipes**
 - An event that goes 8 pixels the other way begins a new gesture, with that event's distance and at most 8 pixels of slip before it. So do smaller ones by the time that they add up to 8 pixels with no pause, and the new gesture has all of their distance if it's labeled smooth. Unless it's a wheel's, it has no step that this distance doesn't earn, and has its first if that's earned.
-- Once a gesture has been labeled as momentum, or its fingers have landed again, a push ends it, whatever comes between that isn't backward. A push is two events in a row of 8 pixels or more that are half as large and fast again as it was then. Here a landing is an event of at most a third the size and a quarter the speed of the one before, after a gap of at least 30 ms and twice that one's.
+- Once a smooth gesture has been labeled as momentum, or its fingers have landed again, from its third event on, a push ends it, whatever comes between that isn't backward. A push is two events in a row of 8 pixels or more that are half as large and fast again as that landing, or as that momentum event and the one before it. Here a landing is an event of at most a third the size and a quarter the speed of the one before, after a gap of at least 30 ms and twice that one's.
 
 **Any stream**
 - A gesture keeps its direction, and its updates' steps and distances go that way and add up to its totals, apart from rounding to floats. It's reported as ended just as it was last seen.

@@ -351,7 +351,7 @@ fn Swipe.fits(self, next: Motion, pause: Duration) -> Bool {
 // that's 30 pixels or more. It's in doubt again if it jumps to a known wheel's notch or comes to it
 // late, for as long as it keeps to whole notches. It imitates a wheel by repeating a size while
 // it's in doubt, or by carrying on from a suspected wheel. Neither counts in under 45 ms after an
-// event of at most 25 pixels.
+// event of at most 25 pixels, and nor does the unknown label.
 fn Swipe.after(self, next: Motion, before: Device, after: Device) -> Swipe {
   size = next.size()
   is_late = next.time - @last.time >= 45ms
@@ -361,12 +361,13 @@ fn Swipe.after(self, next: Motion, before: Device, after: Device) -> Swipe {
   arrives = has_jumped or (is_late and is_notches)
   lingers = @is_in_doubt and (is_repeat or is_notches)
   is_gentle = @last.size() <= 25 * pixel and not is_late
+  is_unknown = after.source == :unknown and not is_gentle
   imitates =
     (lingers and is_repeat) or (@follows_suspect and (lingers or before.source == :unknown))
   Swipe {
     last: next,
     has_peaked: @has_peaked or size < @last.size(),
-    is_in_doubt: after.source == :unknown or (size >= 30 * pixel and (arrives or lingers)),
+    is_in_doubt: is_unknown or (size >= 30 * pixel and (arrives or lingers)),
     follows_suspect: false,
     has_imitated_wheel: @has_imitated_wheel or (imitates and not is_gentle),
   }
