@@ -51,3 +51,11 @@ test "a swipe counts anywhere in a tail that has lost half its speed" (
   cut = amounts.first_items(faded + max(amounts.size - faded, 0) * share / 100)
   expect stream().vertical(flick + [260.0] + cut + flick, ms * 1ms).pages() == [1, 1]
 }
+
+test "a swipe that opens with two pairs of amounts isn't a wheel" {
+  expect stream().vertical([100.0, 100.0, 99.0, 99.0, 98.0, 98.0, 97.0, 97.0]).pages() == [1]
+}
+
+test "a tail that was taken for a wheel isn't taken for another as it fades" {
+  expect stream().vertical([10.0, 10.0, 10.0, 9.0, 9.0, 9.0, 8.0, 8.0, 8.0], 50ms).pages() == [3, 1]
+}
