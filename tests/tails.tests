@@ -10,9 +10,9 @@ type Loss = Int where 1 <= it <= 50
 
 fn known_wheel(notch: Notch) -> Stream { stream().vertical([F64(notch); 3], 80ms).wait(2s) }
 
-// A tail from 250 pixels, which passes through every notch.
-fn tail(loss: Loss) -> List<F64> {
-  var amounts = List<F64>(), amount = 250.0
+// A tail in whole pixels. From 250, it passes through every notch.
+fn tail(loss: Loss, first: F64 = 250.0) -> List<F64> {
+  var amounts = List<F64>(), amount = first
   while amount >= 0.5 {
     amounts.push(amount.round())
     amount *= 1.0 - F64(loss) / 1000.0
@@ -58,4 +58,23 @@ test "a swipe that opens with two pairs of amounts isn't a wheel" {
 
 test "a tail that was taken for a wheel isn't taken for another as it fades" {
   expect stream().vertical([10.0, 10.0, 10.0, 9.0, 9.0, 9.0, 8.0, 8.0, 8.0], 50ms).pages() == [3, 1]
+}
+
+type StartTenths = Int where 30 <= it <= 3000
+type AnyFrameMs = Int where 1 <= it <= 100
+
+test "a swipe that starts at speed turns one page, apart from an opening that a wheel would send" (
+  start: StartTenths,
+  ms: AnyFrameMs,
+) {
+  for loss in 1..=50 {
+    amounts = tail(loss, F64(start) / 10.0)
+
+    // A wheel sends one amount three times, and strays from it by at most a pixel.
+    notch = [amounts[0], amounts[0] - 1.0].first_where(size => amounts.count(y => y == size) >= 3)
+    notches = if notch is some(size) { amounts.count(y => y >= size - 1.0) } else { 0 }
+    pages = stream().vertical(amounts, ms * 1ms).pages().sum()
+    expect pages <= notches + 1
+    expect pages >= 1 or amounts.sum() < 40.0
+  }
 }
