@@ -9,13 +9,12 @@ import ./motion { Length, Motion, pixel }
 pub type Source = unknown | wheel | smooth
 
 // What came before an event: a pause, movement that it breaks with, or movement that it continues.
-// It's easing if it continues as a slow fade would, a frame later and at nearly the same size.
+// It's easing if it continues as a slow fade would, at nearly the same size.
 pub type Context = at_rest | interrupted | moving | easing
 
 // The context of a motion that doesn't break with the one before it.
 pub fn continuing(last: Motion, next: Motion) -> Context {
-  is_near = (next.size() - last.size()).abs() <= 3 * pixel
-  if is_near and next.time - last.time < longest_frame { :easing } else { :moving }
+  if (next.size() - last.size()).abs() <= 3 * pixel { :easing } else { :moving }
 }
 
 // A touchpad's frames come sooner than this, unless they're merged.
@@ -77,12 +76,29 @@ fn Guess.starting_at(size: Length) -> Guess? {
 
 // The guess after one more event, or none if no wheel would have sent that.
 fn Guess.extended(self, size: Length, gap: Duration) -> Guess? {
-  next = if is_whole_notches(size, @notch) { @counting(size) } else { try @refined(size) }
+  next = if not is_whole_notches(size, @notch) {
+    try @refined(size)
+  } else if @repeats > 0 and @is_rounded_pair(size) {
+    self  // A rounded notch only doubles one of its two sizes, so 100 100 99 99 is a fade.
+  } else {
+    @counting(size)
+  }
+
   if gap >= scale_of(next.notch).shortest_gap { next } else { none }
+}
+
+// Whether this size repeats the one before, and is a pixel or less away from the notch.
+fn Guess.is_rounded_pair(self, size: Length) -> Bool {
+  size == @last_size and size != @notch and is_about_one_notch(size, @notch)
 }
 
 // Only exact repeats are evidence, since a slow fade is a run of near ones.
 fn Guess.counting(self, size: Length) -> Guess {
+  // Of a rounded notch's two sizes, the one that comes in pairs is the nearer.
+  if @is_rounded_pair(size) and Notch.of(size) is some(notch) {
+    return Guess { notch, last_size: size, repeats: 1 }
+  }
+
   is_repeat = size == @notch or (size == @last_size and scale_of(@notch).is_distinct)
   repeats = if is_repeat { min(@repeats + 1, repeats_to_recognize) } else { @repeats }
   Guess { notch: @notch, last_size: size, repeats }
@@ -194,12 +210,13 @@ fn Device.returning_guess(self, next: Motion, gap: Duration, context: Context) -
 
   // A swipe's second frame can leap to any size, and comes sooner than a hand can change devices.
   is_second_frame = @source == :unknown and gap < Scale.medium.shortest_gap
-  is_one_notch = if is_frame { size == notch } else { is_about_one_notch(size, notch) }
-  if is_one_notch and context != :easing and not is_second_frame {
-    Guess.starting_at(size)
+  is_one_notch = if is_frame {
+    size == notch and context != :easing
   } else {
-    none
+    is_about_one_notch(size, notch)
   }
+
+  if is_one_notch and not is_second_frame { Guess.starting_at(size) } else { none }
 }
 
 fn Device.next_guess(self, next: Motion, gap: Duration, context: Context) -> Guess? {
@@ -218,7 +235,8 @@ fn Device.next_guess(self, next: Motion, gap: Duration, context: Context) -> Gue
   may_start = match context {
     :at_rest => true
     :interrupted => @source == :wheel or scale_of(size).is_distinct
-    :moving | :easing => @source == :wheel
+    :moving => @source == :wheel
+    :easing => false  // What eases off a notch is a fade, and not another wheel.
   }
 
   if may_start { Guess.starting_at(size) } else { none }

@@ -36,6 +36,7 @@ test "the notch is found among merged and rounded amounts" {
   expect notch_of([240.0, 120.0, 120.0, 120.0]) == 120.0
   expect notch_of([240.0, 360.0, 360.0, 120.0]) == 120.0
   expect notch_of([53.0, 54.0, 53.0, 107.0, 53.0]) == 53.0
+  expect notch_of([54.0, 53.0, 53.0, 54.0, 53.0]) == 53.0
 }
 
 test "what a touchpad sends isn't a wheel" {
