@@ -77,3 +77,13 @@ test "one wheel's notch isn't counted again in a finer wheel's notches" {
 test "a swipe that speeds up to exactly a known notch isn't the wheel" {
   expect known_wheel(120.0).vertical([20.0, 120.0, 120.0]).vertical(fade(120.0)).pages() == [3, 1]
 }
+
+test "a swipe that starts inside the dead zone isn't a wheel, any more than one outside it" {
+  start = each(1.0, 2.0, 3.0)
+  expect known_wheel(40.0).vertical([start, 40.0, 81.0, 118.0] + fade(110.0)).pages() == [3, 1]
+  expect stream().vertical([start, 100.0, 100.0, 100.0] + fade(95.0)).pages() == [1]
+}
+
+test "a known wheel's notch is a step, though a finger has just trembled" {
+  expect known_wheel(120.0).vertical([1.0]).vertical([120.0; 2], 45ms).pages() == [3, 2]
+}
