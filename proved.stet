@@ -140,15 +140,14 @@ pub fn a_wheel_is_back_after_a_rest(edit interpreter: Interpreter, event: Event)
 
   notch = interpreter.device.notch else return true
   next = Motion.from_event(event)
-  if not is_one_notch(next, notch) { return true }
-
-  // A rest is a silence of over a second and over the pause. `finish` makes one too.
-  if interpreter.last_moved() is some(time) and next.time - time <= max(interpreter.pause, 1s) {
-    return true
-  }
-
+  if not is_one_notch(next, notch) or not follows_rest(interpreter, next) { return true }
   interpreter.push(event).steps == next.direction().sign
     and interpreter.device.turning_notch() == notch
+}
+
+// A rest is a silence of over a second and over the pause. `finish` makes one too.
+fn follows_rest(interpreter: Interpreter, next: Motion) -> Bool {
+  next.time - (interpreter.last_moved() else return true) > max(interpreter.pause, 1s)
 }
 
 // A known wheel that cuts into a smooth gesture, on its axis and with notches that are at least
@@ -329,7 +328,31 @@ pub fn a_swipe_turns_one_page(edit interpreter: Interpreter, first: Event, rest:
   pages == if distance >= interpreter.step_size { 1 } else { 0 }
 }
 
-// What the law knows of a swipe so far.
+// Movement that starts from rest with at most 25 pixels, isn't labeled as a wheel's, and goes on
+// the same way in under 45 ms, is smooth, and can only be suspected of being a known wheel. That
+// covers a start inside the dead zone, which comes before the swipe law's first event.
+pub fn a_gentle_start_is_smooth(
+  edit interpreter: Interpreter,
+  first: Event,
+  second: Event,
+) -> Bool {
+  claim if succeeds { result }
+
+  start = Motion.from_event(first)
+  next = Motion.from_event(second)
+  gap = next.time - start.time
+  if not (0 < start.size() <= 25 * pixel) or gap >= 45ms or gap > interpreter.pause { return true }
+  if next.size() == 0 or next.direction() != start.direction() { return true }
+  if not follows_rest(interpreter, start) { return true }
+
+  _ = interpreter.push(first)
+  if interpreter.device.source == :wheel { return true }
+  _ = interpreter.push(second)
+  interpreter.device.source == :smooth
+    and (not interpreter.device.suspects_a_wheel() or interpreter.device.notch == next.size())
+}
+
+// What the swipe law knows of a swipe so far.
 data Swipe {
   last: Motion,
   has_peaked: Bool = false,
