@@ -5,7 +5,7 @@ pub module
 
 must not panic
 
-import ./core/device { Device, continuing, nearest_notches }
+import ./core/device { Device, continuing, longest_frame, nearest_notches }
 import ./core/motion { Length, Motion, from_pixels, max_length, pixel, to_pixels }
 import ./core/pace { Pace, frame }
 import ./core/track { Missed, StepSize, Track, clear_change, most_missed }
@@ -192,7 +192,9 @@ fn Interpreter.follow(edit self, next: Motion) -> Update {
       @begin(next, next, sender)
     }
     :drifting(drift) => {
-      sender.observe(next, next.time - drift.time, :interrupted)
+      // What came only a frame ago may have been a swipe's start, and not a tremor.
+      gap = next.time - drift.time
+      sender.observe(next, gap, if gap < longest_frame { :moving } else { :interrupted })
       is_reversal = next.direction().opposes(drift.direction()) and next.size() >= clear_change
       total = if sender.source == :wheel or is_reversal { next } else { drift.followed_by(next) }
       @begin(total, next, sender)

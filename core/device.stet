@@ -18,7 +18,7 @@ pub fn continuing(last: Motion, next: Motion) -> Context {
 }
 
 // A touchpad's frames come sooner than this, unless they're merged.
-const longest_frame = 45ms
+pub const longest_frame = 45ms
 
 // A finger that creeps sends the same one or two pixels again and again, at any rhythm.
 const smallest_notch = 3 * pixel
