@@ -87,3 +87,8 @@ test "a swipe that starts inside the dead zone isn't a wheel, any more than one 
 test "a known wheel's notch is a step, though a finger has just trembled" {
   expect known_wheel(120.0).vertical([1.0]).vertical([120.0; 2], 45ms).pages() == [3, 2]
 }
+
+test "two nudges long ago don't make a wheel of a swipe that begins 3 6 12" {
+  nudged = stream().vertical([3.0, 3.0], 5s).wait(1h)
+  expect nudged.vertical([3.0, 6.0, 12.0, 24.0, 40.0] + fade(50.0)).pages() == [0, 0, 1]
+}
