@@ -340,16 +340,42 @@ pub fn a_gentle_start_is_smooth(
 
   start = Motion.from_event(first)
   next = Motion.from_event(second)
-  gap = next.time - start.time
-  if not (0 < start.size() <= 25 * pixel) or gap >= 45ms or gap > interpreter.pause { return true }
-  if next.size() == 0 or next.direction() != start.direction() { return true }
-  if not follows_rest(interpreter, start) { return true }
+  if not is_opening(interpreter, start, next) or start.size() > 25 * pixel { return true }
 
   _ = interpreter.push(first)
   if interpreter.device.source == :wheel { return true }
   _ = interpreter.push(second)
   interpreter.device.source == :smooth
     and (not interpreter.device.suspects_a_wheel() or interpreter.device.notch == next.size())
+}
+
+// Movement that starts from rest with at most 9 pixels, and then at least doubles in under 45 ms,
+// isn't a wheel, whichever was known or suspected, and even if its first event was a notch.
+pub fn a_tiny_start_that_doubles_is_no_wheel(
+  edit interpreter: Interpreter,
+  first: Event,
+  second: Event,
+) -> Bool {
+  claim if succeeds { result }
+
+  start = Motion.from_event(first)
+  next = Motion.from_event(second)
+  if not is_opening(interpreter, start, next) { return true }
+  if start.size() > 9 * pixel or next.size() < start.size() * 2 { return true }
+
+  _ = interpreter.push(first)
+  _ = interpreter.push(second)
+  interpreter.device.source != :wheel
+}
+
+// Whether these are the first two frames of a movement from rest.
+fn is_opening(interpreter: Interpreter, start: Motion, next: Motion) -> Bool {
+  gap = next.time - start.time
+  follows_rest(interpreter, start)
+    and min(start.size(), next.size()) > 0
+    and next.direction() == start.direction()
+    and gap < 45ms
+    and gap <= interpreter.pause
 }
 
 // What the swipe law knows of a swipe so far.
