@@ -60,7 +60,7 @@ The laws are in proved.stet.
   - while it keeps to whole notches of a known wheel, straight on from that opening, or after jumping to the notch by over 3 pixels, or coming to a multiple 45 ms or more after the event before.
 
   Anywhere else it may repeat any amount, even a known notch. A gesture that starts with at most 25 pixels and goes on in under 45 ms can only imitate a known wheel.
-- If movement starts from rest with at most 25 pixels that aren't labeled as a wheel's, even too few to begin a gesture, and goes on the same way in under 45 ms, that second event is smooth.
+- If movement starts from rest with at most 25 pixels that aren't labeled as a wheel's, even too few to begin a gesture, and goes on the same way in under 45 ms, that second event is smooth. If it starts with at most 9 pixels and at least doubles, the second isn't a wheel's even if the first was.
 
 **One notch, one step**
 - While a recognized wheel is the device in use, an event of exactly one notch is exactly one step, at any speed and in any direction.

@@ -148,7 +148,8 @@ pub fn Device.observe(edit self, next: Motion, gap: Duration, context: Context) 
 
   if @guess is some(guess) and guess.repeats == repeats_to_recognize {
     notch = @returning_notch() else guess.notch
-    self = Device { source: :wheel, notch, run: repeats_to_recognize }
+    run: Count = if context == :at_rest { 1 } else { repeats_to_recognize }
+    self = Device { source: :wheel, notch, run }
   }
 
   if @source == :smooth and @notch is some(notch) and not scale_of(notch).is_distinct {
