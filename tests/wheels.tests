@@ -92,3 +92,9 @@ test "two nudges long ago don't make a wheel of a swipe that begins 3 6 12" {
   nudged = stream().vertical([3.0, 3.0], 5s).wait(1h)
   expect nudged.vertical([3.0, 6.0, 12.0, 24.0, 40.0] + fade(50.0)).pages() == [0, 0, 1]
 }
+
+test "a fast spin of a rounded notch loses no steps" {
+  // The notch is 53.4 pixels, so 427 is eight of them.
+  spin = stream().vertical([54.0, 53.0, 54.0, 53.0, 53.0, 54.0, 427.0, 53.0, 54.0], 80ms)
+  expect spin.pages() == [16]
+}
