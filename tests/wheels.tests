@@ -98,3 +98,23 @@ test "a fast spin of a rounded notch loses no steps" {
   spin = stream().vertical([54.0, 53.0, 54.0, 53.0, 53.0, 54.0, 427.0, 53.0, 54.0], 80ms)
   expect spin.pages() == [16]
 }
+
+type NotchHundredths = Int where 3000 <= it <= 24000
+type Hundredths = Int where 0 <= it <= 99
+type GapMs = Int where 0 <= it <= 200
+
+test "in a spin, rounded notches are a step each, merged by up to a quarter of the notch size" (
+  notch: NotchHundredths,
+  carried: Hundredths,
+  gap: GapMs,
+) {
+  counts = [1; 8] + List.filled_by(notch / 400, n => n + 1) + [1, 1]
+  var amounts = List<F64>(), position: Int = carried
+  for count in counts {
+    amounts.push(F64((position + count * notch) / 100 - position / 100))
+    position += count * notch
+  }
+
+  spin = stream().vertical(amounts[..8], 80ms).vertical(amounts[8..], gap * 1ms)
+  expect spin.steps(each(Options {}, paging))[8..] == counts[8..]
+}
