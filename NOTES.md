@@ -23,6 +23,7 @@
 - A wheel is recognized at its third equal amount, with nothing on the other axis. Until then, notches under 30 pixels have to be 45 ms apart, and those under 90 pixels 25 ms apart.
 - While the source is unknown, an event takes at most one step. The event that gets a wheel recognized also takes the steps that its gesture's earlier notches missed.
 - A notch of 30 pixels or more may be off by a pixel, and is remembered while a touchpad is used. A smaller one has to be recognized again.
+- Merged notches of 30 pixels or more may be off by a pixel each, but by at most 4 in the first two events after a pause. In the first, they have to be exact if the notch is a multiple of 10 pixels.
 - A remembered wheel is back at its first notch after a pause, in a new direction, or if that's three times the size of the fade's latest event. In the middle of other movement, or under 45 ms after a tremor, it takes three equal notches, which have to be exact if they're under 45 ms apart. The first two take at most a step each, and the third makes up any that they missed, unless a pause comes first. If they were the touchpad's after all, its next event takes the steps that were put off.
 - Movement that eases onto a remembered notch, by at most 3 pixels in under 45 ms, isn't the wheel, however often it repeats it. What eases off a notch by at most 3 pixels, with no pause, isn't another wheel.
 - Multiples of a notch under 10 pixels only count as notches from the third event after a pause.

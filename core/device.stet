@@ -177,19 +177,22 @@ fn Device.is_known_wheel(self, next: Motion, context: Context) -> Bool {
     return context == :interrupted and next.size() == notch
   }
 
-  if not is_whole_notches(next.size(), notch) { return false }
+  // Once the wheel is spinning, its rounding can add up over any number of merged notches.
+  count = nearest_notches(next.size(), notch)
+  is_spinning = context != :at_rest and @run == repeats_to_recognize
+  if not is_whole_notches(next.size(), notch) {
+    is_rounded = (next.size() - count * notch).abs() <= count * pixel
+    return is_spinning and scale_of(notch).is_distinct and count > 0 and is_rounded
+  }
 
   // A swipe's first frames may be merged into something near a multiple, such as 359. A notch
   // that's a round number wouldn't have needed that rounding.
-  is_several = nearest_notches(next.size(), notch) > 1
-  if context == :at_rest and is_several and notch % (10 * pixel) == 0 {
+  if context == :at_rest and count > 1 and notch % (10 * pixel) == 0 {
     return next.size() % notch == 0
   }
 
   // Too many swipes begin like 3 6 12.
-  scale_of(notch) != :tiny
-    or not is_several
-    or (context != :at_rest and @run == repeats_to_recognize)
+  scale_of(notch) != :tiny or count == 1 or is_spinning
 }
 
 // The guess, if this motion may be the known wheel's, in the middle of another device's movement.
