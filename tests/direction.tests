@@ -60,3 +60,7 @@ test "a reversal that adds up from small events has their distance, and just its
   expect gestures[1..].map(gesture => (gesture.cause, gesture.distance, gesture.steps))
     == if back.sum() < 8 { [] } else { [(:reversal, -F64(back.sum()), -back.sum() / 40)] }
 }
+
+test "a tremor doesn't count against a swipe that starts slowly" {
+  expect stream().vertical([2.0, -4.0, -36.0]).pages() == [-1]
+}
