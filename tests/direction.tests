@@ -64,3 +64,13 @@ test "a reversal that adds up from small events has their distance, and just its
 test "a tremor doesn't count against a swipe that starts slowly" {
   expect stream().vertical([2.0, -4.0, -36.0]).pages() == [-1]
 }
+
+test "nothing that went the other way counts against a swipe, however little" (back: List<Pixels>) {
+  (x, y) = each((0.0, 1.0), (0.0, -1.0), (1.0, 0.0), (-1.0, 0.0))
+  sizes = back.sorted().map(size => F64(size)) + [8.0]
+  for halves in 0..20 {
+    there = stream().moves(List.filled(halves, (-0.5 * x, -0.5 * y)))
+    gestures = there.moves(sizes.map(size => (size * x, size * y))).gestures()
+    expect gestures.last()?.distance == (x + y) * sizes.sum()
+  }
+}
