@@ -16,7 +16,7 @@
 6. An event that is refused changes nothing, and no event crashes my program.
 
 ## Other rules that a user would notice
-- A gesture begins once the movement adds up to 3 pixels. Less than that between two pauses, or before a clear reversal, is dropped.
+- A gesture begins once the movement adds up to 3 pixels. Less than that between two pauses is dropped, and so is a tremor the other way before the gesture.
 - A gesture's leftover fraction of a step is discarded however it ends.
 - A reversal is clear at 8 pixels, or at one notch. A smaller slip moves nothing, and is made up before the gesture moves on.
 - The axis is the larger amount's, and a tie is vertical. It's locked after 16 pixels or a step. After that, only a push, a notch, or a swipe across the momentum changes it, and each begins a new gesture.

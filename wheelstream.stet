@@ -6,6 +6,7 @@ pub module
 must not panic
 
 import ./core/device { Device, continuing, longest_frame, nearest_notches }
+import ./core/drift { Drift, Tremor }
 import ./core/motion { Length, Motion, from_pixels, max_length, pixel, to_pixels }
 import ./core/pace { Pace, frame }
 import ./core/track { Missed, StepSize, Track, clear_change, most_missed }
@@ -19,9 +20,6 @@ pub type Source = device.Source
 pub type Mode = track.Mode
 pub type Cause = track.Cause
 pub type Gesture = track.Gesture
-
-// Less than this is a resting finger's tremor, and says too little about the axis.
-const dead_zone = 3 * pixel
 
 // Turning a page can keep a program too busy to take events. A swipe that stops at speed is given
 // this long to carry on, or the rest of it would turn another page.
@@ -73,13 +71,7 @@ pub type Interpreter {
     active.track.source == :wheel or active.track.steps <= 1
   }
 
-type State =
-  | idle
-  // The sum of the movement since a pause, which is still inside the dead zone.
-  | drifting(Drift)
-  | active(Active)
-
-type Drift = Motion where it.size() < dead_zone
+type State = idle | drifting(Drift) | active(Active)
 
 // A gesture that's under way, and its latest event.
 data Active { track: Track, pace: Pace, last: Motion, missed: Missed = 0 }
@@ -154,7 +146,7 @@ internal fn Interpreter.current_track(self) -> Track? {
 internal fn Interpreter.last_moved(self) -> Duration? {
   match @state {
     :idle => none
-    :drifting(drift) => drift.time
+    :drifting(drift) => drift.net.time
     :active(active) => active.last.time
   }
 }
@@ -189,15 +181,13 @@ fn Interpreter.follow(edit self, next: Motion) -> Update {
   match @state {
     :idle => {
       sender.observe(next, 0s, :at_rest)
-      @begin(next, next, sender)
+      @begin(Drift.new(next.time), next, sender)
     }
     :drifting(drift) => {
       // What came only a frame ago may have been a swipe's start, and not a tremor.
-      gap = next.time - drift.time
+      gap = next.time - drift.net.time
       sender.observe(next, gap, if gap < longest_frame { :moving } else { :interrupted })
-      is_reversal = next.direction().opposes(drift.direction()) and next.size() >= clear_change
-      total = if sender.source == :wheel or is_reversal { next } else { drift.followed_by(next) }
-      @begin(total, next, sender)
+      @begin(if sender.source == :wheel { Drift.new(next.time) } else { drift }, next, sender)
     }
     :active(active) => {
       gap = next.time - active.last.time
@@ -210,17 +200,20 @@ fn Interpreter.follow(edit self, next: Motion) -> Update {
   }
 }
 
-// Begins the first gesture after a pause, once the movement has left the dead zone.
-fn Interpreter.begin(edit self, total: Motion, next: Motion, sender: Device) -> Update {
-  proved require total.time == next.time
+// Begins the first gesture after a pause, once the movement has left the dead zone. It's measured
+// from where the fingers turned, so that a tremor the other way doesn't count against it.
+fn Interpreter.begin(edit self, drift: Drift, next: Motion, sender: Device) -> Update {
+  proved require next.size() <= max_length - clear_change
 
-  if total.size() >= dead_zone {
-    return @advance(Active.new(total.direction(), :pause, next, frame), total, sender)
+  total = drift.net.followed_by(next)
+  if Tremor.of(total) is some(tremor) {
+    @device = sender
+    @state = :drifting(drift.moved_to(tremor))
+    return Update {}
   }
 
-  @device = sender
-  @state = :drifting(total)
-  Update {}
+  first = total.longer_by(drift.against(total.direction()))
+  @advance(Active.new(total.direction(), :pause, next, frame), first, sender)
 }
 
 fn Interpreter.carry_on(edit self, active: Active, next: Motion, sender: Device) -> Update {
