@@ -74,3 +74,7 @@ test "nothing that went the other way counts against a swipe, however little" (b
     expect gestures.last()?.distance == (x + y) * sizes.sum()
   }
 }
+
+test "a diagonal drag that goes back the way it came has reversed" {
+  expect stream().moves([(19.0, 20.0); 9]).moves([(-20.0, -19.0); 30]).pages() == [1, -1]
+}
