@@ -78,3 +78,24 @@ test "nothing that went the other way counts against a swipe, however little" (b
 test "a diagonal drag that goes back the way it came has reversed" {
   expect stream().moves([(19.0, 20.0); 9]).moves([(-20.0, -19.0); 30]).pages() == [1, -1]
 }
+
+type Speed = Int where 1 <= it <= 80
+
+// One frame's amounts, at an angle from straight down.
+fn heading(degrees: Int, speed: F64) -> (F64, F64) {
+  angle = F64(degrees).to_radians()
+  (speed * angle.sin(), speed * angle.cos())
+}
+
+test "turning back to within 30 degrees begins a new gesture, from any heading" (speed: Speed) {
+  length = each(5, 30)
+  for degrees in 0..360 by 2 {
+    there = stream().moves(List.filled(length, heading(degrees, 1.0)))
+    for turn in [150, 165, 178, 180, 182, 195, 210] {
+      (x, y) = heading(degrees + turn, F64(speed))
+      distances = there.moves([(x, y); 60]).gestures().map(gesture => gesture.distance.abs())
+      expect (degrees, turn, distances.size) == (degrees, turn, 2)
+      expect distances[1] >= 30.0 * max(x.abs(), y.abs())
+    }
+  }
+}
