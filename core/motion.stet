@@ -90,6 +90,11 @@ pub fn Motion.along(self, direction: Direction) -> Offset {
   }
 }
 
+// Its amount on the other axis.
+pub fn Motion.beside(self, axis: Axis) -> Offset {
+  if axis == :vertical { @x } else { @y }
+}
+
 // The two as one motion, at the later time.
 pub fn Motion.followed_by(self, next: Motion) -> Motion {
   require @size() + next.size() <= max_length

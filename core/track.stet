@@ -10,6 +10,7 @@ pub const clear_change = 8 * pixel
 const lock_distance = 16 * pixel
 
 type Slip = Int where 0 <= it <= clear_change
+type Lean = Int where -lock_distance <= it <= lock_distance
 
 // Notches that took no step, since they might have been the touchpad's. The limit only keeps the
 // count in range, since a wheel is recognized long before it.
@@ -54,6 +55,8 @@ pub type Track {
   pub readonly behind: Slip = 0,
   // How far its latest unbroken run of sideways events went, up to the most that matters.
   aside: Slip = 0,
+  // How far it has lately gone right or down on the other axis, up to the most that matters.
+  lean: Lean = 0,
 }
   claim @steps <= @distance and @momentum_distance <= @distance and @unknown_distance <= @distance
   claim @source == :smooth or @behind == 0
@@ -62,9 +65,18 @@ pub fn Track.new(direction: Direction, cause: Cause, time: Duration) -> Track {
   Track { direction, cause, start: time, end: time }
 }
 
+// Whether this motion goes the other way. One that goes further sideways than backward is a curve,
+// if the gesture already leans to that side. If it's no diagonal, it has to go against a lean.
+fn Track.is_opposed_by(self, motion: Motion) -> Bool {
+  if motion.along(@direction) >= 0 { return false }
+  if motion.direction().opposes(@direction) { return true }
+  leaning = if motion.beside(@direction.axis) < 0 { -@lean } else { @lean }
+  if motion.is_across(@direction.axis) { leaning <= -clear_change } else { leaning < clear_change }
+}
+
 // Whether this motion, with the slip before it, clearly goes the other way.
 pub fn Track.is_reversed_by(self, motion: Motion) -> Bool {
-  motion.direction().opposes(@direction) and @behind + motion.size() >= clear_change
+  @is_opposed_by(motion) and @behind - motion.along(@direction) >= clear_change
 }
 
 // Whether this motion, with the sideways ones before it, clearly goes along the other axis.
@@ -95,6 +107,10 @@ fn Track.advance(edit self, motion: Motion, is_momentum: Bool) {
   // Fingers that curve off to one side can drift back a long way without reversing. Only a slip's
   // worth of that is kept, or a reversal would begin with a jump.
   @behind = (-ahead).clamp(0, clear_change)
+  if not @is_opposed_by(motion) {
+    @lean = (@lean + motion.beside(@direction.axis)).clamp(-lock_distance, lock_distance)
+  }
+
   @aside = if motion.is_across(@direction.axis) {
     min(@aside + motion.size(), clear_change)
   } else {
