@@ -1,4 +1,4 @@
-import ./streams { stream }
+import ./streams { Stream, stream }
 
 test "a clear reversal begins a new gesture" {
   there_and_back = stream().vertical([9.0, 41.0, -8.0, -35.0])
@@ -98,4 +98,22 @@ test "turning back to within 30 degrees begins a new gesture, from any heading" 
       expect distances[1] >= 30.0 * max(x.abs(), y.abs())
     }
   }
+}
+
+// A swipe that starts downward, curves to this angle, and coasts that way in whole pixels.
+fn hook(degrees: Int, kept: F64) -> Stream {
+  var amounts = List<(F64, F64)>(), x = 0.0, y = 0.0
+  for frame in 0..600 {
+    speed = 60.0 * kept.powi(max(frame - 6, 0))
+    (right, down) = heading(degrees * min(frame, 6) / 6, speed)
+    amounts.push(((x + right).trunc() - x.trunc(), (y + down).trunc() - y.trunc()))
+    x += right
+    y += down
+  }
+
+  stream().moves(amounts)
+}
+
+test "the tail of a swipe that hooks back a little isn't a reversal" {
+  expect hook(112, 0.985).pages() == [1]
 }
