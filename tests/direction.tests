@@ -117,3 +117,12 @@ fn hook(degrees: Int, kept: F64) -> Stream {
 test "the tail of a swipe that hooks back a little isn't a reversal" {
   expect hook(112, 0.985).pages() == [1]
 }
+
+type Loss = Int where 10 <= it <= 100
+
+test "a swipe turns one page, however it curves short of going back" (thousandths: Loss) {
+  for degrees in -125..=125 {
+    expect (degrees, hook(degrees, 1.0 - F64(thousandths) / 1000.0).pages().filter(n => n != 0))
+      == (degrees, [1])
+  }
+}
