@@ -20,6 +20,7 @@
 - A gesture's leftover fraction of a step is discarded however it ends.
 - A reversal is clear at 8 pixels, or at one notch. A smaller slip moves nothing, and is made up before the gesture moves on.
 - Going back along a diagonal is a reversal too, once it has gone 8 pixels back on the gesture's axis. It's a curve if the gesture had already gone 8 pixels to that side. Movement that's over twice as far sideways as back only reverses a gesture that had gone 8 pixels to the other side.
+- Once a gesture has curved to go mostly sideways, its drift backward adds nothing toward a reversal.
 - The axis is the larger amount's, and a tie is vertical. It's locked after 16 pixels or a step. After that, only a push, a notch, or a swipe across the momentum changes it, and each begins a new gesture.
 - A wheel is recognized at its third equal amount, with nothing on the other axis. Until then, notches under 30 pixels have to be 45 ms apart, and those under 90 pixels 25 ms apart.
 - While the source is unknown, an event takes at most one step. The event that gets a wheel recognized also takes the steps that its gesture's earlier notches missed.

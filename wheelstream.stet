@@ -235,7 +235,7 @@ fn Interpreter.carry_on(edit self, active: Active, next: Motion, sender: Device)
   }
 
   var continued = Active { ..active, last: next, missed }
-  continued.pace.observe(next, gap)
+  continued.pace.observe(next, gap, active.track.heading(next))
   @advance(continued, next, sender)
 }
 

@@ -149,7 +149,8 @@ pub fn Pace.is_resumed_by(self, next: Motion, gap: Duration) -> Bool {
 // Whether this gap is too short for a frame to have been missed, as far as is known.
 fn Pace.is_one_frame(self, gap: Duration) -> Bool { gap < @shortest_gap * 2 }
 
-pub fn Pace.observe(edit self, next: Motion, gap: Duration) {
+// The heading is the axis that the movement is now along.
+pub fn Pace.observe(edit self, next: Motion, gap: Duration, heading: Axis) {
   claim if (old self).has_never_slowed() and next.size() >= old @last.size { @has_never_slowed() }
 
   level = Level.new(next, gap)
@@ -185,7 +186,7 @@ pub fn Pace.observe(edit self, next: Motion, gap: Duration) {
   } else if is_wobble {
     @descent.falls = 0
   } else if @descent.is_fade(next.time) and not level.reaches(115, @descent.floor) {
-    @fade = next.direction().axis
+    @fade = heading
   }
 
   if @trough is some(trough) {

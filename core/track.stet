@@ -1,7 +1,7 @@
 // The running account of one gesture: how far it has gone, and how many steps that has earned.
 
 import ./device { Notch, Source, nearest_notches }
-import ./motion { Direction, Length, Motion, max_length, pixel, to_pixels }
+import ./motion { Axis, Direction, Length, Motion, max_length, pixel, to_pixels }
 
 // Going back this far, or off to one side, is deliberate. Less is a slip.
 pub const clear_change = 8 * pixel
@@ -11,6 +11,7 @@ const lock_distance = 16 * pixel
 
 type Slip = Int where 0 <= it <= clear_change
 type Lean = Int where -lock_distance <= it <= lock_distance
+type Veer = Int where 0 <= it <= lock_distance
 
 // Notches that took no step, since they might have been the touchpad's. The limit only keeps the
 // count in range, since a wheel is recognized long before it.
@@ -57,6 +58,8 @@ pub type Track {
   aside: Slip = 0,
   // How far it has lately gone right or down on the other axis, up to the most that matters.
   lean: Lean = 0,
+  // How much further it has lately gone sideways than along its axis, likewise.
+  veer: Veer = 0,
 }
   claim @steps <= @distance and @momentum_distance <= @distance and @unknown_distance <= @distance
   claim @source == :smooth or @behind == 0
@@ -84,6 +87,15 @@ pub fn Track.is_turned_by(self, motion: Motion) -> Bool {
   motion.is_across(@direction.axis) and @aside + motion.size() >= clear_change
 }
 
+// Whether it has curved off to one side. One event can't tell, as a slow tail is rounded every way.
+fn Track.has_veered(self) -> Bool { @veer >= clear_change }
+
+// The axis that the movement is along, as of this motion.
+pub fn Track.heading(self, motion: Motion) -> Axis {
+  if not @has_veered() { return motion.direction().axis }
+  if @direction.axis == :vertical { :horizontal } else { :vertical }
+}
+
 pub fn Track.is_locked(self) -> Bool { @distance >= lock_distance or @steps > 0 }
 
 // There has to be room for the motion, and only fingers may stray from the gesture's direction.
@@ -104,13 +116,17 @@ fn Track.advance(edit self, motion: Motion, is_momentum: Bool) {
   if is_momentum { @momentum_distance += max(ahead, 0) }
   if @source == :unknown { @unknown_distance += max(ahead, 0) }
 
-  // Fingers that curve off to one side can drift back a long way without reversing. Only a slip's
-  // worth of that is kept, or a reversal would begin with a jump.
-  @behind = (-ahead).clamp(0, clear_change)
-  if not @is_opposed_by(motion) {
-    @lean = (@lean + motion.beside(@direction.axis)).clamp(-lock_distance, lock_distance)
+  // A swipe that has curved off to one side can drift back a long way. That's no start of a
+  // reversal.
+  is_opposed = @is_opposed_by(motion)
+  @behind = if @has_veered() and not is_opposed { 0 } else { (-ahead).clamp(0, clear_change) }
+
+  sideways = motion.beside(@direction.axis)
+  if not is_opposed {
+    @lean = (@lean + sideways).clamp(-lock_distance, lock_distance)
   }
 
+  @veer = (@veer + sideways.abs() - motion.along(@direction).abs()).clamp(0, lock_distance)
   @aside = if motion.is_across(@direction.axis) {
     min(@aside + motion.size(), clear_change)
   } else {

@@ -30,8 +30,9 @@ test "a swipe that curves stays on its axis" {
 }
 
 test "drifting back along a curve doesn't make a later reversal jump" {
-  expect stream().vertical([9.0, 41.0]).moves([(30.0, -10.0); 20]).vertical([-1.0]).pages()
-    == [1, 0]
+  curve = stream().vertical([9.0, 41.0]).moves([(30.0, -10.0); 20])
+  expect curve.vertical([-1.0]).pages() == [1]
+  expect curve.vertical([-1.0; 8]).gestures().map(gesture => gesture.distance) == [50.0, -8.0]
 }
 
 test "a wobble as the fingers land doesn't lock out the swipe" {
