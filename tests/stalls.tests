@@ -1,4 +1,4 @@
-import wheelstream { Interpreter }
+import wheelstream { Interpreter, Options }
 import ./streams { fade, flick, stream }
 
 test "a stall as the page turns doesn't turn another" {
@@ -42,4 +42,19 @@ test "a tick doesn't wait for a usual tail that has died away" {
   swipe = stream().swipe()
   for event in swipe.events { _ = interpreter.push(event) }
   expect interpreter.tick(swipe.now + 201ms) is not none
+}
+
+test "a stall that most of the tail fades in doesn't turn another page" {
+  stalled = stream().vertical(flick + [66.0, 60.0]).vertical([540.0], 780ms)
+  expect stalled.pages() == [1]
+}
+
+test "nor does a stall late in a tail, when steps are small" {
+  stalled = stream().swipe(1.4).vertical([14.0], 250ms).vertical([1.0; 6])
+  expect stalled.steps(Options { mode: :paging, step_size: 10.0 }).sum() == 1
+}
+
+test "a known wheel's rounded notch isn't taken for the end of a stall" {
+  dragged = stream().vertical([53.0; 3], 80ms).wait(2s).vertical([5.0; 9])
+  expect dragged.vertical([54.0], 500ms).pages() == [3, 1, 1]
 }
