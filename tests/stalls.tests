@@ -1,5 +1,5 @@
 import wheelstream { Interpreter, Options }
-import ./streams { fade, flick, stream }
+import ./streams { fade, flick, paging, stream }
 
 test "a stall as the page turns doesn't turn another" {
   expect stream().vertical(flick).vertical([1011.0], 400ms).vertical(fade(19.0)).pages() == [1]
@@ -57,4 +57,45 @@ test "nor does a stall late in a tail, when steps are small" {
 test "a known wheel's rounded notch isn't taken for the end of a stall" {
   dragged = stream().vertical([53.0; 3], 80ms).wait(2s).vertical([5.0; 9])
   expect dragged.vertical([54.0], 500ms).pages() == [3, 1, 1]
+}
+
+// How many thousandths of its speed the tail loses each frame.
+type Loss = Int where 10 <= it <= 100
+type StepPixels = Int where 3 <= it <= 150
+
+test "a swipe turns one page, wherever up to a second of its frames are merged" (
+  loss: Loss,
+  step: StepPixels,
+) {
+  amounts = flick + List.filled_by(6000 / loss + 62, n => 70.0 * (1.0 - F64(loss) / 1000.0).powi(n))
+  options = Options { mode: :paging, step_size: F64(step) }
+  var at = 1
+  while at <= amounts.size - 62 {
+    for frames in [5, 13, 30, 62] {
+      merged =
+        stream().vertical(amounts[..at]).vertical([amounts[at..at + frames].sum()], frames * 16ms)
+      expect (at, frames, merged.vertical(amounts[at + frames..]).steps(options).sum())
+        == (at, frames, 1)
+    }
+
+    at += 1 + at / 8
+  }
+}
+
+type Notch = Int where 31 <= it <= 240
+type SilenceMs = Int where 201 <= it <= 1100
+
+test "after a pause, a known wheel's single notch is a step, however the touchpad stopped" (
+  notch: Notch,
+  silence: SilenceMs,
+) {
+  known = stream().vertical([F64(notch); 3], 80ms).wait(2s)
+  for last in [1.0, 3.0, 10.0, 25.0, 60.0] {
+    for touched in [known.swipe(last), known.vertical([2.0, 5.0] + [last + 0.5; 9])] {
+      for rounding in -1..=1 {
+        turned = touched.vertical([F64(notch + rounding)], silence * 1ms)
+        expect turned.steps().last() == 1 and turned.steps(paging).last() == 1
+      }
+    }
+  }
 }
