@@ -33,5 +33,5 @@
 - Momentum is labeled after about 60 ms of clear fading, so its first frames count as the fingers'. One frame that's 15% larger and faster starts that count again. The label comes off if the pace holds for 300 ms.
 - A push is two events in a row that are half as large and fast again as the slowest since the fade, or since the fingers lifted. Under 8 pixels it takes two and a half times, and 2 pixels more, so a gentle push can be missed at 500 events a second or more. The new gesture begins at the second.
 - Fingers have landed again if the movement stops for 30 ms and two frames, and comes back smaller and at a quarter of its speed.
-- Movement that stops at speed, other than a wheel's, can carry on up to a second later if the next event looks like the rest of it. So can a fade that's slow enough to have a few dozen pixels left. `tick` waits that long to end either.
+- Movement that stops at speed, other than a wheel's, can carry on up to a second later if the next event looks like the rest of it. So can a fade that may have a step or 40 pixels left. An event of about one known notch is the wheel's. `tick` waits that long to end either.
 - An event with no movement only acts as a `tick`.

@@ -5,7 +5,7 @@ pub module
 
 must not panic
 
-import ./core/device { Device, continuing, longest_frame, nearest_notches }
+import ./core/device { Context, Device, continuing, longest_frame, nearest_notches }
 import ./core/drift { Drift, Tremor }
 import ./core/motion { Length, Motion, from_pixels, max_length, pixel, to_pixels }
 import ./core/pace { Pace, frame }
@@ -155,8 +155,9 @@ internal fn Interpreter.last_moved(self) -> Duration? {
 fn Interpreter.is_over_by(self, now: Duration) -> Bool {
   silence = now - (@last_moved() else return false)
   if silence <= @pause { return false }
-  may_be_stalled =
-    @state is :active(active) and active.track.source != :wheel and active.pace.is_moving()
+  may_be_stalled = @state is :active(active)
+    and active.track.source != :wheel
+    and active.pace.is_moving(@step_size)
   silence > longest_stall or not may_be_stalled
 }
 
@@ -191,10 +192,7 @@ fn Interpreter.follow(edit self, next: Motion) -> Update {
     }
     :active(active) => {
       gap = next.time - active.last.time
-      is_break = gap > @pause
-        or next.direction() != active.last.direction()
-        or active.pace.is_interrupted_by(next, gap)
-      sender.observe(next, gap, if is_break { :interrupted } else { continuing(active.last, next) })
+      sender.observe(next, gap, if gap > @pause { :stalled } else { active.context(next, gap) })
       @carry_on(active, next, sender)
     }
   }
@@ -237,6 +235,12 @@ fn Interpreter.carry_on(edit self, active: Active, next: Motion, sender: Device)
   var continued = Active { ..active, last: next, missed }
   continued.pace.observe(next, gap, active.track.heading(next))
   @advance(continued, next, sender)
+}
+
+// How the next motion follows on, if it comes with no pause.
+fn Active.context(self, next: Motion, gap: Duration) -> Context {
+  is_break = next.direction() != @last.direction() or @pace.is_interrupted_by(next, gap)
+  if is_break { :interrupted } else { continuing(@last, next) }
 }
 
 // Why the next motion begins a new gesture, if it does.

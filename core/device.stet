@@ -9,8 +9,9 @@ import ./motion { Length, Motion, pixel }
 pub type Source = unknown | wheel | smooth
 
 // What came before an event: a pause, movement that it breaks with, or movement that it continues.
-// It's easing if it continues as a slow fade would, at nearly the same size.
-pub type Context = at_rest | interrupted | moving | easing
+// It's easing if it continues as a slow fade would, at nearly the same size. It's stalled if it
+// follows a pause, but could be the rest of the movement before that.
+pub type Context = at_rest | stalled | interrupted | moving | easing
 
 // The context of a motion that doesn't break with the one before it.
 pub fn continuing(last: Motion, next: Motion) -> Context {
@@ -174,6 +175,7 @@ fn Device.is_known_wheel(self, next: Motion, context: Context) -> Bool {
 
   // A tail passes through many sizes, so being one of them isn't enough.
   if @source != :wheel and context != :at_rest {
+    if context == :stalled { return is_about_one_notch(next.size(), notch) }
     return context == :interrupted and next.size() == notch
   }
 
@@ -238,7 +240,7 @@ fn Device.next_guess(self, next: Motion, gap: Duration, context: Context) -> Gue
   // A touchpad repeats itself too, but only in the middle of its movement.
   may_start = match context {
     :at_rest => true
-    :interrupted => @source == :wheel or scale_of(size).is_distinct
+    :stalled | :interrupted => @source == :wheel or scale_of(size).is_distinct
     :moving => @source == :wheel
     :easing => false  // What eases off a notch is a fade, and not another wheel.
   }

@@ -19,12 +19,13 @@ const crawl = 2 * pixel
 // Fingers take at least this long to land and start moving again.
 const shortest_landing = 30ms
 
-// Momentum that's slower than this, each millisecond, has only a few dozen pixels left in it.
-const resting_speed = pixel / 10
+// What's left of a fade is what its present speed would cover in some time: at least the first of
+// these, and seldom more than the second, or than two fifths of the time that it has lasted.
+const shortest_reach = 100ms
+const usual_reach = 400ms
 
-// A long fade has more. What's left of a fade is about a third of what its present speed would
-// cover in the time that it has lasted, so it isn't at rest while that's as far as this.
-const long_reach = 100 * pixel
+// Movement with this far to go isn't at rest, however large the steps are.
+const most_at_rest = 40 * pixel
 
 // The first event has no gap before it, and is taken to cover one frame.
 pub const frame = 16ms
@@ -131,15 +132,19 @@ pub fn Pace.is_interrupted_by(self, next: Motion, gap: Duration) -> Bool {
   @fade is not none and next.size() >= 3 * @last.size and Level.new(next, gap).surges_over(@last)
 }
 
-pub fn Pace.is_moving(self) -> Bool {
-  @last.speed >= min(resting_speed, long_reach / max(@coasted.ms(), 1))
+// Whether enough of the movement may be left to take a step by itself.
+pub fn Pace.is_moving(self, step_size: Length) -> Bool {
+  reach_ms = max(usual_reach.ms(), @coasted.ms() * 2 / 5)
+  @last.speed >= min(step_size, most_at_rest) / reach_ms
 }
 
 // Whether an event after a long silence is the same movement, held up by a busy program. A new
 // swipe starts from rest, so it's much smaller than either the missed frames or the momentum.
 pub fn Pace.is_resumed_by(self, next: Motion, gap: Duration) -> Bool {
   level = Level.new(next, gap)
-  is_merged = level.speed * 4 >= @last.speed
+
+  // The missed frames kept a quarter of the speed, unless the stall outlasted most of the fade.
+  is_merged = Level.new(next, min(gap, shortest_reach * 4)).speed * 4 >= @last.speed
   if @fade is none { return is_merged }
 
   is_next_frame = level.size > crawl and @last.size / 4 <= level.size <= @last.size
