@@ -2,8 +2,12 @@
 
 ## Open questions
 - **What unit are the amounts in?** The spec doesn't say, so they're pixels unless an event says lines. A stream of 1s or 2s in pixels is a creeping finger and never a wheel, since the other guess would turn a page for each pixel.
-- **Which rule wins when a swipe looks exactly like a wheel?** The wheel's does. A swipe whose first event is exactly three known notches takes three steps, and one more for the rest of it. This is likeliest with a notch under 50 pixels and a swipe that starts at speed.
+- **Which rule wins when a swipe looks exactly like a wheel?** The wheel's does. A swipe whose first event is exactly three known notches takes three steps, and one more for the rest of it. This is likeliest with a notch under 60 pixels and a swipe that starts at speed. It goes on while the amounts stay near whole notches, so a very slow fade from 160 pixels turns 33 pages after a wheel of 40. A swipe that opens with three equal amounts can be a new wheel too. The alternative is at most one page for a gesture until it has ended, which makes a wheel's pages late.
+- **Which rule wins when a known wheel cuts into a drag?** One swipe's one page does, so in paging mode one or two such notches turn nothing if a pause or a reversal follows. The alternative is a page whenever a swipe jumps to the notch size. A drag that keeps to the notch size and is then taken for the wheel turns a page for each of those events, all at once.
+- **Should a notch under 30 pixels be trusted as a larger one is?** It isn't, since slow fingers send the same amounts. Such a wheel loses steps, and has to be recognized again, if it's rounded (13 13 13 14) or the touchpad is used. So does one under 10 pixels whose notches are merged just after a pause.
 - **Which rule wins when a second swipe looks like the first one's tail?** One swipe's one page does. A second swipe is missed if its slow start is merged away or never reported, and it isn't half as fast again as the tail, since a tail that stalls sends the same events.
+- **Can events be lost, or have a coarse clock?** They're taken to be merged when a program is busy, and timed to a few milliseconds. Otherwise a swipe often turns an extra page, as README.md shows. Taking any smaller event within a second for the same swipe would mend most long losses, but would miss more second swipes, and any steady drag after a swipe.
+- **May a swipe finish the page of a nudge just before it?** It may, since its first frame looks like the nudge's tail. A nudge of 38 pixels and a swipe 60 ms later turn two pages. The alternative is to ignore a push just after such a late page.
 - **Is a finger that slows down and speeds up again a new push?** It is, if it slowed for as long as a fade takes, since the events are the same.
 - **What's a notch on a wheel that the system accelerates or subdivides?** Amounts that aren't multiples of one size are smooth. Equal fractions of a physical notch each count as a notch.
 
@@ -22,16 +26,16 @@
 - Going back along a diagonal is a reversal too, once it has gone 8 pixels back on the gesture's axis. It's a curve if the gesture had already gone 8 pixels to that side. Movement that's over twice as far sideways as back only reverses a gesture that had gone 8 pixels to the other side.
 - Once a gesture has curved to go mostly sideways, its drift backward adds nothing toward a reversal.
 - The axis is the larger amount's, and a tie is vertical. It's locked after 16 pixels or a step. After that, only a push, a notch, or a swipe across the momentum changes it, and each begins a new gesture.
-- A wheel is recognized at its third equal amount, with nothing on the other axis. Until then, notches under 30 pixels have to be 45 ms apart, and those under 90 pixels 25 ms apart.
+- A wheel is recognized at its third equal amount, or its second repeat among multiples of one, with nothing on the other axis. Until then, notches under 30 pixels have to be 45 ms apart, and those under 90 pixels 25 ms apart.
 - While the source is unknown, an event takes at most one step. The event that gets a wheel recognized also takes the steps that its gesture's earlier notches missed.
 - A notch of 30 pixels or more may be off by a pixel, and is remembered while a touchpad is used. A smaller one has to be recognized again.
 - Merged notches of 30 pixels or more may be off by a pixel each, but by at most 4 in the first two events after a pause. In the first, they have to be exact if the notch is a multiple of 10 pixels.
-- A remembered wheel is back at its first notch after a pause, in a new direction, or if that's three times the size of the fade's latest event. In the middle of other movement, or under 45 ms after a tremor, it takes three equal notches, which have to be exact if they're under 45 ms apart. The first two take at most a step each, and the third makes up any that they missed, unless a pause comes first. If they were the touchpad's after all, its next event takes the steps that were put off.
+- A remembered wheel is back at its first notch after a pause, in a new direction, or if that's three times the size of the fade's latest event. In the middle of other movement, or under 45 ms after a tremor, it takes three equal notches, which have to be exact if they're under 45 ms apart. The first two take at most a step each, and the third makes up any that they missed, unless a pause or a change of direction comes first. If they were the touchpad's after all, its next event takes the steps that were put off.
 - Movement that eases onto a remembered notch, by at most 3 pixels in under 45 ms, isn't the wheel, however often it repeats it. What eases off a notch by at most 3 pixels, with no pause, isn't another wheel.
 - Multiples of a notch under 10 pixels only count as notches from the third event after a pause.
 - A new notch size is learned as the first was. If it's a multiple of the old one, that takes three gestures.
 - Momentum is labeled after about 60 ms of clear fading, so its first frames count as the fingers'. One frame that's 15% larger and faster starts that count again. The label comes off if the pace holds for 300 ms.
-- A push is two events in a row that are half as large and fast again as the slowest since the fade, or since the fingers lifted. Under 8 pixels it takes two and a half times, and 2 pixels more, so a gentle push can be missed at 500 events a second or more. The new gesture begins at the second.
+- A push is two events in a row that are half as large and fast again as the slowest since the fade, or since the fingers lifted. Under 8 pixels it takes two and a half times, and 2 pixels more, so a gentle push can be missed at 500 events a second or more. The new gesture begins at the second, and the first turns no page by itself.
 - Fingers have landed again if the movement stops for 30 ms and two frames, and comes back smaller and at a quarter of its speed.
 - Movement that stops at speed, other than a wheel's, can carry on up to a second later if the next event looks like the rest of it. So can a fade that may have a step or 40 pixels left. An event of about one known notch is the wheel's. `tick` waits that long to end either.
 - An event with no movement only acts as a `tick`.

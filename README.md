@@ -31,7 +31,7 @@ addEventListener("wheel", event => {
 });
 ```
 
-Pass each event's own timestamp, and not the time at which you handle it. Amounts are pixels, and right and down are positive. **If your system counts in lines or clicks, such as 1 or 3 for a notch, pass `unit: :lines`.** A line counts as 40 pixels.
+Pass each event's own timestamp, and not the time at which you handle it. If you throttle events, add their amounts together, and drop none. Amounts are pixels, and right and down are positive. **If your system counts in lines or clicks, such as 1 or 3 for a notch, pass `unit: :lines`.** A line counts as 40 pixels.
 
 | Call | What it does |
 |-|-|
@@ -50,11 +50,11 @@ Pass each event's own timestamp, and not the time at which you handle it. Amount
 A Gesture has a `direction`, a `source` (`wheel`, `smooth` or still `unknown`), a `cause` (`pause`, `push`, `reversal`, `turn` or `new_device`), its `start` and `end`, its signed `distance` and `steps`, `is_momentum`, and the `momentum_distance` that's part of its distance. NOTES.md has the thresholds, and the streams that can't be told apart.
 
 ## What's proved
-The laws are in proved.stet.
+The laws are in proved.stet. In them, an event's direction is that of its larger amount.
 
 **One swipe, one page**
 - In paging mode, a gesture that isn't labeled as a wheel's never has more than one step.
-- In paging mode, a swipe whose amounts rise and then fall, in one direction and with no pause, stays one gesture. It turns exactly one page if it goes `step_size`, and none otherwise. That holds at any rate, from any starting size and whatever came before its gesture, unless it gets labeled as a wheel.
+- In paging mode, a swipe whose amounts rise and then fall, in one direction and with no pause or empty event, stays one gesture. It turns exactly one page if it goes `step_size`, and none otherwise. That holds at any rate, from any starting size and whatever came before its gesture, unless it gets labeled as a wheel.
 - If its first event isn't labeled so, no later one is, unless the swipe imitates a wheel. That takes repeating an amount at one of these points, or carrying on from earlier events that already looked like a wheel's:
   - while it's still labeled unknown, or has kept to a first amount of 30 pixels or more
   - while it keeps to whole notches of a known wheel, straight on from that opening, or after jumping to the notch by over 3 pixels, or coming to a multiple 45 ms or more after the event before.
@@ -73,12 +73,12 @@ The laws are in proved.stet.
 - Once a smooth gesture has been labeled as momentum, or its fingers have landed again, from its third event on, a push ends it, whatever comes between that isn't backward. A push is two events in a row of 8 pixels or more that are half as large and fast again as that landing, or as that momentum event and the one before it. Here a landing is an event of at most a third the size and a quarter the speed of the one before, after a gap of at least 30 ms and twice that one's.
 
 **Any stream**
-- A gesture keeps its direction, and its updates' steps and distances go that way and add up to its totals, apart from rounding to floats. It's reported as ended just as it was last seen.
+- A gesture keeps its direction, and its updates' steps and distances go that way and add up to its totals, apart from rounding to floats. `push` reports it as ended just as it was last seen.
 - An event is taken if its amounts are at most a million, it's no older than the one before, and the gesture is under 8 billion pixels long.
 - A refused event changes nothing, and no call panics.
 
 ## What's only tested
-Recognizing a new wheel, what counts as a rounded notch, coming back with merged or rounded notches, labeling momentum, pushes under 8 pixels, surviving a stall, converting amounts to and from floats, and that a bad event is refused.
+Recognizing a new wheel, what counts as a rounded notch, coming back with merged or rounded notches, labeling momentum, pushes under 8 pixels, surviving a stall, curves, reversals along a diagonal, dropping a tremor, what `tick`, `finish` and `interpret` return, converting amounts to and from floats, and that a bad event is refused.
 
 So are noisy swipes. The tests simulate touchpads at 30 to 360 Hz, with fades of up to 2 s, unsteady fingers, abrupt starts, late timestamps, up to 40% of frames merged, and a known wheel of every notch from 10 to 99 pixels. None turns an extra page, leaving out those whose first event is one that the wheel could have sent. At 60 Hz and up, no second swipe from rest is missed if its start is delivered, and 2 of 2,000 usual ones are if it may be merged away.
 
@@ -93,4 +93,12 @@ Noise does sometimes win. These sessions went wrong in one longer run, of 30,000
 | Starts at up to half speed | 1 | 161 | 61 |
 | Starts at up to full speed | 3 | 654 | 576 |
 
-A stall that loses frames, and doesn't just merge them, has only fixed examples. In a trial simulation it turned an extra page in 0.4% of swipes at 60 to 144 Hz, and in 11% if 40% of frames were merged as well. No recording of real hardware has been tried.
+Stalls and coarse clocks are worse. Of these, the tests only draw stalls that merge frames, without noise. This share of swipes turned an extra page in a trial simulation at 60 to 144 Hz, of 4,000 for each figure. A range is from none to 40% of the other frames merged.
+
+| Stall | As the fingers lift | Later in the fade |
+|-|-:|-:|
+| Merges frames for up to 0.9 s | under 0.1% | under 0.2% |
+| Loses frames for under 0.2 s | 0.4 to 8% | 0 to 4% |
+| Loses frames for 0.2 to 0.9 s | 82 to 85% | 21 to 28% |
+
+With no stall, so did 8% if the clock only ticked every 16.7 ms, and 44% if every 100 ms, as a browser's may for privacy. No recording of real hardware has been tried.

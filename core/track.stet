@@ -14,7 +14,7 @@ type Lean = Int where -lock_distance <= it <= lock_distance
 type Veer = Int where 0 <= it <= lock_distance
 
 // Notches that took no step, since they might have been the touchpad's. The limit only keeps the
-// count in range, since a wheel is recognized long before it.
+// count in range.
 pub const most_missed = 1000
 pub type Missed = Int where 0 <= it <= most_missed
 
