@@ -1,23 +1,28 @@
 # Notes
 
 ## Open questions
-- **What unit are the amounts in?** The spec doesn't say, so they're pixels unless an event says lines. A stream of 1s or 2s in pixels is a creeping finger and never a wheel, since the other guess would turn a page for each pixel.
-- **Which rule wins when a swipe looks exactly like a wheel?** The wheel's does. A swipe whose first event is exactly three known notches takes three steps, and one more for the rest of it. This is likeliest with a notch under 60 pixels and a swipe that starts at speed. It goes on while the amounts stay near whole notches, so a very slow fade from 160 pixels turns 33 pages after a wheel of 40. A swipe that opens with three equal amounts can be a new wheel too. The alternative is at most one page for a gesture until it has ended, which makes a wheel's pages late.
-- **Which rule wins when a known wheel cuts into a drag?** One swipe's one page does, so in paging mode one or two such notches turn nothing if a pause or a reversal follows. The alternative is a page whenever a swipe jumps to the notch size. A drag that keeps to the notch size and is then taken for the wheel turns a page for each of those events, all at once.
-- **Should a notch under 30 pixels be trusted as a larger one is?** It isn't, since slow fingers send the same amounts. Such a wheel loses steps, and has to be recognized again, if it's rounded (13 13 13 14) or the touchpad is used. So does one under 10 pixels whose notches are merged just after a pause.
-- **Which rule wins when a second swipe looks like the first one's tail?** One swipe's one page does. A second swipe is missed if its slow start is merged away or never reported, and it isn't half as fast again as the tail, since a tail that stalls sends the same events.
-- **Can events be lost, or have a coarse clock?** They're taken to be merged when a program is busy, and timed to a few milliseconds. Otherwise a swipe often turns an extra page, as README.md shows. Taking any smaller event within a second for the same swipe would mend most long losses, but would miss more second swipes, and any steady drag after a swipe.
-- **May a swipe finish the page of a nudge just before it?** It may, since its first frame looks like the nudge's tail. A nudge of 38 pixels and a swipe 60 ms later turn two pages. The alternative is to ignore a push just after such a late page.
-- **Is a finger that slows down and speeds up again a new push?** It is, if it slowed for as long as a fade takes, since the events are the same.
-- **What's a notch on a wheel that the system accelerates or subdivides?** Amounts that aren't multiples of one size are smooth. Equal fractions of a physical notch each count as a notch.
+None.
+
+### Decided
+The events can't settle these, so the owner has. They're the limits of the rules below.
+- **Amounts are pixels unless an event says lines.** A stream of 1s or 2s in pixels is a creeping finger, and never a wheel.
+- **A swipe that opens exactly like a wheel counts as one.** If its first event is exactly three known notches, it takes three steps, and one more for the rest of it. That goes on while the amounts stay near whole notches, so a very slow fade from 160 pixels turns 33 pages after a wheel of 40. A swipe that opens with three equal amounts can be a new wheel too.
+- **In paging mode, one or two notches that cut into a drag may turn nothing,** if a pause or a reversal follows. A drag that keeps to the notch size and is then taken for the wheel turns a page for each of those events, all at once.
+- **A notch under 30 pixels has to be exact, and is learned again after the touchpad is used,** since slow fingers send the same amounts. Such a wheel loses steps if it's rounded, as in 13 13 13 14.
+- **A second swipe that looks like the first one's tail is missed,** seeds 131 and 1161 of the simulated touchpads included. That's one whose slow start is merged away or never reported, and that isn't half as fast again as the tail.
+- **Events are taken to be merged, never lost, and timed to a few milliseconds.** Otherwise a swipe often turns an extra page.
+- **A swipe may finish the page of a nudge just before it.** A nudge of 38 pixels and a swipe 60 ms later turn two pages.
+- **A finger that slows for as long as a fade and then speeds up is a new push.**
+- **A wheel's amounts that aren't multiples of one size are smooth, and equal parts of a notch each count as a notch.**
 
 ## Rules that must always hold
 1. In paging mode, one swipe and its steadily fading tail never turn more than one page.
-2. Once my wheel is recognized, each notch is exactly one step.
-3. When I clearly reverse, a new gesture starts, and nothing left over from the old direction counts for it or against it.
-4. A fresh swipe counts, even while the last one is still fading.
-5. A gesture keeps to one axis and one direction, and its updates add up to its totals.
-6. An event that is refused changes nothing, and no event crashes my program.
+2. Once my wheel is recognized, each notch is exactly one step, within the limits above.
+3. Having used a wheel doesn't make my drags scroll short, within the limits above.
+4. When I clearly reverse, a new gesture starts, and nothing left over from the old direction counts for it or against it.
+5. A fresh swipe counts, even while the last one is still fading.
+6. A gesture keeps to one axis and one direction, and its updates add up to its totals.
+7. An event that is refused changes nothing, and no event crashes my program.
 
 ## Other rules that a user would notice
 - A gesture begins once the movement adds up to 3 pixels. Less than that between two pauses is dropped, and so is a tremor the other way before the gesture.
