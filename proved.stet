@@ -125,6 +125,40 @@ fn follows_pause(interpreter: Interpreter, next: Motion) -> Bool {
   next.time - gesture.end > interpreter.pause
 }
 
+// After a pause, a wheel in use whose notch is under 10 pixels stays known through exact whole
+// notches that go one way, at least 45 ms apart. It never takes more steps than notches, and has
+// taken exactly as many from its third single notch on. Until then, a third merged event may get a
+// coarser wheel recognized.
+pub fn a_tiny_wheel_keeps_its_steps(
+  edit interpreter: Interpreter,
+  direction: Direction,
+  events: [Event],
+) -> Bool {
+  claim if succeeds { result }
+
+  notch = interpreter.device.turning_notch() else return true
+  if notch >= 10 * pixel or interpreter.device.suspects_a_wheel() { return true }
+
+  var notches = 0, steps = 0, singles = 0, merged = 0
+  for event in events {
+    next = Motion.from_event(event)
+    if not next.is_straight() or next.size() == 0 or next.size() % notch != 0 { break }
+    if next.direction() != direction or follows_pause(interpreter, next) != (notches == 0) { break }
+    if notches > 0 and next.time - (interpreter.last_moved() else return false) < 45ms { break }
+    notches += next.size() / notch
+    if next.size() == notch { singles += 1 } else { merged += 1 }
+    steps += interpreter.push(event).steps * direction.sign
+    if steps > notches { return false }
+    if interpreter.device.notch != notch {
+      return singles < 3 and merged >= 3 and interpreter.device.source == :wheel
+    }
+
+    if singles >= 3 and steps != notches { return false }
+  }
+
+  true
+}
+
 // A notch of 30 pixels or more is only forgotten for another wheel's.
 pub fn a_large_notch_is_remembered(edit interpreter: Interpreter, event: Event) -> Bool {
   claim if succeeds { result }

@@ -1,6 +1,6 @@
 // Wheels with a notch under 10 pixels, whose merged notches look like the start of a swipe.
 
-import wheelstream { Interpreter, Options }
+import wheelstream { Interpreter, Mode, Options }
 import ./streams { Stream, paging, stream }
 
 fn known_wheel(notch: F64) -> Stream { stream().vertical([notch; 3], 80ms).wait(2s) }
@@ -46,4 +46,48 @@ test "a multiple that keeps coming is learned as the new notch" {
   turns = known_wheel(4.0).vertical(amounts, gap)
   expect turns.steps(each(Options {}, paging))[3..] == steps
   expect notch_sizes(turns).last() == 8.0
+}
+
+type NotchQuarters = Int where 12 <= it <= 39
+type GapMs = Int where 45 <= it <= 200
+type StepPixels = Int where 1 <= it <= 150
+type Merged = Int where 2 <= it <= 5000
+type Turn = single | merged(Merged)
+
+table notches_in(turn: Turn) -> Int {
+  :single        => 1
+  :merged(count) => count
+}
+
+test "a tiny wheel never has more steps than notches, and has as many from its third single one" (
+  quarters: NotchQuarters,
+  drawn: List<(Turn, GapMs)>,
+  step: StepPixels,
+  mode: Mode,
+) {
+  notch = F64(quarters) / 4.0
+  (x, y) = each((0.0, 1.0), (0.0, -1.0), (1.0, 0.0), (-1.0, 0.0))
+  counts = drawn.map(((turn, _)) => notches_in(turn)) + [1, 1, 1, 3]
+  var turns = known_wheel(notch)
+  for at, count in counts {
+    size = F64(count) * notch
+    turns = turns.moves([(size * x, size * y)], (drawn.get(at)?.1 else 45) * 1ms)
+  }
+
+  options = Options { mode, step_size: F64(step) }
+  steps = turns.steps(options)[3..].map(taken => if x + y < 0.0 { -taken } else { taken })
+  sizes = notch_sizes(turns, options)[3..]
+  for at, size in sizes {
+    sent = counts[..=at]
+    expect steps[at] >= 0 and steps[..=at].sum() <= sent.sum()
+    if sent.count(count => count == 1) >= 3 {
+      expect size == notch and steps[..=at].sum() == sent.sum()
+    } else if size != notch {
+      // Only three events in a row that are made of one multiple can replace the notch.
+      learned = ((size else panic("the wheel is forgotten")) * 4.0).to_int() else panic("a size")
+      expect learned > quarters and at >= 2
+      expect sent.last_items(3).all(count => count * quarters % learned == 0)
+      return
+    }
+  }
 }
