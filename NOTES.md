@@ -37,8 +37,8 @@ The events can't settle these, so the owner has. They're the limits of the rules
 - Merged notches of 30 pixels or more may be off by a pixel each, but by at most 4 in the first two events after a pause. In the first, they have to be exact if the notch is a multiple of 10 pixels.
 - A remembered wheel is back at its first notch after a pause, in a new direction, or if that's three times the size of the fade's latest event. In the middle of other movement, or under 45 ms after a tremor, it takes three equal notches, which have to be exact if they're under 45 ms apart. The first two take at most a step each, and the third makes up any that they missed, unless a pause or a change of direction comes first. If they were the touchpad's after all, its next event takes the steps that were put off.
 - Movement that eases onto a remembered notch, by at most 3 pixels in under 45 ms, isn't the wheel, however often it repeats it. What eases off a notch by at most 3 pixels, with no pause, isn't another wheel.
-- Multiples of a notch under 10 pixels only count as notches from the third event after a pause.
-- A new notch size is learned as the first was. If it's a multiple of the old one, that takes three gestures.
+- After a pause, multiples of a known notch under 10 pixels count at once only if two single notches opened the gesture. Otherwise they're labeled unknown, and the wheel stays known, for as long as the events are exact whole notches, one way and at least 45 ms apart. The third single notch makes up the steps that were put off, which may be lost if a pause or a change of direction comes first.
+- A new notch size is learned as the first was. If it's a multiple of an old one of 10 pixels or more, that takes three gestures.
 - Momentum is labeled after about 60 ms of clear fading, so its first frames count as the fingers'. One frame that's 15% larger and faster starts that count again. The label comes off if the pace holds for 300 ms.
 - A push is two events in a row that are half as large and fast again as the slowest since the fade, or since the fingers lifted. Under 8 pixels it takes two and a half times, and 2 pixels more, so a gentle push can be missed at 500 events a second or more. The new gesture begins at the second, and the first turns no page by itself.
 - Fingers have landed again if the movement stops for 30 ms and two frames, and comes back smaller and at a quarter of its speed.

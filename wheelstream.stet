@@ -239,8 +239,8 @@ fn Interpreter.carry_on(edit self, active: Active, next: Motion, sender: Device)
 
 // How the next motion follows on, if it comes with no pause.
 fn Active.context(self, next: Motion, gap: Duration) -> Context {
-  is_break = next.direction() != @last.direction() or @pace.is_interrupted_by(next, gap)
-  if is_break { :interrupted } else { continuing(@last, next) }
+  if next.direction() != @last.direction() { return :turned }
+  if @pace.is_interrupted_by(next, gap) { :interrupted } else { continuing(@last, next) }
 }
 
 // Why the next motion begins a new gesture, if it does.
@@ -278,7 +278,7 @@ fn Interpreter.advance(edit self, active: Active, next: Motion, sender: Device) 
   before = active.track
   var after = before, missed: Missed = 0
   if sender.turning_notch() is some(notch) {
-    after.turn_wheel(next, notch, active.missed)
+    after.turn_wheel(next, notch, active.missed, is_all_notches: @device.opening_notch() == notch)
   } else {
     after.glide(next, sender.source, active.pace.fade is not none)
     notches = sender.returning_notch().map(notch => nearest_notches(active.last.size(), notch))

@@ -8,10 +8,10 @@ import ./motion { Length, Motion, pixel }
 
 pub type Source = unknown | wheel | smooth
 
-// What came before an event: a pause, movement that it breaks with, or movement that it continues.
-// It's easing if it continues as a slow fade would, at nearly the same size. It's stalled if it
-// follows a pause, but could be the rest of the movement before that.
-pub type Context = at_rest | stalled | interrupted | moving | easing
+// What came before an event: a pause, movement that it turns from or otherwise breaks with, or
+// movement that it continues. It's easing if it continues as a slow fade would, at nearly the same
+// size. It's stalled if it follows a pause, but could be the rest of the movement before that.
+pub type Context = at_rest | stalled | turned | interrupted | moving | easing
 
 // The context of a motion that doesn't break with the one before it.
 pub fn continuing(last: Motion, next: Motion) -> Context {
@@ -116,17 +116,32 @@ fn Guess.refined(self, size: Length) -> Guess? {
   }
 }
 
+// Whole notches of a known tiny wheel, some of them merged, just after a pause. A swipe may begin
+// with those too, so their source is unknown until enough single notches have come.
+data Opening {
+  singles: Singles = 0,
+  // Whether some earlier part of it fitted no other wheel.
+  had_no_rival: Bool = false,
+}
+
+const singles_to_confirm = 3
+type Singles = Int where 0 <= it <= singles_to_confirm
+
 pub type Device {
   pub readonly source: Source = :unknown,
   // The notch of the wheel that was last recognized.
   pub readonly notch: Notch? = none,
   guess: Guess? = none,
+  opening: Opening? = none,
   // How many events the wheel has sent since a pause, up to the most that matters.
   run: Count = 0,
 }
   claim @source != :wheel or @notch is not none
   claim if @source == :smooth and @notch is some(notch) { scale_of(notch).is_distinct }
   claim if @source == :smooth and @guess is some(guess) { scale_of(guess.notch).is_distinct }
+  claim if @opening is some(opening) {
+    @source == :unknown and @notch is some(notch) and scale_of(notch) == :tiny
+  }
 
 pub fn Device.new() -> Device { Device {} }
 
@@ -134,6 +149,7 @@ pub fn Device.new() -> Device { Device {} }
 pub fn Device.observe(edit self, next: Motion, gap: Duration, context: Context) {
   if @is_known_wheel(next, context) {
     if @source != :wheel { @guess = none }
+    @opening = none
     @source = :wheel
     @run = if context == :at_rest { 1 } else { min(@run + 1, repeats_to_recognize) }
     @guess = @coarser_guess(next.size(), context)
@@ -141,10 +157,20 @@ pub fn Device.observe(edit self, next: Motion, gap: Duration, context: Context) 
     @guess = guess
     @source = :smooth
   } else {
-    @guess = @next_guess(next, gap, context)
+    guess = @next_guess(next, gap, context)
+    opening = @next_opening(next, gap, context)
     is_open = context == :at_rest or @source != :smooth
-    @source = if is_open and @guess is not none { :unknown } else { :smooth }
-    @run = 0
+    may_be_wheel = opening is not none or (is_open and guess is not none)
+    self = Device {
+      source: if may_be_wheel { :unknown } else { :smooth },
+      notch: @notch,
+      guess,
+      opening,
+    }
+  }
+
+  if @opening?.singles == singles_to_confirm {
+    self = Device { source: :wheel, notch: @notch, run: repeats_to_recognize }
   }
 
   if @guess is some(guess) and guess.repeats == repeats_to_recognize {
@@ -169,6 +195,11 @@ pub fn Device.returning_notch(self) -> Notch? {
   if @source == :smooth and is_whole_notches(try @guess?.notch, notch) { notch } else { none }
 }
 
+// The notch size, if the latest motion is labeled unknown but its gesture is all whole notches.
+pub fn Device.opening_notch(self) -> Notch? {
+  if @opening is none { none } else { @notch }
+}
+
 fn Device.is_known_wheel(self, next: Motion, context: Context) -> Bool {
   notch = @notch else return false
   if not next.is_straight() { return false }
@@ -176,7 +207,7 @@ fn Device.is_known_wheel(self, next: Motion, context: Context) -> Bool {
   // A tail passes through many sizes, so being one of them isn't enough.
   if @source != :wheel and context != :at_rest {
     if context == :stalled { return is_about_one_notch(next.size(), notch) }
-    return context == :interrupted and next.size() == notch
+    return context is :turned | :interrupted and next.size() == notch
   }
 
   // Once the wheel is spinning, its rounding can add up over any number of merged notches.
@@ -228,7 +259,10 @@ fn Device.returning_guess(self, next: Motion, gap: Duration, context: Context) -
 fn Device.next_guess(self, next: Motion, gap: Duration, context: Context) -> Guess? {
   if not next.is_straight() { return none }
   size = next.size()
-  if @guess is some(guess) and (@source != :smooth or size == guess.notch) {
+
+  // A guess that began in the middle of other movement has to keep to one size.
+  is_midway = @source == :smooth or @opening?.had_no_rival == true
+  if @guess is some(guess) and (not is_midway or size == guess.notch) {
     if context != :at_rest {
       if guess.extended(size, gap) is some(extended) { return extended }
     } else if is_about_one_notch(size, guess.notch) {
@@ -240,12 +274,31 @@ fn Device.next_guess(self, next: Motion, gap: Duration, context: Context) -> Gue
   // A touchpad repeats itself too, but only in the middle of its movement.
   may_start = match context {
     :at_rest => true
-    :stalled | :interrupted => @source == :wheel or scale_of(size).is_distinct
+    :stalled | :turned | :interrupted => @source == :wheel or scale_of(size).is_distinct
     :moving => @source == :wheel
     :easing => false  // What eases off a notch is a fade, and not another wheel.
   }
 
   if may_start { Guess.starting_at(size) } else { none }
+}
+
+// The opening, if this motion begins one or keeps to it: one way, and at a wheel's rate.
+fn Device.next_opening(self, next: Motion, gap: Duration, context: Context) -> Opening? {
+  notch = try @notch
+  if scale_of(notch) != :tiny or not next.is_straight() { return none }
+  if not is_whole_notches(next.size(), notch) { return none }
+  if context == :at_rest { return Opening {} }
+  if context == :turned or gap < Scale.tiny.shortest_gap { return none }
+
+  // A wheel that's in use but isn't spinning yet has sent one single notch.
+  if @source == :wheel { return Opening { singles: 1 } }
+  var opening = try @opening
+  if next.size() == notch {
+    opening.singles = min(opening.singles + 1, singles_to_confirm)
+  }
+
+  if @guess is none { opening.had_no_rival = true }
+  opening
 }
 
 // If whole gestures keep being made of one multiple, such as 200 200 200 from a notch of 100, then

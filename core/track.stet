@@ -135,12 +135,20 @@ fn Track.advance(edit self, motion: Motion, is_momentum: Bool) {
 }
 
 // Takes a step for each notch. The event that gets a wheel recognized also makes up for the
-// gesture's earlier notches, and for those that were missed in the gesture before it.
-pub fn Track.turn_wheel(edit self, motion: Motion, notch: Notch, missed: Missed) {
+// gesture's earlier notches, and for those that were missed in the gesture before it. Unless the
+// whole gesture is known to be this wheel's, only what it went from an unknown source counts.
+pub fn Track.turn_wheel(
+  edit self,
+  motion: Motion,
+  notch: Notch,
+  missed: Missed,
+  is_all_notches: Bool,
+) {
   proved require @can_take(motion, :wheel) and motion.size() >= pixel
 
   if @source != :wheel {
-    @steps = max(@steps, nearest_notches(@unknown_distance, notch))
+    earlier = if is_all_notches { @distance } else { @unknown_distance }
+    @steps = max(@steps, nearest_notches(earlier, notch))
   }
 
   @source = :wheel

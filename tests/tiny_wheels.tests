@@ -48,6 +48,40 @@ test "a multiple that keeps coming is learned as the new notch" {
   expect notch_sizes(turns).last() == 8.0
 }
 
+test "later in an opening, only equal amounts that leap out of a fade are a new notch" {
+  slowing = known_wheel(4.0).vertical([40.0, 36.0, 32.0, 28.0, 24.0, 20.0, 16.0, 12.0, 8.0], 80ms)
+  expect notch_sizes(slowing.vertical([40.0, 40.0, 40.0], 80ms)).last() == 40.0
+  expect notch_sizes(slowing.vertical([40.0, 80.0, 40.0, 40.0], 80ms)).last() == 4.0
+}
+
+test "an opening that strays from the notch, its direction or a wheel's rate is a touchpad's" {
+  (amount, gap) =
+    each(((0.0, 13.0), 80ms), ((1.0, 12.0), 80ms), ((0.0, -12.0), 80ms), ((0.0, 12.0), 44ms))
+  strayed = known_wheel(4.0).vertical([8.0, 4.0], 80ms).moves([amount], gap)
+  expect strayed.gestures().last()?.source == :smooth
+  expect notch_sizes(strayed.vertical([4.0; 3], 80ms))[5..].all(size => size is none)
+}
+
+test "a slow swipe in whole notches turns one page, short of a third single notch" {
+  swipe = known_wheel(4.0).vertical([8.0, 32.0, 60.0, 40.0, 20.0, 8.0, 4.0, 4.0, 2.0, 1.0], 50ms)
+  expect swipe.pages() == [3, 1]
+}
+
+test "a tiny wheel stays known through a pause or a stall in its opening" {
+  silence = each(201ms, 300ms, 2s)
+  first = each(4.0, 8.0)
+  turns = known_wheel(4.0)
+    .vertical([12.0, 4.0], 80ms)
+    .vertical([first], silence)
+    .vertical([8.0, 4.0, 4.0, 4.0], 80ms)
+
+  // With steps this small, the opening hasn't come to rest, so a short silence is a stall.
+  options = Options { step_size: 10.0 }
+  expect notch_sizes(turns, options)[3..].all(size => size == 4.0)
+  notches = if first == 4.0 { 6 } else { 7 }
+  expect turns.steps(options)[5..].sum() == notches + if silence < 1s { 3 } else { 0 }
+}
+
 type NotchQuarters = Int where 12 <= it <= 39
 type GapMs = Int where 45 <= it <= 200
 type StepPixels = Int where 1 <= it <= 150
