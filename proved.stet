@@ -273,6 +273,42 @@ spec fn is_coming_back(
     }
 }
 
+// In scrolling mode, from a pause until momentum is labeled or a gap reaches 45 ms, every event
+// that's labeled smooth leaves its gesture with all the steps that its distance earns. That's in
+// any direction, over any number of gestures, and whichever wheel is known.
+pub fn a_drag_has_its_steps(edit interpreter: Interpreter, first: Event, rest: [Event]) -> Bool {
+  claim if succeeds { result }
+
+  start = Motion.from_event(first)
+  if interpreter.mode != :scrolling or start.size() == 0 { return true }
+
+  // A silence that turns out to be a stall isn't a pause.
+  is_rested = follows_rest(interpreter, start)
+  is_late = start.time - (interpreter.last_moved() else start.time) > interpreter.pause
+  was_active = interpreter.gesture() is not none
+  opening = interpreter.push(first)
+  has_ended = opening.ended is not none and (opening.gesture?.cause else :pause) == :pause
+  if not is_rested and not (if was_active { has_ended } else { is_late }) { return true }
+  if is_coasting(interpreter) { return true }
+  if is_short(interpreter) { return false }
+
+  for event in rest {
+    if event.time - (interpreter.last_moved() else break) >= 45ms { break }
+    _ = interpreter.push(event)
+    if is_coasting(interpreter) { break }
+    if is_short(interpreter) { return false }
+  }
+
+  true
+}
+
+fn is_coasting(interpreter: Interpreter) -> Bool { interpreter.gesture()?.is_momentum == true }
+
+fn is_short(interpreter: Interpreter) -> Bool {
+  held = interpreter.current_track() else return false
+  held.source == :smooth and held.steps < held.distance / interpreter.step_size
+}
+
 // An event that goes 8 pixels the other way ends the gesture. The new one has just that event's
 // distance and at most 8 pixels that were slipped before it, and the steps that those earn.
 pub fn a_reversal_starts_afresh(edit interpreter: Interpreter, event: Event) -> Bool {

@@ -1,5 +1,6 @@
 // Dragging on the touchpad in scrolling mode, once a wheel is known.
 
+import wheelstream { Options }
 import ./streams { Stream, paging, stream }
 
 fn known_wheel(notch: F64) -> Stream { stream().vertical([notch; 3], 80ms).wait(2s) }
@@ -32,4 +33,36 @@ test "so it does once momentum has been labeled, even in the next gesture" {
   swipe = known_wheel(120.0).swipe(10.0)
   expect swipe.vertical([120.0]).steps().last() == 1
   expect swipe.vertical([-10.0, -30.0, -120.0]).steps().last() == -1
+}
+
+type Notch = Int where 3 <= it <= 240
+type StepPixels = Int where 1 <= it <= 150
+type FrameMs = Int where 0 <= it <= 44
+type Notches = Int where -3 <= it <= 3
+type Amount = pixels(i8) | notches(Notches)
+
+test "until it coasts, a quick drag has the steps that it earns, whichever wheel is known" (
+  notch: Notch,
+  step: StepPixels,
+  frames: List<(Amount, FrameMs)>,
+) {
+  var drag = known_wheel(F64(notch)).vertical([each(1.0, 5.0, 50.0)])
+  for (amount, ms) in frames {
+    y = match amount {
+      :pixels(size) => F64(size)
+      :notches(count) => F64(count * notch)
+    }
+
+    if y != 0.0 { drag = drag.vertical([y], ms * 1ms) }
+  }
+
+  for update in drag.updates(Options { step_size: F64(step) })[3..] {
+    gesture = update.gesture else continue
+    if gesture.is_momentum { break }
+    if gesture.source != :smooth { continue }
+
+    // A gesture that began with a known wheel's notch keeps that step, even if it's not earned.
+    earned = (gesture.distance.abs() / F64(step)).floor()
+    expect earned <= F64(gesture.steps.abs()) <= max(earned, 1.0)
+  }
 }
