@@ -62,6 +62,9 @@ pub type Interpreter {
   internal readonly pause: Duration,
   internal readonly device: Device,
   state: State = :idle,
+  // Whether the hand may have changed devices since the last pause. That takes a gap of 45 ms, or
+  // momentum, which goes on without it.
+  internal readonly may_have_switched: Bool = false,
 }
   claim if @state is :active(active) { active.track.source == @device.source }
   claim if @state is :active(active) and active.missed > 0 { @device.returning_notch() is not none }
@@ -178,6 +181,9 @@ fn Interpreter.room_at(self, time: Duration) -> Int {
 fn Interpreter.follow(edit self, next: Motion) -> Update {
   proved require next.size() <= @room_at(next.time) and not @is_over_by(next.time)
 
+  @may_have_switched =
+    @last_moved() is some(time) and (@may_have_switched or next.time - time >= longest_frame)
+
   var sender = copy @device
   match @state {
     :idle => {
@@ -281,11 +287,12 @@ fn Interpreter.advance(edit self, active: Active, next: Motion, sender: Device) 
     after.turn_wheel(next, notch, active.missed, is_all_notches: @device.opening_notch() == notch)
   } else {
     after.glide(next, sender.source, active.pace.fade is not none)
+    if after.is_momentum { @may_have_switched = true }
     notches = sender.returning_notch().map(notch => nearest_notches(active.last.size(), notch))
 
     // If the start of a push could complete the old gesture's page, that swipe would turn two.
     if @mode == :scrolling or not active.pace.is_surging() {
-      after.count_distance(@mode, @step_size, notches)
+      after.count_distance(@mode, @step_size, if @may_have_switched { notches } else { none })
     }
 
     if notches is some(count) {

@@ -48,7 +48,7 @@ pub type Track {
   pub readonly end: Duration,
   pub readonly distance: Length = 0,
   pub readonly steps: Length = 0,
-  is_momentum: Bool = false,
+  pub readonly is_momentum: Bool = false,
   momentum_distance: Length = 0,
   // How far it has gone while its source was unknown.
   unknown_distance: Length = 0,

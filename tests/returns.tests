@@ -88,9 +88,3 @@ test "a nudge that divides the notch doesn't become the notch" {
   nudge = after_touch(120.0, :drag(1, 1)).wait(2s).vertical([each(15.0, 30.0)])
   expect nudge.vertical([120.0; 5], 80ms).pages().sum() == 3 + 5
 }
-
-test "a swipe that passes through the notch only has its steps put off by one event" {
-  swipe = after_touch(120.0, :drag(10, 4)).vertical([120.0, 150.0])
-  expect swipe.steps().last_items(2) == [1, 5]
-  expect swipe.steps(paging).last_items(2) == [0, 0]
-}
