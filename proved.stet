@@ -1,8 +1,8 @@
 // The package's laws. Each function makes real calls. Most return whether their law held, and claim
 // that it always does. Users can't import this file.
 
-import ./core/device { Device, Notch, continuing, is_whole_notches }
-import ./core/motion { Direction, Length, Motion, pixel, to_pixels }
+import ./core/device { Context, Device, Notch, continuing, is_whole_notches, nearest_notches }
+import ./core/motion { Direction, Length, Motion, max_length, pixel, to_pixels }
 import ./core/track { StepSize, Track }
 import ./wheelstream { Event, Interpreter, Update }
 
@@ -139,24 +139,172 @@ pub fn a_tiny_wheel_keeps_its_steps(
   notch = interpreter.device.turning_notch() else return true
   if notch >= 10 * pixel or interpreter.device.suspects_a_wheel() { return true }
 
-  var notches = 0, steps = 0, singles = 0, merged = 0
+  var spin = Spin { notch, direction }, steps = 0
   for event in events {
+    invariant spin.is_followed_by(interpreter, steps) and spin.explains(interpreter.device)
+
     next = Motion.from_event(event)
-    if not next.is_straight() or next.size() == 0 or next.size() % notch != 0 { break }
-    if next.direction() != direction or follows_pause(interpreter, next) != (notches == 0) { break }
-    if notches > 0 and next.time - (interpreter.last_moved() else return false) < 45ms { break }
-    notches += next.size() / notch
-    if next.size() == notch { singles += 1 } else { merged += 1 }
-    steps += interpreter.push(event).steps * direction.sign
-    if steps > notches { return false }
+    if not spin.fits(interpreter, next) { break }
+    steps += turn_tiny_wheel(edit interpreter, spin, steps, event)
+    spin = spin.after(next)
+    if steps > spin.notches { return false }
     if interpreter.device.notch != notch {
-      return singles < 3 and merged >= 3 and interpreter.device.source == :wheel
+      return spin.singles < 3 and spin.merged >= 3 and interpreter.device.source == :wheel
     }
 
-    if singles >= 3 and steps != notches { return false }
+    if spin.singles >= 3 and steps != spin.notches { return false }
   }
 
   true
+}
+
+// What a tiny wheel has sent since a pause. Its single and merged events are counted up to three.
+data Spin {
+  notch: Notch,
+  direction: Direction,
+  notches: Length = 0,
+  singles: Few = 0,
+  merged: Few = 0,
+}
+
+type Few = Int where 0 <= it <= 3
+
+fn Spin.fits(self, interpreter: Interpreter, next: Motion) -> Bool {
+  is_timely = if interpreter.last_moved() is some(time) and next.time - time <= interpreter.pause {
+    @notches > 0 and next.time - time >= 45ms
+  } else {
+    @notches == 0
+  }
+
+  is_timely
+    and next.is_straight()
+    and next.direction() == @direction
+    and next.size() > 0
+    and next.size() % @notch == 0
+}
+
+fn Spin.after(self, next: Motion) -> Spin {
+  notches = @notches + next.size() / @notch
+  if next.size() == @notch {
+    Spin { ..self, notches, singles: min(@singles + 1, 3) }
+  } else {
+    Spin { ..self, notches, merged: min(@merged + 1, 3) }
+  }
+}
+
+// This is just a push, which returns its steps in the wheel's direction.
+fn turn_tiny_wheel(edit interpreter: Interpreter, spin: Spin, steps: Int, event: Event) -> Int {
+  spec next = Motion.from_event(event)
+
+  proved require spin.is_followed_by(interpreter, steps) and spin.explains(interpreter.device)
+  proved require spin.fits(interpreter, next)
+
+  claim if succeeds { spin.notches + next.size() / spin.notch <= max_length }
+  claim if succeeds { spin.after(next).allows(interpreter.device) }
+  claim if succeeds { steps + result <= spin.after(next).notches }
+  claim if succeeds and interpreter.device.notch == spin.notch {
+    spin.after(next).is_followed_by(interpreter, steps + result)
+  }
+
+  spec gap = next.time - (interpreter.last_moved() else next.time)
+  spec before = interpreter
+  spec count = next.size() / spin.notch
+  taken = interpreter.push(event).steps * spin.direction.sign
+  spec notch = interpreter.device.notch else spin.notch
+  prove spin.notches + count <= max_length
+  prove spin.may_lead_to(before.device, next, gap, interpreter.device)
+  proof a_tiny_wheel_is_kept(spin, before.device, next, gap, interpreter.device)
+  prove count >= 1 and count * spin.notch == next.size()
+  prove nearest_notches(next.size(), spin.notch) == count
+  prove (spin.notches + count) * spin.notch == spin.notches * spin.notch + next.size()
+  prove if spin.notches > 0 and before.current_track() is some(held) {
+    nearest_notches(held.distance, spin.notch) == spin.notches
+  }
+
+  prove if spin.notches > 1 and before.device.source == :wheel {
+    interpreter.device.source == :wheel
+  }
+
+  prove interpreter.current_track() is some(held)
+    and held.direction == spin.direction
+    and held.steps == steps + taken
+  prove interpreter.current_track()?.distance == spin.notches * spin.notch + next.size()
+  proof no_more_notches(next.size(), count, spin.notch, notch)
+  proof no_more_notches(
+    before.current_track()?.unknown_distance else 0,
+    spin.notches,
+    spin.notch,
+    notch,
+  )
+  taken
+}
+
+// The device sees the first event at rest. A later one can only leap out of a fade if it's merged.
+spec fn Spin.may_lead_to(self, before: Device, next: Motion, gap: Duration, after: Device) -> Bool {
+  if @notches == 0 { return after == observed_in(before, next, 0s, :at_rest) }
+  after == observed_in(before, next, gap, :moving)
+    or after == observed_in(before, next, gap, :easing)
+    or (after == observed_in(before, next, gap, :interrupted) and next.size() != @notch)
+}
+
+proof fn a_tiny_wheel_is_kept(
+  spin: Spin,
+  before: Device,
+  next: Motion,
+  gap: Duration,
+  after: Device,
+) {
+  require spin.explains(before) and spin.may_lead_to(before, next, gap, after)
+  require next.is_straight() and next.size() > 0 and next.size() % spin.notch == 0
+  require spin.notches == 0 or gap >= 45ms
+  require spin.notches + next.size() / spin.notch <= max_length
+
+  claim spin.after(next).allows(after)
+}
+
+proof fn no_more_notches(distance: Length, notches: Length, notch: Notch, coarser: Notch) {
+  claim if distance <= notches * notch and coarser >= notch {
+    nearest_notches(distance, coarser) <= notches
+  }
+}
+
+// The spin is the gesture under way, and has all of its steps if it's labeled as the wheel's.
+spec fn Spin.is_followed_by(self, interpreter: Interpreter, steps: Int) -> Bool {
+  if @notches == 0 { return steps == 0 }
+  interpreter.owes(0, @direction)
+    and interpreter.current_pace() is some(pace)
+    and pace.is_at_least(@notch)
+    and interpreter.current_track() is some(held)
+    and held.direction == @direction
+    and held.distance == @notches * @notch
+    and held.steps == steps
+    and if held.source == :wheel { steps == @notches } else { steps <= @notches }
+}
+
+// The wheel is known, and is either in use or in its opening.
+spec fn Spin.explains(self, device: Device) -> Bool {
+  if device.notch != @notch or @notch >= 10 * pixel { return false }
+  if device.source != :wheel {
+    return @notches > 0
+      and device.opening_singles() == @singles
+      and device.only_suspects_from(@notch * 2, @merged)
+  }
+
+  not device.suspects_a_wheel()
+    and if @notches == 0 {
+      @singles == 0 and @merged == 0
+    } else {
+      device.is_spinning() or (@notches == 1 and @singles == 1)
+    }
+}
+
+// So it is, or else a coarser wheel has been recognized in time.
+spec fn Spin.allows(self, device: Device) -> Bool {
+  @explains(device)
+    or (device.turning_notch() is some(coarser)
+      and coarser > @notch
+      and @singles < 3
+      and @merged >= 3)
 }
 
 // A notch of 30 pixels or more is only forgotten for another wheel's.
@@ -293,6 +441,9 @@ pub fn a_drag_has_its_steps(edit interpreter: Interpreter, first: Event, rest: [
   if is_short(interpreter) { return false }
 
   for event in rest {
+    invariant interpreter.mode == :scrolling and not interpreter.may_have_switched
+    invariant not is_short(interpreter)
+
     if event.time - (interpreter.last_moved() else break) >= 45ms { break }
     _ = interpreter.push(event)
     if is_coasting(interpreter) { break }
@@ -456,6 +607,8 @@ data Swipe {
   is_in_doubt: Bool,
   // Whether that's its first event, and a wheel was already suspected from the events before it.
   follows_suspect: Bool,
+  // How many single notches there have been, for as long as it could be a tiny wheel's opening.
+  singles: Few?,
   has_imitated_wheel: Bool = false,
 }
 
@@ -470,7 +623,8 @@ fn Swipe.fits(self, next: Motion, pause: Duration) -> Bool {
 // that's 30 pixels or more. It's in doubt again if it jumps to a known wheel's notch or comes to it
 // late, for as long as it keeps to whole notches. It imitates a wheel by repeating a size while
 // it's in doubt, or by carrying on from a suspected wheel. Neither counts in under 45 ms after an
-// event of at most 25 pixels, and nor does the unknown label.
+// event of at most 25 pixels, and nor does the unknown label. It also imitates a known wheel under
+// 10 pixels at the third single notch, if it's all whole notches that are 45 ms or more apart.
 fn Swipe.after(self, next: Motion, before: Device, after: Device) -> Swipe {
   size = next.size()
   is_late = next.time - @last.time >= 45ms
@@ -480,15 +634,22 @@ fn Swipe.after(self, next: Motion, before: Device, after: Device) -> Swipe {
   arrives = has_jumped or (is_late and is_notches)
   lingers = @is_in_doubt and (is_repeat or is_notches)
   is_gentle = @last.size() <= 25 * pixel and not is_late
-  is_unknown = after.source == :unknown and not is_gentle
+  is_unknown = after.source == :unknown and after.suspects_a_wheel() and not is_gentle
   imitates =
     (lingers and is_repeat) or (@follows_suspect and (lingers or before.source == :unknown))
+  singles: Few? = if @singles is some(count) and is_late and is_notches {
+    if before.notch == size { min(count + 1, 3) } else { count }
+  } else {
+    none
+  }
+
   Swipe {
     last: next,
     has_peaked: @has_peaked or size < @last.size(),
     is_in_doubt: is_unknown or (size >= 30 * pixel and (arrives or lingers)),
     follows_suspect: false,
-    has_imitated_wheel: @has_imitated_wheel or (imitates and not is_gentle),
+    singles,
+    has_imitated_wheel: @has_imitated_wheel or (imitates and not is_gentle) or singles == 3,
   }
 }
 
@@ -501,13 +662,15 @@ fn begin_swipe(edit interpreter: Interpreter, first: Event) -> Swipe? {
 
   next = Motion.from_event(first)
   was_idle = interpreter.gesture() is none
+  is_rested = follows_rest(interpreter, next)
   follows_suspect = interpreter.device.suspects_a_wheel()
   update = interpreter.push(first)
   gesture = try update.gesture
   has_begun = (was_idle or update.ended is not none) and gesture.direction == next.direction()
   if not has_begun or gesture.source == :wheel { return none }
   is_in_doubt = gesture.source == :unknown or next.size() >= 30 * pixel
-  Swipe { last: next, is_in_doubt, follows_suspect }
+  singles = interpreter.device.opening_singles().map(count => if is_rested { 0 } else { count })
+  Swipe { last: next, is_in_doubt, follows_suspect, singles }
 }
 
 // This is just a push. Its clauses carry the proof from one event to the next.
@@ -538,8 +701,12 @@ fn continue_swipe(edit interpreter: Interpreter, swipe: Swipe, event: Event) -> 
 }
 
 fn observed(device: Device, last: Motion, next: Motion) -> Device {
+  observed_in(device, next, next.time - last.time, continuing(last, next))
+}
+
+fn observed_in(device: Device, next: Motion, gap: Duration, context: Context) -> Device {
   var after = copy device
-  after.observe(next, next.time - last.time, continuing(last, next))
+  after.observe(next, gap, context)
   after
 }
 
@@ -570,6 +737,7 @@ spec fn Swipe.explains(self, device: Device) -> Bool {
     or (device.source != :wheel
       and (@is_in_doubt or not device.suspects_a_wheel())
       and device.suspects_from(@last)
+      and (device.opening_singles() is none or device.opening_singles() == @singles)
       and (@follows_suspect or device.needs_a_repeat(@last, @has_peaked)))
 }
 

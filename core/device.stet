@@ -125,7 +125,7 @@ data Opening {
 }
 
 const singles_to_confirm = 3
-type Singles = Int where 0 <= it <= singles_to_confirm
+pub type Singles = Int where 0 <= it <= singles_to_confirm
 
 pub type Device {
   pub readonly source: Source = :unknown,
@@ -136,11 +136,14 @@ pub type Device {
   // How many events the wheel has sent since a pause, up to the most that matters.
   run: Count = 0,
 }
-  claim @source != :wheel or @notch is not none
+  claim @source != :wheel or (@notch is not none and @run > 0)
   claim if @source == :smooth and @notch is some(notch) { scale_of(notch).is_distinct }
   claim if @source == :smooth and @guess is some(guess) { scale_of(guess.notch).is_distinct }
   claim if @opening is some(opening) {
-    @source == :unknown and @notch is some(notch) and scale_of(notch) == :tiny
+    opening.singles < singles_to_confirm
+      and @source == :unknown
+      and @notch is some(notch)
+      and scale_of(notch) == :tiny
   }
 
 pub fn Device.new() -> Device { Device {} }
@@ -316,6 +319,17 @@ fn Device.coarser_guess(self, size: Length, context: Context) -> Guess? {
 
 // Whether the latest motions would fit a wheel, other than the one that's in use.
 pub fn Device.suspects_a_wheel(self) -> Bool { @guess is not none }
+
+// How many single notches a tiny wheel's opening has had, if one is under way.
+pub fn Device.opening_singles(self) -> Singles? { @opening?.singles }
+
+pub spec fn Device.is_spinning(self) -> Bool { @run == repeats_to_recognize }
+
+// Any suspicion is of at least this size, and has been counted at most this many times.
+pub spec fn Device.only_suspects_from(self, size: Int, count: Int) -> Bool {
+  guess = @guess else return true
+  guess.notch >= size and guess.repeats < min(count, repeats_to_recognize)
+}
 
 // Any suspicion comes from this motion, which was the latest.
 pub spec fn Device.suspects_from(self, last: Motion) -> Bool {

@@ -227,3 +227,5 @@ pub spec fn Pace.is_at(self, size: Length, speed: Length, gap: Duration) -> Bool
 pub spec fn Pace.has_slowed_to(self, size: Length, speed: Length) -> Bool {
   @trough is some(trough) and trough.size <= size and trough.speed <= speed
 }
+
+pub spec fn Pace.is_at_least(self, size: Length) -> Bool { @last.size >= size }

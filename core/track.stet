@@ -51,7 +51,7 @@ pub type Track {
   pub readonly is_momentum: Bool = false,
   momentum_distance: Length = 0,
   // How far it has gone while its source was unknown.
-  unknown_distance: Length = 0,
+  pub readonly unknown_distance: Length = 0,
   // How far the fingers have slipped back from the furthest point that they reached.
   pub readonly behind: Slip = 0,
   // How far its latest unbroken run of sideways events went, up to the most that matters.
