@@ -1,7 +1,9 @@
 // The package's laws. Each function makes real calls. Most return whether their law held, and claim
 // that it always does. Users can't import this file.
 
-import ./core/device { Context, Device, Notch, continuing, is_whole_notches, nearest_notches }
+import ./core/device {
+  Context, Device, Notch, Suspect, continuing, is_whole_notches, nearest_notches,
+}
 import ./core/motion { Direction, Length, Motion, max_length, pixel, to_pixels }
 import ./core/track { StepSize, Track }
 import ./wheelstream { Event, Interpreter, Update }
@@ -605,8 +607,8 @@ data Swipe {
   has_peaked: Bool = false,
   // Whether its latest event could be a wheel's.
   is_in_doubt: Bool,
-  // Whether that's its first event, and a wheel was already suspected from the events before it.
-  follows_suspect: Bool,
+  // The wheel that was suspected before it began, for as long as it could still be that wheel.
+  suspect: Suspect?,
   // How many single notches there have been, for as long as it could be a tiny wheel's opening.
   singles: Few?,
   has_imitated_wheel: Bool = false,
@@ -619,12 +621,12 @@ fn Swipe.fits(self, next: Motion, pause: Duration) -> Bool {
     and (next.size() <= @last.size() or not @has_peaked)
 }
 
-// A swipe is in doubt while it's labeled unknown, and for as long as it keeps to its first size, if
-// that's 30 pixels or more. It's in doubt again if it jumps to a known wheel's notch or comes to it
-// late, for as long as it keeps to whole notches. It imitates a wheel by repeating a size while
-// it's in doubt, or by carrying on from a suspected wheel. Neither counts in under 45 ms after an
-// event of at most 25 pixels, and nor does the unknown label. It also imitates a known wheel under
-// 10 pixels at the third single notch, if it's all whole notches that are 45 ms or more apart.
+// A swipe is in doubt while it's labeled unknown and a new wheel is suspected, and for as long as
+// it keeps to its first size, if that's 30 pixels or more. It's in doubt again if it jumps to a
+// known wheel's notch or comes to it late, for as long as it keeps to whole notches. It imitates a
+// wheel by repeating a size while it's in doubt, though not in under 45 ms after an event of at
+// most 25 pixels. It also does by bringing an earlier suspect's third sighting, or a tiny wheel's
+// third single notch.
 fn Swipe.after(self, next: Motion, before: Device, after: Device) -> Swipe {
   size = next.size()
   is_late = next.time - @last.time >= 45ms
@@ -635,22 +637,42 @@ fn Swipe.after(self, next: Motion, before: Device, after: Device) -> Swipe {
   lingers = @is_in_doubt and (is_repeat or is_notches)
   is_gentle = @last.size() <= 25 * pixel and not is_late
   is_unknown = after.source == :unknown and after.suspects_a_wheel() and not is_gentle
-  imitates =
-    (lingers and is_repeat) or (@follows_suspect and (lingers or before.source == :unknown))
+  suspect = if is_gentle { none } else { @suspect_after(next, before) }
   singles: Few? = if @singles is some(count) and is_late and is_notches {
     if before.notch == size { min(count + 1, 3) } else { count }
   } else {
     none
   }
 
+  imitates = (lingers and is_repeat and not is_gentle) or suspect?.sightings == 3 or singles == 3
   Swipe {
     last: next,
     has_peaked: @has_peaked or size < @last.size(),
     is_in_doubt: is_unknown or (size >= 30 * pixel and (arrives or lingers)),
-    follows_suspect: false,
+    suspect,
     singles,
-    has_imitated_wheel: @has_imitated_wheel or (imitates and not is_gentle) or singles == 3,
+    has_imitated_wheel: @has_imitated_wheel or imitates,
   }
+}
+
+// A suspect stands while the swipe sends what that wheel would. If it's labeled unknown, that's any
+// multiple of the suspected amount. If it's labeled smooth, it's whole notches of the known wheel,
+// and under 45 ms apart only the suspected amount itself, if that's exact and not too soon.
+fn Swipe.suspect_after(self, next: Motion, before: Device) -> Suspect? {
+  suspect = try @suspect
+  size = next.size()
+  gap = next.time - @last.time
+  is_kept = if before.source == :unknown {
+    is_whole_notches(size, suspect.size)
+  } else {
+    notch = try before.notch
+    is_exact = size == suspect.size and size % notch == 0 and (gap >= 25ms or notch >= 90 * pixel)
+    size >= 30 * pixel and is_whole_notches(size, notch) and (gap >= 45ms or is_exact)
+  }
+
+  if not is_kept or not next.is_straight() { return none }
+  if size != suspect.size { return suspect }
+  Suspect { size: suspect.size, sightings: min(suspect.sightings + 1, 3) }
 }
 
 // Pushes the event, and returns the swipe if it began a gesture that isn't labeled as a wheel's.
@@ -670,7 +692,8 @@ fn begin_swipe(edit interpreter: Interpreter, first: Event) -> Swipe? {
   if not has_begun or gesture.source == :wheel { return none }
   is_in_doubt = gesture.source == :unknown or next.size() >= 30 * pixel
   singles = interpreter.device.opening_singles().map(count => if is_rested { 0 } else { count })
-  Swipe { last: next, is_in_doubt, follows_suspect, singles }
+  suspect = if follows_suspect { interpreter.device.suspect() } else { none }
+  Swipe { last: next, is_in_doubt, suspect, singles }
 }
 
 // This is just a push. Its clauses carry the proof from one event to the next.
@@ -738,7 +761,8 @@ spec fn Swipe.explains(self, device: Device) -> Bool {
       and (@is_in_doubt or not device.suspects_a_wheel())
       and device.suspects_from(@last)
       and (device.opening_singles() is none or device.opening_singles() == @singles)
-      and (@follows_suspect or device.needs_a_repeat(@last, @has_peaked)))
+      and (device.needs_a_repeat(@last, @has_peaked)
+        or (device.suspect() == @suspect and @suspect?.sightings != 3)))
 }
 
 // A fresh swipe ends the gesture, however long after the fade or the landing it comes, and whatever

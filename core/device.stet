@@ -320,6 +320,15 @@ fn Device.coarser_guess(self, size: Length, context: Context) -> Guess? {
 // Whether the latest motions would fit a wheel, other than the one that's in use.
 pub fn Device.suspects_a_wheel(self) -> Bool { @guess is not none }
 
+// An amount that's suspected of being a wheel's, and how often it has been counted.
+pub data Suspect { size: Notch, sightings: Sightings }
+
+type Sightings = Int where 1 <= it <= repeats_to_recognize + 1
+
+pub fn Device.suspect(self) -> Suspect? {
+  @guess.map(guess => Suspect { size: guess.notch, sightings: guess.repeats + 1 })
+}
+
 // How many single notches a tiny wheel's opening has had, if one is under way.
 pub fn Device.opening_singles(self) -> Singles? { @opening?.singles }
 
