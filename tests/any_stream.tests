@@ -1,6 +1,6 @@
 // Rules that hold for every stream, tried on jumbles of wheels, swipes and noise.
 
-import wheelstream { Event, Gesture, Interpreter, Mode, Options }
+import wheelstream { Event, Gesture, Interpreter, Mode, Options, interpret }
 import ./streams { Stream, fade, flick, stream }
 
 type Count = Int where 1 <= it <= 6
@@ -75,6 +75,18 @@ test "a smooth gesture's steps follow from its distance" (pieces: List<Piece>) {
       expect notch >= 30.0 and (size - count * notch).abs() <= min(count, 4.0)
     }
   }
+}
+
+test "a stream in lines makes the same gestures as in pixels" (pieces: List<Piece>, mode: Mode) {
+  pixels = jumble(pieces)
+  lines = pixels.events.map(event => Event {
+    ..event,
+    x: event.x / 40.0,
+    y: event.y / 40.0,
+    unit: :lines,
+  })
+
+  expect interpret(lines, Options { mode }) == pixels.gestures(Options { mode })
 }
 
 test "ticks and refused events don't change the gestures" (pieces: List<Piece>, mode: Mode) {

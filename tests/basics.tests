@@ -28,6 +28,13 @@ test "a tremor isn't a gesture, and a slow start loses no distance" {
     == [0.0, 0.0, 3.0, 1.0]
 }
 
+test "a line is 40 pixels sideways too" {
+  var interpreter = Interpreter.new()
+  update = interpreter.push(Event { time: 0s, x: -3.0, unit: :lines })
+  gesture = update.gesture else panic("a gesture")
+  expect gesture.direction == :left and gesture.distance == -120.0 and gesture.steps == -1
+}
+
 test "a gesture ignores the other axis" {
   [gesture] =
     stream().moves([(-9.0, 2.0), (-20.0, 25.0), (-15.0, -4.0)]).gestures() else panic("one gesture")
