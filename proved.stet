@@ -65,6 +65,22 @@ pub fn distances_add_up(edit interpreter: Interpreter, event: Event) -> Update {
       and identical(after.gesture().distance, to_pixels(sign * after.distance))
   }
 
+  // Its momentum distance has the same sign, and grows by just the updates that are labeled so.
+  claim if succeeds and interpreter.current_track() is some(after) {
+    continued = if result.ended is none { before } else { none }
+    moved = if after.gesture().is_momentum {
+      after.distance - (continued?.distance else 0)
+    } else {
+      0
+    }
+
+    after.momentum_distance == (continued?.momentum_distance else 0) + moved
+      and identical(
+        after.gesture().momentum_distance,
+        to_pixels(after.direction.sign * after.momentum_distance),
+      )
+  }
+
   interpreter.push(event)
 }
 

@@ -49,7 +49,7 @@ pub type Track {
   pub readonly distance: Length = 0,
   pub readonly steps: Length = 0,
   pub readonly is_momentum: Bool = false,
-  momentum_distance: Length = 0,
+  pub readonly momentum_distance: Length = 0,
   // How far it has gone while its source was unknown.
   pub readonly unknown_distance: Length = 0,
   // How far the fingers have slipped back from the furthest point that they reached.

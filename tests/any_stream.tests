@@ -33,7 +33,12 @@ fn jumble(pieces: [Piece]) -> Stream {
 
 test "a gesture's updates go one way, and add up to its totals" (pieces: List<Piece>, mode: Mode) {
   var open: Gesture? = none
-  for update in jumble(pieces).updates(Options { mode }) {
+
+  // The jumble's swipes go down and right, so its mirror image has them go up and left.
+  sign = each(1.0, -1.0)
+  events =
+    jumble(pieces).events.map(event => Event { ..event, x: sign * event.x, y: sign * event.y })
+  for update in (Stream { events }).updates(Options { mode }) {
     if update.ended is not none {
       expect update.ended == open
       open = none
@@ -43,6 +48,8 @@ test "a gesture's updates go one way, and add up to its totals" (pieces: List<Pi
       expect gesture.direction == (open?.direction else gesture.direction)
       expect gesture.steps == (open?.steps else 0) + update.steps
       expect gesture.distance == (open?.distance else 0.0) + update.distance
+      coasted = if gesture.is_momentum { update.distance } else { 0.0 }
+      expect gesture.momentum_distance == (open?.momentum_distance else 0.0) + coasted
       expect update.steps * gesture.direction.sign >= 0
       expect update.distance * F64(gesture.direction.sign) >= 0.0
     } else {

@@ -18,6 +18,15 @@ test "the momentum distance is the sum of the updates that were labeled so" {
   expect swipe.gestures()[0].momentum_distance == coasted.sum(update => update.distance)
 }
 
+test "an upward swipe's momentum distance is negative" {
+  tail = [70.0, 66.0, 63.0, 60.0, 57.0, 54.0, 51.0, 49.0, 46.0, 44.0]
+  swipe = stream().vertical((flick[..] + tail).map(size => -size))
+  [gesture] = swipe.gestures() else panic("one gesture")
+  expect gesture.distance == -756.0 and gesture.momentum_distance == -139.0
+  expect swipe.updates().map(update => update.gesture?.is_momentum == true)
+    == List.filled(13, false) + [true; 3]
+}
+
 test "a gentle tail is momentum too" {
   expect stream().vertical([1.0, 2.0]).vertical(fade(3.4)).gestures()[0].is_momentum
 }
