@@ -1,6 +1,6 @@
 // Rules that hold for every stream, tried on jumbles of wheels, swipes and noise.
 
-import wheelstream { Event, Gesture, Interpreter, Mode, Options, interpret }
+import wheelstream { BadEvent, Event, Gesture, Interpreter, Mode, Options, interpret }
 import ./streams { Stream, fade, flick, stream }
 
 type Count = Int where 1 <= it <= 6
@@ -115,4 +115,22 @@ test "any event at all is either taken or refused" (events: List<Event>, options
     after = interpreter.push(event).gesture catch _ { before }
     expect interpreter.gesture() == after
   }
+}
+
+test "a recording fails just as the first push that's refused does" (
+  pieces: List<Piece>,
+  events: List<Event>,
+) {
+  recording = jumble(pieces).events + events
+  var interpreter = Interpreter.new(), refusal: BadEvent? = none
+  for event in recording {
+    _ = interpreter.push(event) catch e {
+      refusal = e
+      break
+    }
+  }
+
+  var failure: BadEvent? = none
+  _ = interpret(recording) catch BadEvent(e) { failure = e }
+  expect failure == refusal
 }

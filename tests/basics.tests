@@ -1,4 +1,4 @@
-import wheelstream { Event, Interpreter, Options, Update }
+import wheelstream { Event, Interpreter, Options, interpret }
 import ./streams { paging, stream }
 
 test "no events make no gestures" { expect stream().gestures().is_empty() }
@@ -69,6 +69,14 @@ test "time can stand still, and can only go back after a finish" {
   expect interpreter.push(Event { time: 999ms, y: 7.0 }) fails :out_of_order
   expect interpreter.finish()?.distance == 11.0
   expect interpreter.push(Event { time: -5s, y: 7.0 }).distance == 7.0
+}
+
+test "a recording with a bad event is refused" {
+  first = Event { time: 100ms, y: 50.0 }
+  last = Event { time: 116ms, y: 30.0 }
+  expect interpret([first, Event { time: 90ms, y: 40.0 }, last]) fails :out_of_order
+  expect interpret([first, Event { time: 108ms, y: F64.nan() }, last]) fails :not_finite
+  expect interpret([first, Event { time: 108ms, y: 1e10 }, last]) fails :too_far
 }
 
 test "a gesture that's too long to measure is refused, and the next one isn't" {
