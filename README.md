@@ -47,7 +47,23 @@ Pass each event's own timestamp, and not the time at which you handle it. If you
 | `step_size` | `40.0` | The pixels in a step. |
 | `pause` | `200ms` | The silence that ends a gesture. |
 
-A Gesture has a `direction`, a `source` (`wheel`, `smooth` or still `unknown`), a `cause` (`pause`, `push`, `reversal`, `turn` or `new_device`), its `start` and `end`, its signed `distance` and `steps`, `is_momentum`, and the `momentum_distance` that's part of its distance. NOTES.md has the thresholds, and the streams that can't be told apart.
+A Gesture has a `direction`, a `source` (`wheel`, `smooth` or still `unknown`), a `cause` (`pause`, `push`, `reversal`, `turn` or `new_device`), its `start` and `end`, its signed `distance` and `steps`, `is_momentum`, and the `momentum_distance` that's part of its distance. NOTES.md has the thresholds.
+
+## Limits
+Some streams can't be told apart, so each is read one way:
+- Amounts are pixels unless an event says lines.
+- A swipe that opens exactly like a wheel counts as one.
+- In paging mode, one or two notches that cut into a drag may turn nothing.
+- A notch under 30 pixels has to be exact, and is learned again after the touchpad is used.
+- A second swipe that looks like the first one's tail is missed.
+- Events are taken to be merged, never lost, and timed to a few milliseconds.
+- A swipe may finish the page of a nudge just before it.
+- A finger that slows for as long as a fade and then speeds up is a new push.
+- A wheel's amounts that aren't multiples of one size are smooth, and equal parts of a notch each count as a notch.
+
+Steps that are put off can be lost in two ways:
+- A wheel with a notch under 10 pixels may start with merged notches. Their steps wait for its third single notch, and may be lost if it pauses or changes direction first.
+- Once momentum has been labeled or a gap has reached 45 ms, an event that may be a known wheel's takes no more steps than it has notches. The rest are lost if the gesture ends there. A drag that hits the notch exactly three times in a row counts as the wheel even sooner.
 
 ## What's proved
 The laws are in proved.stet. In them, an event's direction is that of its larger amount.
@@ -55,30 +71,36 @@ The laws are in proved.stet. In them, an event's direction is that of its larger
 **One swipe, one page**
 - In paging mode, a gesture that isn't labeled as a wheel's never has more than one step.
 - In paging mode, a swipe whose amounts rise and then fall, in one direction and with no pause or empty event, stays one gesture. It turns exactly one page if it goes `step_size`, and none otherwise. That holds at any rate, from any starting size and whatever came before its gesture, unless it gets labeled as a wheel.
-- If its first event isn't labeled so, no later one is, unless the swipe imitates a wheel. That takes repeating an amount at one of these points, or carrying on from earlier events that already looked like a wheel's:
-  - while it's still labeled unknown, or has kept to a first amount of 30 pixels or more
-  - while it keeps to whole notches of a known wheel, straight on from that opening, or after jumping to the notch by over 3 pixels, or coming to a multiple 45 ms or more after the event before.
+- If its first event isn't labeled so, no later one is, unless the swipe imitates a wheel. That takes one of these:
+  - repeating an amount while it's still labeled unknown, or has kept to a first amount of 30 pixels or more
+  - repeating an amount while it keeps to whole notches of a known wheel, straight on from that opening, or after jumping to the notch by over 3 pixels, or coming to a multiple 45 ms or more after the event before
+  - sending an amount that was already suspected of being a wheel's when the swipe began, for what the package counts as the third time, with nothing between that the wheel wouldn't send
+  - sending the third single notch of a known wheel under 10 pixels, after nothing but its whole notches, 45 ms or more apart.
 
-  Anywhere else it may repeat any amount, even a known notch. A gesture that starts with at most 25 pixels and goes on in under 45 ms can only imitate a known wheel.
+  Anywhere else it may repeat any amount, even a known notch, or go on in whole notches after a suspected wheel. A gesture that starts with at most 25 pixels and goes on in under 45 ms can only imitate a known wheel.
 - If movement starts from rest with at most 25 pixels that aren't labeled as a wheel's, even too few to begin a gesture, and goes on the same way in under 45 ms, that second event is smooth. If it starts with at most 9 pixels and at least doubles, the second isn't a wheel's even if the first was.
 
 **One notch, one step**
 - While a recognized wheel is the device in use, an event of exactly one notch is exactly one step, at any speed and in any direction.
 - For notches of 10 pixels or more, an exact multiple is as many steps, unless it has just been learned as the new notch size. After a single notch, that can't happen until one multiple has followed three pauses with no other amount between.
+- After a pause, a wheel in use whose notch is under 10 pixels stays known through exact whole notches that go one way, at least 45 ms apart and with no pause between them. It never takes more steps than notches, and has taken exactly as many from its third single notch on. That's if no other wheel was suspected, and unless one is recognized first, which takes three merged events.
 - A notch of 30 pixels or more is remembered until another wheel is recognized. After a rest of over a second and over the pause, a remembered wheel's first exact notch is one step.
 - If that wheel cuts into a smooth gesture in which no wheel is suspected, it never takes more steps than notches, and has taken exactly as many by its third. That's for exact single notches that go one way along the gesture's axis, at least 45 ms apart and with no pause between them.
+
+**Drags**
+- In scrolling mode, from a pause until momentum is labeled or a gap reaches 45 ms, every event labeled smooth leaves its gesture with all the steps that its distance earns, at any step size and whichever wheel is known. A stall that the gesture carries on over isn't a pause.
 
 **Reversals and fresh swipes**
 - An event that goes 8 pixels the other way begins a new gesture, with that event's distance and at most 8 pixels of slip before it. So do smaller ones by the time that they add up to 8 pixels with no pause, and the new gesture has all of their distance if it's labeled smooth. Unless it's a wheel's, it has no step that this distance doesn't earn, and has its first if that's earned.
 - Once a smooth gesture has been labeled as momentum, or its fingers have landed again, from its third event on, a push ends it, whatever comes between that isn't backward. A push is two events in a row of 8 pixels or more that are half as large and fast again as that landing, or as that momentum event and the one before it. Here a landing is an event of at most a third the size and a quarter the speed of the one before, after a gap of at least 30 ms and twice that one's.
 
 **Any stream**
-- A gesture keeps its direction, and its updates' steps and distances go that way and add up to its totals, apart from rounding to floats. `push` reports it as ended just as it was last seen.
+- A gesture keeps its direction, and its updates' steps and distances go that way and add up to its totals, apart from rounding to floats. Its momentum distance has the same sign, and is the sum of the updates labeled as momentum. `push` reports it as ended just as it was last seen.
 - An event is taken if its amounts are at most a million, it's no older than the one before, and the gesture is under 8 billion pixels long.
 - A refused event changes nothing, and no call panics.
 
 ## What's only tested
-Recognizing a new wheel, what counts as a rounded notch, coming back with merged or rounded notches, labeling momentum, pushes under 8 pixels, surviving a stall, curves, reversals along a diagonal, dropping a tremor, what `tick`, `finish` and `interpret` return, converting amounts to and from floats, and that a bad event is refused.
+Recognizing a new wheel or a multiple as the new notch, what counts as a rounded notch, coming back with merged or rounded notches, labeling momentum, pushes under 8 pixels, surviving a stall, curves, reversals along a diagonal, dropping a tremor, what `tick`, `finish` and `interpret` return, converting amounts from lines and to and from floats, and that `push` and `interpret` refuse a bad event.
 
 So are noisy swipes. The tests simulate touchpads at 30 to 360 Hz, with fades of up to 2 s, unsteady fingers, abrupt starts, late timestamps, up to 40% of frames merged, and a known wheel of every notch from 10 to 99 pixels. None turns an extra page, leaving out those whose first event is one that the wheel could have sent. At 60 Hz and up, no second swipe from rest is missed if its start is delivered, and 2 of 2,000 usual ones are if it may be merged away.
 
