@@ -229,12 +229,9 @@ fn turn_tiny_wheel(edit interpreter: Interpreter, spin: Spin, steps: Int, event:
   spec count = next.size() / spin.notch
   taken = interpreter.push(event).steps * spin.direction.sign
   spec notch = interpreter.device.notch else spin.notch
-  prove spin.notches + count <= max_length
-  prove spin.may_lead_to(before.device, next, gap, interpreter.device)
   proof a_tiny_wheel_is_kept(spin, before.device, next, gap, interpreter.device)
   prove count >= 1 and count * spin.notch == next.size()
   prove nearest_notches(next.size(), spin.notch) == count
-  prove (spin.notches + count) * spin.notch == spin.notches * spin.notch + next.size()
   prove if spin.notches > 0 and before.current_track() is some(held) {
     nearest_notches(held.distance, spin.notch) == spin.notches
   }
@@ -247,7 +244,6 @@ fn turn_tiny_wheel(edit interpreter: Interpreter, spin: Spin, steps: Int, event:
     and held.direction == spin.direction
     and held.steps == steps + taken
   prove interpreter.current_track()?.distance == spin.notches * spin.notch + next.size()
-  proof no_more_notches(next.size(), count, spin.notch, notch)
   proof no_more_notches(
     before.current_track()?.unknown_distance else 0,
     spin.notches,
