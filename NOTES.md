@@ -15,6 +15,7 @@ The events can't settle these, so the owner has. They're the limits of the rules
 - **A swipe may finish the page of a nudge just before it.** A nudge of 38 pixels and a swipe 60 ms later turn two pages.
 - **A finger that slows for as long as a fade and then speeds up is a new push.**
 - **A wheel's amounts that aren't multiples of one size are smooth, and equal parts of a notch each count as a notch.**
+- **Steps that are put off can be lost:** a tiny wheel's, if a pause comes before its third single notch, and a drag's, if it ends on a suspected notch. The other rules below say when steps are put off.
 
 ## Rules that must always hold
 1. In paging mode, one swipe and its steadily fading tail never turn more than one page.

@@ -1,9 +1,7 @@
 // Dragging on the touchpad in scrolling mode, once a wheel is known.
 
 import wheelstream { Options }
-import ./streams { Stream, paging, stream }
-
-fn known_wheel(notch: F64) -> Stream { stream().vertical([notch; 3], 80ms).wait(2s) }
+import ./streams { known_wheel, paging }
 
 test "a drag that ends on the known notch has all of its steps" {
   drag = known_wheel(120.0).vertical([5.0, 20.0, 55.0, 90.0, 120.0])

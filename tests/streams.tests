@@ -50,6 +50,9 @@ pub fn Stream.causes(self) -> List<Cause> { @gestures().map(gesture => gesture.c
 // The pages that each gesture turned.
 pub fn Stream.pages(self) -> List<Int> { @gestures(paging).map(gesture => gesture.steps) }
 
+// A stream in which a wheel has been recognized, and has come to rest.
+pub fn known_wheel(notch: F64) -> Stream { stream().vertical([notch; 3], 80ms).wait(2s) }
+
 // What the fingers send in a brisk swipe.
 pub const flick = [3.0, 8.0, 19.0, 37.0, 58.0, 71.0]
 

@@ -1,9 +1,7 @@
 // Wheels with a notch under 10 pixels, whose merged notches look like the start of a swipe.
 
 import wheelstream { Interpreter, Mode, Options }
-import ./streams { Stream, paging, stream }
-
-fn known_wheel(notch: F64) -> Stream { stream().vertical([notch; 3], 80ms).wait(2s) }
+import ./streams { Stream, known_wheel, paging }
 
 // The notch size after each event.
 fn notch_sizes(turns: Stream, options: Options = Options {}) -> List<F64?> {

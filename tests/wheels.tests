@@ -1,8 +1,5 @@
 import wheelstream { Event, Interpreter, Options }
-import ./streams { Stream, fade, paging, stream }
-
-// A stream in which a wheel has been recognized, and has come to rest.
-fn known_wheel(notch: F64) -> Stream { stream().vertical([notch; 3], 80ms).wait(2s) }
+import ./streams { fade, known_wheel, paging, stream }
 
 test "ten notches are ten steps, whatever their size and the mode" {
   notch = each(3.0, 4.000244, 15.0, 53.0, 100.0, 120.0)
