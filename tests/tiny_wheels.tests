@@ -46,6 +46,10 @@ test "a multiple that keeps coming is learned as the new notch" {
   expect notch_sizes(turns).last() == 8.0
 }
 
+test "so is a large one whose own multiples are rounded" {
+  expect notch_sizes(known_wheel(3.0).vertical([33.0, 102.0, 33.0, 33.0], 50ms)).last() == 33.0
+}
+
 test "later in an opening, only equal amounts that leap out of a fade are a new notch" {
   slowing = known_wheel(4.0).vertical([40.0, 36.0, 32.0, 28.0, 24.0, 20.0, 16.0, 12.0, 8.0], 80ms)
   expect notch_sizes(slowing.vertical([40.0, 40.0, 40.0], 80ms)).last() == 40.0
@@ -115,10 +119,16 @@ test "a tiny wheel never has more steps than notches, and has as many from its t
     if sent.count(count => count == 1) >= 3 {
       expect size == notch and steps[..=at].sum() == sent.sum()
     } else if size != notch {
-      // Only three events in a row that are made of one multiple can replace the notch.
+      // Only three events in a row that are made of one multiple can replace the notch. As with
+      // any wheel, one of 30 pixels or more may be rounded.
       learned = ((size else panic("the wheel is forgotten")) * 4.0).to_int() else panic("a size")
       expect learned > quarters and at >= 2
-      expect sent.last_items(3).all(count => count * quarters % learned == 0)
+      expect learned % quarters == 0
+      rounding = if learned >= 30 * 4 { 4 * 4 } else { 0 }
+      for count in sent.last_items(3) {
+        expect count > 1 and (count * quarters + rounding) % learned <= rounding * 2
+      }
+
       return
     }
   }
