@@ -1,11 +1,12 @@
 # Notes
 
 ## Open questions
-- **Is a drag that hits the known notch exactly, three times in a row, still the wheel?** It is, even within 45 ms, since the rule for drags speaks only of events labeled smooth. After a wheel of 120, the third 120 of 5 20 120 120 120 is a notch, and takes one step and not three. The alternative is to ignore a wheel until a gap reaches 45 ms, which would change paging or label the two modes differently.
-- **Is a stall a pause, for that rule?** It isn't. A silence that the gesture carries on over is a gap of 45 ms or more, so a suspected notch after it puts off steps.
+- **May the fingers' events be lost too, under rule 9?** I took it to mean the momentum's. If the fingers go silent for longer than the pause and come back small, that's a new swipe, as it is with no hints, and its momentum can complete its page.
+- **Is hinted momentum that sets off across a locked axis a turn?** It isn't, since the fingers may have curved, so it carries the gesture on. Hinted momentum that crosses earlier momentum is a turn.
+- **Is an event with no movement refused if its count is out of range?** It is, as it would be for being out of order.
 
 ### Decided
-The events can't settle these, so the owner has. They're the limits of the rules below.
+The events can't settle these, so the owner has. They're the limits of the rules below. README.md says which of them a hint lifts.
 - **Amounts are pixels unless an event says lines.** A stream of 1s or 2s in pixels is a creeping finger, and never a wheel.
 - **A swipe that opens exactly like a wheel counts as one.** If its first event is exactly three known notches, it takes three steps, and one more for the rest of it. That goes on while the amounts stay near whole notches, so a very slow fade from 160 pixels turns 33 pages after a wheel of 40. A swipe that opens with three equal amounts can be a new wheel too.
 - **In paging mode, one or two notches that cut into a drag may turn nothing,** if a pause or a reversal follows. A drag that keeps to the notch size and is then taken for the wheel turns a page for each of those events, all at once.
@@ -16,6 +17,9 @@ The events can't settle these, so the owner has. They're the limits of the rules
 - **A finger that slows for as long as a fade and then speeds up is a new push.**
 - **A wheel's amounts that aren't multiples of one size are smooth, and equal parts of a notch each count as a notch.**
 - **Steps that are put off can be lost:** a tiny wheel's, if a pause comes before its third single notch, and a drag's, if it ends on a suspected notch. The other rules below say when steps are put off.
+- **A drag that hits the known notch exactly, three times in a row, is the wheel,** even within 45 ms. After a wheel of 120, the third 120 of 5 20 120 120 120 is a notch, and takes one step and not three.
+- **A stall isn't a pause, for the rule on drags.** A silence that the gesture carries on over is a gap of 45 ms or more, so a suspected notch after it puts off steps.
+- **A hint is believed,** so a wrong one gives wrong steps, and so does hinting only some events of a kind.
 
 ## Rules that must always hold
 1. In paging mode, one swipe and its steadily fading tail never turn more than one page.
@@ -25,10 +29,13 @@ The events can't settle these, so the owner has. They're the limits of the rules
 5. A fresh swipe counts, even while the last one is still fading.
 6. A gesture keeps to one axis and one direction, and its updates add up to its totals.
 7. An event that is refused changes nothing, and no event crashes my program.
+8. A hinted wheel turned one way takes exactly one step for each full notch of its counts, whatever its amounts and timing.
+9. In paging mode, hinted momentum never turns a second page for my swipe, whatever its amounts and timing, and whichever of its events are lost.
+10. A program that gives no hints works unchanged, and gets every answer as before.
 
 ## Other rules that a user would notice
-- A gesture begins once the movement adds up to 3 pixels. Less than that between two pauses is dropped, and so is a tremor the other way before the gesture.
-- A gesture's leftover fraction of a step is discarded however it ends.
+- A gesture begins once the movement adds up to 3 pixels, or at a hinted wheel's first event. Less than that between two pauses is dropped, and so is a tremor the other way before the gesture.
+- A gesture's leftover fraction of a smooth step is discarded however it ends.
 - A reversal is clear at 8 pixels, or at one notch. A smaller slip moves nothing, and is made up before the gesture moves on.
 - Going back along a diagonal is a reversal too, once it has gone 8 pixels back on the gesture's axis. It's a curve if the gesture had already gone 8 pixels to that side. Movement that's over twice as far sideways as back only reverses a gesture that had gone 8 pixels to the other side.
 - Once a gesture has curved to go mostly sideways, its drift backward adds nothing toward a reversal.
@@ -46,4 +53,15 @@ The events can't settle these, so the owner has. They're the limits of the rules
 - A push is two events in a row that are half as large and fast again as the slowest since the fade, or since the fingers lifted. Under 8 pixels it takes two and a half times, and 2 pixels more, so a gentle push can be missed at 500 events a second or more. The new gesture begins at the second, and the first turns no page by itself.
 - Fingers have landed again if the movement stops for 30 ms and two frames, and comes back smaller and at a quarter of its speed.
 - Movement that stops at speed, other than a wheel's, can carry on up to a second later if the next event looks like the rest of it. So can a fade that may have a step or 40 pixels left. An event of about one known notch is the wheel's. `tick` waits that long to end either.
-- An event with no movement only acts as a `tick`.
+- An event with no movement only acts as a `tick`, whatever its hint, and its count adds nothing. Amounts are read to a millionth of a pixel, so less than half of that is no movement.
+
+### Hints
+The rules above on notches are for events with no hint.
+- A wheel's count is from 0 to 120,000, and any other refuses the event. Each full 120 takes a step in both modes, and any change of direction begins a gesture.
+- What's left of the counts is kept through silence, ticks and other devices' events. It's dropped by `finish`, and when any gesture begins in another direction, which a tremor doesn't do.
+- A touchpad's event is smooth, is never a notch, and puts off no steps for one.
+- Momentum is smooth and labeled as momentum, and is never a push or a notch. It carries on any gesture but a wheel's, at any size, for as long as `tick` would wait. If it reverses or turns after a silence that's longer than the pause, that silence was a pause.
+- A gesture that hinted momentum begins never turns a page. A tremor is no gesture, so momentum doesn't carry one on.
+- Any other change of hint, or to or from none, ends the gesture, and drops any tremor, slip or steps that were put off. The event is read as the first after a pause.
+- Unless a real pause comes between, the next gesture is then a reversal or a turn if its direction differs from the ended one's. Otherwise it's a push if that ended in hinted momentum, and this is neither a wheel's nor begun by hinted momentum. Otherwise it's a new device. Tremors between the two gestures don't change that.
+- Hinted events teach nothing about the notch size. A known notch of any size stays known through them, and a suspected one stays suspected, as through a pause.
