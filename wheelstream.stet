@@ -13,6 +13,7 @@ import ./core/track { Missed, StepSize, Track, clear_change, most_missed }
 
 pub type Event = motion.Event
 pub type Unit = motion.Unit
+pub type Hint = motion.Hint
 pub type BadEvent = motion.BadEvent
 pub type Axis = motion.Axis
 pub type Direction = motion.Direction
@@ -62,11 +63,13 @@ pub type Interpreter {
   internal readonly pause: Duration,
   internal readonly device: Device,
   state: State = :idle,
+  // The latest gesture that a change of hint has ended since the last pause.
+  cut_off: CutOff? = none,
   // Whether the hand may have changed devices since the last pause. That takes a gap of 45 ms, or
   // momentum, which goes on without it.
   internal readonly may_have_switched: Bool = false,
 }
-  claim if @state is :active(active) { active.track.source == @device.source }
+  claim if @state is :active(active) { active.track.source == @device.source_of(active.last) }
   claim if @state is :active(active) and active.missed > 0 { @device.returning_notch() is not none }
   claim if @state is :active(active) { active.track.end == active.last.time }
   // Only a wheel can turn more than one page in a gesture.
@@ -81,6 +84,14 @@ data Active { track: Track, pace: Pace, last: Motion, missed: Missed = 0 }
 
 fn Active.new(direction: Direction, cause: Cause, first: Motion, gap: Duration) -> Active {
   Active { track: Track.new(direction, cause, first.time), pace: Pace.new(first, gap), last: first }
+}
+
+// What the next gesture's cause depends on, when a change of hint has ended one.
+data CutOff { direction: Direction }
+
+fn CutOff.cause_of(self, first: Motion) -> Cause {
+  if first.direction().opposes(@direction) { return :reversal }
+  if first.direction() != @direction { :turn } else { :new_device }
 }
 
 export fn Interpreter.new(options: Options = Options {}) -> Interpreter fails BadOptions {
@@ -106,9 +117,16 @@ export fn Interpreter.push(edit self, event: Event) -> Update fails BadEvent {
     return Update { gesture: @gesture(), ended }
   }
 
-  paused = if @has_paused_before(next) { @finish() } else { none }
+  ended = if @has_paused_before(next) {
+    @finish()
+  } else if @is_cut_off_by(next) {
+    @cut()
+  } else {
+    none
+  }
+
   update = @follow(next)
-  Update { ..update, ended: paused else update.ended }
+  Update { ..update, ended: ended else update.ended }
 }
 
 // Ends the gesture and returns it, if the stream has been silent for long enough by now. Only a
@@ -121,6 +139,7 @@ export fn Interpreter.tick(edit self, now: Duration) -> Gesture? {
 export fn Interpreter.finish(edit self) -> Gesture? {
   ended = @gesture()
   @state = :idle
+  @cut_off = none
   ended
 }
 
@@ -168,8 +187,31 @@ fn Interpreter.has_paused_before(self, next: Motion) -> Bool {
   if @is_over_by(next.time) { return true }
   :active(active) = @state else return false
   gap = next.time - active.last.time
-  gap > @pause
-    and not (next.direction() == active.last.direction() and active.pace.is_resumed_by(next, gap))
+  gap > @pause and not active.is_resumed_by(next, gap)
+}
+
+// Whether the next motion makes the long silence before it a stall.
+fn Active.is_resumed_by(self, next: Motion, gap: Duration) -> Bool {
+  next.hint == @last.hint
+    and next.direction() == @last.direction()
+    and @pace.is_resumed_by(next, gap)
+}
+
+// Whether the next motion's hint ends the movement that's under way.
+fn Interpreter.is_cut_off_by(self, next: Motion) -> Bool {
+  match @state {
+    :idle => false
+    :drifting(drift) => next.hint != drift.net.hint
+    :active(active) => next.hint != active.last.hint
+  }
+}
+
+// Ends the movement as a pause would, apart from the next gesture's cause, and returns its gesture.
+fn Interpreter.cut(edit self) -> Gesture? {
+  if @state is :active(active) { @cut_off = CutOff { direction: active.track.direction } }
+  ended = @gesture()
+  @state = :idle
+  ended
 }
 
 // How far an event at this time may go without making a gesture too long to measure.
@@ -180,6 +222,7 @@ fn Interpreter.room_at(self, time: Duration) -> Int {
 
 fn Interpreter.follow(edit self, next: Motion) -> Update {
   proved require next.size() <= @room_at(next.time) and not @is_over_by(next.time)
+  proved require not @is_cut_off_by(next)
 
   @may_have_switched =
     @last_moved() is some(time) and (@may_have_switched or next.time - time >= longest_frame)
@@ -194,7 +237,8 @@ fn Interpreter.follow(edit self, next: Motion) -> Update {
       // What came only a frame ago may have been a swipe's start, and not a tremor.
       gap = next.time - drift.net.time
       sender.observe(next, gap, if gap < longest_frame { :moving } else { :interrupted })
-      @begin(if sender.source == :wheel { Drift.new(next.time) } else { drift }, next, sender)
+      is_notch = sender.source_of(next) == :wheel
+      @begin(if is_notch { Drift.new(next.time) } else { drift }, next, sender)
     }
     :active(active) => {
       gap = next.time - active.last.time
@@ -204,8 +248,9 @@ fn Interpreter.follow(edit self, next: Motion) -> Update {
   }
 }
 
-// Begins the first gesture after a pause, once the movement has left the dead zone. It's measured
-// from where the fingers turned, so that a tremor the other way doesn't count against it.
+// Begins the first gesture after a pause or a change of hint, once the movement has left the dead
+// zone. It's measured from where the fingers turned, so that a tremor the other way doesn't count
+// against it.
 fn Interpreter.begin(edit self, drift: Drift, next: Motion, sender: Device) -> Update {
   proved require next.size() <= max_length - clear_change
 
@@ -217,21 +262,23 @@ fn Interpreter.begin(edit self, drift: Drift, next: Motion, sender: Device) -> U
   }
 
   first = total.longer_by(drift.against(total.direction()))
-  @advance(Active.new(total.direction(), :pause, next, frame), first, sender)
+  cause = @cut_off?.cause_of(first) else :pause
+  @advance(Active.new(total.direction(), cause, next, frame), first, sender)
 }
 
 fn Interpreter.carry_on(edit self, active: Active, next: Motion, sender: Device) -> Update {
   proved require active.track.distance + next.size() <= max_length - clear_change
-  proved require active.track.source != :smooth or sender.source != :unknown
-  proved require sender.source != :wheel or next.size() >= pixel
+  proved require active.track.source != :smooth or sender.source_of(next) != :unknown
+  proved require sender.source_of(next) != :wheel or next.size() >= pixel
   proved require @mode == :scrolling or active.track.source == :wheel or active.track.steps <= 1
 
   gap = next.time - active.last.time
+  source = sender.source_of(next)
   has_missed = active.missed > 0 and next.direction() == active.last.direction()
   missed = if has_missed { active.missed } else { 0 }
-  if active.boundary(next, gap, sender.source) is some(cause) {
+  if active.boundary(next, gap, source) is some(cause) {
     // The slip that led up to the fingers' reversal was the new gesture's beginning.
-    has_slipped = cause == :reversal and sender.source == :smooth
+    has_slipped = cause == :reversal and source == :smooth
     first = if has_slipped { next.longer_by(active.track.behind) } else { next }
     begun = Active { ..Active.new(next.direction(), cause, next, gap), missed }
     update = @advance(begun, first, sender)
@@ -277,18 +324,20 @@ fn Active.boundary(self, next: Motion, gap: Duration, source: Source) -> Cause? 
 
 // Moves a gesture on, and makes it the one that's under way.
 fn Interpreter.advance(edit self, active: Active, next: Motion, sender: Device) -> Update {
-  proved require active.track.can_take(next, sender.source) and next.time == active.last.time
-  proved require sender.source != :wheel or next.size() >= pixel
-  proved require @mode == :scrolling or sender.source == :wheel or active.track.steps <= 1
+  proved require active.track.can_take(next, sender.source_of(next))
+  proved require next.time == active.last.time and next.hint == active.last.hint
+  proved require sender.source_of(next) != :wheel or next.size() >= pixel
+  proved require @mode == :scrolling or sender.source_of(next) == :wheel or active.track.steps <= 1
 
   before = active.track
   var after = before, missed: Missed = 0
-  if sender.turning_notch() is some(notch) {
+  if next.hint is none and sender.turning_notch() is some(notch) {
     after.turn_wheel(next, notch, active.missed, is_all_notches: @device.opening_notch() == notch)
   } else {
-    after.glide(next, sender.source, active.pace.fade is not none)
+    after.glide(next, sender.source_of(next), active.pace.fade is not none)
     if after.is_momentum { @may_have_switched = true }
-    notches = sender.returning_notch().map(notch => nearest_notches(active.last.size(), notch))
+    suspected = if next.hint is none { sender.returning_notch() } else { none }
+    notches = suspected.map(notch => nearest_notches(active.last.size(), notch))
 
     // If the start of a push could complete the old gesture's page, that swipe would turn two.
     if @mode == :scrolling or not active.pace.is_surging() {

@@ -127,6 +127,7 @@ data Opening {
 const singles_to_confirm = 3
 pub type Singles = Int where 0 <= it <= singles_to_confirm
 
+// It only follows the motions that have no hint, so "the latest motion" is the latest of those.
 pub type Device {
   pub readonly source: Source = :unknown,
   // The notch of the wheel that was last recognized.
@@ -150,6 +151,9 @@ pub fn Device.new() -> Device { Device {} }
 
 // The gap is the time since the motion before, and is ignored at rest.
 pub fn Device.observe(edit self, next: Motion, gap: Duration, context: Context) {
+  // A hinted motion leaves nothing to infer, and says nothing of the devices that have no hints.
+  if next.hint is not none { return }
+
   if @is_known_wheel(next, context) {
     if @source != :wheel { @guess = none }
     @opening = none
@@ -185,6 +189,11 @@ pub fn Device.observe(edit self, next: Motion, gap: Duration, context: Context) 
   if @source == :smooth and @notch is some(notch) and not scale_of(notch).is_distinct {
     @notch = none
   }
+}
+
+// The label for the motion that it has just observed.
+pub fn Device.source_of(self, latest: Motion) -> Source {
+  if latest.hint is none { @source } else { :smooth }
 }
 
 // The notch size, if the latest motion was a wheel's.

@@ -14,8 +14,17 @@ pub table Unit | in_pixels: F64 {
   lines        | 40.0
 }
 
+// What the system says sent an event.
+pub type Hint = touchpad
+
 // The time is when the event happened, from any fixed origin. Right and down are positive.
-pub data Event { time: Duration, x: F64 = 0.0, y: F64 = 0.0, unit: Unit = :pixels }
+pub data Event {
+  time: Duration,
+  x: F64 = 0.0,
+  y: F64 = 0.0,
+  unit: Unit = :pixels,
+  hint: Hint? = none,
+}
 
 pub type BadEvent = not_finite | too_far | out_of_order
 
@@ -41,13 +50,14 @@ pub table Direction | axis: Axis  | sign: Int {
 pub fn Direction.opposes(self, other: Direction) -> Bool { @axis == other.axis and self != other }
 
 // An event whose amounts have been checked.
-pub data Motion { time: Duration, x: Offset, y: Offset }
+pub data Motion { time: Duration, x: Offset, y: Offset, hint: Hint? = none }
 
 pub fn Motion.from_event(event: Event) -> Motion fails BadEvent {
   Motion {
     time: event.time,
     x: read_amount(event.x, event.unit),
     y: read_amount(event.y, event.unit),
+    hint: event.hint,
   }
 }
 
@@ -95,11 +105,11 @@ pub fn Motion.beside(self, axis: Axis) -> Offset {
   if axis == :vertical { @x } else { @y }
 }
 
-// The two as one motion, at the later time.
+// The two as one motion, with the later one's time and hint.
 pub fn Motion.followed_by(self, next: Motion) -> Motion {
   require @size() + next.size() <= max_length
 
-  Motion { time: next.time, x: @x + next.x, y: @y + next.y }
+  Motion { ..next, x: @x + next.x, y: @y + next.y }
 }
 
 // The same motion, but going further in its own direction.

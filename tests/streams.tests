@@ -1,6 +1,6 @@
 // Builds streams of events, and plays them through the package as a user would.
 
-import wheelstream { Cause, Event, Gesture, Interpreter, Options, Update, interpret }
+import wheelstream { Cause, Event, Gesture, Hint, Interpreter, Options, Update, interpret }
 
 pub const paging = Options { mode: :paging }
 
@@ -26,6 +26,22 @@ pub fn Stream.horizontal(take self, amounts: [F64], gap: Duration = 16ms) -> Str
   @moves(amounts.map(x => (x, 0.0)), gap)
 }
 
+// Adds an event with this hint for each vertical amount.
+pub fn Stream.hinted(take self, hint: Hint?, amounts: [F64], gap: Duration = 16ms) -> Stream {
+  for y in amounts { self = @send(Event { time: @now + gap, y, hint }) }
+  self
+}
+
+pub fn Stream.send(take self, event: Event) -> Stream {
+  @now = event.time
+  @events.push(event)
+  self
+}
+
+pub fn Stream.touchpad(take self, amounts: [F64], gap: Duration = 16ms) -> Stream {
+  @hinted(:touchpad, amounts, gap)
+}
+
 pub fn Stream.wait(take self, silence: Duration) -> Stream {
   @now += silence
   self
@@ -46,6 +62,13 @@ pub fn Stream.gestures(self, options: Options = Options {}) -> List<Gesture> {
 }
 
 pub fn Stream.causes(self) -> List<Cause> { @gestures().map(gesture => gesture.cause) }
+
+// The notch size that's known at the end.
+pub fn Stream.notch_size(self) -> F64? {
+  var interpreter = Interpreter.new()
+  for event in @events { _ = interpreter.push(event) }
+  interpreter.notch_size()
+}
 
 // The pages that each gesture turned.
 pub fn Stream.pages(self) -> List<Int> { @gestures(paging).map(gesture => gesture.steps) }

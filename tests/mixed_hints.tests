@@ -1,0 +1,42 @@
+// Streams in which the hint changes.
+
+import wheelstream { Event, Interpreter }
+import ./streams { flick, stream }
+
+test "a change to or from no hint ends the gesture, and discards its fraction" {
+  mixed = stream().vertical([10.0, 20.0]).touchpad([10.0, 20.0]).vertical([10.0, 20.0])
+  expect mixed.causes() == [:pause, :new_device, :new_device]
+  expect mixed.pages() == [0, 0, 0]
+}
+
+test "the next gesture is a reversal or a turn if its direction differs, even after a tremor" {
+  drag = stream().touchpad([10.0, 20.0])
+  expect drag.vertical([-1.0, -2.0]).causes() == [:pause, :reversal]
+  expect drag.horizontal([1.0, 2.0]).causes() == [:pause, :turn]
+  expect drag.vertical([-2.0, 9.0]).causes() == [:pause, :new_device]
+  expect drag.vertical([1.0]).touchpad([-5.0]).causes() == [:pause, :reversal]
+}
+
+test "a real pause is the cause, before the change or after it" {
+  swipe = stream().touchpad(flick)
+  expect swipe.vertical([900.0], 200ms).causes() == [:pause, :new_device]
+  expect swipe.vertical([900.0], 201ms).causes() == [:pause, :pause]
+  expect swipe.vertical([1.0]).vertical([9.0], 201ms).causes() == [:pause, :pause]
+}
+
+test "so it is after a finish" {
+  var interpreter = Interpreter.new()
+  for event in stream().touchpad(flick).vertical([1.0]).events { _ = interpreter.push(event) }
+  expect interpreter.finish() is none
+  expect interpreter.push(Event { time: 0s, y: 9.0 }).gesture?.cause == :pause
+}
+
+test "a change of hint drops a tremor, and isn't a cause if it ended no gesture" {
+  [gesture] = stream().vertical([2.0]).touchpad([2.0, 5.0]).gestures() else panic("one gesture")
+  expect gesture.distance == 7.0 and gesture.cause == :pause
+}
+
+test "an empty event's hint changes nothing" {
+  expect stream().touchpad([20.0]).vertical([0.0]).touchpad([20.0]).pages() == [1]
+  expect stream().vertical([19.0]).touchpad([0.0]).vertical([21.0]).pages() == [1]
+}
