@@ -9,6 +9,7 @@ import ./core/device { Context, Device, continuing, longest_frame, nearest_notch
 import ./core/drift { Drift, Tremor }
 import ./core/motion { Length, Motion, from_pixels, max_length, pixel, to_pixels }
 import ./core/pace { Pace, frame }
+import ./core/remainder { Remainder }
 import ./core/track { Missed, StepSize, Track, clear_change, most_missed }
 
 pub type Event = motion.Event
@@ -62,6 +63,7 @@ pub type Interpreter {
   internal readonly step_size: StepSize,
   internal readonly pause: Duration,
   internal readonly device: Device,
+  internal readonly remainder: Remainder = Remainder.new(),
   state: State = :idle,
   // The latest gesture that a change of hint has ended since the last pause.
   cut_off: CutOff? = none,
@@ -118,7 +120,7 @@ export fn Interpreter.push(edit self, event: Event) -> Update fails BadEvent {
   }
 
   ended = if @has_paused_before(next) {
-    @finish()
+    @rest()
   } else if @is_cut_off_by(next) {
     @cut()
   } else {
@@ -132,15 +134,14 @@ export fn Interpreter.push(edit self, event: Event) -> Update fails BadEvent {
 // Ends the gesture and returns it, if the stream has been silent for long enough by now. Only a
 // program that wants to hear of the end before the next event has to call this.
 export fn Interpreter.tick(edit self, now: Duration) -> Gesture? {
-  if @is_over_by(now) { @finish() } else { none }
+  if @is_over_by(now) { @rest() } else { none }
 }
 
-// Ends the gesture at once and returns it. The next event may have any time.
+// Ends the gesture at once and returns it, and drops any part of a notch that a hinted wheel has
+// turned. The next event may have any time.
 export fn Interpreter.finish(edit self) -> Gesture? {
-  ended = @gesture()
-  @state = :idle
-  @cut_off = none
-  ended
+  @remainder = Remainder.new()
+  @rest()
 }
 
 // The gesture that's under way.
@@ -206,6 +207,14 @@ fn Interpreter.is_cut_off_by(self, next: Motion) -> Bool {
   }
 }
 
+// Ends the movement at a pause, and returns its gesture.
+fn Interpreter.rest(edit self) -> Gesture? {
+  ended = @gesture()
+  @state = :idle
+  @cut_off = none
+  ended
+}
+
 // Ends the movement as a pause would, apart from the next gesture's cause, and returns its gesture.
 fn Interpreter.cut(edit self) -> Gesture? {
   if @state is :active(active) { @cut_off = CutOff { direction: active.track.direction } }
@@ -222,7 +231,7 @@ fn Interpreter.room_at(self, time: Duration) -> Int {
 
 fn Interpreter.follow(edit self, next: Motion) -> Update {
   proved require next.size() <= @room_at(next.time) and not @is_over_by(next.time)
-  proved require not @is_cut_off_by(next)
+  proved require next.size() > 0 and not @is_cut_off_by(next)
 
   @may_have_switched =
     @last_moved() is some(time) and (@may_have_switched or next.time - time >= longest_frame)
@@ -252,10 +261,10 @@ fn Interpreter.follow(edit self, next: Motion) -> Update {
 // zone. It's measured from where the fingers turned, so that a tremor the other way doesn't count
 // against it.
 fn Interpreter.begin(edit self, drift: Drift, next: Motion, sender: Device) -> Update {
-  proved require next.size() <= max_length - clear_change
+  proved require 0 < next.size() <= max_length - clear_change
 
   total = drift.net.followed_by(next)
-  if Tremor.of(total) is some(tremor) {
+  if next.hint != :wheel and Tremor.of(total) is some(tremor) {
     @device = sender
     @state = :drifting(drift.moved_to(tremor))
     return Update {}
@@ -269,7 +278,7 @@ fn Interpreter.begin(edit self, drift: Drift, next: Motion, sender: Device) -> U
 fn Interpreter.carry_on(edit self, active: Active, next: Motion, sender: Device) -> Update {
   proved require active.track.distance + next.size() <= max_length - clear_change
   proved require active.track.source != :smooth or sender.source_of(next) != :unknown
-  proved require sender.source_of(next) != :wheel or next.size() >= pixel
+  proved require can_be_from(next, sender)
   proved require @mode == :scrolling or active.track.source == :wheel or active.track.steps <= 1
 
   gap = next.time - active.last.time
@@ -326,12 +335,15 @@ fn Active.boundary(self, next: Motion, gap: Duration, source: Source) -> Cause? 
 fn Interpreter.advance(edit self, active: Active, next: Motion, sender: Device) -> Update {
   proved require active.track.can_take(next, sender.source_of(next))
   proved require next.time == active.last.time and next.hint == active.last.hint
-  proved require sender.source_of(next) != :wheel or next.size() >= pixel
+  proved require can_be_from(next, sender)
   proved require @mode == :scrolling or sender.source_of(next) == :wheel or active.track.steps <= 1
 
   before = active.track
   var after = before, missed: Missed = 0
-  if next.hint is none and sender.turning_notch() is some(notch) {
+  @remainder.face(before.direction)
+  if next.hint == :wheel {
+    after.turn_hinted_wheel(next, @remainder.add(next.count))
+  } else if next.hint is none and sender.turning_notch() is some(notch) {
     after.turn_wheel(next, notch, active.missed, is_all_notches: @device.opening_notch() == notch)
   } else {
     after.glide(next, sender.source_of(next), active.pace.fade is not none)
@@ -357,6 +369,11 @@ fn Interpreter.advance(edit self, active: Active, next: Motion, sender: Device) 
     steps: sign * (after.steps - before.steps),
     gesture: after.gesture(),
   }
+}
+
+// The motion moves, and by at least a pixel if it's only inferred to be a wheel's.
+spec fn can_be_from(next: Motion, sender: Device) -> Bool {
+  if next.hint is none and sender.source == :wheel { next.size() >= pixel } else { next.size() > 0 }
 }
 
 // For the laws in proved.stet: the gesture under way goes this way, as did its latest motion.

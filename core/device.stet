@@ -193,7 +193,8 @@ pub fn Device.observe(edit self, next: Motion, gap: Duration, context: Context) 
 
 // The label for the motion that it has just observed.
 pub fn Device.source_of(self, latest: Motion) -> Source {
-  if latest.hint is none { @source } else { :smooth }
+  hint = latest.hint else return @source
+  if hint == :wheel { :wheel } else { :smooth }
 }
 
 // The notch size, if the latest motion was a wheel's.

@@ -14,8 +14,14 @@ pub table Unit | in_pixels: F64 {
   lines        | 40.0
 }
 
-// What the system says sent an event.
-pub type Hint = touchpad
+// A hinted wheel counts how far it has turned in these parts of a notch.
+pub const notch_parts = 120
+pub const most_notches = 1000
+pub type Count = Int where 0 <= it <= most_notches * notch_parts
+
+// What the system says sent an event. A wheel's has a count, in 120ths of a notch.
+pub type Hint = wheel(Int) | touchpad
+pub type HintKind = wheel | touchpad
 
 // The time is when the event happened, from any fixed origin. Right and down are positive.
 pub data Event {
@@ -26,7 +32,7 @@ pub data Event {
   hint: Hint? = none,
 }
 
-pub type BadEvent = not_finite | too_far | out_of_order
+pub type BadEvent = not_finite | too_far | out_of_order | bad_count
 
 pub BadEvent is Shown {
   fn text(self) -> Text {
@@ -34,6 +40,7 @@ pub BadEvent is Shown {
       :not_finite => "a scroll amount isn't a finite number"
       :too_far => "a gesture can't be longer than 9 billion pixels"
       :out_of_order => "a scroll event is older than the one before it"
+      :bad_count => "a wheel's count has to be from 0 to 120,000"
     }
   }
 }
@@ -49,15 +56,23 @@ pub table Direction | axis: Axis  | sign: Int {
 
 pub fn Direction.opposes(self, other: Direction) -> Bool { @axis == other.axis and self != other }
 
-// An event whose amounts have been checked.
-pub data Motion { time: Duration, x: Offset, y: Offset, hint: Hint? = none }
+// An event whose amounts and count have been checked.
+pub data Motion { time: Duration, x: Offset, y: Offset, hint: HintKind? = none, count: Count = 0 }
 
 pub fn Motion.from_event(event: Event) -> Motion fails BadEvent {
   Motion {
     time: event.time,
     x: read_amount(event.x, event.unit),
     y: read_amount(event.y, event.unit),
-    hint: event.hint,
+    hint: event.hint?.kind(),
+    count: if event.hint is some(:wheel(count)) { Count.of(count) else fail :bad_count } else { 0 },
+  }
+}
+
+fn Hint.kind(self) -> HintKind {
+  match self {
+    :wheel(_) => :wheel
+    :touchpad => :touchpad
   }
 }
 

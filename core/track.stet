@@ -1,7 +1,8 @@
 // The running account of one gesture: how far it has gone, and how many steps that has earned.
 
 import ./device { Notch, Source, nearest_notches }
-import ./motion { Axis, Direction, Length, Motion, max_length, pixel, to_pixels }
+import ./motion { Axis, Direction, Length, Motion, max_length, most_notches, pixel, to_pixels }
+import ./remainder { Notches }
 
 // Going back this far, or off to one side, is deliberate. Less is a slip.
 pub const clear_change = 8 * pixel
@@ -17,6 +18,9 @@ type Veer = Int where 0 <= it <= lock_distance
 // count in range.
 pub const most_missed = 1000
 pub type Missed = Int where 0 <= it <= most_missed
+
+// A hinted wheel's smallest amount can have the largest count.
+type Steps = Int where 0 <= it <= max_length * most_notches
 
 pub type Mode = scrolling | paging
 
@@ -47,7 +51,7 @@ pub type Track {
   start: Duration,
   pub readonly end: Duration,
   pub readonly distance: Length = 0,
-  pub readonly steps: Length = 0,
+  pub readonly steps: Steps = 0,
   pub readonly is_momentum: Bool = false,
   pub readonly momentum_distance: Length = 0,
   // How far it has gone while its source was unknown.
@@ -61,7 +65,8 @@ pub type Track {
   // How much further it has lately gone sideways than along its axis, likewise.
   veer: Veer = 0,
 }
-  claim @steps <= @distance and @momentum_distance <= @distance and @unknown_distance <= @distance
+  claim @steps <= @distance * most_notches
+  claim @momentum_distance <= @distance and @unknown_distance <= @distance
   claim @source == :smooth or @behind == 0
 
 pub fn Track.new(direction: Direction, cause: Cause, time: Duration) -> Track {
@@ -154,6 +159,15 @@ pub fn Track.turn_wheel(
   @source = :wheel
   @advance(motion, false)
   @steps += nearest_notches(motion.size(), notch) + missed
+}
+
+// Moves on by a hinted wheel's motion, whose count has completed this many notches.
+pub fn Track.turn_hinted_wheel(edit self, motion: Motion, notches: Notches) {
+  proved require @can_take(motion, :wheel) and motion.size() > 0
+
+  @source = :wheel
+  @advance(motion, false)
+  @steps += notches
 }
 
 // Moves on by a motion that isn't known to be a wheel's.
