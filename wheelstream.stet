@@ -7,7 +7,7 @@ must not panic
 
 import ./core/device { Context, Device, continuing, longest_frame, nearest_notches }
 import ./core/drift { Drift, Tremor }
-import ./core/motion { Length, Motion, from_pixels, max_length, pixel, to_pixels }
+import ./core/motion { HintKind, Length, Motion, from_pixels, max_length, pixel, to_pixels }
 import ./core/pace { Pace, frame }
 import ./core/remainder { Remainder }
 import ./core/track { Missed, StepSize, Track, clear_change, most_missed }
@@ -82,18 +82,32 @@ pub type Interpreter {
 type State = idle | drifting(Drift) | active(Active)
 
 // A gesture that's under way, and its latest event.
-data Active { track: Track, pace: Pace, last: Motion, missed: Missed = 0 }
+data Active {
+  track: Track,
+  pace: Pace,
+  last: Motion,
+  missed: Missed = 0,
+  // Whether hinted momentum began it, so that it's only the tail of an earlier swipe.
+  is_tail: Bool,
+}
 
 fn Active.new(direction: Direction, cause: Cause, first: Motion, gap: Duration) -> Active {
-  Active { track: Track.new(direction, cause, first.time), pace: Pace.new(first, gap), last: first }
+  Active {
+    track: Track.new(direction, cause, first.time),
+    pace: Pace.new(first, gap),
+    last: first,
+    is_tail: first.hint == :momentum,
+  }
 }
 
 // What the next gesture's cause depends on, when a change of hint has ended one.
-data CutOff { direction: Direction }
+data CutOff { direction: Direction, hint: HintKind? }
 
-fn CutOff.cause_of(self, first: Motion) -> Cause {
+fn CutOff.cause_of(self, first: Motion, source: Source) -> Cause {
   if first.direction().opposes(@direction) { return :reversal }
-  if first.direction() != @direction { :turn } else { :new_device }
+  if first.direction() != @direction { return :turn }
+  is_push = @hint == :momentum and source != :wheel and first.hint != :momentum
+  if is_push { :push } else { :new_device }
 }
 
 export fn Interpreter.new(options: Options = Options {}) -> Interpreter fails BadOptions {
@@ -193,9 +207,17 @@ fn Interpreter.has_paused_before(self, next: Motion) -> Bool {
 
 // Whether the next motion makes the long silence before it a stall.
 fn Active.is_resumed_by(self, next: Motion, gap: Duration) -> Bool {
+  if next.hint == :momentum { return @is_carried_on_by(next) }
   next.hint == @last.hint
     and next.direction() == @last.direction()
     and @pace.is_resumed_by(next, gap)
+}
+
+// Hinted momentum carries on any gesture but a wheel's, unless it reverses or turns.
+fn Active.is_carried_on_by(self, next: Motion) -> Bool {
+  next.hint == :momentum
+    and @track.source != :wheel
+    and @boundary(next, next.time - @last.time, :smooth) is none
 }
 
 // Whether the next motion's hint ends the movement that's under way.
@@ -203,7 +225,7 @@ fn Interpreter.is_cut_off_by(self, next: Motion) -> Bool {
   match @state {
     :idle => false
     :drifting(drift) => next.hint != drift.net.hint
-    :active(active) => next.hint != active.last.hint
+    :active(active) => next.hint != active.last.hint and not active.is_carried_on_by(next)
   }
 }
 
@@ -217,7 +239,10 @@ fn Interpreter.rest(edit self) -> Gesture? {
 
 // Ends the movement as a pause would, apart from the next gesture's cause, and returns its gesture.
 fn Interpreter.cut(edit self) -> Gesture? {
-  if @state is :active(active) { @cut_off = CutOff { direction: active.track.direction } }
+  if @state is :active(active) {
+    @cut_off = CutOff { direction: active.track.direction, hint: active.last.hint }
+  }
+
   ended = @gesture()
   @state = :idle
   ended
@@ -271,7 +296,7 @@ fn Interpreter.begin(edit self, drift: Drift, next: Motion, sender: Device) -> U
   }
 
   first = total.longer_by(drift.against(total.direction()))
-  cause = @cut_off?.cause_of(first) else :pause
+  cause = @cut_off?.cause_of(first, sender.source_of(next)) else :pause
   @advance(Active.new(total.direction(), cause, next, frame), first, sender)
 }
 
@@ -328,7 +353,14 @@ fn Active.boundary(self, next: Motion, gap: Duration, source: Source) -> Cause? 
   if may_turn and @track.is_turned_by(next) { return :turn }
 
   // A push the other way waits until it's a clear reversal.
-  if @pace.is_pushed_by(next, gap) and not is_backward { :push } else { none }
+  may_push = not is_backward and next.hint != :momentum
+  if may_push and @pace.is_pushed_by(next, gap) { :push } else { none }
+}
+
+// Whether the latest motion may complete the gesture's page. If the start of a push could, or a
+// tail by itself, that swipe would turn two.
+fn Active.may_turn_page(self) -> Bool {
+  if @last.hint == :momentum { not @is_tail } else { not @pace.is_surging() }
 }
 
 // Moves a gesture on, and makes it the one that's under way.
@@ -351,8 +383,7 @@ fn Interpreter.advance(edit self, active: Active, next: Motion, sender: Device) 
     suspected = if next.hint is none { sender.returning_notch() } else { none }
     notches = suspected.map(notch => nearest_notches(active.last.size(), notch))
 
-    // If the start of a push could complete the old gesture's page, that swipe would turn two.
-    if @mode == :scrolling or not active.pace.is_surging() {
+    if @mode == :scrolling or active.may_turn_page() {
       after.count_distance(@mode, @step_size, if @may_have_switched { notches } else { none })
     }
 

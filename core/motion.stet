@@ -20,8 +20,8 @@ pub const most_notches = 1000
 pub type Count = Int where 0 <= it <= most_notches * notch_parts
 
 // What the system says sent an event. A wheel's has a count, in 120ths of a notch.
-pub type Hint = wheel(Int) | touchpad
-pub type HintKind = wheel | touchpad
+pub type Hint = wheel(Int) | touchpad | momentum
+pub type HintKind = wheel | touchpad | momentum
 
 // The time is when the event happened, from any fixed origin. Right and down are positive.
 pub data Event {
@@ -73,6 +73,7 @@ fn Hint.kind(self) -> HintKind {
   match self {
     :wheel(_) => :wheel
     :touchpad => :touchpad
+    :momentum => :momentum
   }
 }
 

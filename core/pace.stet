@@ -117,6 +117,7 @@ pub fn Pace.new(first: Motion, gap: Duration) -> Pace {
   Pace {
     last: Level.new(first, gap),
     descent: Descent.new(Level { size: 0, speed: 0 }, first.time),
+    fade: if first.hint == :momentum { first.direction().axis } else { none },
   }
 }
 
@@ -156,7 +157,9 @@ fn Pace.is_one_frame(self, gap: Duration) -> Bool { gap < @shortest_gap * 2 }
 
 // The heading is the axis that the movement is now along.
 pub fn Pace.observe(edit self, next: Motion, gap: Duration, heading: Axis) {
-  claim if (old self).has_never_slowed() and next.size() >= old @last.size { @has_never_slowed() }
+  claim if (old self).has_never_slowed() and next.size() >= old @last.size {
+    @has_never_slowed() or next.hint == :momentum
+  }
 
   level = Level.new(next, gap)
   at_least = lower(@last, level)
@@ -179,7 +182,9 @@ pub fn Pace.observe(edit self, next: Motion, gap: Duration, heading: Axis) {
   @shortest_gap = min(gap, @shortest_gap)
   @descent.extend(at_most, next.time)
 
-  if @fade is not none {
+  if next.hint == :momentum {
+    @fade = @fade else heading
+  } else if @fade is not none {
     // A stall isn't a plateau.
     if gap > longest_plateau / 3 { @descent.last_fall = next.time }
     if at_least.size > crawl and next.time - @descent.last_fall > longest_plateau {

@@ -42,6 +42,10 @@ pub fn Stream.touchpad(take self, amounts: [F64], gap: Duration = 16ms) -> Strea
   @hinted(:touchpad, amounts, gap)
 }
 
+pub fn Stream.momentum(take self, amounts: [F64], gap: Duration = 16ms) -> Stream {
+  @hinted(:momentum, amounts, gap)
+}
+
 // Adds a hinted wheel's events, each with its size as its count.
 pub fn Stream.wheel(take self, amounts: [i32], gap: Duration = 16ms) -> Stream {
   for y in amounts { self = @hinted(:wheel(Int(y).abs()), [F64(y)], gap) }
