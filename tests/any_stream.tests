@@ -1,7 +1,7 @@
-// Rules that hold for every stream, tried on jumbles of wheels, swipes and noise.
+// Rules that hold for every stream, tried on jumbles of wheels, swipes, noise and hints.
 
-import wheelstream { BadEvent, Event, Gesture, Interpreter, Mode, Options, interpret }
-import ./streams { Stream, fade, flick, stream }
+import wheelstream { BadEvent, Event, Gesture, Hint, Interpreter, Mode, Options, interpret }
+import ./streams { Stream, fade, flick, paging, stream }
 
 type Count = Int where 1 <= it <= 6
 type Gap = instant | frame | notch | stall | rest
@@ -14,7 +14,23 @@ table length(gap: Gap) -> Duration {
   :rest    => 3s
 }
 
-type Piece = swipe(Bool, u8) | wheel(i8, Count, Gap) | noise(i8, i8, Gap) | leap(i16, Gap)
+type Said = wheel(u8) | touchpad | momentum
+
+fn Said.hint(self) -> Hint {
+  match self {
+    :wheel(count) => :wheel(count)
+    :touchpad => :touchpad
+    :momentum => :momentum
+  }
+}
+
+type Piece =
+  | swipe(Bool, u8)
+  | wheel(i8, Count, Gap)
+  | noise(i8, i8, Gap)
+  | leap(i16, Gap)
+  | hinted(Said, i8, Count, Gap)
+  | hinted_noise(Said, i8, i8, Gap)
 
 fn jumble(pieces: [Piece]) -> Stream {
   var all = stream()
@@ -25,6 +41,10 @@ fn jumble(pieces: [Piece]) -> Stream {
       :wheel(notch, count, gap) => all.vertical(List.filled(count, F64(notch)), length(gap))
       :noise(x, y, gap) => all.moves([(F64(x), F64(y))], length(gap))
       :leap(y, gap) => all.vertical([F64(y)], length(gap))
+      :hinted(said, y, count, gap) =>
+        all.hinted(said.hint(), List.filled(count, F64(y)), length(gap))
+      :hinted_noise(said, x, y, gap) =>
+        all.send(Event { time: all.now + length(gap), x: F64(x), y: F64(y), hint: said.hint() })
     }
   }
 
@@ -75,6 +95,7 @@ test "a smooth gesture's steps follow from its distance" (pieces: List<Piece>) {
 
       // Only an event that may be the known wheel's puts steps off, and it takes one for each
       // notch.
+      expect event.hint is none
       notch = interpreter.notch_size() else panic("a known wheel")
       size = max(event.x.abs(), event.y.abs())
       count = F64(update.steps.abs())
@@ -133,4 +154,86 @@ test "a recording fails just as the first push that's refused does" (
   var failure: BadEvent? = none
   _ = interpret(recording) catch BadEvent(e) { failure = e }
   expect failure == refusal
+}
+
+fn has_moved(event: Event) -> Bool { event.x != 0.0 or event.y != 0.0 }
+
+test "a hint is believed, and leaves the notch size alone" (pieces: List<Piece>, mode: Mode) {
+  var interpreter = Interpreter.new(Options { mode })
+  for event in jumble(pieces).events {
+    notch = interpreter.notch_size()
+    gesture = interpreter.push(event).gesture
+    hint = event.hint else continue
+    expect interpreter.notch_size() == notch
+    if not has_moved(event) { continue }
+    match hint {
+      :wheel(_) => expect gesture?.source == :wheel
+      :touchpad => expect gesture is none or gesture?.source == :smooth
+      :momentum =>
+        expect gesture is none or (gesture?.source == :smooth and gesture?.is_momentum == true)
+    }
+  }
+}
+
+test "a hinted wheel has a step for each 120 counts since a gesture last went another way" (
+  pieces: List<Piece>,
+  mode: Mode,
+) {
+  var interpreter = Interpreter.new(Options { mode }), counts = 0, steps = 0
+  var latest: Gesture? = none
+  for event in jumble(pieces).events {
+    _ = interpreter.tick(event.time)
+    update = interpreter.push(event)
+    gesture = update.gesture else continue
+    if gesture.direction != latest?.direction {
+      counts = 0
+      steps = 0
+    }
+
+    latest = gesture
+    if event.hint is some(:wheel(count)) {
+      if has_moved(event) { counts += count }
+      steps += update.steps * gesture.direction.sign
+      expect steps == counts / 120
+    }
+  }
+}
+
+test "hinted momentum only turns a page that the fingers just before it haven't" (
+  pieces: List<Piece>,
+) {
+  var interpreter = Interpreter.new(paging), is_page_due = false
+  for event in jumble(pieces).events {
+    update = interpreter.push(event)
+    if event.hint != :momentum {
+      if has_moved(event) {
+        is_page_due = update.gesture?.steps == 0 and update.gesture?.source != :wheel
+      }
+    } else if update.steps != 0 {
+      expect is_page_due and update.steps.abs() == 1
+      is_page_due = false
+    }
+  }
+}
+
+test "a change of hint, other than to momentum, only differs from a rest in its cause" (
+  pieces: List<Piece>,
+  mode: Mode,
+) {
+  mixed = Stream { events: jumble(pieces).events.filter(has_moved) }
+  var rested = stream(), delay = 0s, previous: Hint? = none
+  for event in mixed.events {
+    hint = if event.hint is some(:wheel(_)) { Hint.wheel(0) } else { event.hint }
+    if hint != previous and hint != :momentum { delay += 2s }
+    previous = hint
+    rested = rested.send(Event { ..event, time: event.time + delay })
+  }
+
+  expect mixed.steps(Options { mode }) == rested.steps(Options { mode })
+  expect mixed.gestures(Options { mode }).map(without_timing)
+    == rested.gestures(Options { mode }).map(without_timing)
+}
+
+fn without_timing(gesture: Gesture) -> Gesture {
+  Gesture { ..gesture, cause: :pause, start: 0s, end: 0s }
 }

@@ -2,7 +2,7 @@
 // package's thresholds.
 
 import random
-import wheelstream { Event }
+import wheelstream { Event, Hint }
 import ./streams { Stream, stream }
 
 fn between(edit rng: random.Rng, low: F64, high: F64) -> F64 { low + (high - low) * rng.float() }
@@ -20,6 +20,8 @@ data Conditions {
   // For how long after the fingers land the program misses no frame.
   prompt_ms: F64 = 0.0,
   notches: List<F64> = [4.000244, 100.0, 120.0],
+  // The hints for the fingers' events and for the momentum's.
+  hints: (Hint?, Hint?) = (none, none),
 }
 
 const usual = Conditions {}
@@ -46,6 +48,8 @@ data Touchpad {
   head_start: F64,
   unsteadiness: F64,
   prompt_ms: F64,
+  hints: (Hint?, Hint?),
+  is_coasting: Bool = false,
   now_ms: F64,
   unsent: (F64, F64) = (0.0, 0.0),
   sent: Stream,
@@ -66,6 +70,7 @@ fn Touchpad.new(seed: Int, conditions: Conditions, before: Stream) -> Touchpad {
     head_start: conditions.head_start,
     unsteadiness: conditions.unsteadiness,
     prompt_ms: conditions.prompt_ms,
+    hints: conditions.hints,
     now_ms: F64(before.now.ms()),
     sent: before,
   }
@@ -83,7 +88,8 @@ fn Touchpad.send(edit self) {
   @unsent = (@unsent.0 - x, @unsent.1 - y)
   late_ms = between(edit @rng, 0.0, 0.3 * @frame_ms)
   @sent.now = max(@sent.now, ((@now_ms + late_ms).to_int() else panic("a time")) * 1ms)
-  @sent.events.push(Event { time: @sent.now, x, y })
+  hint = if @is_coasting { @hints.1 } else { @hints.0 }
+  @sent.events.push(Event { time: @sent.now, x, y, hint })
 }
 
 // Unsteady fingers speed up and lift. Momentum follows, until it dies or the time is up.
@@ -93,6 +99,7 @@ fn Touchpad.swipe(edit self, sign: F64, coast_ms: F64) {
   slope = if @rng.chance(0.5) { 0.0 } else { between(edit @rng, -0.4, 0.4) }
   start = if @head_start > 0.0 { between(edit @rng, 0.0, @head_start) } else { 0.0 }
   landed = @now_ms
+  @is_coasting = false
   while @now_ms - landed < push_ms {
     progress = min((@now_ms - landed + @frame_ms) / push_ms, 1.0)
     wobble = between(edit @rng, 1.0 - @unsteadiness, 1.0 + @unsteadiness)
@@ -107,6 +114,8 @@ fn Touchpad.swipe(edit self, sign: F64, coast_ms: F64) {
   }
 
   lifted = @now_ms
+  if @hints.0 != @hints.1 { @send() }  // Frames with different hints can't be merged.
+  @is_coasting = true
   var speed = top_speed * between(edit @rng, 0.8, 1.4)
   while speed.abs() > 0.02 and @now_ms - lifted < coast_ms {
     @frame(speed, slope)
@@ -191,4 +200,29 @@ test "a swipe turns one page after a wheel of any notch from 10 to 99 pixels" {
   }
 
   expect tried > runs * 9 / 10
+}
+
+test "with hinted momentum, a second swipe turns its page even if its start is merged away" {
+  hints: (Hint?, Hint?) = (:touchpad, :momentum)
+  conditions = Conditions { ..each(usual, low_rate, long_fade, abrupt, flying), hints }
+  expect misread(conditions, [1, 1], (edit touchpad) => touchpad.swipe_twice(1.0)) == []
+}
+
+// Loses a run of the momentum's events, from the first or from a later one.
+fn Touchpad.lose_momentum(edit self) {
+  lifted = @sent.events.first_where(event => event.hint == :momentum)?.time else panic("momentum")
+  from = lifted + if @rng.chance(0.5) { 0s } else { @rng.below(500) * 1ms }
+  until = from + @rng.below(1500) * 1ms
+  @sent.events.retain(event => event.hint != :momentum or not (from <= event.time < until))
+}
+
+test "and a swipe turns no second page, whichever run of its momentum is lost" {
+  hints: (Hint?, Hint?) = (each(none, Hint.touchpad), :momentum)
+  conditions = Conditions { ..each(usual, low_rate, long_fade), hints }
+  for seed in 0..runs {
+    var touchpad = Touchpad.new(seed, conditions, stream())
+    touchpad.swipe(1.0, F64.infinity())
+    touchpad.lose_momentum()
+    expect (seed, touchpad.sent.pages().sum(pages => pages.abs()) <= 1) == (seed, true)
+  }
 }
