@@ -5,12 +5,12 @@ import ./core/device {
   Context, Device, Notch, Suspect, continuing, is_whole_notches, nearest_notches,
 }
 import ./core/motion { Direction, Length, Motion, max_length, pixel, to_pixels }
-import ./core/track { StepSize, Track }
+import ./core/track { Track }
 import ./wheelstream { Event, Interpreter, Update }
 
-// An event is taken if its amounts are at most a million, it's no older than the event before it,
-// and the gesture under way isn't already 8 billion pixels long. With none before it, any time
-// does.
+// An event is taken if its amounts are at most a million, any count is in range, it's no older than
+// the event before it, and the gesture under way isn't already 8 billion pixels long. With none
+// before it, any time does.
 pub fn a_valid_event_is_taken(
   edit interpreter: Interpreter,
   earlier: Event?,
@@ -25,6 +25,7 @@ pub fn a_valid_event_is_taken(
     _ = interpreter.finish()
   }
 
+  if event.hint is some(:wheel(count)) and not (0 <= count <= 120_000) { return true }
   is_measurable = -1e6 <= event.x <= 1e6 and -1e6 <= event.y <= 1e6
   distance = interpreter.current_track()?.distance else 0
   if not is_measurable or distance >= 8_000_000_000 * pixel { return true }
@@ -84,6 +85,10 @@ pub fn distances_add_up(edit interpreter: Interpreter, event: Event) -> Update {
   interpreter.push(event)
 }
 
+// The laws of a recognized wheel, from here to the one on drags, are for events with no hint. They
+// hold whatever hints came before.
+fn could_be_notches(motion: Motion) -> Bool { motion.hint is none and motion.is_straight() }
+
 // One notch of the wheel that's in use is one step, in any direction and at any time. It ends any
 // suspicion of another wheel.
 pub fn a_notch_is_a_step(edit interpreter: Interpreter, event: Event) -> Bool {
@@ -91,7 +96,7 @@ pub fn a_notch_is_a_step(edit interpreter: Interpreter, event: Event) -> Bool {
 
   notch = interpreter.device.turning_notch() else return true
   next = Motion.from_event(event)
-  if not next.is_straight() or next.size() != notch { return true }
+  if not could_be_notches(next) or next.size() != notch { return true }
   interpreter.push(event).steps == (next.x + next.y).sign()
     and not interpreter.device.suspects_a_wheel()
     and interpreter.device.turning_notch() == notch
@@ -105,14 +110,14 @@ pub fn merged_notches_are_steps(edit interpreter: Interpreter, event: Event) -> 
 
   notch = interpreter.device.turning_notch() else return true
   next = Motion.from_event(event)
-  if notch < 10 * pixel or not next.is_straight() or next.size() % notch != 0 { return true }
+  if notch < 10 * pixel or not could_be_notches(next) or next.size() % notch != 0 { return true }
   steps = interpreter.push(event).steps
   if interpreter.device.turning_notch() == next.size() { return steps == next.direction().sign }
   steps == next.direction().sign * (next.size() / notch)
 }
 
 // After a single notch, the notch size outlasts any stream of its multiples, until one multiple has
-// followed three pauses with no other size in between.
+// followed three pauses with no other size in between. A hinted event counts as a pause.
 pub fn a_notch_outlasts_its_multiples(edit interpreter: Interpreter, events: [Event]) -> Bool {
   claim if succeeds { result }
 
@@ -126,10 +131,10 @@ pub fn a_notch_outlasts_its_multiples(edit interpreter: Interpreter, events: [Ev
     invariant interpreter.device.has_seen_at_most(pauses, size)
 
     next = Motion.from_event(event)
-    if not next.is_straight() or next.size() == 0 or next.size() % notch != 0 { break }
+    if not could_be_notches(next) or next.size() == 0 or next.size() % notch != 0 { break }
     if next.size() != size or size == notch { pauses = 0 }
     size = next.size()
-    if follows_pause(interpreter, next) { pauses += 1 }
+    if follows_pause(interpreter, next) or interpreter.last_hint() is not none { pauses += 1 }
     if pauses == 3 { break }
     _ = interpreter.push(event)
     if interpreter.device.turning_notch() != notch { return false }
@@ -195,7 +200,7 @@ fn Spin.fits(self, interpreter: Interpreter, next: Motion) -> Bool {
   }
 
   is_timely
-    and next.is_straight()
+    and could_be_notches(next)
     and next.direction() == @direction
     and next.size() > 0
     and next.size() % @notch == 0
@@ -269,7 +274,7 @@ proof fn a_tiny_wheel_is_kept(
   after: Device,
 ) {
   require spin.explains(before) and spin.may_lead_to(before, next, gap, after)
-  require next.is_straight() and next.size() > 0 and next.size() % spin.notch == 0
+  require could_be_notches(next) and next.size() > 0 and next.size() % spin.notch == 0
   require spin.notches == 0 or gap >= 45ms
   require spin.notches + next.size() / spin.notch <= max_length
 
@@ -286,6 +291,7 @@ proof fn no_more_notches(distance: Length, notches: Length, notch: Notch, coarse
 spec fn Spin.is_followed_by(self, interpreter: Interpreter, steps: Int) -> Bool {
   if @notches == 0 { return steps == 0 }
   interpreter.owes(0, @direction)
+    and interpreter.last_hint() is none
     and interpreter.current_pace() is some(pace)
     and pace.is_at_least(@notch)
     and interpreter.current_track() is some(held)
@@ -376,7 +382,7 @@ pub fn a_wheel_is_back_by_its_third_notch(
 }
 
 fn is_one_notch(motion: Motion, notch: Notch) -> Bool {
-  motion.is_straight() and motion.size() == notch
+  could_be_notches(motion) and motion.size() == notch
 }
 
 fn fits_return(
@@ -423,6 +429,10 @@ spec fn is_coming_back(
   steps: Int,
 ) -> Bool {
   device = interpreter.device
+  if interpreter.last_hint() is not none {
+    return device.notch == notch and notches == 0 and steps == 0
+  }
+
   if device.source == :wheel { return device.notch == notch and steps == notches }
   device.source == :smooth
     and device.notch == notch
@@ -487,12 +497,13 @@ pub fn a_reversal_starts_afresh(edit interpreter: Interpreter, event: Event) -> 
   update.ended is not none
     and after.direction == next.direction()
     and next.size() <= after.distance <= next.size() + 8 * pixel
-    and has_own_steps(after, interpreter.step_size)
+    and has_own_steps(after, interpreter, next)
 }
 
 // Events that go the other way end the gesture by the time that they add up to 8 pixels, and until
 // then don't move it. The new one has exactly their distance and any slip that came before them, or
-// if the last isn't labeled smooth, just its distance.
+// if the last isn't labeled smooth, just its distance. If the last changes the hint, it's read as
+// after a pause, so this only says that it ends the gesture.
 pub fn a_slow_reversal_starts_afresh(edit interpreter: Interpreter, events: [Event]) -> Bool {
   claim if succeeds { result }
 
@@ -509,13 +520,15 @@ pub fn a_slow_reversal_starts_afresh(edit interpreter: Interpreter, events: [Eve
     if next.size() == 0 or not next.direction().opposes(before.direction) { break }
     if follows_pause(interpreter, next) { break }
     sent += next.size()
+    changes_hint = next.hint != interpreter.last_hint()
     update = interpreter.push(event)
+    if changes_hint and update.ended is not none { return true }
     after = interpreter.current_track() else return false
     if update.ended is not none {
       return after.direction == next.direction()
         and after.distance
           == (if after.source == :smooth { before.behind + sent } else { next.size() })
-        and has_own_steps(after, interpreter.step_size)
+        and has_own_steps(after, interpreter, next)
     }
 
     if sent >= 8 * pixel or after.distance != before.distance { return false }
@@ -525,16 +538,17 @@ pub fn a_slow_reversal_starts_afresh(edit interpreter: Interpreter, events: [Eve
 }
 
 // Unless it's a wheel's, a new gesture has no step that its distance doesn't earn, and has its
-// first one if that's earned.
-fn has_own_steps(track: Track, step_size: StepSize) -> Bool {
-  earned = track.distance / step_size
+// first one if that's earned. But if hinted momentum begins it, it has no page.
+fn has_own_steps(track: Track, interpreter: Interpreter, first: Motion) -> Bool {
+  if interpreter.mode == :paging and first.hint == :momentum { return track.steps == 0 }
+  earned = track.distance / interpreter.step_size
   track.source == :wheel or min(earned, 1) <= track.steps <= earned
 }
 
-// In paging mode, a swipe whose sizes rise and then fall is one gesture, and turns one page if it
-// goes a step's distance and none otherwise. The only way out is to be labeled as a wheel, and
-// after its first event that only happens if it imitates one. `first` is the event that begins the
-// gesture, and the law stops at any event that doesn't fit the shape.
+// In paging mode, a swipe with no hints whose sizes rise and then fall is one gesture, and turns
+// one page if it goes a step's distance and none otherwise. The only way out is to be labeled as a
+// wheel, and after its first event that only happens if it imitates one. `first` is the event that
+// begins the gesture, and the law stops at any event that doesn't fit the shape.
 pub fn a_swipe_turns_one_page(edit interpreter: Interpreter, first: Event, rest: [Event]) -> Bool {
   claim if succeeds { result }
 
@@ -598,15 +612,20 @@ pub fn a_tiny_start_that_doubles_is_no_wheel(
   if not is_opening(interpreter, start, next) { return true }
   if start.size() > 9 * pixel or next.size() < start.size() * 2 { return true }
 
+  spec before = interpreter.device
   _ = interpreter.push(first)
+  prove interpreter.device == observed_in(before, start, 0s, :at_rest)
+  prove interpreter.last_hint() is none and interpreter.last_moved() == start.time
   _ = interpreter.push(second)
   interpreter.device.source != :wheel
 }
 
-// Whether these are the first two frames of a movement from rest.
+// Whether these are the first two frames of a movement from rest, with no hints.
 fn is_opening(interpreter: Interpreter, start: Motion, next: Motion) -> Bool {
   gap = next.time - start.time
   follows_rest(interpreter, start)
+    and start.hint is none
+    and next.hint is none
     and min(start.size(), next.size()) > 0
     and next.direction() == start.direction()
     and gap < 45ms
@@ -628,6 +647,7 @@ data Swipe {
 
 fn Swipe.fits(self, next: Motion, pause: Duration) -> Bool {
   next.size() > 0
+    and next.hint is none
     and next.direction() == @last.direction()
     and next.time - @last.time <= pause
     and (next.size() <= @last.size() or not @has_peaked)
@@ -701,7 +721,7 @@ fn begin_swipe(edit interpreter: Interpreter, first: Event) -> Swipe? {
   update = interpreter.push(first)
   gesture = try update.gesture
   has_begun = (was_idle or update.ended is not none) and gesture.direction == next.direction()
-  if not has_begun or gesture.source == :wheel { return none }
+  if next.hint is not none or not has_begun or gesture.source == :wheel { return none }
   is_in_doubt = gesture.source == :unknown or next.size() >= 30 * pixel
   singles = interpreter.device.opening_singles().map(count => if is_rested { 0 } else { count })
   suspect = if follows_suspect { interpreter.device.suspect() } else { none }
@@ -746,7 +766,7 @@ fn observed_in(device: Device, next: Motion, gap: Duration, context: Context) ->
 }
 
 proof fn only_an_imitation_is_a_wheel(swipe: Swipe, next: Motion, before: Device) {
-  require before.source != :wheel and swipe.explains(before)
+  require next.hint is none and before.source != :wheel and swipe.explains(before)
   require next.size() <= swipe.last.size() or not swipe.has_peaked
 
   claim swipe.after(next, before, observed(before, swipe.last, next))
@@ -758,6 +778,7 @@ proof fn only_an_imitation_is_a_wheel(swipe: Swipe, next: Motion, before: Device
 spec fn Swipe.is_followed_by(self, interpreter: Interpreter) -> Bool {
   interpreter.mode == :paging
     and interpreter.device.source != :wheel
+    and @last.hint is none
     and interpreter.is_following(@last)
     and (@has_peaked or interpreter.has_never_slowed())
     and interpreter.current_track() is some(held)
@@ -781,7 +802,8 @@ spec fn Swipe.explains(self, device: Device) -> Bool {
 // comes between. `earlier` and `slow` are any two events in a row of one smooth gesture, where the
 // second is labeled as momentum or is the fingers' landing. Any two later events in a row that have
 // 8 pixels, and are half as large and fast again as that, have begun a new gesture by the second.
-// In paging mode, the swipe law then gives that its own page.
+// That's unless the second is hinted momentum, which is never a push. In paging mode, the swipe law
+// then gives that its own page.
 pub fn a_push_begins_a_gesture(
   edit interpreter: Interpreter,
   earlier: Event,
@@ -800,12 +822,29 @@ pub fn a_push_begins_a_gesture(
     gesture = interpreter.gesture() else return false
     if next.size() == 0 or next.direction().opposes(gesture.direction) { break }
     stride = Stride.new(next, gesture.end)
-    if interpreter.push(event).ended is not none { return true }
-    if last.outruns(base) and stride.outruns(base) { return false }
+    if ends_gesture(edit interpreter, base, last, event) { return true }
+    if last.outruns(base) and stride.outruns(base) and next.hint != :momentum { return false }
     last = stride
   }
 
   true
+}
+
+// This is just a push, which returns whether it ended the gesture.
+fn ends_gesture(edit interpreter: Interpreter, base: Stride, last: Stride, event: Event) -> Bool {
+  spec next = Motion.from_event(event)
+  spec stride = Stride.new(next, (old interpreter).last_moved() else next.time)
+
+  proved require is_watching(interpreter, base, last) and next.size() > 0
+  proved require interpreter.current_track() is some(held)
+    and not next.direction().opposes(held.direction)
+
+  claim if succeeds and not result { is_watching(interpreter, base, stride) }
+  claim if succeeds and last.outruns(base) and stride.outruns(base) {
+    result or next.hint == :momentum
+  }
+
+  interpreter.push(event).ended is not none
 }
 
 // An event's size, and its speed in millionths of a pixel each millisecond.
@@ -853,7 +892,7 @@ spec fn Stride.is_latest(self, interpreter: Interpreter) -> Bool {
 }
 
 spec fn is_watching(interpreter: Interpreter, base: Stride, last: Stride) -> Bool {
-  interpreter.device.source == :smooth
+  interpreter.current_track()?.source == :smooth
     and last.is_latest(interpreter)
     and interpreter.current_pace() is some(pace)
     and pace.has_slowed_to(base.size, base.speed)

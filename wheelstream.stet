@@ -121,6 +121,7 @@ export fn Interpreter.new(options: Options = Options {}) -> Interpreter fails Ba
 export fn Interpreter.push(edit self, event: Event) -> Update fails BadEvent {
   claim if fails { identical(self, old self) }
   claim if succeeds { identical(result.gesture, @gesture()) }
+  claim if succeeds and @last_moved() is some(time) { time <= event.time }
   claim @mode == old @mode and @step_size == old @step_size and @pause == old @pause
 
   next = Motion.from_event(event)
@@ -188,6 +189,15 @@ internal fn Interpreter.last_moved(self) -> Duration? {
   }
 }
 
+// The hint of the movement that's under way.
+internal fn Interpreter.last_hint(self) -> HintKind? {
+  match @state {
+    :idle => none
+    :drifting(drift) => drift.net.hint
+    :active(active) => active.last.hint
+  }
+}
+
 // Whether no event could still belong to the movement that's under way.
 fn Interpreter.is_over_by(self, now: Duration) -> Bool {
   silence = now - (@last_moved() else return false)
@@ -222,11 +232,7 @@ fn Active.is_carried_on_by(self, next: Motion) -> Bool {
 
 // Whether the next motion's hint ends the movement that's under way.
 fn Interpreter.is_cut_off_by(self, next: Motion) -> Bool {
-  match @state {
-    :idle => false
-    :drifting(drift) => next.hint != drift.net.hint
-    :active(active) => next.hint != active.last.hint and not active.is_carried_on_by(next)
-  }
+  next.hint != @last_hint() and not (@state is :active(active) and active.is_carried_on_by(next))
 }
 
 // Ends the movement at a pause, and returns its gesture.
@@ -256,7 +262,7 @@ fn Interpreter.room_at(self, time: Duration) -> Int {
 
 fn Interpreter.follow(edit self, next: Motion) -> Update {
   proved require next.size() <= @room_at(next.time) and not @is_over_by(next.time)
-  proved require next.size() > 0 and not @is_cut_off_by(next)
+  proved require next.size() > 0 and (@state is :idle or not @is_cut_off_by(next))
 
   @may_have_switched =
     @last_moved() is some(time) and (@may_have_switched or next.time - time >= longest_frame)
@@ -286,7 +292,8 @@ fn Interpreter.follow(edit self, next: Motion) -> Update {
 // zone. It's measured from where the fingers turned, so that a tremor the other way doesn't count
 // against it.
 fn Interpreter.begin(edit self, drift: Drift, next: Motion, sender: Device) -> Update {
-  proved require 0 < next.size() <= max_length - clear_change
+  proved require next.size() <= max_length - clear_change
+  proved require next.hint != :wheel or (next.size() > 0 and drift.net.size() == 0)
 
   total = drift.net.followed_by(next)
   if next.hint != :wheel and Tremor.of(total) is some(tremor) {
