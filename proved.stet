@@ -646,11 +646,15 @@ data Swipe {
 }
 
 fn Swipe.fits(self, next: Motion, pause: Duration) -> Bool {
+  next.hint is none and keeps_shape(@last, @has_peaked, next, pause)
+}
+
+// Whether a swipe goes on the same way with no pause, and doesn't rise again once it has fallen.
+fn keeps_shape(last: Motion, has_peaked: Bool, next: Motion, pause: Duration) -> Bool {
   next.size() > 0
-    and next.hint is none
-    and next.direction() == @last.direction()
-    and next.time - @last.time <= pause
-    and (next.size() <= @last.size() or not @has_peaked)
+    and next.direction() == last.direction()
+    and next.time - last.time <= pause
+    and (next.size() <= last.size() or not has_peaked)
 }
 
 // A swipe is in doubt while it's labeled unknown and a new wheel is suspected, and for as long as
@@ -773,14 +777,18 @@ proof fn only_an_imitation_is_a_wheel(swipe: Swipe, next: Motion, before: Device
     .explains(observed(before, swipe.last, next))
 }
 
+spec fn Swipe.is_followed_by(self, interpreter: Interpreter) -> Bool {
+  @last.hint is none
+    and interpreter.device.source != :wheel
+    and is_swiping(interpreter, @last, @has_peaked)
+}
+
 // The swipe is the gesture under way, has the page that it has earned, and doesn't look like the
 // start of a push.
-spec fn Swipe.is_followed_by(self, interpreter: Interpreter) -> Bool {
+spec fn is_swiping(interpreter: Interpreter, last: Motion, has_peaked: Bool) -> Bool {
   interpreter.mode == :paging
-    and interpreter.device.source != :wheel
-    and @last.hint is none
-    and interpreter.is_following(@last)
-    and (@has_peaked or interpreter.has_never_slowed())
+    and interpreter.is_following(last)
+    and (has_peaked or interpreter.has_never_slowed())
     and interpreter.current_track() is some(held)
     and held.behind == 0
     and held.steps == if held.distance >= interpreter.step_size { 1 } else { 0 }
@@ -896,4 +904,235 @@ spec fn is_watching(interpreter: Interpreter, base: Stride, last: Stride) -> Boo
     and last.is_latest(interpreter)
     and interpreter.current_pace() is some(pace)
     and pace.has_slowed_to(base.size, base.speed)
+}
+
+// A hinted event gets its hint's label, and teaches nothing about the notch size. A wheel's is in a
+// gesture that goes its own way, however small it is. The others put off no steps in scrolling
+// mode, and momentum is never a push.
+pub fn a_hint_is_believed(edit interpreter: Interpreter, event: Event) -> Bool {
+  claim if succeeds { result }
+
+  hint = event.hint else return true
+  device = interpreter.device
+  was_idle = interpreter.gesture() is none
+  next = Motion.from_event(event)
+  update = interpreter.push(event)
+  if interpreter.device != device { return false }
+  if next.size() == 0 { return update.steps == 0 }
+  gesture = update.gesture else return hint is not :wheel(_)
+  if hint is :wheel(_) {
+    return gesture.source == :wheel and gesture.direction == next.direction()
+  }
+
+  if gesture.source != :smooth { return false }
+  if interpreter.mode == :scrolling and is_short(interpreter) { return false }
+  has_begun = was_idle or update.ended is not none
+  hint == :touchpad or (gesture.is_momentum and not (has_begun and gesture.cause == :push))
+}
+
+type Call = push(Event) | tick(Duration)
+
+fn make(edit interpreter: Interpreter, call: Call) -> Update {
+  match call {
+    :push(event) => interpreter.push(event)
+    :tick(now) => Update { ended: interpreter.tick(now) }
+  }
+}
+
+// After each of its events, a hinted wheel that's turned one way has taken a step for each full 120
+// of its counts and of what was left before. Any ticks and any other events may come between, until
+// a gesture goes another way.
+pub fn a_hinted_wheel_steps_by_its_counts(
+  edit interpreter: Interpreter,
+  direction: Direction,
+  calls: [Call],
+) -> Bool {
+  claim if succeeds { result }
+
+  var counts: Int = interpreter.remainder.toward(direction), steps = 0
+  for call in calls {
+    invariant steps >= 0 and counts == steps * 120 + interpreter.remainder.toward(direction)
+
+    taken = make(edit interpreter, call).steps * direction.sign
+    :push(event) = call else continue
+    next = Motion.from_event(event)
+    if next.size() == 0 { continue }
+    if event.hint is some(:wheel(count)) {
+      if next.direction() != direction { break }
+      counts += count
+      steps += taken
+      if steps != counts / 120 { return false }
+    } else if interpreter.gesture() is some(gesture) and gesture.direction != direction {
+      break
+    }
+  }
+
+  true
+}
+
+// Nothing is left of those counts after a finish, or once a gesture has gone another way.
+pub fn a_remainder_is_dropped(
+  edit interpreter: Interpreter,
+  direction: Direction,
+  event: Event?,
+) -> Bool {
+  claim if succeeds { result }
+
+  if event is some(sent) {
+    gesture = interpreter.push(sent).gesture else return true
+    if gesture.direction == direction or Motion.from_event(sent).size() == 0 { return true }
+  } else {
+    _ = interpreter.finish()
+  }
+
+  interpreter.remainder.toward(direction) == 0
+}
+
+// In paging mode, any run of hinted momentum turns at most one page. That's the page of the gesture
+// that was under way, if it has none yet and isn't a wheel's, and no later gesture has one. Any
+// ticks, empty events and hinted wheel events may come between.
+pub fn momentum_turns_no_second_page(edit interpreter: Interpreter, calls: [Call]) -> Bool {
+  claim if succeeds { result }
+
+  if interpreter.mode != :paging { return true }
+  var is_page_due = lacks_page(interpreter)
+  for call in calls {
+    invariant interpreter.mode == :paging
+    invariant is_page_due or not lacks_page(interpreter) or interpreter.is_in_tail()
+
+    update = make(edit interpreter, call)
+    if update.ended is not none { is_page_due = false }
+    :push(event) = call else continue
+    if event.hint == :momentum {
+      if update.steps == 0 { continue }
+      if not is_page_due or update.steps.abs() > 1 { return false }
+      is_page_due = false
+    } else if event.hint is not some(:wheel(_)) and Motion.from_event(event).size() > 0 {
+      break
+    }
+  }
+
+  true
+}
+
+fn lacks_page(interpreter: Interpreter) -> Bool {
+  interpreter.gesture() is some(gesture) and gesture.source != :wheel and gesture.steps == 0
+}
+
+// Hinted momentum that goes the gesture's way carries it on, at any size, unless that's a wheel's
+// or a tick would have ended it. It completes the page, unless the gesture is only a tail.
+pub fn momentum_carries_a_gesture_on(edit interpreter: Interpreter, event: Event) -> Bool {
+  claim if succeeds { result }
+  claim if succeeds
+      and (old interpreter).current_track() is not none
+      and not interpreter.is_in_tail()
+      and event.hint == :momentum
+      and Motion.from_event(event).size() > 0
+      and interpreter.current_track() is some(after) {
+    after.steps > 0 or after.distance < interpreter.step_size
+  }
+
+  next = Motion.from_event(event)
+  var ticked = copy interpreter
+  _ = ticked.tick(event.time)
+  update = interpreter.push(event)
+  before = ticked.current_track() else return true
+  if event.hint != :momentum or next.size() == 0 { return true }
+  if before.source == :wheel or next.direction() != before.direction { return true }
+  update.ended is none
+    and interpreter.current_track()?.distance
+      == before.distance + max(next.size() - before.behind, 0)
+}
+
+// A gesture is only a tail if hinted momentum began it.
+pub fn a_tail_begins_with_momentum(edit interpreter: Interpreter, event: Event) -> Update {
+  claim if succeeds and interpreter.is_in_tail() {
+    has_begun = (old interpreter).gesture() is none or result.ended is not none
+    if has_begun { event.hint == :momentum } else { (old interpreter).is_in_tail() }
+  }
+
+  interpreter.push(event)
+}
+
+// In paging mode, a swipe that's hinted as a touchpad's, and whose sizes rise and then fall, is one
+// gesture. It turns one page if it goes a step's distance and none otherwise, whatever it imitates.
+pub fn a_hinted_swipe_turns_one_page(
+  edit interpreter: Interpreter,
+  first: Event,
+  rest: [Event],
+) -> Bool {
+  claim if succeeds { result }
+
+  if interpreter.mode != :paging or first.hint != :touchpad { return true }
+  var last = begin_hinted_swipe(edit interpreter, first) else return true
+  begun = interpreter.current_track() else return false
+  var pages: Int = begun.steps, distance: Int = begun.distance, has_peaked = false
+
+  for event in rest {
+    invariant last.hint == :touchpad and is_swiping(interpreter, last, has_peaked)
+    invariant interpreter.current_track()?.steps == pages
+    invariant interpreter.current_track()?.distance == distance
+
+    next = Motion.from_event(event)
+    if event.hint != :touchpad or not keeps_shape(last, has_peaked, next, interpreter.pause) {
+      break
+    }
+
+    update = continue_hinted_swipe(edit interpreter, last, has_peaked, event)
+    if update.ended is not none { return false }
+    pages += update.steps * next.direction().sign
+    distance += next.size()
+    has_peaked = has_peaked or next.size() < last.size()
+    last = next
+  }
+
+  pages == if distance >= interpreter.step_size { 1 } else { 0 }
+}
+
+// Pushes the event, and returns its motion if it began a gesture that goes its way.
+fn begin_hinted_swipe(edit interpreter: Interpreter, first: Event) -> Motion? {
+  proved require interpreter.mode == :paging and first.hint == :touchpad
+
+  claim if succeeds and result is some(last) {
+    last.hint == :touchpad and is_swiping(interpreter, last, false)
+  }
+
+  next = Motion.from_event(first)
+  was_idle = interpreter.gesture() is none
+  update = interpreter.push(first)
+  gesture = try update.gesture
+  has_begun = (was_idle or update.ended is not none) and gesture.direction == next.direction()
+  if not has_begun { return none }
+  prove interpreter.is_following(next)
+  prove interpreter.has_never_slowed()
+  prove interpreter.current_track()?.behind == 0
+  prove interpreter.current_track() is some(held)
+    and held.steps == if held.distance >= interpreter.step_size { 1 } else { 0 }
+  next
+}
+
+// This is just a push.
+fn continue_hinted_swipe(
+  edit interpreter: Interpreter,
+  last: Motion,
+  has_peaked: Bool,
+  event: Event,
+) -> Update {
+  spec next = Motion.from_event(event)
+
+  proved require last.hint == :touchpad and is_swiping(interpreter, last, has_peaked)
+  proved require event.hint == :touchpad and keeps_shape(last, has_peaked, next, interpreter.pause)
+
+  claim if succeeds {
+    result.ended is none and is_swiping(interpreter, next, has_peaked or next.size() < last.size())
+  }
+
+  claim if succeeds
+      and (old interpreter).current_track() is some(before)
+      and interpreter.current_track() is some(after) {
+    after.steps == before.steps + result.steps * next.direction().sign
+      and after.distance == before.distance + next.size()
+  }
+
+  interpreter.push(event)
 }

@@ -434,3 +434,7 @@ internal spec fn Interpreter.owes(self, steps: Int, direction: Direction) -> Boo
 internal spec fn Interpreter.current_pace(self) -> Pace? {
   if @state is :active(active) { active.pace } else { none }
 }
+
+internal spec fn Interpreter.is_in_tail(self) -> Bool {
+  @state is :active(active) and active.is_tail
+}

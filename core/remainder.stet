@@ -20,3 +20,8 @@ pub fn Remainder.add(edit self, count: Count) -> Notches {
   @parts = total % notch_parts
   total / notch_parts
 }
+
+// For the laws in proved.stet: how much is left that would count in this direction.
+pub fn Remainder.toward(self, direction: Direction) -> Parts {
+  if direction == @direction { @parts } else { 0 }
+}
