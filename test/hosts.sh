@@ -17,4 +17,15 @@ const steps = [0, 1, 2, 3].map(n => wheel.push({ time: n * 50, y: -3, unit: "lin
 assert.deepEqual(steps, [-1, -1, -1, -1]);
 assert.equal(wheel.notchSize(), 120);
 assert.throws(() => wheel.push({ time: 500, y: NaN }), { tag: "not_finite" });
+
+const hinted = new Interpreter({ mode: "paging" });
+const half = { tag: "wheel", value: 60 };
+const mixed = [["touchpad", 20], ["touchpad", 50], ["momentum", 45], [half, 60], ["momentum", 44], [half, 60], [null, 5]];
+assert.deepEqual(mixed.map(([hint, y], n) => hinted.push({ time: n * 16, y, hint }).steps), [0, 1, 0, 0, 0, 1, 0]);
+assert.throws(() => hinted.push({ time: 500, y: 1, hint: { tag: "wheel", value: 120001 } }), { tag: "bad_count" });
+assert.throws(() => hinted.push({ time: 500, y: 1, hint: { tag: "wheel", value: 1.5 } }));
+
+// The largest count, on the smallest amount, through a long recording.
+const spin = Array.from({ length: 200000 }, (_, time) => ({ time, y: 1e-6, hint: { tag: "wheel", value: 120000 } }));
+assert.deepEqual(interpret(spin).map(g => [g.source, g.distance, g.steps]), [["wheel", 0.2, 200000000]]);
 JS

@@ -81,6 +81,11 @@ test "it's never a push, even after a tremor has ended its gesture" {
   expect stream().swipe(10.0).momentum([100.0, 200.0, 300.0]).pages() == [1]
 }
 
+test "a swipe doesn't finish the page of a nudge that has coasted" {
+  nudge = stream().touchpad([10.0, 20.0]).momentum([8.0])
+  expect nudge.touchpad(flick).pages() == [0, 1]
+}
+
 test "only hinted momentum makes a change of hint a push" {
   expect stream().swipe(10.0).touchpad(flick).causes() == [:pause, :new_device]
 }
