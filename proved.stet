@@ -919,7 +919,9 @@ pub fn a_hint_is_believed(edit interpreter: Interpreter, event: Event) -> Bool {
   update = interpreter.push(event)
   if interpreter.device != device { return false }
   if next.size() == 0 { return update.steps == 0 }
-  gesture = update.gesture else return hint is not :wheel(_)
+
+  // A tremor goes from at most one edge of the dead zone to the other.
+  gesture = update.gesture else return hint is not :wheel(_) and next.size() < 6 * pixel
   if hint is :wheel(_) {
     return gesture.source == :wheel and gesture.direction == next.direction()
   }
