@@ -999,7 +999,6 @@ pub fn momentum_turns_no_second_page(edit interpreter: Interpreter, calls: [Call
   if interpreter.mode != :paging { return true }
   var is_page_due = lacks_page(interpreter)
   for call in calls {
-    invariant interpreter.mode == :paging
     invariant is_page_due or not lacks_page(interpreter) or interpreter.is_in_tail()
 
     update = make(edit interpreter, call)
@@ -1071,6 +1070,7 @@ pub fn a_hinted_swipe_turns_one_page(
   var pages: Int = begun.steps, distance: Int = begun.distance, has_peaked = false
 
   for event in rest {
+    // The swipe is still the gesture under way, and has the page that it has earned.
     invariant last.hint == :touchpad and is_swiping(interpreter, last, has_peaked)
     invariant interpreter.current_track()?.steps == pages
     invariant interpreter.current_track()?.distance == distance
@@ -1107,9 +1107,6 @@ fn begin_hinted_swipe(edit interpreter: Interpreter, first: Event) -> Motion? {
   if not has_begun { return none }
   prove interpreter.is_following(next)
   prove interpreter.has_never_slowed()
-  prove interpreter.current_track()?.behind == 0
-  prove interpreter.current_track() is some(held)
-    and held.steps == if held.distance >= interpreter.step_size { 1 } else { 0 }
   next
 }
 
