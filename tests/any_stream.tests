@@ -95,7 +95,7 @@ test "a smooth gesture's steps follow from its distance" (pieces: List<Piece>) {
 
       // Only an event that may be the known wheel's puts steps off, and it takes one for each
       // notch.
-      expect event.hint is none
+      expect event.hint is none or not has_moved(event)
       notch = interpreter.notch_size() else panic("a known wheel")
       size = max(event.x.abs(), event.y.abs())
       count = F64(update.steps.abs())

@@ -1,7 +1,7 @@
 // Streams in which the hint changes.
 
 import wheelstream { Event, Interpreter }
-import ./streams { flick, stream }
+import ./streams { fade, flick, known_wheel, stream }
 
 test "a change to or from no hint ends the gesture, and discards its fraction" {
   mixed = stream().vertical([10.0, 20.0]).touchpad([10.0, 20.0]).vertical([10.0, 20.0])
@@ -39,4 +39,11 @@ test "a change of hint drops a tremor, and isn't a cause if it ended no gesture"
 test "an empty event's hint changes nothing" {
   expect stream().touchpad([20.0]).vertical([0.0]).touchpad([20.0]).pages() == [1]
   expect stream().vertical([19.0]).touchpad([0.0]).vertical([21.0]).pages() == [1]
+}
+
+test "so it doesn't take the steps that an event with no hint put off" {
+  suspected =
+    known_wheel(127.0).horizontal(flick).horizontal(fade(70.0, 1.0)).vertical([7743.0], 0ms)
+  [before, after] = suspected.touchpad([0.0], 0ms).updates().last_items(2) else panic("two updates")
+  expect before.steps == 61 and after.steps == 0 and after.gesture == before.gesture
 }
