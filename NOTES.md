@@ -1,9 +1,9 @@
 # Notes
 
 ## Open questions
-- **May the fingers' events be lost too, under rule 9?** I took it to mean the momentum's. If the fingers go silent for longer than the pause and come back small, that's a new swipe, as it is with no hints, and its momentum can complete its page.
-- **Is hinted momentum that sets off across a locked axis a turn?** It isn't, since the fingers may have curved, so it carries the gesture on. Hinted momentum that crosses earlier momentum is a turn.
-- **Is an event with no movement refused if its count is out of range?** It is, as it would be for being out of order.
+- **Does a swipe that has turned its page turn another after a change of settings?** It doesn't, even by way of scrolling mode. Counting it afresh would, but rules 1 and 9 forbid that. Steps that it took in scrolling mode aren't pages, so it can still turn one after those.
+- **Does a change drop the steps that a drag has put off for a suspected notch?** It does, by rule 11, so I took that as a limit of rule 3, like a drag that ends there. If it was the wheel, its notches still get their steps.
+- **Does a gesture that begins just after a change get steps for the tremor or slip that led up to it?** Only for the part after the change, by rule 11. All of it is still in the gesture's distance.
 
 ### Decided
 The events can't settle these, so the owner has. They're the limits of the rules below. README.md says which of them a hint lifts.
@@ -20,6 +20,9 @@ The events can't settle these, so the owner has. They're the limits of the rules
 - **A drag that hits the known notch exactly, three times in a row, is the wheel,** even within 45 ms. After a wheel of 120, the third 120 of 5 20 120 120 120 is a notch, and takes one step and not three.
 - **A stall isn't a pause, for the rule on drags.** A silence that the gesture carries on over is a gap of 45 ms or more, so a suspected notch after it puts off steps.
 - **A hint is believed,** so a wrong one gives wrong steps, and so does hinting only some events of a kind.
+- **Under rule 9, only the momentum's events may be lost.** If the fingers go silent for longer than the pause and come back small, that's a new swipe, as it is with no hints, and its momentum can complete its page.
+- **Hinted momentum that sets off across a locked axis isn't a turn,** since the fingers may have curved, so it carries the gesture on. Hinted momentum that crosses earlier momentum is a turn.
+- **An event with no movement is refused if its count is out of range,** as it would be for being out of order.
 
 ## Rules that must always hold
 1. In paging mode, one swipe and its steadily fading tail never turn more than one page.
@@ -32,6 +35,9 @@ The events can't settle these, so the owner has. They're the limits of the rules
 8. A hinted wheel turned one way takes exactly one step for each full notch of its counts, whatever its amounts and timing.
 9. In paging mode, hinted momentum never turns a second page for my swipe, whatever its amounts and timing, and whichever of its events are lost.
 10. A program that gives no hints works unchanged, and gets every answer as before.
+11. A change of settings never makes a drag jump: its distance from before the change earns no smooth step after it.
+12. A change of settings never makes the interpreter forget my wheel.
+13. A program that never changes its settings gets every answer as before.
 
 ## Other rules that a user would notice
 - A gesture begins once the movement adds up to 3 pixels, or at a hinted wheel's first event. Less than that between two pauses is dropped, and so is a tremor the other way before the gesture.
@@ -65,3 +71,10 @@ The rules above on notches are for events with no hint.
 - Any other change of hint, or to or from none, ends the gesture, and drops any tremor, slip or steps that were put off. The event is read as the first after a pause.
 - Unless a real pause comes between, the next gesture is then a reversal or a turn if its direction differs from the ended one's. Otherwise it's a push if that ended in hinted momentum, and this is neither a wheel's nor begun by hinted momentum. Otherwise it's a new device. Tremors between the two gestures don't change that.
 - Hinted events teach nothing about the notch size. A known notch of any size stays known through them, and a suspected one stays suspected, as through a pause.
+
+### Changing the settings
+- The mode and step size change together, between any two events, and apply from the next. A step size that's refused at the start is refused here, with the same error, and nothing changes. Nor does it for the settings in force, with the step size read to a millionth of a pixel.
+- A change takes no step and ends no gesture. The one under way keeps its labels and totals, but only its distance after the latest change earns smooth steps: one for each step size in scrolling mode, and its page at the first in paging mode.
+- Any step that a gesture took in paging mode was its page, even if it was taken for a notch. One that hinted momentum began still turns none.
+- Notches from before a change get their steps when the wheel is recognized, and what's left of a hinted wheel's counts is kept.
+- Whether a silence may be a stall goes by the smallest step size since the latest movement. So a change never makes `tick` end a gesture sooner, and a smaller step size can make it wait longer. If `tick` has already ended a stalled fade, its rest is a new gesture, which can turn a page at a smaller step size.
