@@ -75,8 +75,8 @@ pub type Interpreter {
   claim if @state is :active(active) and active.missed > 0 { @device.returning_notch() is not none }
   claim if @state is :active(active) { active.track.end == active.last.time }
   // Only a wheel can turn more than one page in a gesture.
-  claim if @state is :active(active) and @mode == :paging {
-    active.track.source == :wheel or active.track.steps <= 1
+  claim if @state is :active(active) {
+    active.track.source == :wheel or active.track.pages(@mode) <= 1
   }
 
 type State = idle | drifting(Drift) | active(Active)
@@ -111,10 +111,28 @@ fn CutOff.cause_of(self, first: Motion, source: Source) -> Cause {
 }
 
 export fn Interpreter.new(options: Options = Options {}) -> Interpreter fails BadOptions {
-  offset = from_pixels(options.step_size) else fail :step_size
-  step_size = StepSize.of(offset) else fail :step_size
+  step_size = read_step_size(options.step_size)
   if options.pause <= 0s { fail :pause }
   Interpreter { mode: options.mode, step_size, pause: options.pause, device: Device.new() }
+}
+
+fn read_step_size(pixels: F64) -> StepSize fails BadOptions {
+  offset = from_pixels(pixels) else fail :step_size
+  StepSize.of(offset) else fail :step_size
+}
+
+// Sets the mode and the step size for the events to come, and keeps what's known of the wheel. The
+// gesture under way goes on, but only its distance from here earns smooth steps. A change that's
+// refused changes nothing, and nor does one to the settings that are in force.
+export fn Interpreter.change_settings(edit self, mode: Mode, step_size: F64) fails BadOptions {
+  claim if fails { identical(self, old self) }
+
+  new_size = read_step_size(step_size)
+  if mode == @mode and new_size == @step_size { return }
+
+  if edit @state is :active(active) { active.track.count_afresh(@mode) }
+  @mode = mode
+  @step_size = new_size
 }
 
 // Takes the next event of the stream. One that's refused changes nothing.
@@ -311,7 +329,7 @@ fn Interpreter.carry_on(edit self, active: Active, next: Motion, sender: Device)
   proved require active.track.distance + next.size() <= max_length - clear_change
   proved require active.track.source != :smooth or sender.source_of(next) != :unknown
   proved require can_be_from(next, sender)
-  proved require @mode == :scrolling or active.track.source == :wheel or active.track.steps <= 1
+  proved require active.track.source == :wheel or active.track.pages(@mode) <= 1
 
   gap = next.time - active.last.time
   source = sender.source_of(next)
@@ -375,7 +393,7 @@ fn Interpreter.advance(edit self, active: Active, next: Motion, sender: Device) 
   proved require active.track.can_take(next, sender.source_of(next))
   proved require next.time == active.last.time and next.hint == active.last.hint
   proved require can_be_from(next, sender)
-  proved require @mode == :scrolling or sender.source_of(next) == :wheel or active.track.steps <= 1
+  proved require sender.source_of(next) == :wheel or active.track.pages(@mode) <= 1
 
   before = active.track
   var after = before, missed: Missed = 0

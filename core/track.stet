@@ -43,6 +43,14 @@ pub data Gesture {
   momentum_distance: F64,
 }
 
+// Where a gesture stood at the latest change of settings. Smooth steps are counted from there.
+pub data Mark {
+  distance: Length = 0,
+  steps: Steps = 0,
+  // How many of those steps it had taken in paging mode.
+  pages: Steps = 0,
+}
+
 // Unlike a Gesture's, these numbers are exact, and are measured in the gesture's own direction.
 pub type Track {
   pub readonly direction: Direction,
@@ -64,10 +72,12 @@ pub type Track {
   lean: Lean = 0,
   // How much further it has lately gone sideways than along its axis, likewise.
   veer: Veer = 0,
+  pub readonly mark: Mark = Mark {},
 }
   claim @steps <= @distance * most_notches
   claim @momentum_distance <= @distance and @unknown_distance <= @distance
   claim @source == :smooth or @behind == 0
+  claim @mark.pages <= @mark.steps <= @steps and @mark.steps <= @mark.distance * most_notches
 
 pub fn Track.new(direction: Direction, cause: Cause, time: Duration) -> Track {
   Track { direction, cause, start: time, end: time }
@@ -178,12 +188,24 @@ pub fn Track.glide(edit self, motion: Motion, source: Source, is_fading: Bool) {
   @advance(motion, source == :smooth and is_fading)
 }
 
-// Takes the steps that the distance has earned. If the latest motion may yet turn out to have been
-// some notches, it takes no more steps than that, since a step can't be taken back.
+// How many steps it has taken in paging mode, given the mode that's in force.
+pub fn Track.pages(self, mode: Mode) -> Int {
+  @mark.pages + if mode == :paging { @steps - @mark.steps } else { 0 }
+}
+
+// The settings are changing from this mode, so the distance so far earns no more smooth steps.
+pub fn Track.count_afresh(edit self, mode: Mode) {
+  @mark = Mark { distance: @distance, steps: @steps, pages: @pages(mode) }
+}
+
+// Takes the steps that the distance since the mark has earned. If the latest motion may yet turn
+// out to have been some notches, it takes no more steps than that, since a step can't be taken
+// back.
 pub fn Track.count_distance(edit self, mode: Mode, step_size: StepSize, notches: Length?) {
-  earned = @distance / step_size
+  earned = @mark.steps + (@distance - @mark.distance) / step_size
   allowed = match mode {
-    :paging => min(earned, 1)
+    :paging if @mark.pages > 0 => @steps  // One swipe never turns a second page.
+    :paging => min(earned, @mark.steps + 1)
     :scrolling if @source == :unknown => min(earned, @steps + 1)
     :scrolling if notches is some(count) => min(earned, @steps + count)
     :scrolling => earned
