@@ -91,13 +91,8 @@ data Active {
   is_tail: Bool,
 }
 
-fn Active.new(direction: Direction, cause: Cause, first: Motion, gap: Duration) -> Active {
-  Active {
-    track: Track.new(direction, cause, first.time),
-    pace: Pace.new(first, gap),
-    last: first,
-    is_tail: first.hint == :momentum,
-  }
+fn Active.new(track: Track, first: Motion, gap: Duration) -> Active {
+  Active { track, pace: Pace.new(first, gap), last: first, is_tail: first.hint == :momentum }
 }
 
 // What the next gesture's cause depends on, when a change of hint has ended one.
@@ -130,7 +125,12 @@ export fn Interpreter.change_settings(edit self, mode: Mode, step_size: F64) fai
   new_size = read_step_size(step_size)
   if mode == @mode and new_size == @step_size { return }
 
-  if edit @state is :active(active) { active.track.count_afresh(@mode) }
+  match edit @state {
+    :idle => {}
+    :drifting(drift) => drift.count_afresh()
+    :active(active) => active.track.count_afresh(@mode)
+  }
+
   @mode = mode
   @step_size = new_size
 }
@@ -322,7 +322,8 @@ fn Interpreter.begin(edit self, drift: Drift, next: Motion, sender: Device) -> U
 
   first = total.longer_by(drift.against(total.direction()))
   cause = @cut_off?.cause_of(first, sender.source_of(next)) else :pause
-  @advance(Active.new(total.direction(), cause, next, frame), first, sender)
+  begun = Track.new(total.direction(), cause, next.time, drift.stale(total.direction()))
+  @advance(Active.new(begun, next, frame), first, sender)
 }
 
 fn Interpreter.carry_on(edit self, active: Active, next: Motion, sender: Device) -> Update {
@@ -339,8 +340,9 @@ fn Interpreter.carry_on(edit self, active: Active, next: Motion, sender: Device)
     // The slip that led up to the fingers' reversal was the new gesture's beginning.
     has_slipped = cause == :reversal and source == :smooth
     first = if has_slipped { next.longer_by(active.track.behind) } else { next }
-    begun = Active { ..Active.new(next.direction(), cause, next, gap), missed }
-    update = @advance(begun, first, sender)
+    stale = if has_slipped { active.track.mark.slip } else { 0 }
+    begun = Track.new(next.direction(), cause, next.time, stale)
+    update = @advance(Active { ..Active.new(begun, next, gap), missed }, first, sender)
     return Update { ..update, ended: active.track.gesture() }
   }
 

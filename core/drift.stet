@@ -1,29 +1,48 @@
 // Movement that's still too small to be a gesture.
 
-import ./motion { Direction, Length, Motion, pixel }
+import ./motion { Direction, Length, Motion, Offset, pixel }
 
 // Less than this is a resting finger's tremor, and says too little about the axis.
 const dead_zone = 3 * pixel
 
 pub type Tremor = Motion where it.size() < dead_zone
 
-// The sum of the movement since a pause, and the least and the most that it has been on each axis.
-pub type Drift { pub readonly net: Tremor, low: Tremor, high: Tremor }
+// The least and the most that the movement's sum has been on each axis.
+type Span { low: Tremor, high: Tremor }
 
-pub fn Drift.new(time: Duration) -> Drift {
-  still: Tremor = Motion { time, x: 0, y: 0 }
-  Drift { net: still, low: still, high: still }
-}
+fn Span.at(net: Tremor) -> Span { Span { low: net, high: net } }
 
-pub fn Drift.moved_to(self, net: Tremor) -> Drift {
-  Drift {
-    net,
+fn Span.including(self, net: Tremor) -> Span {
+  Span {
     low: Motion { ..net, x: min(@low.x, net.x), y: min(@low.y, net.y) },
     high: Motion { ..net, x: max(@high.x, net.x), y: max(@high.y, net.y) },
   }
 }
 
+// Where it begins, going in this direction.
+fn Span.start(self, direction: Direction) -> Offset {
+  min(@low.along(direction), @high.along(direction))
+}
+
+// The sum of the movement since a pause, and its span since then and since any change of settings.
+pub type Drift { pub readonly net: Tremor, whole: Span, fresh: Span }
+
+pub fn Drift.new(time: Duration) -> Drift {
+  still: Tremor = Motion { time, x: 0, y: 0 }
+  Drift { net: still, whole: Span.at(still), fresh: Span.at(still) }
+}
+
+pub fn Drift.moved_to(self, net: Tremor) -> Drift {
+  Drift { net, whole: @whole.including(net), fresh: @fresh.including(net) }
+}
+
+// The settings are changing, so the movement so far earns no smooth steps.
+pub fn Drift.count_afresh(edit self) { @fresh = Span.at(@net) }
+
 // The furthest that it has been from its start, against this direction.
-pub fn Drift.against(self, direction: Direction) -> Length {
-  max(-min(@low.along(direction), @high.along(direction)), 0)
+pub fn Drift.against(self, direction: Direction) -> Length { max(-@whole.start(direction), 0) }
+
+// How far it had come from there before a change of settings, and hasn't gone back over since.
+pub fn Drift.stale(self, direction: Direction) -> Length {
+  max(@against(direction) + @fresh.start(direction), 0)
 }

@@ -49,6 +49,8 @@ pub data Mark {
   steps: Steps = 0,
   // How many of those steps it had taken in paging mode.
   pages: Steps = 0,
+  // How much of the slip that it had then hasn't been made up since.
+  slip: Slip = 0,
 }
 
 // Unlike a Gesture's, these numbers are exact, and are measured in the gesture's own direction.
@@ -78,9 +80,12 @@ pub type Track {
   claim @momentum_distance <= @distance and @unknown_distance <= @distance
   claim @source == :smooth or @behind == 0
   claim @mark.pages <= @mark.steps <= @steps and @mark.steps <= @mark.distance * most_notches
+  claim @mark.slip <= @behind
 
-pub fn Track.new(direction: Direction, cause: Cause, time: Duration) -> Track {
-  Track { direction, cause, start: time, end: time }
+// Its first motion may include a tremor or a slip, and this much of that came before a change of
+// settings.
+pub fn Track.new(direction: Direction, cause: Cause, time: Duration, stale: Length) -> Track {
+  Track { direction, cause, start: time, end: time, mark: Mark { distance: stale } }
 }
 
 // Whether this motion goes the other way. One that goes further sideways than backward is a curve,
@@ -135,6 +140,7 @@ fn Track.advance(edit self, motion: Motion, is_momentum: Bool) {
   // reversal.
   is_opposed = @is_opposed_by(motion)
   @behind = if @has_veered() and not is_opposed { 0 } else { (-ahead).clamp(0, clear_change) }
+  @mark.slip = min(@mark.slip, @behind)
 
   sideways = motion.beside(@direction.axis)
   if not is_opposed {
@@ -195,7 +201,7 @@ pub fn Track.pages(self, mode: Mode) -> Int {
 
 // The settings are changing from this mode, so the distance so far earns no more smooth steps.
 pub fn Track.count_afresh(edit self, mode: Mode) {
-  @mark = Mark { distance: @distance, steps: @steps, pages: @pages(mode) }
+  @mark = Mark { distance: @distance, steps: @steps, pages: @pages(mode), slip: @behind }
 }
 
 // Takes the steps that the distance since the mark has earned. If the latest motion may yet turn

@@ -162,3 +162,34 @@ test "a gesture that hinted momentum began still turns none" {
   viewer.scroll.change_settings(:paging, 40.0)
   expect viewer.send(fade(66.0), hint: :momentum).sum() == 0
 }
+
+test "a tremor from before a change is in the gesture's distance, but earns no steps" {
+  (before, after, distance, steps) = each(
+    ([2.0][..], [2.0][..], 4.0, 2),
+    ([-2.0, 4.0][..], [1.0][..], 5.0, 1),
+    ([2.0][..], [-1.0, 3.0][..], 4.0, 3),
+    ([2.0][..], [-2.0, -3.0][..], -5.0, -5),
+    ([2.0, -2.0][..], [-3.0][..], -5.0, -3),
+  )
+
+  var viewer = Viewer()
+  _ = viewer.send(before)
+  viewer.scroll.change_settings(:scrolling, 1.0)
+  _ = viewer.send(after)
+  expect viewer.totals() == [(distance, steps)]
+}
+
+test "nor does a slip from before it, once that turns out to be a reversal" {
+  (after, distance, steps) = each(
+    ([-2.0][..], -8.0, -2),
+    ([-1.0, -1.0][..], -8.0, -2),
+    ([4.0, -7.0][..], -9.0, -7),
+    ([6.0, -5.0, -4.0][..], -9.0, -9),
+  )
+
+  var viewer = Viewer()
+  _ = viewer.send([10.0, 20.0, -6.0])
+  viewer.scroll.change_settings(:scrolling, 1.0)
+  _ = viewer.send(after)
+  expect viewer.totals() == [(30.0, 0), (distance, steps)]
+}
