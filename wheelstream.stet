@@ -61,6 +61,9 @@ pub data Update {
 pub type Interpreter {
   internal readonly mode: Mode,
   internal readonly step_size: StepSize,
+  // The smallest step size since the latest motion. A stall is judged by this, so that a change of
+  // settings never cuts one short.
+  finest_step: StepSize,
   internal readonly pause: Duration,
   internal readonly device: Device,
   internal readonly remainder: Remainder = Remainder.new(),
@@ -108,7 +111,13 @@ fn CutOff.cause_of(self, first: Motion, source: Source) -> Cause {
 export fn Interpreter.new(options: Options = Options {}) -> Interpreter fails BadOptions {
   step_size = read_step_size(options.step_size)
   if options.pause <= 0s { fail :pause }
-  Interpreter { mode: options.mode, step_size, pause: options.pause, device: Device.new() }
+  Interpreter {
+    mode: options.mode,
+    step_size,
+    finest_step: step_size,
+    pause: options.pause,
+    device: Device.new(),
+  }
 }
 
 fn read_step_size(pixels: F64) -> StepSize fails BadOptions {
@@ -133,6 +142,7 @@ export fn Interpreter.change_settings(edit self, mode: Mode, step_size: F64) fai
 
   @mode = mode
   @step_size = new_size
+  @finest_step = min(@finest_step, new_size)
 }
 
 // Takes the next event of the stream. One that's refused changes nothing.
@@ -222,7 +232,7 @@ fn Interpreter.is_over_by(self, now: Duration) -> Bool {
   if silence <= @pause { return false }
   may_be_stalled = @state is :active(active)
     and active.track.source != :wheel
-    and active.pace.is_moving(@step_size)
+    and active.pace.is_moving(@finest_step)
   silence > longest_stall or not may_be_stalled
 }
 
@@ -282,6 +292,7 @@ fn Interpreter.follow(edit self, next: Motion) -> Update {
   proved require next.size() <= @room_at(next.time) and not @is_over_by(next.time)
   proved require next.size() > 0 and (@state is :idle or not @is_cut_off_by(next))
 
+  @finest_step = @step_size
   @may_have_switched =
     @last_moved() is some(time) and (@may_have_switched or next.time - time >= longest_frame)
 

@@ -193,3 +193,16 @@ test "nor does a slip from before it, once that turns out to be a reversal" {
   _ = viewer.send(after)
   expect viewer.totals() == [(30.0, 0), (distance, steps)]
 }
+
+test "a stall at a change is waited for by the smaller step size, and turns no second page" {
+  (before, after) = each((10.0, 40.0), (40.0, 10.0))
+  var viewer = Viewer(Options { mode: :paging, step_size: before })
+  expect viewer.send(flick + fade(70.0, 1.4)).sum() == 1
+  viewer.scroll.change_settings(:paging, after)
+  expect viewer.scroll.tick(viewer.now + 250ms) is none
+  expect (viewer.send([14.0], 250ms) + viewer.send([1.0; 6])).sum() == 0
+  expect viewer.totals().size == 1
+
+  // From the next event on, only the new step size counts.
+  expect (viewer.scroll.tick(viewer.now + 250ms) is none) == (after == 10.0)
+}
