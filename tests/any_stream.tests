@@ -237,3 +237,131 @@ test "a change of hint, other than to momentum, only differs from a rest in its 
 fn without_timing(gesture: Gesture) -> Gesture {
   Gesture { ..gesture, cause: :pause, start: 0s, end: 0s }
 }
+
+type StepPixels = Int where 1 <= it <= 150
+type Spacing = Int where 1 <= it <= 12
+
+// New settings, and how many events they last for.
+data Change { mode: Mode, step: StepPixels, events: Spacing }
+
+// The change that comes just before each event, if any. The drawn ones repeat to the stream's end.
+fn schedule(changes: [Change], events: Size) -> List<Change?> {
+  var slots: List<Change?> = [none]
+  for change in changes {
+    slots.push(change)
+    slots.grow_by(change.events - 1, none)
+  }
+
+  List.filled_by(events, at => slots[at % slots.size])
+}
+
+test "through any changes, a smooth gesture's steps follow from its distance since the latest" (
+  pieces: List<Piece>,
+  changes: List<Change>,
+) {
+  var interpreter = Interpreter.new(), mode = Mode.scrolling, step = 40.0
+
+  // What all events have sent since the latest change, and the steps that weren't a wheel's.
+  var sent = 0.0, smooth_steps = 0
+
+  // The gesture's distance and steps since then, and all of its steps in paging mode.
+  var distance = 0.0, steps = 0, pages = 0
+
+  // Whether some of that distance may be from before the change, or some of those steps a notch's.
+  var is_mixed = false, has_just_changed = false
+
+  events = jumble(pieces).events
+  for at, slot in schedule(changes, events.size) {
+    before = interpreter.gesture()
+    if slot is some(change) and (change.mode, F64(change.step)) != (mode, step) {
+      notch = interpreter.notch_size()
+      mode = change.mode
+      step = F64(change.step)
+      interpreter.change_settings(mode, step)
+      expect interpreter.gesture() == before and interpreter.notch_size() == notch
+      sent = 0.0
+      smooth_steps = 0
+      distance = 0.0
+      steps = 0
+      is_mixed = false
+      has_just_changed = true
+    }
+
+    event = events[at]
+    update = interpreter.push(event)
+    size = max(event.x.abs(), event.y.abs())
+    sent += size
+    gesture = update.gesture else continue
+    if before is none or update.ended is not none {
+      distance = 0.0
+      steps = 0
+      pages = 0
+      is_mixed = has_just_changed and update.distance.abs() > size
+      has_just_changed = false
+    } else {
+      expect gesture.steps == (before?.steps else 0) + update.steps
+      expect gesture.distance == (before?.distance else 0.0) + update.distance
+    }
+
+    distance += update.distance.abs()
+    steps += update.steps.abs()
+    if mode == :paging { pages += update.steps.abs() }
+    if gesture.source == :wheel {
+      is_mixed = true
+      continue
+    }
+
+    smooth_steps += update.steps.abs()
+    expect F64(smooth_steps) * step <= sent and pages <= 1
+    if is_mixed or size == 0.0 { continue }
+    earned = (distance / step).floor()
+    expect F64(steps) <= earned
+    may_put_off = event.hint is none and interpreter.notch_size() is not none
+    if mode == :scrolling and gesture.source == :smooth and not may_put_off {
+      expect F64(steps) == earned
+    }
+  }
+}
+
+test "changes that are refused, or are to the settings in force, don't change the updates" (
+  pieces: List<Piece>,
+  mode: Mode,
+  step: StepPixels,
+) {
+  options = Options { mode, step_size: F64(step) }
+  var interpreter = Interpreter.new(options)
+  events = jumble(pieces).events
+  for at, update in jumble(pieces).updates(options) {
+    for other in Mode.all {
+      expect interpreter.change_settings(other, 0.0) fails :step_size
+    }
+
+    interpreter.change_settings(mode, options.step_size)
+    expect interpreter.push(events[at]) == update
+  }
+}
+
+type Notch = Int where 3 <= it <= 240
+type GapMs = Int where 45 <= it <= 200
+
+test "through any changes, a wheel is recognized and has a step for each notch" (
+  notch: Notch,
+  gap: GapMs,
+  changes: List<Change>,
+) {
+  // It's learned, goes back after a rest, and then cuts into a drag.
+  size = F64(notch)
+  turns = stream().vertical([size; 4], gap * 1ms).wait(2s).vertical([-size; 2], gap * 1ms)
+  cut_in = turns.wait(2s).vertical([2.0, 5.0, 7.0]).vertical([size; 3], gap * 1ms)
+  events = if notch >= 30 { cut_in.events } else { turns.events }
+
+  var interpreter = Interpreter.new(), steps = List<Int>()
+  for at, slot in schedule(changes, events.size) {
+    if slot is some(change) { interpreter.change_settings(change.mode, F64(change.step)) }
+    steps.push(interpreter.push(events[at]).steps)
+    if at >= 2 { expect interpreter.notch_size() == size }
+  }
+
+  expect steps[..3].sum() == 3 and steps[3..6] == [1, -1, -1]
+  if notch >= 30 { expect steps[9..].sum() == 3 }
+}
