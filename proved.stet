@@ -1,5 +1,8 @@
 // The package's laws. Each function makes real calls. Most return whether their law held, and claim
 // that it always does. Users can't import this file.
+//
+// A law holds whatever changes of settings came before it. Where one speaks of the steps that a
+// distance earns, that's the distance since the gesture's mark, which is at zero with no change.
 
 import ./core/device {
   Context, Device, Notch, Suspect, continuing, is_whole_notches, nearest_notches,
@@ -481,8 +484,12 @@ fn is_coasting(interpreter: Interpreter) -> Bool { interpreter.gesture()?.is_mom
 
 fn is_short(interpreter: Interpreter) -> Bool {
   held = interpreter.current_track() else return false
-  held.source == :smooth and held.steps < held.distance / interpreter.step_size
+  held.source == :smooth and fresh_steps(held) < fresh_distance(held) / interpreter.step_size
 }
+
+fn fresh_distance(track: Track) -> Int { track.distance - track.mark.distance }
+
+fn fresh_steps(track: Track) -> Int { track.steps - track.mark.steps }
 
 // An event that goes 8 pixels the other way ends the gesture. The new one has just that event's
 // distance and at most 8 pixels that were slipped before it, and the steps that those earn.
@@ -541,7 +548,7 @@ pub fn a_slow_reversal_starts_afresh(edit interpreter: Interpreter, events: [Eve
 // first one if that's earned. But if hinted momentum begins it, it has no page.
 fn has_own_steps(track: Track, interpreter: Interpreter, first: Motion) -> Bool {
   if interpreter.mode == :paging and first.hint == :momentum { return track.steps == 0 }
-  earned = track.distance / interpreter.step_size
+  earned = fresh_distance(track) / interpreter.step_size
   track.source == :wheel or min(earned, 1) <= track.steps <= earned
 }
 
@@ -555,12 +562,12 @@ pub fn a_swipe_turns_one_page(edit interpreter: Interpreter, first: Event, rest:
   if interpreter.mode != :paging { return true }
   var swipe = begin_swipe(edit interpreter, first) else return true
   begun = interpreter.current_track() else return false
-  var pages: Int = begun.steps, distance: Int = begun.distance
+  var pages: Int = begun.steps, distance = fresh_distance(begun)
 
   for event in rest {
     invariant swipe.is_followed_by(interpreter) and swipe.explains(interpreter.device)
     invariant interpreter.current_track()?.steps == pages
-    invariant interpreter.current_track()?.distance == distance
+    invariant interpreter.current_track() is some(held) and fresh_distance(held) == distance
 
     next = Motion.from_event(event)
     if not swipe.fits(next, interpreter.pause) { break }
@@ -754,6 +761,7 @@ fn continue_swipe(edit interpreter: Interpreter, swipe: Swipe, event: Event) -> 
       and interpreter.current_track() is some(after) {
     after.steps == before.steps + result.steps * next.direction().sign
       and after.distance == before.distance + next.size()
+      and after.mark == before.mark
   }
 
   interpreter.push(event)
@@ -791,7 +799,8 @@ spec fn is_swiping(interpreter: Interpreter, last: Motion, has_peaked: Bool) -> 
     and (has_peaked or interpreter.has_never_slowed())
     and interpreter.current_track() is some(held)
     and held.behind == 0
-    and held.steps == if held.distance >= interpreter.step_size { 1 } else { 0 }
+    and held.mark.steps == 0
+    and held.steps == if fresh_distance(held) >= interpreter.step_size { 1 } else { 0 }
 }
 
 // Until it imitates a wheel, the device only suspects one while the swipe is in doubt, and is short
@@ -1017,7 +1026,7 @@ pub fn momentum_turns_no_second_page(edit interpreter: Interpreter, calls: [Call
 }
 
 fn lacks_page(interpreter: Interpreter) -> Bool {
-  interpreter.gesture() is some(gesture) and gesture.source != :wheel and gesture.steps == 0
+  interpreter.current_track() is some(held) and held.source != :wheel and held.pages(:paging) == 0
 }
 
 // Hinted momentum that goes the gesture's way carries it on, at any size, unless that's a wheel's
@@ -1030,7 +1039,9 @@ pub fn momentum_carries_a_gesture_on(edit interpreter: Interpreter, event: Event
       and event.hint == :momentum
       and Motion.from_event(event).size() > 0
       and interpreter.current_track() is some(after) {
-    after.steps > 0 or after.distance < interpreter.step_size
+    fresh_steps(after) > 0
+      or fresh_distance(after) < interpreter.step_size
+      or (interpreter.mode == :paging and after.mark.pages > 0)
   }
 
   next = Motion.from_event(event)
@@ -1067,13 +1078,13 @@ pub fn a_hinted_swipe_turns_one_page(
   if interpreter.mode != :paging or first.hint != :touchpad { return true }
   var last = begin_hinted_swipe(edit interpreter, first) else return true
   begun = interpreter.current_track() else return false
-  var pages: Int = begun.steps, distance: Int = begun.distance, has_peaked = false
+  var pages: Int = begun.steps, distance = fresh_distance(begun), has_peaked = false
 
   for event in rest {
     // The swipe is still the gesture under way, and has the page that it has earned.
     invariant last.hint == :touchpad and is_swiping(interpreter, last, has_peaked)
     invariant interpreter.current_track()?.steps == pages
-    invariant interpreter.current_track()?.distance == distance
+    invariant interpreter.current_track() is some(held) and fresh_distance(held) == distance
 
     next = Motion.from_event(event)
     if event.hint != :touchpad or not keeps_shape(last, has_peaked, next, interpreter.pause) {
@@ -1131,6 +1142,7 @@ fn continue_hinted_swipe(
       and interpreter.current_track() is some(after) {
     after.steps == before.steps + result.steps * next.direction().sign
       and after.distance == before.distance + next.size()
+      and after.mark == before.mark
   }
 
   interpreter.push(event)
