@@ -8,8 +8,8 @@ import ./core/device {
   Context, Device, Notch, Suspect, continuing, is_whole_notches, nearest_notches,
 }
 import ./core/motion { Direction, Length, Motion, max_length, pixel, to_pixels }
-import ./core/track { Track }
-import ./wheelstream { Event, Interpreter, Update }
+import ./core/track { Mode, Track }
+import ./wheelstream { Event, Interpreter, Options, Update }
 
 // An event is taken if its amounts are at most a million, any count is in range, it's no older than
 // the event before it, and the gesture under way isn't already 8 billion pixels long. With none
@@ -941,18 +941,22 @@ pub fn a_hint_is_believed(edit interpreter: Interpreter, event: Event) -> Bool {
   hint == :touchpad or (gesture.is_momentum and not (has_begun and gesture.cause == :push))
 }
 
-type Call = push(Event) | tick(Duration)
+type Call = push(Event) | tick(Duration) | change(Mode, F64)
 
 fn make(edit interpreter: Interpreter, call: Call) -> Update {
   match call {
     :push(event) => interpreter.push(event)
     :tick(now) => Update { ended: interpreter.tick(now) }
+    :change(mode, step_size) => {
+      interpreter.change_settings(mode, step_size)
+      Update {}
+    }
   }
 }
 
 // After each of its events, a hinted wheel that's turned one way has taken a step for each full 120
-// of its counts and of what was left before. Any ticks and any other events may come between, until
-// a gesture goes another way.
+// of its counts and of what was left before. Any ticks, changes of settings and other events may
+// come between, until a gesture goes another way.
 pub fn a_hinted_wheel_steps_by_its_counts(
   edit interpreter: Interpreter,
   direction: Direction,
@@ -1001,11 +1005,11 @@ pub fn a_remainder_is_dropped(
 
 // In paging mode, any run of hinted momentum turns at most one page. That's the page of the gesture
 // that was under way, if it has none yet and isn't a wheel's, and no later gesture has one. Any
-// ticks, empty events and hinted wheel events may come between.
+// ticks, empty events, hinted wheel events and changes of settings may come between, even to
+// scrolling mode and back.
 pub fn momentum_turns_no_second_page(edit interpreter: Interpreter, calls: [Call]) -> Bool {
   claim if succeeds { result }
 
-  if interpreter.mode != :paging { return true }
   var is_page_due = lacks_page(interpreter)
   for call in calls {
     invariant is_page_due or not lacks_page(interpreter) or interpreter.is_in_tail()
@@ -1014,7 +1018,7 @@ pub fn momentum_turns_no_second_page(edit interpreter: Interpreter, calls: [Call
     if update.ended is not none { is_page_due = false }
     :push(event) = call else continue
     if event.hint == :momentum {
-      if update.steps == 0 { continue }
+      if update.steps == 0 or interpreter.mode != :paging { continue }
       if not is_page_due or update.steps.abs() > 1 { return false }
       is_page_due = false
     } else if event.hint is not some(:wheel(_)) and Motion.from_event(event).size() > 0 {
@@ -1026,7 +1030,9 @@ pub fn momentum_turns_no_second_page(edit interpreter: Interpreter, calls: [Call
 }
 
 fn lacks_page(interpreter: Interpreter) -> Bool {
-  interpreter.current_track() is some(held) and held.source != :wheel and held.pages(:paging) == 0
+  interpreter.current_track() is some(held)
+    and held.source != :wheel
+    and held.pages(interpreter.mode) == 0
 }
 
 // Hinted momentum that goes the gesture's way carries it on, at any size, unless that's a wheel's
@@ -1146,4 +1152,155 @@ fn continue_hinted_swipe(
   }
 
   interpreter.push(event)
+}
+
+// A change of settings is refused just if a new interpreter's would be, and otherwise gives the
+// mode and step size that that would have. One to the settings in force changes nothing.
+pub fn a_change_is_checked_as_at_the_start(
+  edit interpreter: Interpreter,
+  mode: Mode,
+  step_size: F64,
+) -> Bool {
+  claim result
+  claim if interpreter.mode == old interpreter.mode
+      and interpreter.step_size == old interpreter.step_size {
+    identical(interpreter, old interpreter)
+  }
+
+  started = Interpreter.new(Options { mode, step_size }) catch expected {
+    interpreter.change_settings(mode, step_size) catch refusal { return refusal == expected }
+    return false
+  }
+
+  interpreter.change_settings(mode, step_size) catch _ { return false }
+  interpreter.mode == mode and interpreter.step_size == started.step_size
+}
+
+// A change keeps the gesture under way, all that's known or suspected of the wheel, a hinted
+// wheel's counts, the pause, and the time that the next event can't be older than.
+pub fn a_change_keeps_the_rest(edit interpreter: Interpreter, mode: Mode, step_size: F64) {
+  spec before = old interpreter
+
+  claim identical(interpreter.gesture(), before.gesture())
+  claim interpreter.device == before.device and interpreter.remainder == before.remainder
+  claim interpreter.pause == before.pause and interpreter.last_moved() == before.last_moved()
+
+  interpreter.change_settings(mode, step_size)
+}
+
+// A tick that wouldn't have ended the gesture doesn't after a change.
+pub fn a_change_ends_no_gesture_sooner(
+  edit interpreter: Interpreter,
+  mode: Mode,
+  step_size: F64,
+  now: Duration,
+) -> Bool {
+  claim if succeeds { result }
+
+  var unchanged = copy interpreter
+  interpreter.change_settings(mode, step_size)
+  interpreter.tick(now) is none or unchanged.tick(now) is not none
+}
+
+// A gesture takes at most one step in paging mode, however often the settings change, unless it's
+// labeled as a wheel's.
+pub fn no_change_turns_a_second_page(edit interpreter: Interpreter, calls: [Call]) -> Bool {
+  claim if succeeds { result }
+
+  if interpreter.gesture() is not none { return true }
+  var pages = 0
+  for call in calls {
+    invariant pages == (interpreter.current_track()?.pages(interpreter.mode) else 0)
+
+    update = make(edit interpreter, call)
+    if update.ended is not none { pages = 0 }
+    if interpreter.mode == :paging { pages += update.steps.abs() }
+    if pages > 1 and interpreter.gesture()?.source != :wheel { return false }
+  }
+
+  true
+}
+
+// Changes the settings, and returns whether they're new.
+fn alter(edit interpreter: Interpreter, mode: Mode, step_size: F64) -> Bool {
+  before = (interpreter.mode, interpreter.step_size)
+  interpreter.change_settings(mode, step_size)
+  (interpreter.mode, interpreter.step_size) != before
+}
+
+// After a change, the gesture under way takes no smooth step that its distance from there doesn't
+// earn. In scrolling mode it takes them all, unless it's unknown or may be a wheel coming back. In
+// paging mode it turns its page at the first, unless it has had one, is only a tail, or may be
+// starting a push.
+pub fn a_gesture_is_counted_afresh(
+  edit interpreter: Interpreter,
+  mode: Mode,
+  step_size: F64,
+  events: [Event],
+) -> Bool {
+  claim if succeeds { result }
+
+  start = interpreter.current_track() else return true
+  pages = start.pages(interpreter.mode)
+  if not alter(edit interpreter, mode, step_size) { return true }
+  for event in events {
+    invariant interpreter.mode == mode and is_counted_from(interpreter, start, pages)
+
+    if not count_event(edit interpreter, start, pages, event) { break }
+    if Motion.from_event(event).size() == 0 { continue }
+    held = interpreter.current_track() else return false
+    taken = held.steps - start.steps
+    earned = (held.distance - start.distance) / interpreter.step_size
+    due = if mode == :scrolling { earned } else if pages > 0 { 0 } else { min(earned, 1) }
+    if taken > due or (taken < due and not may_wait(interpreter)) { return false }
+  }
+
+  true
+}
+
+// This is just a push, which returns whether the gesture goes on with no wheel's label.
+fn count_event(edit interpreter: Interpreter, start: Track, pages: Int, event: Event) -> Bool {
+  proved require is_counted_from(interpreter, start, pages)
+
+  claim interpreter.mode == old interpreter.mode
+  claim if succeeds and result { is_counted_from(interpreter, start, pages) }
+  claim if succeeds
+      and result
+      and Motion.from_event(event).size() > 0
+      and interpreter.current_track() is some(held) {
+    may_wait(interpreter) or fresh_steps(held) == steps_due(held, interpreter)
+  }
+
+  update = interpreter.push(event)
+  update.ended is none and update.gesture?.source != :wheel
+}
+
+fn may_wait(interpreter: Interpreter) -> Bool {
+  if interpreter.mode == :paging {
+    if interpreter.last_hint() == :momentum { return interpreter.is_in_tail() }
+    return interpreter.current_pace()?.is_surging() == true
+  }
+
+  interpreter.last_hint() is none
+    and (interpreter.device.source == :unknown or interpreter.device.returning_notch() is not none)
+}
+
+spec fn steps_due(held: Track, interpreter: Interpreter) -> Int {
+  earned = fresh_distance(held) / interpreter.step_size
+  if interpreter.mode == :scrolling {
+    earned
+  } else if held.mark.pages > 0 {
+    0
+  } else {
+    min(earned, 1)
+  }
+}
+
+spec fn is_counted_from(interpreter: Interpreter, start: Track, pages: Int) -> Bool {
+  interpreter.current_track() is some(held)
+    and held.mark.distance == start.distance
+    and held.mark.steps == start.steps
+    and held.mark.pages == pages
+    and fresh_distance(held) >= 0
+    and fresh_steps(held) <= steps_due(held, interpreter)
 }

@@ -462,10 +462,8 @@ internal spec fn Interpreter.owes(self, steps: Int, direction: Direction) -> Boo
   @state is :active(active) and active.missed == steps and active.last.direction() == direction
 }
 
-internal spec fn Interpreter.current_pace(self) -> Pace? {
+internal fn Interpreter.current_pace(self) -> Pace? {
   if @state is :active(active) { active.pace } else { none }
 }
 
-internal spec fn Interpreter.is_in_tail(self) -> Bool {
-  @state is :active(active) and active.is_tail
-}
+internal fn Interpreter.is_in_tail(self) -> Bool { @state is :active(active) and active.is_tail }
