@@ -8,7 +8,7 @@ import ./core/device {
   Context, Device, Notch, Suspect, continuing, is_whole_notches, nearest_notches,
 }
 import ./core/motion { Direction, Length, Motion, max_length, pixel, to_pixels }
-import ./core/track { Mode, Track }
+import ./core/track { Mark, Mode, Track }
 import ./wheelstream { Event, Interpreter, Options, Update }
 
 // An event is taken if its amounts are at most a million, any count is in range, it's no older than
@@ -1303,4 +1303,55 @@ spec fn is_counted_from(interpreter: Interpreter, start: Track, pages: Int) -> B
     and held.mark.pages == pages
     and fresh_distance(held) >= 0
     and fresh_steps(held) <= steps_due(held, interpreter)
+}
+
+// A change never makes a drag jump. From there on, over any number of gestures, the steps that
+// aren't a wheel's come to no more than the events since have sent, at a step size each.
+pub fn no_change_makes_a_jump(
+  edit interpreter: Interpreter,
+  mode: Mode,
+  step_size: F64,
+  events: [Event],
+) -> Bool {
+  claim if succeeds { result }
+
+  if not alter(edit interpreter, mode, step_size) { return true }
+  var unspent = 0
+  for event in events {
+    invariant 0 <= interpreter.unspent() <= unspent
+
+    unspent += Motion.from_event(event).size()
+    unspent -= smooth_steps(edit interpreter, event) * interpreter.step_size
+    if unspent < 0 { return false }
+  }
+
+  true
+}
+
+// This is just a push, which returns how many steps it took, unless they're a wheel's.
+fn smooth_steps(edit interpreter: Interpreter, event: Event) -> Int {
+  claim if succeeds {
+    interpreter.unspent() + result * interpreter.step_size
+      <= (old interpreter).unspent() + Motion.from_event(event).size()
+  }
+
+  update = interpreter.push(event)
+  if update.gesture?.source == :wheel { 0 } else { update.steps.abs() }
+}
+
+// Only a change moves a gesture's mark. A new gesture's is at zero, unless a change came during the
+// tremor or the slip that led up to it. So with no change, every mark is at zero.
+pub fn only_a_change_leaves_a_mark(edit interpreter: Interpreter, event: Event) -> Bool {
+  claim if succeeds { result }
+
+  before = interpreter.current_track()
+  was_stale = interpreter.has_stale_lead()
+  update = interpreter.push(event)
+  if interpreter.has_stale_lead() and not was_stale { return false }
+  mark = interpreter.current_track()?.mark else return true
+  if update.ended is none and before is some(held) {
+    return mark == Mark { ..held.mark, slip: mark.slip }
+  }
+
+  if was_stale { mark.steps == 0 and mark.distance <= 8 * pixel } else { mark == Mark {} }
 }

@@ -109,6 +109,8 @@ fn CutOff.cause_of(self, first: Motion, source: Source) -> Cause {
 }
 
 export fn Interpreter.new(options: Options = Options {}) -> Interpreter fails BadOptions {
+  claim if succeeds { result.gesture() is none and not result.has_stale_lead() }
+
   step_size = read_step_size(options.step_size)
   if options.pause <= 0s { fail :pause }
   Interpreter {
@@ -324,6 +326,8 @@ fn Interpreter.begin(edit self, drift: Drift, next: Motion, sender: Device) -> U
   proved require next.size() <= max_length - clear_change
   proved require next.hint != :wheel or (next.size() > 0 and drift.net.size() == 0)
 
+  claim @unspent() + @spent(result) <= drift.unspent() + next.size()
+
   total = drift.net.followed_by(next)
   if next.hint != :wheel and Tremor.of(total) is some(tremor) {
     @device = sender
@@ -342,6 +346,8 @@ fn Interpreter.carry_on(edit self, active: Active, next: Motion, sender: Device)
   proved require active.track.source != :smooth or sender.source_of(next) != :unknown
   proved require can_be_from(next, sender)
   proved require active.track.source == :wheel or active.track.pages(@mode) <= 1
+
+  claim @unspent() + @spent(result) <= active.track.unspent(@step_size) + next.size()
 
   gap = next.time - active.last.time
   source = sender.source_of(next)
@@ -467,3 +473,26 @@ internal fn Interpreter.current_pace(self) -> Pace? {
 }
 
 internal fn Interpreter.is_in_tail(self) -> Bool { @state is :active(active) and active.is_tail }
+
+// Whether a tremor or a slip from before a change of settings may yet be part of a new gesture.
+internal fn Interpreter.has_stale_lead(self) -> Bool {
+  match @state {
+    :idle => false
+    :drifting(drift) => drift.is_stale()
+    :active(active) => active.track.mark.slip > 0
+  }
+}
+
+// The most distance that has been sent and could yet earn smooth steps.
+internal spec fn Interpreter.unspent(self) -> Int {
+  match @state {
+    :idle => 0
+    :drifting(drift) => drift.unspent()
+    :active(active) => active.track.unspent(@step_size)
+  }
+}
+
+// The distance that an update's steps are worth, unless they're a wheel's.
+internal spec fn Interpreter.spent(self, update: Update) -> Int {
+  if update.gesture?.source == :wheel { 0 } else { update.steps.abs() * @step_size }
+}

@@ -24,8 +24,11 @@ fn Span.start(self, direction: Direction) -> Offset {
   min(@low.along(direction), @high.along(direction))
 }
 
+spec fn Span.has(self, x: Int, y: Int) -> Bool { @low.x <= x <= @high.x and @low.y <= y <= @high.y }
+
 // The sum of the movement since a pause, and its span since then and since any change of settings.
 pub type Drift { pub readonly net: Tremor, whole: Span, fresh: Span }
+  claim @whole.has(0, 0) and @fresh.has(@net.x, @net.y)
 
 pub fn Drift.new(time: Duration) -> Drift {
   still: Tremor = Motion { time, x: 0, y: 0 }
@@ -45,4 +48,15 @@ pub fn Drift.against(self, direction: Direction) -> Length { max(-@whole.start(d
 // How far it had come from there before a change of settings, and hasn't gone back over since.
 pub fn Drift.stale(self, direction: Direction) -> Length {
   max(@against(direction) + @fresh.start(direction), 0)
+}
+
+// The rest is for the laws in proved.stet.
+
+pub fn Drift.is_stale(self) -> Bool { @fresh != @whole }
+
+// The furthest that it has come in any direction since a change of settings.
+pub spec fn Drift.unspent(self) -> Int {
+  vertical = max(@net.y - @fresh.low.y, @fresh.high.y - @net.y)
+  horizontal = max(@net.x - @fresh.low.x, @fresh.high.x - @net.x)
+  max(vertical, horizontal)
 }

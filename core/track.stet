@@ -208,6 +208,8 @@ pub fn Track.count_afresh(edit self, mode: Mode) {
 // out to have been some notches, it takes no more steps than that, since a step can't be taken
 // back.
 pub fn Track.count_distance(edit self, mode: Mode, step_size: StepSize, notches: Length?) {
+  claim @unspent(step_size) + (@steps - old @steps) * step_size == (old self).unspent(step_size)
+
   earned = @mark.steps + (@distance - @mark.distance) / step_size
   allowed = match mode {
     :paging if @mark.pages > 0 => @steps  // One swipe never turns a second page.
@@ -232,4 +234,9 @@ pub fn Track.gesture(self) -> Gesture {
     is_momentum: @is_momentum,
     momentum_distance: to_pixels(@direction.sign * @momentum_distance),
   }
+}
+
+// For the laws in proved.stet: the distance and the slip since the mark that have made no step.
+pub spec fn Track.unspent(self, step_size: StepSize) -> Int {
+  max(@distance - @mark.distance - (@steps - @mark.steps) * step_size, 0) + @behind - @mark.slip
 }
