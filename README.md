@@ -38,6 +38,7 @@ Pass each event's own timestamp, and not the time at which you handle it. If you
 | `push(event)` | Returns an Update: the `distance` and `steps` to apply now, the `gesture` so far, and the one that `ended`, if any. It fails for an amount that isn't finite, a wheel's count that's out of range, an event that's older than the movement under way, or a gesture of over 9 billion pixels. |
 | `tick(now)` | Returns the gesture if it has ended in silence. Call it from a timer if you want to hear of that before the next event. |
 | `finish()` | Ends the gesture now, drops what's left of a hinted wheel's counts, and lets time start again. The wheel stays known. |
+| `change_settings(mode, step_size)` | Sets both from the next event on. The wheel stays known. |
 | `gesture()`, `notch_size()` | The gesture under way, and the recognized wheel's notch in pixels. |
 | `interpret(events, options)` | Splits a whole recording into gestures. |
 
@@ -48,6 +49,24 @@ Pass each event's own timestamp, and not the time at which you handle it. If you
 | `pause` | `200ms` | The silence that ends a gesture. |
 
 A Gesture has a `direction`, a `source` (`wheel`, `smooth` or still `unknown`), a `cause` (`pause`, `push`, `reversal`, `turn` or `new_device`), its `start` and `end`, its signed `distance` and `steps`, `is_momentum`, and the `momentum_distance` that's part of its distance. NOTES.md has the thresholds.
+
+## Changing the settings
+If your mode or step size depends on the zoom or the layout, change them between any two events:
+
+```stet
+var scroll = Interpreter.new()
+_ = scroll.push(Event { time: 0ms, y: 10.0 })
+_ = scroll.push(Event { time: 16ms, y: 20.0 })
+scroll.change_settings(:scrolling, 10.0)
+Console.print("{scroll.push(Event { time: 32ms, y: 35.0 }).steps}")  // 3, for just these 35 pixels
+```
+
+In JavaScript that's `scroll.changeSettings("scrolling", 10)`.
+
+- The gesture under way goes on, with its labels and totals. Only the distance that it goes after the change earns smooth steps, so a drag never jumps.
+- A swipe that has turned its page doesn't turn another. One that has only scrolled can still turn one.
+- A wheel that's known or partly recognized stays so, and loses no notches or counts. The pause stays as it was set.
+- A bad step size fails with `:step_size`, as it does at the start, and changes nothing. Nor do the settings that are already in force, so you can pass them on every layout.
 
 ## Hints
 If your system says what sent an event, pass that on as its `hint`, live or in a recording. It's believed.
@@ -89,13 +108,13 @@ Hints have two limits of their own:
 
 Steps that are put off can be lost in two ways. The wheel hint lifts the first, and the touchpad hint the second:
 - A wheel with a notch under 10 pixels may start with merged notches. Their steps wait for its third single notch, and may be lost if it pauses or changes direction first.
-- Once momentum has been labeled or a gap has reached 45 ms, an event that may be a known wheel's takes no more steps than it has notches. The rest are lost if the gesture ends there. A drag that hits the notch exactly three times in a row counts as the wheel even sooner.
+- Once momentum has been labeled or a gap has reached 45 ms, an event that may be a known wheel's takes no more steps than it has notches. The rest are lost if the gesture ends or the settings change there. A drag that hits the notch exactly three times in a row counts as the wheel even sooner.
 
 ## What's proved
-The laws are in proved.stet. In them, an event's direction is that of its larger amount, and amounts are read to a millionth of a pixel.
+The laws are in proved.stet. In them, an event's direction is that of its larger amount, and amounts are read to a millionth of a pixel. A law about several events is for settings that stay the same through them, unless it says otherwise. After a change, the distance that earns smooth steps is the distance since then.
 
 **One swipe, one page**
-- In paging mode, a gesture that isn't labeled as a wheel's never has more than one step.
+- A gesture that isn't labeled as a wheel's never takes more than one step in paging mode, however often the settings change.
 - In paging mode, a swipe with no hints whose amounts rise and then fall, in one direction and with no pause or empty event, stays one gesture. It turns exactly one page if it goes `step_size`, and none otherwise. That holds at any rate, from any starting size and whatever came before its gesture, unless it gets labeled as a wheel.
 - If its first event isn't labeled so, no later one is, unless the swipe imitates a wheel. That takes one of these:
   - repeating an amount while it's still labeled unknown, or has kept to a first amount of 30 pixels or more
@@ -122,10 +141,17 @@ The laws are in proved.stet. In them, an event's direction is that of its larger
 
 **Hints**
 - A hinted event that moves is labeled as its hint says, unless it's a tremor of under 6 pixels that begins no gesture. A wheel's is always in a gesture of its own direction, however small it is. No hinted event changes the notch size. In scrolling mode, a touchpad's or momentum's leaves its gesture with all the steps that its distance earns. A gesture that hinted momentum begins is never a push.
-- After each of its events, a hinted wheel that's turned one way has taken exactly one step for each full 120 of its counts, whatever its amounts and timing. Any ticks and other devices' events may come between, until a gesture goes another way. After that, or after `finish`, nothing is left of its counts. An event with no movement adds none.
+- After each of its events, a hinted wheel that's turned one way has taken exactly one step for each full 120 of its counts, whatever its amounts and timing. Any ticks, changes of settings and other devices' events may come between, until a gesture goes another way. After that, or after `finish`, nothing is left of its counts. An event with no movement adds none.
 - In paging mode, a swipe that's hinted as a touchpad's, whose amounts rise and then fall in one direction with no pause or empty event, stays one gesture. It turns exactly one page if it goes `step_size`, and none otherwise, even if it imitates a wheel.
-- In paging mode, any run of hinted momentum turns at most one page, whatever its amounts and timing. That's the page of the gesture that was under way, if it has none yet and isn't a wheel's. Any ticks and hinted wheel events may come between.
+- In paging mode, any run of hinted momentum turns at most one page, whatever its amounts and timing. That's the page of the gesture that was under way, if it has none yet and isn't a wheel's. Any ticks, changes of settings and hinted wheel events may come between.
 - Hinted momentum that goes the gesture's way carries it on at any size, unless that's a wheel's or `tick` would have ended it. It completes that gesture's page at `step_size`, unless hinted momentum began the gesture.
+
+**Changing the settings**
+- A change is refused just when a new interpreter's step size would be, with the same error. One that's refused, or is to the settings in force, changes nothing.
+- A change leaves alone the gesture's labels and totals, the notch size, any suspicion of a wheel, a hinted wheel's counts, the pause, and the time of the latest movement. It never makes `tick` end a gesture sooner.
+- From a change on, the steps that aren't a wheel's, at a step size each, never come to more than the events since have sent. That's over any number of gestures, so no tremor or slip from before it makes a jump.
+- Until it's labeled as a wheel's, the gesture under way takes no step that its distance since the change doesn't earn. In scrolling mode, each event that moves leaves it with all of those, unless it's labeled unknown or may be a known wheel's. In paging mode it turns its page at the first, unless it has had its page, the event may be the start of a push, or it's hinted momentum in a gesture that such momentum began.
+- Later gestures are counted from their start. If a change came during a tremor or a slip, it's only proved that they leave out at most 8 pixels.
 
 **Any stream**
 - A gesture keeps its direction, and its updates' steps and distances go that way and add up to its totals, apart from rounding to floats. Its momentum distance has the same sign, and is the sum of the updates labeled as momentum. `push` reports it as ended just as it was last seen.
@@ -134,6 +160,8 @@ The laws are in proved.stet. In them, an event's direction is that of its larger
 
 ## What's only tested
 Recognizing a new wheel or a multiple as the new notch, what counts as a rounded notch, coming back with merged or rounded notches, labeling momentum, pushes under 8 pixels, surviving a stall, curves, reversals along a diagonal, dropping a tremor, what `tick`, `finish` and `interpret` return, converting amounts from lines and to and from floats, and that `push` and `interpret` refuse a bad event. For hints, so are that a change of hint ends the gesture and is read as a pause, the next gesture's cause, when momentum reverses or turns, and what's inferred from a touchpad's events beyond the laws above. That hints changed no answer for a program that gives none was checked once, against the version before them, on 31 million random events.
+
+For changes of settings, it's only tested that notches from before one get their steps when the wheel is recognized, that a stall at one turns no second page, and that the part of a tremor or slip after one earns its steps. That a program that makes none gets every answer as before was checked once, against the version before them, on 20 million random events.
 
 So are noisy swipes. The tests simulate touchpads at 30 to 360 Hz, with fades of up to 2 s, unsteady fingers, abrupt starts, late timestamps, up to 40% of frames merged, and a known wheel of every notch from 10 to 99 pixels. None turns an extra page, leaving out those whose first event is one that the wheel could have sent. At 60 Hz and up, no second swipe from rest is missed if its start is delivered, and 2 of 2,000 usual ones are if it may be merged away. With the fingers and the momentum hinted, no second swipe is missed even at 30 Hz, and no swipe turns an extra page when up to 1.5 s of its momentum is lost.
 

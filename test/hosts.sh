@@ -25,6 +25,21 @@ assert.deepEqual(mixed.map(([hint, y], n) => hinted.push({ time: n * 16, y, hint
 assert.throws(() => hinted.push({ time: 500, y: 1, hint: { tag: "wheel", value: 120001 } }), { tag: "bad_count" });
 assert.throws(() => hinted.push({ time: 500, y: 1, hint: { tag: "wheel", value: 1.5 } }));
 
+const zoomed = new Interpreter();
+const scrolled = (amounts, start) => amounts.map((y, n) => zoomed.push({ time: start + n * 16, y }).steps);
+assert.deepEqual(scrolled([10, 20, 30], 0), [0, 0, 1]);
+assert.throws(() => zoomed.changeSettings("paging", 0), { tag: "step_size" });
+zoomed.changeSettings("scrolling", 10);
+assert.deepEqual(scrolled([35, 41, 46], 48), [3, 4, 5]);
+
+// The longest gesture, in the smallest steps and then the largest.
+const longest = new Interpreter();
+assert.equal(longest.push({ time: 0, y: 1, hint: "touchpad" }).steps, 0);
+longest.changeSettings("scrolling", 1e-6);
+assert.equal(longest.push({ time: 1, y: 8.9e9, hint: "touchpad" }).steps, 8.9e15);
+longest.changeSettings("paging", 9e9);
+assert.equal(longest.push({ time: 2, y: 9e7, hint: "touchpad" }).steps, 0);
+
 // The largest count, on the smallest amount, through a long recording.
 const spin = Array.from({ length: 200000 }, (_, time) => ({ time, y: 1e-6, hint: { tag: "wheel", value: 120000 } }));
 assert.deepEqual(interpret(spin).map(g => [g.source, g.distance, g.steps]), [["wheel", 0.2, 200000000]]);
