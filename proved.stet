@@ -167,6 +167,7 @@ pub fn a_tiny_wheel_keeps_its_steps(
 
   var spin = Spin { notch, direction }, steps = 0
   for event in events {
+    // The spin is still the gesture under way, and its wheel is still known.
     invariant spin.is_followed_by(interpreter, steps) and spin.explains(interpreter.device)
 
     next = Motion.from_event(event)
