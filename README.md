@@ -111,47 +111,64 @@ Steps that are put off can be lost in two ways. The wheel hint lifts the first, 
 - Once momentum has been labeled or a gap has reached 45 ms, an event that may be a known wheel's takes no more steps than it has notches. The rest are lost if the gesture ends or the settings change there. A drag that hits the notch exactly three times in a row counts as the wheel even sooner.
 
 ## What's proved
-The laws are in proved.stet. In them, an event's direction is that of its larger amount, and amounts are read to a millionth of a pixel. A law about several events is for settings that stay the same through them, unless it says otherwise. After a change, the distance that earns smooth steps is the distance since then.
+The laws are in proved.stet. These terms and conditions go for all of them:
+- An event's direction is that of its larger amount, and amounts are read to a millionth of a pixel.
+- A *pause* is any silence that's longer than the `pause` option, so a law that says "no pause" doesn't cover a stall. A *rest* is a pause of over a second.
+- A law about a run of events is for settings that stay the same, and for no other events or ticks between them, unless it says otherwise. That rules out even the empty events that some systems send as fingers land and lift.
+- The steps that a distance *earns* are one for each `step_size` of the gesture's reported distance, counted from the latest change of settings.
 
 **One swipe, one page**
-- A gesture that isn't labeled as a wheel's never takes more than one step in paging mode, however often the settings change.
-- In paging mode, a swipe with no hints whose amounts rise and then fall, in one direction and with no pause or empty event, stays one gesture. It turns exactly one page if it goes `step_size`, and none otherwise. That holds at any rate, from any starting size and whatever came before its gesture, unless it gets labeled as a wheel.
-- If its first event isn't labeled so, no later one is, unless the swipe imitates a wheel. That takes one of these:
-  - repeating an amount while it's still labeled unknown, or has kept to a first amount of 30 pixels or more
-  - repeating an amount while it keeps to whole notches of a known wheel, straight on from that opening, or after jumping to the notch by over 3 pixels, or coming to a multiple 45 ms or more after the event before
-  - sending an amount that was already suspected of being a wheel's when the swipe began, for what the package counts as the third time, with nothing between that the wheel wouldn't send
-  - sending the third single notch of a known wheel under 10 pixels, after nothing but its whole notches, 45 ms or more apart.
 
-  Anywhere else it may repeat any amount, even a known notch, or go on in whole notches after a suspected wheel. A gesture that starts with at most 25 pixels and goes on in under 45 ms can only imitate a known wheel.
-- If movement with no hints starts from rest with at most 25 pixels that aren't labeled as a wheel's, even too few to begin a gesture, and goes on the same way in under 45 ms, that second event is smooth. If it starts with at most 9 pixels and at least doubles, the second isn't a wheel's even if the first was.
+A *clean swipe* goes one way with no pause, and its amounts rise and then fall. It's counted from the event that begins its gesture. That a swipe does begin one is proved only for the reversals and pushes further down.
+- A gesture that isn't labeled as a wheel's never takes more than one step in paging mode, however often the settings change. A swipe that's split into two gestures can still turn two pages.
+- In paging mode, a clean swipe with no hints stays one gesture, unless it gets labeled as a wheel's. It turns exactly one page if it goes `step_size`, and none otherwise, at any rate and from any starting size.
+- If its first event isn't labeled as a wheel's, no later one is, unless it imitates a wheel in one of these ways:
+  - It repeats an amount while it's still labeled unknown, or while it has kept to a first amount of 30 pixels or more.
+  - It repeats an amount in a run of a known wheel's whole notches. The run has to follow straight on from such an opening, or begin with a jump of over 3 pixels onto the notch, or begin after a gap of 45 ms or more.
+  - It completes the three sightings of a wheel that was already suspected when it began, and has sent nothing that this wheel wouldn't.
+  - It sends the third single notch of a known wheel under 10 pixels, after nothing but whole notches that are 45 ms or more apart.
+- A clean swipe that starts with at most 25 pixels, and goes on in under 45 ms, can only imitate a known wheel.
+- Take the first two events after a rest, with no hints, going the same way, under 45 ms apart and with no pause. If the first is at most 25 pixels and isn't labeled as a wheel's, the second is smooth. If the first is at most 9 pixels and the second is at least double, the second isn't a wheel's even if the first was.
 
-**One notch, one step,** for events with no hint
-- While a recognized wheel is the device in use, an event of exactly one notch is exactly one step, at any speed and in any direction.
-- For notches of 10 pixels or more, an exact multiple is as many steps, unless it has just been learned as the new notch size. After a single notch, that can't happen until one multiple has followed three pauses with no other amount between. Hinted events count as a pause.
-- After a pause, a wheel in use whose notch is under 10 pixels stays known through exact whole notches that go one way, at least 45 ms apart and with no pause between them. It never takes more steps than notches, and has taken exactly as many from its third single notch on. That's if no other wheel was suspected, and unless one is recognized first, which takes three merged events.
-- A notch of 30 pixels or more is remembered until another wheel is recognized. After a rest of over a second and over the pause, a remembered wheel's first exact notch is one step.
-- If that wheel cuts into a smooth gesture in which no wheel is suspected, it never takes more steps than notches, and has taken exactly as many by its third. That's for exact single notches that go one way along the gesture's axis, at least 45 ms apart and with no pause between them.
+**One notch, one step,** for events with no hint and nothing on the other axis
+
+A *notch* here is what `notch_size()` reports. That this is your wheel's real notch is only tested. A wheel is *in use* if the latest movement with no hint was labeled as its own.
+- While a wheel is in use, an event of exactly one notch is exactly one step, at any speed and in any direction.
+- If its notch is 10 pixels or more, an exact multiple is that many steps, unless the multiple has just been learned as the new notch. After a single notch, that takes the same multiple after three pauses, with no other amount between. A hinted event counts as a pause.
+- If its notch is under 10 pixels, take a turn of the wheel after a pause, in exact whole notches that go one way, at least 45 ms apart and with no pause. The wheel stays known, never takes more steps than notches, and has taken exactly as many from its third single notch on. That's unless another wheel was already suspected, or three merged events get one recognized first.
+- No event makes the interpreter forget a notch of 30 pixels or more, unless another wheel is recognized. After a rest, a known wheel's first exact notch is one step.
+- A known wheel that cuts into a smooth gesture never takes more steps than notches, and has taken exactly as many by its third. That's for exact single notches that go one way along the gesture's axis, at least 45 ms apart and with no pause, if no wheel was suspected already.
 
 **Drags**
-- In scrolling mode, from a pause until momentum is labeled or a gap reaches 45 ms, every event labeled smooth leaves its gesture with all the steps that its distance earns, at any step size and whichever wheel is known. A stall that the gesture carries on over isn't a pause.
+- In scrolling mode, every event that's labeled smooth leaves its gesture with all the steps that its distance earns, at any step size and whichever wheel is known. That holds from a pause until momentum is labeled or a gap reaches 45 ms, and empty events may come between. It doesn't start again at a stall that the gesture carries on over.
 
 **Reversals and fresh swipes**
-- An event that goes 8 pixels the other way begins a new gesture, with that event's distance and at most 8 pixels of slip before it. So do smaller ones by the time that they add up to 8 pixels with no pause, and the new gesture has all of their distance if it's labeled smooth. Unless it's a wheel's, it has no step that this distance doesn't earn, and has its first if that's earned, except that hinted momentum turns no page. If the last of the smaller ones changes the hint, it's only proved to end the gesture.
-- Once a smooth gesture has been labeled as momentum, or its fingers have landed again, from its third event on, a push ends it, whatever comes between that isn't backward, unless its second event is hinted momentum. A push is two events in a row of 8 pixels or more that are half as large and fast again as that landing, or as that momentum event and the one before it. Here a landing is an event of at most a third the size and a quarter the speed of the one before, after a gap of at least 30 ms and twice that one's.
+- An event that goes 8 pixels the other way begins a new gesture, with that event's distance and at most 8 pixels of slip before it.
+- So does a run of smaller ones with no pause, by the time that they add up to 8 pixels. The new gesture has all of their distance if it's labeled smooth. If the last of them changes the hint, it's only proved to end the old gesture.
+- After either, the new gesture has no step that its own distance doesn't earn, and has its first if that's earned. The exceptions are a wheel's gesture, and that hinted momentum turns no page.
+- A push ends a smooth gesture that has *slowed*, at its third event or later, in one of two ways. A fresh swipe after a drag that did neither isn't covered, and can be missed.
+  - An event was labeled as momentum.
+  - The fingers landed: after a gap of at least 30 ms and twice the gap before, an event had at most a third of the size and a quarter of the speed of the one before.
+
+  A *push* is two events in a row, of 8 pixels or more, that are half as large and fast again as that landing, or as that momentum event and the one before it. The second can't be hinted momentum. Any movement may come between the slowing and the push, unless it's backward.
 
 **Hints**
-- A hinted event that moves is labeled as its hint says, unless it's a tremor of under 6 pixels that begins no gesture. A wheel's is always in a gesture of its own direction, however small it is. No hinted event changes the notch size. In scrolling mode, a touchpad's or momentum's leaves its gesture with all the steps that its distance earns. A gesture that hinted momentum begins is never a push.
+- A hinted event that moves is labeled as its hint says, unless it's a tremor of under 6 pixels that begins no gesture. A wheel's is always in a gesture of its own direction, however small it is.
+- No hinted event changes the notch size, and a gesture that hinted momentum begins is never a push.
+- In scrolling mode, a touchpad's or momentum's event leaves its gesture with all the steps that its distance earns.
 - After each of its events, a hinted wheel that's turned one way has taken exactly one step for each full 120 of its counts, whatever its amounts and timing. Any ticks, changes of settings and other devices' events may come between, until a gesture goes another way. After that, or after `finish`, nothing is left of its counts. An event with no movement adds none.
-- In paging mode, a swipe that's hinted as a touchpad's, whose amounts rise and then fall in one direction with no pause or empty event, stays one gesture. It turns exactly one page if it goes `step_size`, and none otherwise, even if it imitates a wheel.
-- In paging mode, any run of hinted momentum turns at most one page, whatever its amounts and timing. That's the page of the gesture that was under way, if it has none yet and isn't a wheel's. Any ticks, changes of settings and hinted wheel events may come between.
+- In paging mode, a clean swipe that's hinted as a touchpad's stays one gesture, even if it imitates a wheel. It turns exactly one page if it goes `step_size`, and none otherwise.
+- In paging mode, any run of hinted momentum turns at most one page, whatever its amounts and timing. That's the page of the gesture that was under way, if it has none yet and isn't a wheel's. Any ticks, empty events, changes of settings and hinted wheel events may come between.
 - Hinted momentum that goes the gesture's way carries it on at any size, unless that's a wheel's or `tick` would have ended it. It completes that gesture's page at `step_size`, unless hinted momentum began the gesture.
 
 **Changing the settings**
 - A change is refused just when a new interpreter's step size would be, with the same error. One that's refused, or is to the settings in force, changes nothing.
 - A change leaves alone the gesture's labels and totals, the notch size, any suspicion of a wheel, a hinted wheel's counts, the pause, and the time of the latest movement. It never makes `tick` end a gesture sooner.
-- From a change on, the steps that aren't a wheel's, at a step size each, never come to more than the events since have sent. That's over any number of gestures, so no tremor or slip from before it makes a jump.
-- Until it's labeled as a wheel's, the gesture under way takes no step that its distance since the change doesn't earn. In scrolling mode, each event that moves leaves it with all of those, unless it's labeled unknown or may be a known wheel's. In paging mode it turns its page at the first, unless it has had its page, the event may be the start of a push, or it's hinted momentum in a gesture that such momentum began.
-- Later gestures are counted from their start. If a change came during a tremor or a slip, it's only proved that they leave out at most 8 pixels.
+- A change never makes a drag jump, unless the drag is taken for a wheel. Over any events and gestures after it, the steps that aren't a wheel's are never worth more than those events have sent.
+- The gesture under way takes no step that its distance since the change doesn't earn, unless it gets labeled as a wheel's. Until then, whatever events come:
+  - In scrolling mode, each event that moves leaves it with all of those steps, unless the event is labeled unknown or may be a known wheel's.
+  - In paging mode, it turns its page at the first of them, unless it has had its page, the event may be the start of a push, or hinted momentum both began the gesture and sent the event.
+- Later gestures are counted from their start. If a change came during the tremor or slip that led up to one, it's only proved that at most 8 pixels are left out.
 
 **Any stream**
 - A gesture keeps its direction, and its updates' steps and distances go that way and add up to its totals, apart from rounding to floats. Its momentum distance has the same sign, and is the sum of the updates labeled as momentum. `push` reports it as ended just as it was last seen.
@@ -159,11 +176,13 @@ The laws are in proved.stet. In them, an event's direction is that of its larger
 - A refused event changes nothing, and no call panics.
 
 ## What's only tested
-Recognizing a new wheel or a multiple as the new notch, what counts as a rounded notch, coming back with merged or rounded notches, labeling momentum, pushes under 8 pixels, surviving a stall, curves, reversals along a diagonal, dropping a tremor, what `tick`, `finish` and `interpret` return, converting amounts from lines and to and from floats, and that `push` and `interpret` refuse a bad event. For hints, so are that a change of hint ends the gesture and is read as a pause, the next gesture's cause, when momentum reverses or turns, and what's inferred from a touchpad's events beyond the laws above. That hints changed no answer for a program that gives none was checked once, against the version before them, on 31 million random events.
+REVIEWS.md has cases that are known to go wrong.
+
+These are only tested: that a drag's reported distance is all that its events sent, recognizing a new wheel or a multiple as the new notch, what counts as a rounded notch, coming back with merged or rounded notches, labeling momentum, pushes under 8 pixels, surviving a stall, curves, reversals along a diagonal, dropping a tremor, what `tick`, `finish` and `interpret` return, that the wheel stays known through `tick` and `finish`, which step sizes are refused, converting amounts from lines and to and from floats, and that `push` and `interpret` refuse a bad event. For hints, so are that a change of hint ends the gesture and is read as a pause, the next gesture's cause, when momentum reverses or turns, and what's inferred from a touchpad's events beyond the laws above. That hints changed no answer for a program that gives none was checked once, against the version before them, on 31 million random events.
 
 For changes of settings, it's only tested that notches from before one get their steps when the wheel is recognized, that a stall at one turns no second page, and that the part of a tremor or slip after one earns its steps. That a program that makes none gets every answer as before was checked once, against the version before them, on 20 million random events.
 
-So are noisy swipes. The tests simulate touchpads at 30 to 360 Hz, with fades of up to 2 s, unsteady fingers, abrupt starts, late timestamps, up to 40% of frames merged, and a known wheel of every notch from 10 to 99 pixels. None turns an extra page, leaving out those whose first event is one that the wheel could have sent. At 60 Hz and up, no second swipe from rest is missed if its start is delivered, and 2 of 2,000 usual ones are if it may be merged away. With the fingers and the momentum hinted, no second swipe is missed even at 30 Hz, and no swipe turns an extra page when up to 1.5 s of its momentum is lost.
+Noisy swipes are only tested too. The tests simulate touchpads at 30 to 360 Hz, with fades of up to 2 s, unsteady fingers, abrupt starts, late timestamps, up to 40% of frames merged, and a known wheel of every notch from 10 to 99 pixels. None turns an extra page, leaving out those whose first event is one that the wheel could have sent. At 60 Hz and up, no second swipe from rest is missed if its start is delivered, and 2 of 2,000 usual ones are if it may be merged away. With the fingers and the momentum hinted, no second swipe is missed even at 30 Hz, and no swipe turns an extra page when up to 1.5 s of its momentum is lost.
 
 Without hints, noise does sometimes win. These sessions went wrong in one longer run, of 30,000 for each cell:
 
@@ -184,4 +203,4 @@ Stalls and coarse clocks are worse. Of these, the tests only draw stalls that me
 | Loses frames for under 0.2 s | 0.4 to 8% | 0 to 4% |
 | Loses frames for 0.2 to 0.9 s | 82 to 85% | 21 to 28% |
 
-With no stall, so did 8% if the clock only ticked every 16.7 ms, and 44% if every 100 ms, as a browser's may for privacy. No recording of real hardware has been tried.
+With no stall, so did 8% if the clock only ticked every 16.7 ms, and 44% if every 100 ms, as a browser's may for privacy. A stall straight after a merged first event is far worse than the table's first row: in the review's trial, 57% of those swipes turned an extra page. No recording of real hardware has been tried.
