@@ -86,6 +86,11 @@ pub fn Stream.pages(self) -> List<Int> { @gestures(paging).map(gesture => gestur
 // A stream in which a wheel has been recognized, and has come to rest.
 pub fn known_wheel(notch: F64) -> Stream { stream().vertical([notch; 3], 80ms).wait(2s) }
 
+// The same, for a wheel that rounds one notch in three up to the next pixel.
+pub fn rounded_wheel(notch: F64) -> Stream {
+  stream().vertical([notch, notch + 1.0, notch, notch], 80ms).wait(2s)
+}
+
 // What the fingers send in a brisk swipe.
 pub const flick = [3.0, 8.0, 19.0, 37.0, 58.0, 71.0]
 
