@@ -1,6 +1,6 @@
 // A known wheel whose notch grows, as it does after a zoom.
 
-import ./streams { Stream, paging, rounded_wheel }
+import ./streams { Stream, paging, rounded_wheel, stream }
 
 // The steps of each turn, when these notches come in turns of so many, with a rest after each.
 fn Stream.turns(self, notches: [F64], length: Int) -> (List<Int>, F64?) {
@@ -23,5 +23,35 @@ test "merged notches in the middle of a turn count in full, however many turns h
   for _ in 0..5 {
     turns = turns.vertical([53.0, 107.0, 106.0, 107.0, 53.0], 80ms).wait(2s)
     expect turns.steps(paging).last_items(5) == [1, 2, 2, 2, 1] and turns.notch_size() == 53.0
+  }
+}
+
+// What a wheel sends in whole pixels. Its notch, and the fraction that it starts with, are in
+// hundredths of a pixel.
+fn whole_pixels(notch: Int, carried: Int, count: Size) -> List<F64> {
+  List.filled_by(count, n => F64((carried + (n + 1) * notch) / 100 - (carried + n * notch) / 100))
+}
+
+type NotchHundredths = Int where 1000 <= it <= 15000
+type Hundredths = Int where 0 <= it <= 99
+type Zoom = Int where 2 <= it <= 8
+type TurnLength = Int where 1 <= it <= 5
+
+test "however a larger notch is rounded, each is one step from the sixth turn on" (
+  old_notch: NotchHundredths,
+  zoom: Zoom,
+  carried: Hundredths,
+  length: TurnLength,
+) {
+  // A notch under 30 pixels has to be exact. Round ones are read most strictly, so try those too.
+  for whole in [old_notch / 100 * 100, old_notch / 1000 * 1000] {
+    for fraction in [0, 25, 33, 50, old_notch % 100] {
+      before = if whole < 3000 { whole } else { whole + fraction }
+      after = if whole * zoom < 3000 { whole * zoom } else { (whole + fraction) * zoom }
+      known = stream().vertical(whole_pixels(before, carried, 8), 80ms).wait(2s)
+      (steps, learned) = known.turns(whole_pixels(after, carried, 9 * length), length)
+      expect (before, after, steps[5..]) == (before, after, [length; 4][..])
+      expect ((learned else 0.0) - F64(after) / 100.0).abs() < 1.0
+    }
   }
 }
