@@ -34,10 +34,10 @@ The events can't settle these, so the owner has. They're the limits of the rules
 7. An event that is refused changes nothing, and no event crashes my program.
 8. A hinted wheel turned one way takes exactly one step for each full notch of its counts, whatever its amounts and timing.
 9. In paging mode, hinted momentum never turns a second page for my swipe, whatever its amounts and timing, and whichever of its events are lost.
-10. A program that gives no hints works unchanged, and gets every answer as before.
+10. A program that gives no hints works unchanged, and gets every answer as before, apart from fixes that the owner has asked for.
 11. A change of settings never makes a drag jump: its distance from before the change earns no smooth step after it.
 12. A change of settings never makes the interpreter forget my wheel.
-13. A program that never changes its settings gets every answer as before.
+13. A program that never changes its settings gets every answer as before, apart from those fixes.
 
 ## Other rules that a user would notice
 - A gesture begins once the movement adds up to 3 pixels, or at a hinted wheel's first event. Less than that between two pauses is dropped, and so is a tremor the other way before the gesture.
@@ -54,7 +54,7 @@ The events can't settle these, so the owner has. They're the limits of the rules
 - In scrolling mode, nothing that's labeled smooth puts off steps from a pause until momentum is labeled or a gap reaches 45 ms, since no hand changes devices sooner. That lasts through reversals and pushes. Gaps in a tremor count, and empty events don't shorten one.
 - Movement that eases onto a remembered notch, by at most 3 pixels in under 45 ms, isn't the wheel, however often it repeats it. What eases off a notch by at most 3 pixels, with no pause, isn't another wheel.
 - After a pause, multiples of a known notch under 10 pixels count at once only if two single notches opened the gesture. Otherwise they're labeled unknown, and the wheel stays known, for as long as the events are exact whole notches, one way and at least 45 ms apart. The third single notch makes up the steps that were put off, which may be lost if a pause or a change of direction comes first.
-- A new notch size is learned as the first was. If it's a multiple of an old one of 10 pixels or more, that takes three gestures.
+- A new notch size is learned as the first was. If it's a multiple of an old one of 10 pixels or more, that takes three gestures. From 30 pixels, their amounts may differ by a pixel, and the latest becomes the notch. It can take five if only some of them pass for a multiple.
 - Momentum is labeled after about 60 ms of clear fading, so its first frames count as the fingers'. One frame that's 15% larger and faster starts that count again. The label comes off if the pace holds for 300 ms.
 - A push is two events in a row that are half as large and fast again as the slowest since the fade, or since the fingers lifted. Under 8 pixels it takes two and a half times, and 2 pixels more, so a gentle push can be missed at 500 events a second or more. The new gesture begins at the second, and the first turns no page by itself.
 - Fingers have landed again if the movement stops for 30 ms and two frames, and comes back smaller and at a quarter of its speed.

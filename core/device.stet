@@ -66,6 +66,11 @@ fn is_about_one_notch(size: Length, notch: Notch) -> Bool {
   nearest_notches(size, notch) == 1 and is_whole_notches(size, notch)
 }
 
+// Whether one wheel could send both sizes for a notch, by rounding it to whole pixels.
+fn is_same_notch(size: Length, notch: Notch) -> Bool {
+  (size - notch).abs() <= if scale_of(notch).is_distinct { pixel } else { 0 }
+}
+
 type Count = Int where 0 <= it <= repeats_to_recognize
 
 // A notch size that would explain the latest events.
@@ -155,7 +160,9 @@ pub fn Device.observe(edit self, next: Motion, gap: Duration, context: Context) 
   if next.hint is not none { return }
 
   if @is_known_wheel(next, context) {
-    if @source != :wheel { @guess = none }
+    // A new notch may pass for the known one's multiple only when it's rounded one way, so a guess
+    // lasts through events that are labeled unknown.
+    if @source == :smooth { @guess = none }
     @opening = none
     @source = :wheel
     @run = if context == :at_rest { 1 } else { min(@run + 1, repeats_to_recognize) }
@@ -314,15 +321,17 @@ fn Device.next_opening(self, next: Motion, gap: Duration, context: Context) -> O
   opening
 }
 
-// If whole gestures keep being made of one multiple, such as 200 200 200 from a notch of 100, then
+// If whole gestures keep being made of one multiple, such as 107 106 107 from a notch of 53, then
 // the user has zoomed the page or picked up another mouse.
 fn Device.coarser_guess(self, size: Length, context: Context) -> Guess? {
   if nearest_notches(size, try @notch) == 1 { return none }
-  if @guess is some(guess) and guess.notch == size {
-    return if context == :at_rest { guess.counting(size) } else { guess }
+  latest = try Guess.starting_at(size)
+  if @guess is some(guess) and is_same_notch(size, guess.notch) {
+    repeats = guess.repeats + if context == :at_rest { 1 } else { 0 }
+    return Guess { ..latest, repeats: min(repeats, repeats_to_recognize) }
   }
 
-  if context == :at_rest { Guess.starting_at(size) } else { none }
+  if context == :at_rest { latest } else { none }
 }
 
 // The rest is for the laws in proved.stet.
