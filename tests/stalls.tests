@@ -1,5 +1,5 @@
-import wheelstream { Interpreter, Options }
-import ./streams { fade, flick, paging, stream }
+import wheelstream { Direction, Event, Hint, Interpreter, Options }
+import ./streams { Stream, fade, flick, paging, stream }
 
 test "a stall as the page turns doesn't turn another" {
   expect stream().vertical(flick).vertical([1011.0], 400ms).vertical(fade(19.0)).pages() == [1]
@@ -98,4 +98,29 @@ test "after a pause, a known wheel's single notch is a step, however the touchpa
       }
     }
   }
+}
+
+// The direction, distance and pages of each gesture, with this hint on every event.
+fn Stream.totals(self, hint: Hint? = none) -> List<(Direction, F64, Int)> {
+  hinted = Stream { events: @events.map(event => Event { ..event, hint }) }
+  hinted.gestures(paging).map(gesture => (gesture.direction, gesture.distance, gesture.steps))
+}
+
+const fingers: List<Hint?> = [none, :touchpad]
+const arc = [(1.0, 3.0), (4.0, 8.0), (12.0, 19.0), (30.0, 37.0)]
+
+test "a swipe that crosses the diagonal during a stall is one gesture" {
+  stalled = stream().moves(arc).moves([(944.0, 764.0)], 304ms)
+  expect stalled.moves([(29.0, 23.0), (28.0, 22.0), (26.0, 21.0)]).totals(each(fingers))
+    == [(:down, 897.0, 1)]
+}
+
+test "so is one whose fingers slip back just before a stall" {
+  stalled = stream().vertical(flick + [-1.0]).vertical([871.0], 304ms)
+  expect stalled.vertical([26.0, 25.0, 24.0]).totals(each(fingers)) == [(:down, 1141.0, 1)]
+}
+
+test "a fresh swipe across a diagonal one turns its own page" {
+  expect stream().moves(arc).wait(288ms).horizontal(flick + fade(70.0)).totals(each(fingers))
+    == [(:down, 67.0, 1), (:right, 1588.0, 1)]
 }
