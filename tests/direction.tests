@@ -1,4 +1,4 @@
-import ./streams { Stream, stream }
+import ./streams { Stream, heading, stream }
 
 test "a clear reversal begins a new gesture" {
   there_and_back = stream().vertical([9.0, 41.0, -8.0, -35.0])
@@ -81,12 +81,6 @@ test "a diagonal drag that goes back the way it came has reversed" {
 }
 
 type Speed = Int where 1 <= it <= 80
-
-// One frame's amounts, at an angle from straight down.
-fn heading(degrees: Int, speed: F64) -> (F64, F64) {
-  angle = F64(degrees).to_radians()
-  (speed * angle.sin(), speed * angle.cos())
-}
 
 test "turning back to within 30 degrees begins a new gesture, from any heading" (speed: Speed) {
   length = each(5, 30)

@@ -1,5 +1,5 @@
 import wheelstream { Direction, Event, Hint, Interpreter, Options }
-import ./streams { Stream, fade, flick, paging, stream }
+import ./streams { Stream, fade, flick, heading, paging, stream }
 
 test "a stall as the page turns doesn't turn another" {
   expect stream().vertical(flick).vertical([1011.0], 400ms).vertical(fade(19.0)).pages() == [1]
@@ -123,4 +123,62 @@ test "so is one whose fingers slip back just before a stall" {
 test "a fresh swipe across a diagonal one turns its own page" {
   expect stream().moves(arc).wait(288ms).horizontal(flick + fade(70.0)).totals(each(fingers))
     == [(:down, 67.0, 1), (:right, 1588.0, 1)]
+}
+
+type Degrees = Int where 0 <= it < 360
+type Bend = Int where -60 <= it <= 60
+type StallFrames = Int where 13 <= it <= 62
+
+// Fingers that slip for longer have slowed for as long as a fade, so what follows is a new push.
+data Slip { frames: Int where 0 <= it <= 3 = 0, pixels: Int where 1 <= it <= 2 = 1 }
+
+// A swipe's frames in whole pixels. It bends during the flick, whose fingers then slip back, and it
+// coasts the way that they went before that.
+fn bent_swipe(degrees: Degrees, bend: Bend, slip: Slip) -> List<(F64, F64)> {
+  sizes = flick + List.filled(slip.frames, -F64(slip.pixels)) + fade(70.0)
+  List.filled_by(sizes.size, at => {
+    (x, y) = heading(degrees + bend * min(at, 5) / 5, sizes[at])
+    (x.round(), y.round())
+  })
+}
+
+// Adds these frames as one event.
+fn Stream.merged(take self, frames: [(F64, F64)]) -> Stream {
+  @moves([(frames.sum(frame => frame.0), frames.sum(frame => frame.1))], frames.size * 16ms)
+}
+
+fn Stream.page_count(self, hint: Hint?) -> Int { @totals(hint).sum(total => total.2.abs()) }
+
+test "a stall neither splits a swipe nor adds a page, at any angle and through a bend or a slip" (
+  degrees: Degrees,
+  bend: Bend,
+  slip: Slip,
+  length: StallFrames,
+  is_hinted: Bool,
+) {
+  hint: Hint? = if is_hinted { :touchpad } else { none }
+  frames = bent_swipe(degrees, bend, slip)
+  directions = stream().moves(frames).totals(hint).map(total => total.0)
+  for at in 4..20 {
+    before = stream().moves(frames[..at])
+    stalled = before.merged(frames[at..at + length]).moves(frames[at + length..])
+    expect (at, stalled.totals(hint).map(total => total.0)) == (at, directions)
+    expect before.page_count(hint) <= stalled.page_count(hint) <= 1
+  }
+}
+
+test "after a silence, a fresh swipe or each click turns its own page, whichever way it goes" (
+  degrees: Degrees,
+  bend: Bend,
+  slip: Slip,
+  next_degrees: Degrees,
+  silence: SilenceMs,
+) {
+  stopped = stream().moves(bent_swipe(degrees, bend, slip)[..flick.size + slip.frames])
+  swiped = stopped.wait(silence * 1ms).moves(bent_swipe(next_degrees, 0, Slip {}))
+  expect fingers.all(hint => swiped.page_count(hint) == stopped.page_count(hint) + 1)
+  for click in [(0.0, 120.0), (0.0, -120.0), (120.0, 0.0), (-120.0, 0.0)] {
+    steps = stopped.moves([click; 3], silence * 1ms).steps(paging)
+    expect steps.last_items(3).map(step => step.abs()) == [1, 1, 1]
+  }
 }

@@ -91,6 +91,12 @@ pub fn rounded_wheel(notch: F64) -> Stream {
   stream().vertical([notch, notch + 1.0, notch, notch], 80ms).wait(2s)
 }
 
+// One frame's amounts, at an angle from straight down.
+pub fn heading(degrees: Int, speed: F64) -> (F64, F64) {
+  angle = F64(degrees).to_radians()
+  (speed * angle.sin(), speed * angle.cos())
+}
+
 // What the fingers send in a brisk swipe.
 pub const flick = [3.0, 8.0, 19.0, 37.0, 58.0, 71.0]
 
