@@ -248,9 +248,7 @@ fn Interpreter.has_paused_before(self, next: Motion) -> Bool {
 // Whether the next motion makes the long silence before it a stall.
 fn Active.is_resumed_by(self, next: Motion, gap: Duration) -> Bool {
   if next.hint == :momentum { return @is_carried_on_by(next) }
-  next.hint == @last.hint
-    and next.direction() == @last.direction()
-    and @pace.is_resumed_by(next, gap)
+  next.hint == @last.hint and @pace.is_resumed_by(next, gap)
 }
 
 // Hinted momentum carries on any gesture but a wheel's, unless it reverses or turns.

@@ -6,6 +6,7 @@
 // pace only counts if it shows in both size and speed, for two events in a row.
 
 import ./motion { Axis, Length, Motion, pixel }
+import ./track { clear_change }
 
 // Fingers slow down for a few frames as they lift. A fade has to outlast that.
 const shortest_fade = 60ms
@@ -97,8 +98,31 @@ fn Descent.is_fade(self, now: Duration) -> Bool {
   is_steady or is_deep or is_long
 }
 
+// The way and the pace of the latest motion that wasn't a slip. Fingers can slip as they lift, and
+// the momentum then goes the way that they went before.
+type Course {
+  motion: Motion,
+  level: Level,
+  // How far the fingers have slipped back or aside since.
+  slip: Int where 0 <= it < clear_change = 0,
+}
+
+// The course after this motion, if it's only a slip.
+fn Course.slipped_by(self, next: Motion) -> Course? {
+  slip = @slip + next.size()
+  is_slip = slip < clear_change and next.size() < @level.size and not next.goes_with(@motion)
+  if is_slip { Course { ..self, slip } } else { none }
+}
+
+// Whether frames that went on from here could add up to this motion. If they had curved to another
+// direction, they'd have moved on both axes, which a wheel never does.
+fn Course.may_lead_to(self, next: Motion) -> Bool {
+  next.direction() == @motion.direction() or (next.keeps_near(@motion) and not next.is_straight())
+}
+
 pub type Pace {
   last: Level,
+  course: Course,
   // The shortest gap so far, which is about one of the device's frames. Until there is one, any gap
   // may be a frame.
   shortest_gap: Duration = 1h,
@@ -113,9 +137,12 @@ pub type Pace {
 }
 
 pub fn Pace.new(first: Motion, gap: Duration) -> Pace {
+  level = Level.new(first, gap)
+
   // The first event may be many frames merged, so it can't be the peak by itself.
   Pace {
-    last: Level.new(first, gap),
+    last: level,
+    course: Course { motion: first, level },
     descent: Descent.new(Level { size: 0, speed: 0 }, first.time),
     fade: if first.hint == :momentum { first.direction().axis } else { none },
   }
@@ -136,20 +163,24 @@ pub fn Pace.is_interrupted_by(self, next: Motion, gap: Duration) -> Bool {
 // Whether enough of the movement may be left to take a step by itself.
 pub fn Pace.is_moving(self, step_size: Length) -> Bool {
   reach_ms = max(usual_reach.ms(), @coasted.ms() * 2 / 5)
-  @last.speed >= min(step_size, most_at_rest) / reach_ms
+  @course.level.speed >= min(step_size, most_at_rest) / reach_ms
 }
 
 // Whether an event after a long silence is the same movement, held up by a busy program. A new
 // swipe starts from rest, so it's much smaller than either the missed frames or the momentum.
 pub fn Pace.is_resumed_by(self, next: Motion, gap: Duration) -> Bool {
+  if not @course.may_lead_to(next) { return false }
+  before = @course.level
   level = Level.new(next, gap)
 
   // The missed frames kept a quarter of the speed, unless the stall outlasted most of the fade.
-  is_merged = Level.new(next, min(gap, shortest_reach * 4)).speed * 4 >= @last.speed
+  is_merged = Level.new(next, min(gap, shortest_reach * 4)).speed * 4 >= before.speed
   if @fade is none { return is_merged }
 
-  is_next_frame = level.size > crawl and @last.size / 4 <= level.size <= @last.size
-  is_next_frame or (is_merged and not level.surges_over(@last))
+  // Momentum that has only lost frames neither slips nor curves.
+  is_steady = @course.slip == 0 and next.direction() == @course.motion.direction()
+  is_next_frame = is_steady and level.size > crawl and before.size / 4 <= level.size <= before.size
+  is_next_frame or (is_merged and not level.surges_over(before))
 }
 
 // Whether this gap is too short for a frame to have been missed, as far as is known.
@@ -178,6 +209,8 @@ pub fn Pace.observe(edit self, next: Motion, gap: Duration, heading: Axis) {
     and level.reaches(115, @descent.floor)
     and level.size > @descent.floor.size + pixel
 
+  slipped = if has_landed { none } else { @course.slipped_by(next) }
+  @course = slipped else Course { motion: next, level }
   @last = level
   @shortest_gap = min(gap, @shortest_gap)
   @descent.extend(at_most, next.time)
