@@ -182,3 +182,13 @@ test "after a silence, a fresh swipe or each click turns its own page, whichever
     expect steps.last_items(3).map(step => step.abs()) == [1, 1, 1]
   }
 }
+
+test "a swipe whose first event is merged is one gesture through a stall" {
+  stalled = stream().vertical([196.0]).vertical([871.0], 304ms)
+  expect stalled.vertical([26.0, 25.0, 24.0]).totals(each(fingers)) == [(:down, 1142.0, 1)]
+}
+
+test "a click or a fresh swipe after a single event turns its own page" {
+  expect stream().vertical([120.0; 3], 304ms).steps(paging) == [1, 1, 1]
+  expect stream().vertical([120.0]).wait(288ms).swipe().pages() == [1, 1]
+}
