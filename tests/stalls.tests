@@ -192,3 +192,38 @@ test "a click or a fresh swipe after a single event turns its own page" {
   expect stream().vertical([120.0; 3], 304ms).steps(paging) == [1, 1, 1]
   expect stream().vertical([120.0]).wait(288ms).swipe().pages() == [1, 1]
 }
+
+test "a stall splits no swipe, however much of its flick came as the first event" (
+  degrees: Degrees,
+  bend: Bend,
+  slip: Slip,
+  length: StallFrames,
+  is_hinted: Bool,
+) {
+  hint: Hint? = if is_hinted { :touchpad } else { none }
+  frames = bent_swipe(degrees, bend, slip)
+  for first in 4..=flick.size {
+    for at in first..=flick.size + slip.frames {
+      before = stream().merged(frames[..first]).moves(frames[first..at])
+      stalled = before.merged(frames[at..at + length]).moves(frames[at + length..])
+      expect (first, at, stalled.totals(hint).size) == (first, at, 1)
+      expect before.page_count(hint) <= stalled.page_count(hint) <= 1
+    }
+  }
+}
+
+type ClickPixels = Int where 40 <= it <= 240
+
+test "a new wheel's click is no swipe's start, whether clicks or a swipe come next" (
+  size: ClickPixels,
+  silence: SilenceMs,
+  degrees: Degrees,
+) {
+  clicked = stream().vertical([F64(size)])
+  for next in [size, size + 1, size * 2 - 2, size * 2, size * 2 + 2] {
+    expect clicked.vertical([F64(next)], silence * 1ms).pages() == [1, 1]
+  }
+
+  swiped = clicked.wait(silence * 1ms).moves(bent_swipe(degrees, 0, Slip {}))
+  expect swiped.page_count(none) == 2
+}
