@@ -60,6 +60,7 @@ The events can't settle these, so the owner has. They're the limits of the rules
 - Fingers have landed again if the movement stops for 30 ms and two frames, and comes back smaller and at a quarter of its speed.
 - Movement that stops at speed, other than a wheel's, can carry on up to a second later if the next event looks like the rest of it. So can a fade that may have a step or 40 pixels left. An event of about one known notch is the wheel's. `tick` waits that long to end either.
 - The rest of a movement goes in the same direction, or moves on both axes and within 63 degrees of it. Its way and speed are those of its latest event that wasn't a slip. Here that's up to 8 pixels of smaller events that go back or straight aside, unless the fingers have landed again.
+- A first event after a pause may be many frames. If it's at least a step or 40 pixels, and a silence follows, an event that's half as large again is the rest of it. With no hint, one that's straight and within 2 pixels of double is two clicks instead.
 - An event with no movement only acts as a `tick`, whatever its hint, and its count adds nothing. Amounts are read to a millionth of a pixel, so less than half of that is no movement.
 
 ### Hints

@@ -8,7 +8,7 @@ must not panic
 import ./core/device { Context, Device, continuing, longest_frame, nearest_notches }
 import ./core/drift { Drift, Tremor }
 import ./core/motion { HintKind, Length, Motion, from_pixels, max_length, pixel, to_pixels }
-import ./core/pace { Pace, frame }
+import ./core/pace { Pace }
 import ./core/remainder { Remainder }
 import ./core/track { Missed, StepSize, Track, clear_change, most_missed }
 
@@ -94,7 +94,7 @@ data Active {
   is_tail: Bool,
 }
 
-fn Active.new(track: Track, first: Motion, gap: Duration) -> Active {
+fn Active.new(track: Track, first: Motion, gap: Duration?) -> Active {
   Active { track, pace: Pace.new(first, gap), last: first, is_tail: first.hint == :momentum }
 }
 
@@ -242,13 +242,13 @@ fn Interpreter.has_paused_before(self, next: Motion) -> Bool {
   if @is_over_by(next.time) { return true }
   :active(active) = @state else return false
   gap = next.time - active.last.time
-  gap > @pause and not active.is_resumed_by(next, gap)
+  gap > @pause and not active.is_resumed_by(next, gap, @finest_step)
 }
 
 // Whether the next motion makes the long silence before it a stall.
-fn Active.is_resumed_by(self, next: Motion, gap: Duration) -> Bool {
+fn Active.is_resumed_by(self, next: Motion, gap: Duration, step_size: StepSize) -> Bool {
   if next.hint == :momentum { return @is_carried_on_by(next) }
-  next.hint == @last.hint and @pace.is_resumed_by(next, gap)
+  next.hint == @last.hint and @pace.is_resumed_by(next, gap, step_size)
 }
 
 // Hinted momentum carries on any gesture but a wheel's, unless it reverses or turns.
@@ -336,7 +336,7 @@ fn Interpreter.begin(edit self, drift: Drift, next: Motion, sender: Device) -> U
   first = total.longer_by(drift.against(total.direction()))
   cause = @cut_off?.cause_of(first, sender.source_of(next)) else :pause
   begun = Track.new(total.direction(), cause, next.time, drift.stale(total.direction()))
-  @advance(Active.new(begun, next, frame), first, sender)
+  @advance(Active.new(begun, next, none), first, sender)
 }
 
 fn Interpreter.carry_on(edit self, active: Active, next: Motion, sender: Device) -> Update {

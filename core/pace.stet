@@ -29,7 +29,7 @@ const usual_reach = 400ms
 const most_at_rest = 40 * pixel
 
 // The first event has no gap before it, and is taken to cover one frame.
-pub const frame = 16ms
+const frame = 16ms
 
 // The speed is in millionths of a pixel each millisecond.
 data Level { size: Length, speed: Length }
@@ -103,6 +103,8 @@ fn Descent.is_fade(self, now: Duration) -> Bool {
 type Course {
   motion: Motion,
   level: Level,
+  // Whether it had a gap before it. If not, it may be many frames merged, and much slower.
+  is_timed: Bool = true,
   // How far the fingers have slipped back or aside since.
   slip: Int where 0 <= it < clear_change = 0,
 }
@@ -118,6 +120,17 @@ fn Course.slipped_by(self, next: Motion) -> Course? {
 // direction, they'd have moved on both axes, which a wheel never does.
 fn Course.may_lead_to(self, next: Motion) -> Bool {
   next.direction() == @motion.direction() or (next.keeps_near(@motion) and not next.is_straight())
+}
+
+// Whether a first event that could take a step was only the start of this motion. Its speed isn't
+// known, so sizes have to tell. A fresh swipe starts small, and a wheel's next click is the same
+// size, or double if two were merged.
+fn Course.is_start_of(self, next: Motion, step_size: Length) -> Bool {
+  first = @level.size
+  if @is_timed or first < min(step_size, most_at_rest) { return false }
+  is_double = (next.size() - 2 * first).abs() <= 2 * pixel
+  is_two_clicks = is_double and next.hint is none and next.is_straight()
+  next.size() * 2 >= first * 3 and not is_two_clicks
 }
 
 pub type Pace {
@@ -136,13 +149,13 @@ pub type Pace {
   coasted: Duration = 0s,
 }
 
-pub fn Pace.new(first: Motion, gap: Duration) -> Pace {
-  level = Level.new(first, gap)
+pub fn Pace.new(first: Motion, gap: Duration?) -> Pace {
+  level = Level.new(first, gap else frame)
 
   // The first event may be many frames merged, so it can't be the peak by itself.
   Pace {
     last: level,
-    course: Course { motion: first, level },
+    course: Course { motion: first, level, is_timed: gap is not none },
     descent: Descent.new(Level { size: 0, speed: 0 }, first.time),
     fade: if first.hint == :momentum { first.direction().axis } else { none },
   }
@@ -168,14 +181,14 @@ pub fn Pace.is_moving(self, step_size: Length) -> Bool {
 
 // Whether an event after a long silence is the same movement, held up by a busy program. A new
 // swipe starts from rest, so it's much smaller than either the missed frames or the momentum.
-pub fn Pace.is_resumed_by(self, next: Motion, gap: Duration) -> Bool {
+pub fn Pace.is_resumed_by(self, next: Motion, gap: Duration, step_size: Length) -> Bool {
   if not @course.may_lead_to(next) { return false }
   before = @course.level
   level = Level.new(next, gap)
 
   // The missed frames kept a quarter of the speed, unless the stall outlasted most of the fade.
   is_merged = Level.new(next, min(gap, shortest_reach * 4)).speed * 4 >= before.speed
-  if @fade is none { return is_merged }
+  if @fade is none { return is_merged or @course.is_start_of(next, step_size) }
 
   // Momentum that has only lost frames neither slips nor curves.
   is_steady = @course.slip == 0 and next.direction() == @course.motion.direction()
