@@ -1,7 +1,7 @@
 // Going back to a known wheel after using the touchpad.
 
 import wheelstream { Mode, Options }
-import ./streams { Stream, paging, stream }
+import ./streams { Stream, paging, rounded_wheel, stream }
 
 // Smaller notches aren't remembered. A notch of so many thirds may be rounded to whole pixels.
 type NotchThirds = Int where 90 <= it <= 720
@@ -87,4 +87,12 @@ test "a wheel that comes back with its notches merged keeps its notch size" {
 test "a nudge that divides the notch doesn't become the notch" {
   nudge = after_touch(120.0, :drag(1, 1)).wait(2s).vertical([each(15.0, 30.0)])
   expect nudge.vertical([120.0; 5], 80ms).pages().sum() == 3 + 5
+}
+
+test "a known wheel is back during a fade, though its first notch is rounded up" {
+  fading = rounded_wheel(53.0).swipe(3.0)
+  spin = List.filled_by(30, n => if n % 3 == 0 { 54.0 } else { 53.0 })
+  expect fading.vertical([54.0], 100ms).pages() == [4, 1, 1]
+  expect fading.vertical([-54.0, -53.0], 100ms).pages() == [4, 1, -2]
+  expect fading.wait(65ms).vertical(spin, 35ms).pages() == [4, 1, 30]
 }
