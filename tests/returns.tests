@@ -96,3 +96,42 @@ test "a known wheel is back during a fade, though its first notch is rounded up"
   expect fading.vertical([-54.0, -53.0], 100ms).pages() == [4, 1, -2]
   expect fading.wait(65ms).vertical(spin, 35ms).pages() == [4, 1, 30]
 }
+
+type Notch = Int where 31 <= it <= 240
+type Notches = Int where 1 <= it <= 6
+type AnySilenceMs = Int where 0 <= it <= 300
+type AnyGapMs = Int where 25 <= it <= 200
+
+const down = (0.0, 1.0)
+const up = (0.0, -1.0)
+const right = (1.0, 0.0)
+
+test "which way its first notch is rounded changes no page of a wheel that comes back" (
+  notch: Notch,
+  last: Pixels,
+  silence: AnySilenceMs,
+  count: Notches,
+  gap: AnyGapMs,
+) {
+  size = F64(notch)
+  fading = after_touch(size, :swipe(last))
+  dragging = after_touch(size, :drag(last, 9))
+  trembled = after_touch(size, :drag(1, 1)).wait(45ms)
+  returns = [(fading, down), (fading, up), (fading, right), (dragging, up), (trembled, down)]
+  for at, (before, (x, y)) in returns {
+    pages = [size, size - 1.0, size + 1.0].map(first => {
+      turned = before
+        .moves([(x * first, y * first)], silence * 1ms)
+        .moves(List.filled(count - 1, (x * size, y * size)), gap * 1ms)
+      turned.steps(paging)[before.events.size..].sum().abs()
+    })
+
+    // One or two notches that cut in may turn less, but no more may be lost for their rounding.
+    expect (at, pages) == (at, List.filled(3, if count < 3 { pages[0] } else { count }))
+  }
+}
+
+test "a swipe that slips and goes on near the known notch isn't the wheel" {
+  slipped = rounded_wheel(53.0).vertical([3.0, 8.0, 19.0, 37.0, -1.0])
+  expect slipped.vertical([each(52.0, 54.0), 50.0, 47.0]).pages() == [4, 1]
+}
