@@ -50,7 +50,8 @@ The events can't settle these, so the owner has. They're the limits of the rules
 - While the source is unknown, an event takes at most one step. The event that gets a wheel recognized also takes the steps that its gesture's earlier notches missed.
 - A notch of 30 pixels or more may be off by a pixel, and is remembered while a touchpad is used. A smaller one has to be recognized again.
 - Merged notches of 30 pixels or more may be off by a pixel each, but by at most 4 in the first two events after a pause. In the first, they have to be exact if the notch is a multiple of 10 pixels.
-- A remembered wheel is back at its first notch after a pause, in a new direction, or if that's three times the size of the fade's latest event. In the middle of other movement, or under 45 ms after a tremor, it takes three equal notches, which have to be exact if they're under 45 ms apart. The first two take at most a step each, except as the next line says, and the third makes up any that they missed, unless a pause or a change of direction comes first. If they were the touchpad's after all, its next event takes the steps that were put off, which are lost if the gesture ends first.
+- A remembered wheel is back at its first notch after a pause, in a new direction, or if that's three times the size of the fade's latest event and half as fast again. In the middle of other movement, or under 45 ms after a tremor, it takes three equal notches, which have to be exact if they're under 45 ms apart. The first two take at most a step each, except as the next line says, and the third makes up any that they missed, unless a pause or a change of direction comes first. If they were the touchpad's after all, its next event takes the steps that were put off, which are lost if the gesture ends first.
+- A remembered wheel's first notch counts as exact, however it's rounded, if it breaks away from the gesture's direction, comes 45 ms or more after a tremor, or rises out of a fade by over 3 pixels with no push under way.
 - In scrolling mode, nothing that's labeled smooth puts off steps from a pause until momentum is labeled or a gap reaches 45 ms, since no hand changes devices sooner. That lasts through reversals and pushes. Gaps in a tremor count, and empty events don't shorten one.
 - Movement that eases onto a remembered notch, by at most 3 pixels in under 45 ms, isn't the wheel, however often it repeats it. What eases off a notch by at most 3 pixels, with no pause, isn't another wheel.
 - After a pause, multiples of a known notch under 10 pixels count at once only if two single notches opened the gesture. Otherwise they're labeled unknown, and the wheel stays known, for as long as the events are exact whole notches, one way and at least 45 ms apart. The third single notch makes up the steps that were put off, which may be lost if a pause or a change of direction comes first.

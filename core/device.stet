@@ -220,6 +220,16 @@ pub fn Device.opening_notch(self) -> Notch? {
   if @opening is none { none } else { @notch }
 }
 
+// The motion as exactly one notch of the known wheel, if it may be that rounded to whole pixels.
+pub fn Device.unrounded(self, next: Motion) -> Motion {
+  notch = @notch else return next
+  if next.is_straight() and is_same_notch(next.size(), notch) {
+    next.with_size(notch)
+  } else {
+    next
+  }
+}
+
 fn Device.is_known_wheel(self, next: Motion, context: Context) -> Bool {
   notch = @notch else return false
   if not next.is_straight() { return false }
