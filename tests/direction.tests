@@ -1,3 +1,4 @@
+import wheelstream { Mode, Options }
 import ./streams { Stream, heading, stream }
 
 test "a clear reversal begins a new gesture" {
@@ -22,6 +23,15 @@ test "a slow reversal keeps the distance that showed it to be one" {
 
 test "a slip in the middle of a swipe doesn't turn a second page" {
   expect stream().vertical([9.0, 41.0, -7.0, 45.0, -3.0, -4.0, 50.0]).pages() == [1]
+}
+
+test "fingers that tremble mostly sideways don't creep" {
+  (forth, back) = each((3.0, -3.0), (10.0, 10.0))
+  tremble = List.filled_by(200, n => if n % 2 == 0 { (forth, 1.0) } else { (back, -1.0) })
+  gestures =
+    stream().vertical([5.0, 15.0]).moves(tremble).gestures(Options { mode: each(Mode.all) })
+  expect gestures.map(gesture => (gesture.direction, gesture.distance, gesture.steps))
+    == [(:down, 21.0, 0)]
 }
 
 test "a swipe that curves stays on its axis" {
