@@ -492,6 +492,38 @@ fn fresh_distance(track: Track) -> Int { track.distance - track.mark.distance }
 
 fn fresh_steps(track: Track) -> Int { track.steps - track.mark.steps }
 
+// Trembling fingers never creep. From any event that begins a gesture or moves it on, its distance
+// is the furthest that the events have reached along its axis, whatever they do on the other. That
+// lasts until it ends, or they've gone 8 pixels back from there.
+pub fn a_gesture_goes_as_far_as_the_fingers(
+  edit interpreter: Interpreter,
+  first: Event,
+  rest: [Event],
+) -> Bool {
+  claim if succeeds { result }
+
+  before = interpreter.current_track()?.distance
+  has_ended = interpreter.push(first).ended is not none
+  start = interpreter.current_track() else return true
+  if not has_ended and before == start.distance { return true }
+
+  var position: Int = start.distance, furthest: Int = start.distance
+  for event in rest {
+    invariant interpreter.current_track() is some(held)
+      and held.direction == start.direction
+      and held.distance == furthest
+      and held.behind == furthest - position
+
+    position += Motion.from_event(event).along(start.direction)
+    furthest = max(furthest, position)
+    if furthest - position >= 8 * pixel { break }
+    if interpreter.push(event).ended is not none { break }
+    if interpreter.current_track()?.distance != furthest { return false }
+  }
+
+  true
+}
+
 // An event that goes 8 pixels the other way ends the gesture. The new one has just that event's
 // distance and at most 8 pixels that were slipped before it, and the steps that those earn.
 pub fn a_reversal_starts_afresh(edit interpreter: Interpreter, event: Event) -> Bool {
