@@ -38,13 +38,14 @@ The events can't settle these, so the owner has. They're the limits of the rules
 11. A change of settings never makes a drag jump: its distance from before the change earns no smooth step after it.
 12. A change of settings never makes the interpreter forget my wheel.
 13. A program that never changes its settings gets every answer as before, apart from those fixes.
+14. Trembling fingers never creep: going back and forth by less than a clear reversal never takes a gesture past the furthest that they've reached, whatever they do on the other axis.
 
 ## Other rules that a user would notice
 - A gesture begins once the movement adds up to 3 pixels, or at a hinted wheel's first event. Less than that between two pauses is dropped, and so is a tremor the other way before the gesture.
 - A gesture's leftover fraction of a smooth step is discarded however it ends.
 - A reversal is clear at 8 pixels, or at one notch. A smaller slip moves nothing, and is made up before the gesture moves on.
 - Going back along a diagonal is a reversal too, once it has gone 8 pixels back on the gesture's axis. It's a curve if the gesture had already gone 8 pixels to that side. Movement that's over twice as far sideways as back only reverses a gesture that had gone 8 pixels to the other side.
-- Once a gesture has curved to go mostly sideways, its drift backward adds nothing toward a reversal.
+- Once a gesture has curved to go mostly sideways, its drift backward adds nothing toward a reversal. Up to 8 pixels of it are still made up before the gesture moves on.
 - The axis is the larger amount's, and a tie is vertical. It's locked after 16 pixels or a step. After that, only a push, a notch, or a swipe across the momentum changes it, and each begins a new gesture.
 - A wheel is recognized at its third equal amount, or its second repeat among multiples of one, with nothing on the other axis. Until then, notches under 30 pixels have to be 45 ms apart, and those under 90 pixels 25 ms apart.
 - While the source is unknown, an event takes at most one step. The event that gets a wheel recognized also takes the steps that its gesture's earlier notches missed.

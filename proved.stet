@@ -512,16 +512,29 @@ pub fn a_gesture_goes_as_far_as_the_fingers(
     invariant interpreter.current_track() is some(held)
       and held.direction == start.direction
       and held.distance == furthest
-      and held.behind == furthest - position
+      and held.lag == furthest - position
 
     position += Motion.from_event(event).along(start.direction)
     furthest = max(furthest, position)
     if furthest - position >= 8 * pixel { break }
-    if interpreter.push(event).ended is not none { break }
+    if not goes_on(edit interpreter, event) { break }
     if interpreter.current_track()?.distance != furthest { return false }
   }
 
   true
+}
+
+// This is just a push, which returns whether the gesture goes on.
+fn goes_on(edit interpreter: Interpreter, event: Event) -> Bool {
+  claim if succeeds and result and (old interpreter).current_track() is some(before) {
+    ahead = Motion.from_event(event).along(before.direction) - before.lag
+    interpreter.current_track() is some(after)
+      and after.direction == before.direction
+      and after.distance == before.distance + max(ahead, 0)
+      and after.lag == (-ahead).clamp(0, 8 * pixel)
+  }
+
+  interpreter.push(event).ended is none
 }
 
 // An event that goes 8 pixels the other way ends the gesture. The new one has just that event's
@@ -831,7 +844,7 @@ spec fn is_swiping(interpreter: Interpreter, last: Motion, has_peaked: Bool) -> 
     and interpreter.is_following(last)
     and (has_peaked or interpreter.has_never_slowed())
     and interpreter.current_track() is some(held)
-    and held.behind == 0
+    and held.lag == 0
     and held.mark.steps == 0
     and held.steps == if fresh_distance(held) >= interpreter.step_size { 1 } else { 0 }
 }
@@ -1091,8 +1104,7 @@ pub fn momentum_carries_a_gesture_on(edit interpreter: Interpreter, event: Event
   if event.hint != :momentum or next.size() == 0 { return true }
   if before.source == :wheel or next.direction() != before.direction { return true }
   update.ended is none
-    and interpreter.current_track()?.distance
-      == before.distance + max(next.size() - before.behind, 0)
+    and interpreter.current_track()?.distance == before.distance + max(next.size() - before.lag, 0)
 }
 
 // A gesture is only a tail if hinted momentum began it.

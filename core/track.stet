@@ -67,6 +67,8 @@ pub type Track {
   // How far it has gone while its source was unknown.
   pub readonly unknown_distance: Length = 0,
   // How far the fingers have slipped back from the furthest point that they reached.
+  pub readonly lag: Slip = 0,
+  // How much of that counts toward a reversal.
   pub readonly behind: Slip = 0,
   // How far its latest unbroken run of sideways events went, up to the most that matters.
   aside: Slip = 0,
@@ -78,9 +80,9 @@ pub type Track {
 }
   claim @steps <= @distance * most_notches
   claim @momentum_distance <= @distance and @unknown_distance <= @distance
-  claim @source == :smooth or @behind == 0
+  claim @source == :smooth or @lag == 0
   claim @mark.pages <= @mark.steps <= @steps and @mark.steps <= @mark.distance * most_notches
-  claim @mark.slip <= @behind
+  claim @mark.slip <= @behind <= @lag
 
 // Its first motion may include a tremor or a slip, and this much of that came before a change of
 // settings.
@@ -129,7 +131,7 @@ pub spec fn Track.can_take(self, motion: Motion, source: Source) -> Bool {
 fn Track.advance(edit self, motion: Motion, is_momentum: Bool) {
   proved require @can_take(motion, @source)
 
-  ahead = motion.along(@direction) - @behind
+  ahead = motion.along(@direction) - @lag
   @end = motion.time
   @distance += max(ahead, 0)
   @is_momentum = is_momentum
@@ -139,7 +141,9 @@ fn Track.advance(edit self, motion: Motion, is_momentum: Bool) {
   // A swipe that has curved off to one side can drift back a long way. That's no start of a
   // reversal.
   is_opposed = @is_opposed_by(motion)
-  @behind = if @has_veered() and not is_opposed { 0 } else { (-ahead).clamp(0, clear_change) }
+  back = @behind - motion.along(@direction)
+  @behind = if @has_veered() and not is_opposed { 0 } else { back.clamp(0, clear_change) }
+  @lag = (-ahead).clamp(0, clear_change)
   @mark.slip = min(@mark.slip, @behind)
 
   sideways = motion.beside(@direction.axis)

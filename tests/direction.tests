@@ -45,6 +45,11 @@ test "drifting back along a curve doesn't make a later reversal jump" {
   expect curve.vertical([-1.0; 8]).gestures().map(gesture => gesture.distance) == [50.0, -8.0]
 }
 
+test "only 8 pixels of that drift have to be made up" {
+  curve = stream().vertical([9.0, 41.0]).moves([(30.0, -10.0); 20])
+  expect curve.vertical([20.0]).gestures().map(gesture => gesture.distance) == [62.0]
+}
+
 test "a wobble as the fingers land doesn't lock out the swipe" {
   gestures = stream().moves([(4.0, 1.0), (1.0, 5.0), (0.0, 15.0), (2.0, 40.0)]).gestures()
   expect gestures.map(gesture => (gesture.cause, gesture.direction, gesture.steps))
