@@ -131,10 +131,11 @@ pub fn a_notch_outlasts_its_multiples(edit interpreter: Interpreter, events: [Ev
   var size: Int = notch, pauses = 0
   for event in events {
     invariant interpreter.device.turning_notch() == notch and 0 <= pauses < 3
-    invariant interpreter.device.has_seen_at_most(pauses, size)
+    invariant interpreter.device.has_seen_at_most(pauses, size) and size % notch == 0
 
     next = Motion.from_event(event)
     if not could_be_notches(next) or next.size() == 0 or next.size() % notch != 0 { break }
+    proof multiples_are_apart(size, next.size(), notch)
     if next.size() != size or size == notch { pauses = 0 }
     size = next.size()
     if follows_pause(interpreter, next) or interpreter.last_hint() is not none { pauses += 1 }
@@ -144,6 +145,12 @@ pub fn a_notch_outlasts_its_multiples(edit interpreter: Interpreter, events: [Ev
   }
 
   true
+}
+
+proof fn multiples_are_apart(first: Int, second: Int, notch: Notch) {
+  require first % notch == 0 and second % notch == 0
+
+  claim first == second or (first - second).abs() >= notch
 }
 
 fn follows_pause(interpreter: Interpreter, next: Motion) -> Bool {
@@ -421,7 +428,21 @@ fn turn_one_notch(
     is_coming_back(interpreter, notch, direction, notches + 1, steps + result)
   }
 
-  interpreter.push(event).steps * direction.sign
+  spec next = Motion.from_event(event)
+  spec before = interpreter.device
+  prove before.unrounded(next) == next
+  update = interpreter.push(event)
+  prove interpreter.device.notch == notch and interpreter.last_hint() is none
+  prove interpreter.device.source == :wheel
+    or (interpreter.device.source == :smooth
+      and interpreter.device.has_seen_exactly(notches + 1, notch)
+      and notches < 2)
+  prove interpreter.current_track()?.direction.axis == direction.axis
+  prove if interpreter.device.source == :wheel {
+    update.steps * direction.sign == notches + 1 - steps
+  }
+
+  update.steps * direction.sign
 }
 
 // Either the wheel is back and has all of its steps, or it's suspected and is owed the rest.
@@ -1255,15 +1276,47 @@ pub fn no_change_turns_a_second_page(edit interpreter: Interpreter, calls: [Call
   if interpreter.gesture() is not none { return true }
   var pages = 0
   for call in calls {
-    invariant pages == (interpreter.current_track()?.pages(interpreter.mode) else 0)
+    invariant pages == interpreter.pages()
 
-    update = make(edit interpreter, call)
+    update = count_pages(edit interpreter, call)
     if update.ended is not none { pages = 0 }
     if interpreter.mode == :paging { pages += update.steps.abs() }
     if pages > 1 and interpreter.gesture()?.source != :wheel { return false }
   }
 
   true
+}
+
+// This is just the call.
+fn count_pages(edit interpreter: Interpreter, call: Call) -> Update {
+  claim if succeeds {
+    before = if result.ended is none { (old interpreter).pages() } else { 0 }
+    interpreter.pages() == before + if interpreter.mode == :paging { result.steps.abs() } else { 0 }
+  }
+
+  :push(event) = call else return make(edit interpreter, call)
+  count_steps(edit interpreter, event)
+}
+
+// This is just a push.
+fn count_steps(edit interpreter: Interpreter, event: Event) -> Update {
+  claim interpreter.mode == old interpreter.mode
+  claim if succeeds and interpreter.current_track() is none {
+    result.steps == 0 and (result.ended is not none or (old interpreter).current_track() is none)
+  }
+
+  claim if succeeds and interpreter.current_track() is some(after) {
+    if result.ended is none and (old interpreter).current_track() is some(before) {
+      after.mark == Mark { ..before.mark, slip: after.mark.slip }
+        and after.steps == before.steps + result.steps.abs()
+    } else {
+      after.mark.steps == 0 and after.steps == result.steps.abs()
+    }
+  } by {
+    unfold Interpreter.push
+  }
+
+  interpreter.push(event)
 }
 
 // Changes the settings, and returns whether they're new.
@@ -1316,7 +1369,17 @@ fn count_event(edit interpreter: Interpreter, start: Track, pages: Int, event: E
     may_wait(interpreter) or fresh_steps(held) == steps_due(held, interpreter)
   }
 
+  spec before = interpreter.current_track()
   update = interpreter.push(event)
+  prove if update.ended is none and before is some(earlier) {
+    interpreter.current_track() is some(held)
+      and held.mark == Mark { ..earlier.mark, slip: held.mark.slip }
+      and held.distance >= earlier.distance
+      and held.source == update.gesture?.source
+  } by {
+    unfold Interpreter.push
+  }
+
   update.ended is none and update.gesture?.source != :wheel
 }
 

@@ -292,6 +292,16 @@ fn Interpreter.follow(edit self, next: Motion) -> Update {
   proved require next.size() <= @room_at(next.time) and not @is_over_by(next.time)
   proved require next.size() > 0 and (@state is :idle or not @is_cut_off_by(next))
 
+  spec has_begun = (old self).current_track() is none or result.ended is not none
+
+  claim if has_begun { @has_just_begun(next) }
+
+  // A first motion that's read as a notch is labeled as one, so any other was judged as it came.
+  claim if has_begun and next.hint is none and @device.source != :wheel {
+    @device.suspects_from(next)
+      and (@device.needs_a_repeat(next, false) or (old @device).suspects_a_wheel())
+  }
+
   @finest_step = @step_size
   @may_have_switched =
     @last_moved() is some(time) and (@may_have_switched or next.time - time >= longest_frame)
@@ -473,6 +483,23 @@ internal spec fn Interpreter.is_following(self, last: Motion) -> Bool {
     and active.pace.is_settled_at(last)
     and active.track.direction == last.direction()
 }
+
+// Any gesture under way has had only this motion.
+spec fn Interpreter.has_just_begun(self, first: Motion) -> Bool {
+  :active(active) = @state else return true
+  active.last == first
+    and active.pace.is_settled_at(first)
+    and (first.hint == :momentum or active.pace.has_never_slowed())
+    and active.track.lag == 0
+    and active.track.mark.steps == 0
+    and if @mode == :paging and first.hint != :momentum and active.track.source != :wheel {
+      active.track.steps
+        == if active.track.distance - active.track.mark.distance >= @step_size { 1 } else { 0 }
+    }
+}
+
+// How many steps the gesture under way has taken in paging mode.
+internal spec fn Interpreter.pages(self) -> Int { @current_track()?.pages(@mode) else 0 }
 
 internal spec fn Interpreter.has_never_slowed(self) -> Bool {
   @state is :active(active) and active.pace.has_never_slowed()
