@@ -1,12 +1,13 @@
 # Notes
 
 ## Open questions
-- **Does a swipe that has turned its page turn another after a change of settings?** It doesn't, even by way of scrolling mode. Counting it afresh would, but rules 1 and 9 forbid that. Steps that it took in scrolling mode aren't pages, so it can still turn one after those.
-- **Does a change drop the steps that a drag has put off for a suspected notch?** It does, by rule 11, so I took that as a limit of rule 3, like a drag that ends there. If it was the wheel, its notches still get their steps.
-- **Does a gesture that begins just after a change get steps for the tremor or slip that led up to it?** Only for the part after the change, by rule 11. All of it is still in the gesture's distance.
+- **Which events after a silence are a stall, where a fresh swipe or a click could send the same?** The ticket asks for one simple rule. I took those that keep near the movement's way and speed, or that are half as large again as a lone first event. The other rules below have the thresholds. So two stalls in a row can still turn a second page, and so can one just after the fingers slow to a crawl.
+- **Does a long drift back along a curve have to be made up in full?** Only 8 pixels of it do. That's enough for rule 14, and a drag that then goes forward isn't left dead.
+- **Should a rounded wheel that cuts into a drag or a fast tail be back by its third notch?** Only its first notch's rounding is forgiven, and only in the fade, since a slow tail also sends 54 53 52. So it can take a few notches more, and under 45 ms apart it may not be back until it pauses or turns. I took that as a limit of rule 2, by rule 1.
+- **Should a new notch be learned if it's rounded, and one of its two sizes is within a pixel of the old notch?** It may not be, as with 54½ after 53, so its turns can lose steps. That takes a zoom of a few percent.
 
 ### Decided
-The events can't settle these, so the owner has. They're the limits of the rules below. README.md says which of them a hint lifts.
+The events can't settle these, so the owner has. They're the limits of the rules below. README.md gives the main ones, and says which of those a hint lifts.
 - **Amounts are pixels unless an event says lines.** A stream of 1s or 2s in pixels is a creeping finger, and never a wheel.
 - **A swipe that opens exactly like a wheel counts as one.** If its first event is exactly three known notches, it takes three steps, and one more for the rest of it. That goes on while the amounts stay near whole notches, so a very slow fade from 160 pixels turns 33 pages after a wheel of 40. A swipe that opens with three equal amounts can be a new wheel too.
 - **In paging mode, one or two notches that cut into a drag may turn nothing,** if a pause or a reversal follows. A drag that keeps to the notch size and is then taken for the wheel turns a page for each of those events, all at once.
@@ -23,13 +24,36 @@ The events can't settle these, so the owner has. They're the limits of the rules
 - **Under rule 9, only the momentum's events may be lost.** If the fingers go silent for longer than the pause and come back small, that's a new swipe, as it is with no hints, and its momentum can complete its page.
 - **Hinted momentum that sets off across a locked axis isn't a turn,** since the fingers may have curved, so it carries the gesture on. Hinted momentum that crosses earlier momentum is a turn.
 - **An event with no movement is refused if its count is out of range,** as it would be for being out of order.
+- **A swipe that has turned its page turns no other after a change of settings,** even by way of scrolling mode. Steps that it took in scrolling mode aren't pages, so it can still turn one after those.
+- **A change drops the steps that a drag has put off for a suspected notch.** If it was the wheel, its notches still get their steps.
+- **A gesture that begins just after a change gets no steps for the tremor or slip from before it.** All of that is still in its distance.
+- **A swipe soon after a slow, steady drag can be taken for the rest of that drag,** and turn no page. Fingers that hesitate within one swipe can send the same events.
+- **Three gestures in a row of the same merged notches are learned as a new notch,** so steps can be lost until the real one is learned again.
+
+The sixteen cases that the two reviews left to the owner stay as built too. REVIEWS.md has their inputs.
+- **A notch that's learned too small multiplies the real wheel's steps,** as after a slow nudge of 10 10 10.
+- **A merged notch starts the learning of a larger notch again.**
+- **Throttling more slowly than `pause` skips pages.**
+- **A step size that keeps changing freezes a drag's steps.**
+- **A tick and then a smaller step size can turn a second page.**
+- **A wobble can set the axis against the swipe.**
+- **A wheel that's spun fast before it's known turns one page.**
+- **Merged notches that cut into a drag scroll too far.**
+- **A wheel click against a tail that keeps coming lets the swipe turn another page.**
+- **A fast start keeps a new wheel from being recognized until it pauses.**
+- **A notch in a fade has to be faster as well as larger,** to count at once.
+- **A larger notch is never learned by someone who keeps changing devices.**
+- **Axes that are sent as separate events can skip dozens of pages.**
+- **A long `pause` lets one click swallow the next swipe.**
+- **A hinted wheel loses the counts of events that round to no movement.**
+- **A stall of just over a second turns a second page,** even with nothing lost.
 
 ## Rules that must always hold
-1. In paging mode, one swipe and its steadily fading tail never turn more than one page.
-2. Once my wheel is recognized, each notch is exactly one step, within the limits above.
+1. In paging mode, one swipe and its steadily fading tail never turn more than one page, even through a stall, within the limits above.
+2. Once my wheel is recognized, each notch is exactly one step, however it's rounded, within the limits above.
 3. Having used a wheel doesn't make my drags scroll short, within the limits above.
 4. When I clearly reverse, a new gesture starts, and nothing left over from the old direction counts for it or against it.
-5. A fresh swipe counts, even while the last one is still fading.
+5. A fresh swipe counts, even while the last one is still fading, within the limits above.
 6. A gesture keeps to one axis and one direction, and its updates add up to its totals.
 7. An event that is refused changes nothing, and no event crashes my program.
 8. A hinted wheel turned one way takes exactly one step for each full notch of its counts, whatever its amounts and timing.
