@@ -31,7 +31,7 @@ addEventListener("wheel", event => {
 });
 ```
 
-Pass each event's own timestamp, and not the time at which you handle it. If you throttle events, add their amounts together, and drop none. Amounts are pixels, and right and down are positive. **If your system counts in lines or clicks, such as 1 or 3 for a notch, pass `unit: :lines`.** A line counts as 40 pixels.
+Pass each event's own timestamp, and not the time at which you handle it. Send both axes in one event, since separate ones can skip pages. If you throttle events, add their amounts together, drop none, and send them more often than the `pause`, or each can turn a page. Amounts are pixels, and right and down are positive. **If your system counts in lines or clicks, such as 1 or 3 for a notch, pass `unit: :lines`.** A line counts as 40 pixels.
 
 | Call | What it does |
 |-|-|
@@ -64,6 +64,7 @@ Console.print("{scroll.push(Event { time: 32ms, y: 35.0 }).steps}")  // 3, for j
 In JavaScript that's `scroll.changeSettings("scrolling", 10)`.
 
 - The gesture under way goes on, with its labels and totals. Only the distance that it goes after the change earns smooth steps, so a drag never jumps.
+- So don't change the step size on every frame, as in an animated zoom. Each change drops the part of a step that has built up, and a drag may take none.
 - A swipe that has turned its page doesn't turn another. One that has only scrolled can still turn one.
 - A wheel that's known or partly recognized stays so, and loses no notches or counts. The pause stays as it was set.
 - A bad step size fails with `:step_size`, as it does at the start, and changes nothing. Nor do the settings that are already in force, so you can pass them on every layout.
@@ -96,11 +97,21 @@ Some streams can't be told apart without hints, so each is read one way:
 | A swipe that opens exactly like a wheel counts as one. | Touchpad |
 | In paging mode, one or two notches that cut into a drag may turn nothing. | Wheel |
 | A notch under 30 pixels has to be exact, and is learned again after the touchpad is used. | Wheel. With touchpad, it only has to be exact. |
+| A wheel that cuts into a drag or a fast tail is back at its third equal notch, so a rounded one can take longer. If its notches are under 45 ms apart, it may turn nothing until it pauses. | Wheel |
+| A notch that's learned wrongly gives wrong steps until it's learned again. Three gestures in a row of the same merged notches can do that, and so can three slow, equal nudges. | Wheel |
 | A second swipe that looks like the first one's tail is missed. | Momentum |
+| A swipe soon after a slow, steady drag can be taken for the rest of that drag, and turn no page. | None |
 | Events are taken to be merged, never lost, and timed to a few milliseconds. | Momentum, for its own events but not the fingers'. Wheel, for timing. |
 | A swipe may finish the page of a nudge just before it. | Momentum, if the nudge has any |
 | A finger that slows for as long as a fade and then speeds up is a new push. | None |
 | A wheel's amounts that aren't multiples of one size are smooth, and equal parts of a notch each count as a notch. | Wheel |
+
+A busy program can *stall*, and get the frames that it missed as one event, after a silence that's longer than the `pause`. A fresh swipe or a new wheel's click can look the same, so one rule decides. The event carries the gesture on if all of these hold, leaving out a slip of under 8 pixels before the silence:
+- The silence is at most a second, and the movement hadn't slowed to a crawl, which is under 100 pixels a second at the default step size.
+- It goes in the same direction, or on both axes and within 63 degrees.
+- It has kept about a quarter of the speed. A gesture's first event has no known speed, so if that was a step or 40 pixels, half as large again will do. With no hint, double is two clicks instead.
+
+So a stall outside that rule can turn a second page, unless the momentum is hinted. A swipe that starts abruptly inside it turns no page of its own, and nor does a click of a wheel that isn't recognized yet, unless that's hinted. A swipe that starts from rest is too small for it, except after a slow drag.
 
 Hints have two limits of their own:
 - A wrong hint gives wrong steps.
@@ -134,13 +145,14 @@ A *clean swipe* goes one way with no pause, and its amounts rise and then fall. 
 
 A *notch* here is what `notch_size()` reports. That this is your wheel's real notch is only tested. A wheel is *in use* if the latest movement with no hint was labeled as its own.
 - While a wheel is in use, an event of exactly one notch is exactly one step, at any speed and in any direction.
-- If its notch is 10 pixels or more, an exact multiple is that many steps, unless the multiple has just been learned as the new notch. After a single notch, that takes the same multiple after three pauses, with no other amount between. A hinted event counts as a pause.
+- If its notch is 10 pixels or more, an exact multiple is that many steps, unless the multiple has just been learned as the new notch. If only exact multiples follow a single notch, that takes the same one after three pauses, with no other between. A hinted event counts as a pause.
 - If its notch is under 10 pixels, take a turn of the wheel after a pause, in exact whole notches that go one way, at least 45 ms apart and with no pause. The wheel stays known, never takes more steps than notches, and has taken exactly as many from its third single notch on. That's unless another wheel was already suspected, or three merged events get one recognized first.
 - No event makes the interpreter forget a notch of 30 pixels or more, unless another wheel is recognized. After a rest, a known wheel's first exact notch is one step.
 - A known wheel that cuts into a smooth gesture never takes more steps than notches, and has taken exactly as many by its third. That's for exact single notches that go one way along the gesture's axis, at least 45 ms apart and with no pause, if no wheel was suspected already.
 
 **Drags**
 - In scrolling mode, every event that's labeled smooth leaves its gesture with all the steps that its distance earns, at any step size and whichever wheel is known. That holds from a pause until momentum is labeled or a gap reaches 45 ms, and empty events may come between. It doesn't start again at a stall that the gesture carries on over.
+- Trembling fingers never creep. From any event that begins a gesture or moves it on, its distance is exactly the furthest that the events have reached along its axis, whatever they do on the other. That holds until it ends, or they go 8 pixels back from there. Empty events and stalls may come between.
 
 **Reversals and fresh swipes**
 - An event that goes 8 pixels the other way begins a new gesture, with that event's distance and at most 8 pixels of slip before it.
@@ -176,11 +188,11 @@ A *notch* here is what `notch_size()` reports. That this is your wheel's real no
 - A refused event changes nothing, and no call panics.
 
 ## What's only tested
-REVIEWS.md has cases that are known to go wrong.
+NOTES.md lists the cases that are known to go wrong.
 
-These are only tested: that a drag's reported distance is all that its events sent, recognizing a new wheel or a multiple as the new notch, what counts as a rounded notch, coming back with merged or rounded notches, labeling momentum, pushes under 8 pixels, surviving a stall, curves, reversals along a diagonal, dropping a tremor, what `tick`, `finish` and `interpret` return, that the wheel stays known through `tick` and `finish`, which step sizes are refused, converting amounts from lines and to and from floats, and that `push` and `interpret` refuse a bad event. For hints, so are that a change of hint ends the gesture and is read as a pause, the next gesture's cause, when momentum reverses or turns, and what's inferred from a touchpad's events beyond the laws above. That hints changed no answer for a program that gives none was checked once, against the version before them, on 31 million random events.
+These are only tested: a drag's distance after a long drift backward, recognizing a new wheel or a multiple as the new notch, whether exact or rounded, what counts as a rounded notch, coming back with merged or rounded notches, labeling momentum, pushes under 8 pixels, surviving a stall, curves, reversals along a diagonal, dropping a tremor, what `tick`, `finish` and `interpret` return, that the wheel stays known through `tick` and `finish`, which step sizes are refused, converting amounts from lines and to and from floats, and that `push` and `interpret` refuse a bad event. For hints, so are that a change of hint ends the gesture and is read as a pause, the next gesture's cause, when momentum reverses or turns, and what's inferred from a touchpad's events beyond the laws above. That adding hints changed no answer for a program that gives none was checked once, at the time, on 31 million random events.
 
-For changes of settings, it's only tested that notches from before one get their steps when the wheel is recognized, that a stall at one turns no second page, and that the part of a tremor or slip after one earns its steps. That a program that makes none gets every answer as before was checked once, against the version before them, on 20 million random events.
+For changes of settings, it's only tested that notches from before one get their steps when the wheel is recognized, that a stall at one turns no second page, and that the part of a tremor or slip after one earns its steps. That adding them changed no answer for a program that makes none was checked once, at the time, on 20 million random events.
 
 Noisy swipes are only tested too. The tests simulate touchpads at 30 to 360 Hz, with fades of up to 2 s, unsteady fingers, abrupt starts, late timestamps, up to 40% of frames merged, and a known wheel of every notch from 10 to 99 pixels. None turns an extra page, leaving out those whose first event is one that the wheel could have sent. At 60 Hz and up, no second swipe from rest is missed if its start is delivered, and 2 of 2,000 usual ones are if it may be merged away. With the fingers and the momentum hinted, no second swipe is missed even at 30 Hz, and no swipe turns an extra page when up to 1.5 s of its momentum is lost.
 
@@ -189,18 +201,19 @@ Without hints, noise does sometimes win. These sessions went wrong in one longer
 | Touchpad | One swipe | A second swipe | The same, with its start delivered |
 |-|-:|-:|-:|
 | 60 to 144 Hz | 0 | 53 | 2 |
-| 30 Hz | 0 | 515 | 456 |
+| 30 Hz | 0 | 516 | 457 |
 | 240 to 360 Hz | 1 | 2 | 1 |
 | Fades of 0.5 to 2 s | 0 | 168 | 0 |
 | Starts at up to half speed | 1 | 161 | 61 |
 | Starts at up to full speed | 3 | 654 | 576 |
 
-Stalls and coarse clocks are worse. Of these, the tests only draw stalls that merge frames, without noise. This share of swipes turned an extra page in a trial simulation at 60 to 144 Hz, of 4,000 for each figure. A range is from none to 40% of the other frames merged.
+Stalls and coarse clocks are worse. Of these, the tests only draw one stall that merges frames, without noise, though at any angle and with a bend, a slip or a merged start. This share of noisy swipes turned an extra page in a trial simulation at 60 to 144 Hz, of 10,000 for each figure. A range is from none to 40% of the other frames merged.
 
-| Stall | As the fingers lift | Later in the fade |
-|-|-:|-:|
-| Merges frames for up to 0.9 s | under 0.1% | under 0.2% |
-| Loses frames for under 0.2 s | 0.4 to 8% | 0 to 4% |
-| Loses frames for 0.2 to 0.9 s | 82 to 85% | 21 to 28% |
+| Stall | As the page turns | As the fingers lift | Later in the fade |
+|-|-:|-:|-:|
+| Merges frames for 0.2 to 0.9 s | under 0.1% | under 0.1% | under 0.1% |
+| The same, at any angle and bending by up to 60 degrees | under 0.1% | under 0.1% | under 0.1% |
+| Loses frames for under 0.2 s | 4% | 2 to 13% | 1 to 12% |
+| Loses frames for 0.2 to 0.9 s | 53 to 90% | 87 to 89% | 31 to 42% |
 
-With no stall, so did 8% if the clock only ticked every 16.7 ms, and 44% if every 100 ms, as a browser's may for privacy. A stall straight after a merged first event is far worse than the table's first row: in the review's trial, 57% of those swipes turned an extra page. No recording of real hardware has been tried.
+A stall that merges frames turned one in 0.5% of swipes if it came just after a slip of up to 4 pixels, and in 0.5 to 1.6% straight after a first event that covered 30 to 150 ms. Two such stalls in a row, as the page turned, did in 33 to 36%. With no stall, in an earlier trial, so did 8% if the clock only ticked every 16.7 ms, and 44% if every 100 ms, as a browser's may for privacy. No recording of real hardware has been tried.
