@@ -1188,8 +1188,6 @@ fn begin_hinted_swipe(edit interpreter: Interpreter, first: Event) -> Motion? {
   gesture = try update.gesture
   has_begun = (was_idle or update.ended is not none) and gesture.direction == next.direction()
   if not has_begun { return none }
-  prove interpreter.is_following(next)
-  prove interpreter.has_never_slowed()
   next
 }
 
