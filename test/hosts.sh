@@ -40,6 +40,10 @@ assert.equal(longest.push({ time: 1, y: 8.9e9, hint: "touchpad" }).steps, 8.9e15
 longest.changeSettings("paging", 9e9);
 assert.equal(longest.push({ time: 2, y: 9e7, hint: "touchpad" }).steps, 0);
 
+// The largest amounts, bending across the diagonal in a stall.
+const bent = [{ time: 0, x: 2e9, y: 2.1e9 }, { time: 300, x: 6.8e9, y: 6.7e9 }];
+assert.deepEqual(interpret(bent, { mode: "paging" }).map(g => [g.direction, g.distance, g.steps]), [["down", 8.8e9, 1]]);
+
 // The largest count, on the smallest amount, through a long recording.
 const spin = Array.from({ length: 200000 }, (_, time) => ({ time, y: 1e-6, hint: { tag: "wheel", value: 120000 } }));
 assert.deepEqual(interpret(spin).map(g => [g.source, g.distance, g.steps]), [["wheel", 0.2, 200000000]]);

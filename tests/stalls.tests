@@ -227,3 +227,20 @@ test "a new wheel's click is no swipe's start, whether clicks or a swipe come ne
   swiped = clicked.wait(silence * 1ms).moves(bent_swipe(degrees, 0, Slip {}))
   expect swiped.page_count(none) == 2
 }
+
+test "what follows a silence is a new gesture if it bends too far, or straight onto the other axis" {
+  expect stream().vertical(flick).moves([(800.0, 400.0)], 304ms).pages() == [1]
+  expect stream().vertical(flick).moves([(801.0, 400.0)], 304ms).pages() == [1, 1]
+  expect stream().moves(arc).horizontal([944.0], 304ms).pages() == [1, 1]
+}
+
+test "or if it's not half as large again as a first event, or that was only a nudge" {
+  expect stream().vertical([200.0, 300.0], 304ms).pages() == [1]
+  expect stream().vertical([200.0, 299.0], 304ms).pages() == [1, 1]
+  expect stream().vertical([39.0, 120.0], 304ms).pages() == [0, 1]
+}
+
+test "fingers that have landed again haven't just slipped" {
+  landed = stream().vertical(flick).vertical([-1.0], 100ms)
+  expect landed.vertical([871.0], 304ms).causes() == [:pause, :pause]
+}
