@@ -109,9 +109,9 @@ Some streams can't be told apart without hints, so each is read one way:
 A busy program can *stall*, and get the frames that it missed as one event, after a silence that's longer than the `pause`. A fresh swipe or a new wheel's click can look the same, so one rule decides. The event carries the gesture on if all of these hold, leaving out a slip of under 8 pixels before the silence:
 - The silence is at most a second, and the movement hadn't slowed to a crawl, which is under 100 pixels a second at the default step size.
 - It goes in the same direction, or on both axes and within 63 degrees.
-- It has kept about a quarter of the speed. A gesture's first event has no known speed, so if that was a step or 40 pixels, half as large again will do. With no hint, double is two clicks instead.
+- It has kept about a quarter of the speed, and is neither a known wheel's notch nor a leap out of a fade. The first event after a pause has no known speed, so if that was a step or 40 pixels, half as large again will do. With no hint, double is two clicks instead.
 
-So a stall outside that rule can turn a second page, unless the momentum is hinted. A swipe that starts abruptly inside it turns no page of its own, and nor does a click of a wheel that isn't recognized yet, unless that's hinted. A swipe that starts from rest is too small for it, except after a slow drag.
+So a stall outside that rule can turn a second page, unless the momentum is hinted. A swipe that starts abruptly inside it may turn no page of its own, and nor may a click of a wheel that isn't recognized yet, unless that's hinted. A swipe that starts from rest is too small for it, except after a slow drag.
 
 Hints have two limits of their own:
 - A wrong hint gives wrong steps.
