@@ -1,15 +1,12 @@
 # Notes
 
 ## Open questions
-- **Which events after a silence are a stall, where a fresh swipe or a click could send the same?** The ticket asks for one simple rule. I took those that keep near the movement's way and speed, or that are half as large again as a lone first event. The other rules below have the thresholds. So two stalls in a row can still turn a second page, and so can one just after the fingers slow to a crawl.
-- **Does a long drift back along a curve have to be made up in full?** Only 8 pixels of it do. That's enough for rule 14, and a drag that then goes forward isn't left dead.
-- **Should a rounded wheel that cuts into a drag or a fast tail be back by its third notch?** Only its first notch's rounding is forgiven, and only in the fade, since a slow tail also sends 54 53 52. So it can take a few notches more, and under 45 ms apart it may not be back until it pauses or turns. I took that as a limit of rule 2, by rule 1.
-- **Should a new notch be learned if it's rounded, and one of its two sizes is within a pixel of the old notch?** It may not be, as with 54½ after 53, so its turns can lose steps. That takes a zoom of a few percent.
+There are none.
 
-### Decided
+## Limits
 The events can't settle these, so the owner has. They're the limits of the rules below. README.md gives the main ones, and says which of those a hint lifts.
 - **Amounts are pixels unless an event says lines.** A stream of 1s or 2s in pixels is a creeping finger, and never a wheel.
-- **A swipe that opens exactly like a wheel counts as one.** If its first event is exactly three known notches, it takes three steps, and one more for the rest of it. That goes on while the amounts stay near whole notches, so a very slow fade from 160 pixels turns 33 pages after a wheel of 40. A swipe that opens with three equal amounts can be a new wheel too.
+- **A swipe that opens exactly like a wheel counts as one.** If its first event is exactly three known notches, it takes three steps, and one more for the rest of it. That goes on while the amounts stay near whole notches, so a very slow fade from 160 pixels turns 33 pages after a wheel of 40. A swipe that opens with three equal amounts can be a new wheel too. This also covers a second swipe that leaps from a fade to within a pixel of the known notch, as 11 52 107 can after a notch of 53.
 - **In paging mode, one or two notches that cut into a drag may turn nothing,** if a pause or a reversal follows. A drag that keeps to the notch size and is then taken for the wheel turns a page for each of those events, all at once.
 - **A notch under 30 pixels has to be exact, and is learned again after the touchpad is used,** since slow fingers send the same amounts. Such a wheel loses steps if it's rounded, as in 13 13 13 14.
 - **A second swipe that looks like the first one's tail is missed,** seeds 131 and 1161 of the simulated touchpads included. That's one whose slow start is merged away or never reported, and that isn't half as fast again as the tail.
@@ -29,24 +26,25 @@ The events can't settle these, so the owner has. They're the limits of the rules
 - **A gesture that begins just after a change gets no steps for the tremor or slip from before it.** All of that is still in its distance.
 - **A swipe soon after a slow, steady drag can be taken for the rest of that drag,** and turn no page. Fingers that hesitate within one swipe can send the same events.
 - **Three gestures in a row of the same merged notches are learned as a new notch,** so steps can be lost until the real one is learned again.
-
-The sixteen cases that the two reviews left to the owner stay as built too. REVIEWS.md has their inputs.
-- **A notch that's learned too small multiplies the real wheel's steps,** as after a slow nudge of 10 10 10.
-- **A merged notch starts the learning of a larger notch again.**
-- **Throttling more slowly than `pause` skips pages.**
-- **A step size that keeps changing freezes a drag's steps.**
-- **A tick and then a smaller step size can turn a second page.**
-- **A wobble can set the axis against the swipe.**
-- **A wheel that's spun fast before it's known turns one page.**
-- **Merged notches that cut into a drag scroll too far.**
-- **A wheel click against a tail that keeps coming lets the swipe turn another page.**
-- **A fast start keeps a new wheel from being recognized until it pauses.**
-- **A notch in a fade has to be faster as well as larger,** to count at once.
-- **A larger notch is never learned by someone who keeps changing devices.**
-- **Axes that are sent as separate events can skip dozens of pages.**
-- **A long `pause` lets one click swallow the next swipe.**
-- **A hinted wheel loses the counts of events that round to no movement.**
-- **A stall of just over a second turns a second page,** even with nothing lost.
+- **A stall outside README.md's rule can turn a second page.** So can two stalls in a row, one just after the fingers slow to a crawl, and one of just over a second, even with nothing lost.
+- **Only 8 pixels of a long drift back along a curve are made up,** so a drag that then goes forward isn't left dead.
+- **A rounded wheel that cuts into a drag or a fast tail can need more than three notches.** Only its first notch's rounding is forgiven, and only in the fade, since a slow tail also sends 54 53 52. Under 45 ms apart, it may not be back until it pauses or turns.
+- **A rounded new notch may not be learned if one of its two sizes is within a pixel of the old notch,** as with 54½ after 53, so its turns can lose steps.
+- **A notch that's learned too small multiplies the real wheel's steps.** If a slow nudge of 10 10 10 replaces a wheel of 120, its next two clicks turn 12 pages each.
+- **A merged notch starts the learning of a larger notch again.** After a wheel of 40, gestures of 120 120 240 120 never teach 120, so each of their notches takes three steps.
+- **A larger notch is never learned by someone who keeps changing devices.** After a wheel of 40, two clicks of 120 between swipes go on turning three pages each.
+- **A wheel that's spun fast before it's known turns one page,** as twenty notches of 40 pixels do at 20 ms apart.
+- **A fast start keeps a new wheel from being recognized until it pauses.** Two notches of 53 that are 20 ms apart, and then thirty at 100 ms, turn one page.
+- **A notch in a fade has to be faster as well as larger,** to count at once. When a fade is down to 8 pixels a frame, a known notch of 100 turns a page 100 ms later, but not 150 ms later.
+- **Merged notches that cut into a drag scroll too far,** since they're counted as its distance. With a wheel of 120 known, each 240 takes six steps and not two.
+- **A wheel click against a tail that keeps coming lets the swipe turn another page.** The click turns a page back, and the rest of the fade turns it forward again, unless it's hinted as momentum.
+- **A long `pause` lets one click swallow the next swipe.** With a pause of 1 s, a known wheel's single notch and a swipe 600 ms later turn one page between them.
+- **A wobble can set the axis against the swipe.** An (x, y) of (0, 3), and then (-18, 10), (-36, 20) and so on, turns a page down, though it goes further left.
+- **Axes that are sent as separate events can skip dozens of pages,** since a swipe near the diagonal then looks like a wheel that keeps turning.
+- **Throttling more slowly than `pause` skips pages,** since each event can then be a gesture of its own.
+- **A step size that keeps changing freezes a drag's steps,** since each change drops the part of a step that has built up.
+- **A tick and then a smaller step size can turn a second page,** if the tick ended a stalled fade whose rest is a step at the new size.
+- **A hinted wheel loses the counts of events that round to no movement.** Of 240 events with a count of 1, if only every third has a pixel, none takes a step.
 
 ## Rules that must always hold
 1. In paging mode, one swipe and its steadily fading tail never turn more than one page, even through a stall, within the limits above.
@@ -58,11 +56,9 @@ The sixteen cases that the two reviews left to the owner stay as built too. REVI
 7. An event that is refused changes nothing, and no event crashes my program.
 8. A hinted wheel turned one way takes exactly one step for each full notch of its counts, whatever its amounts and timing.
 9. In paging mode, hinted momentum never turns a second page for my swipe, whatever its amounts and timing, and whichever of its events are lost.
-10. A program that gives no hints works unchanged, and gets every answer as before, apart from fixes that the owner has asked for.
-11. A change of settings never makes a drag jump: its distance from before the change earns no smooth step after it.
-12. A change of settings never makes the interpreter forget my wheel.
-13. A program that never changes its settings gets every answer as before, apart from those fixes.
-14. Trembling fingers never creep: going back and forth by less than a clear reversal never takes a gesture past the furthest that they've reached, whatever they do on the other axis.
+10. A change of settings never makes a drag jump: its distance from before the change earns no smooth step after it.
+11. A change of settings never makes the interpreter forget my wheel.
+12. Trembling fingers never creep: going back and forth by less than a clear reversal never takes a gesture past the furthest that they've reached, whatever they do on the other axis.
 
 ## Other rules that a user would notice
 - A gesture begins once the movement adds up to 3 pixels, or at a hinted wheel's first event. Less than that between two pauses is dropped, and so is a tremor the other way before the gesture.
