@@ -91,3 +91,13 @@ test "options that make no sense are refused" {
   expect Interpreter.new(Options { step_size }) fails :step_size
   expect Interpreter.new(Options { pause: each(0s, -1s) }) fails :pause
 }
+
+test "an older event is taken once a tick has dropped the tremor before it" {
+  var interpreter = Interpreter.new()
+  _ = interpreter.push(Event { time: 1000ms, y: 2.0 })
+  older = Event { time: 900ms, y: 5.0 }
+  expect interpreter.tick(1200ms) is none
+  expect interpreter.push(older) fails :out_of_order
+  expect interpreter.tick(1201ms) is none
+  expect interpreter.push(older).gesture?.distance == 5.0
+}

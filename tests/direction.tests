@@ -1,5 +1,5 @@
-import wheelstream { Mode, Options }
-import ./streams { Stream, heading, stream }
+import wheelstream { Direction, Mode, Options }
+import ./streams { Stream, heading, paging, stream }
 
 test "a clear reversal begins a new gesture" {
   there_and_back = stream().vertical([9.0, 41.0, -8.0, -35.0])
@@ -135,4 +135,20 @@ test "a swipe turns one page, however it curves short of going back" (thousandth
     expect (degrees, hook(degrees, 1.0 - F64(thousandths) / 1000.0).pages().filter(n => n != 0))
       == (degrees, [1])
   }
+}
+
+// The direction, distance and pages of each gesture, when these amounts end in a move to the right.
+fn then_right(amounts: [F64], step_size: F64 = 40.0) -> List<(Direction, F64, Int)> {
+  gestures = stream().vertical(amounts).horizontal([20.0]).gestures(Options { ..paging, step_size })
+  gestures.map(gesture => (gesture.direction, gesture.distance, gesture.steps))
+}
+
+test "the axis locks at 16 pixels" {
+  expect then_right([5.0, 10.0]) == [(:down, 15.0, 0), (:right, 20.0, 0)]
+  expect then_right([5.0, 11.0]) == [(:down, 16.0, 0)]
+}
+
+test "the axis locks at the first step, if that comes sooner" {
+  expect then_right([4.0, 6.0], step_size: 10.0) == [(:down, 10.0, 1)]
+  expect then_right([4.0, 6.0], step_size: 11.0) == [(:down, 10.0, 0), (:right, 20.0, 1)]
 }

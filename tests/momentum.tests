@@ -1,4 +1,4 @@
-import ./streams { fade, flick, stream }
+import ./streams { fade, flick, paging, stream }
 
 test "a swipe and its tail are one gesture, which turns one page and keeps all of its distance" {
   swipe = stream().swipe()
@@ -44,4 +44,12 @@ test "a drag that slows and then holds its pace stops being momentum" {
   slowing = stream().swipe(10.0)
   expect slowing.gestures()[0].is_momentum
   expect not slowing.vertical([10.0; 30]).gestures()[0].is_momentum
+}
+
+test "the momentum label comes off once the pace has held for 300 ms" {
+  tail = [70.0, 67.0, 63.0, 60.0, 57.0, 54.0, 51.0, 49.0, 46.0, 44.0]
+  held = stream().vertical(flick).vertical(tail).vertical([44.0; 20])
+  labels = held.updates(paging).map(update => update.gesture?.is_momentum == true)
+  expect labels.last_items(20) == List.filled(19, true) + [false]
+  expect held.gestures(paging).map(gesture => (gesture.distance, gesture.steps)) == [(1637.0, 1)]
 }

@@ -135,3 +135,9 @@ test "a swipe that slips and goes on near the known notch isn't the wheel" {
   slipped = rounded_wheel(53.0).vertical([3.0, 8.0, 19.0, 37.0, -1.0])
   expect slipped.vertical([each(52.0, 54.0), 50.0, 47.0]).pages() == [4, 1]
 }
+
+test "a second swipe that leaps from a fade to near the known notch opens like the wheel" {
+  fading = rounded_wheel(53.0).swipe(10.0)
+  expect fading.vertical([11.0, 52.0, 107.0]).gestures().last()?.source == :wheel
+  expect fading.vertical([11.0, 51.0, 107.0]).gestures().last()?.source == :smooth
+}

@@ -244,3 +244,28 @@ test "fingers that have landed again haven't just slipped" {
   landed = stream().vertical(flick).vertical([-1.0], 100ms)
   expect landed.vertical([871.0], 304ms).causes() == [:pause, :pause]
 }
+
+test "a tick waits for a stall only if the movement had kept 100 pixels a second" {
+  (last, wait) = each((1.6, 1001ms), (1.59, 201ms))
+  slowed = stream().vertical([5.0, 20.0, last])
+  var interpreter = Interpreter.new(paging)
+  for event in slowed.events { _ = interpreter.push(event) }
+  for silence in [201ms, 1000ms].filter(silence => silence < wait) {
+    expect interpreter.tick(slowed.now + silence) is none
+  }
+
+  expect interpreter.tick(slowed.now + wait)?.distance == 25.0 + last
+}
+
+test "double a first event is two clicks, unless it's hinted as a touchpad's" {
+  doubled = stream().vertical([200.0, 400.0], 304ms)
+  expect doubled.totals() == [(:down, 200.0, 1), (:down, 400.0, 1)]
+  expect doubled.totals(:touchpad) == [(:down, 600.0, 1)]
+}
+
+test "a first event of 40 pixels can be carried on over a stall, however large a step is" {
+  (first, totals) = each((40.0, [(130.0, 1)][..]), (39.0, [(39.0, 0), (90.0, 0)][..]))
+  options = Options { mode: :paging, step_size: 100.0 }
+  gestures = stream().vertical([first, 90.0], 304ms).gestures(options)
+  expect gestures.map(gesture => (gesture.distance, gesture.steps)) == totals
+}

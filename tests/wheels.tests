@@ -115,3 +115,9 @@ test "in a spin, rounded notches are a step each, merged by up to a quarter of t
   spin = stream().vertical(amounts[..8], 80ms).vertical(amounts[8..], gap * 1ms)
   expect spin.steps(each(Options {}, paging))[8..] == counts[8..]
 }
+
+test "a new wheel's notches of 53 pixels have to be 25 ms apart" {
+  (gap, pages, notch): (Duration, Int, F64?) = each((25ms, 3, 53.0), (24ms, 1, none))
+  turns = stream().vertical([53.0; 3], gap)
+  expect turns.pages() == [pages] and turns.notch_size() == notch
+}
