@@ -296,7 +296,8 @@ test "through any changes, a smooth gesture's steps follow from its distance sin
       distance = 0.0
       steps = 0
       pages = 0
-      is_mixed = has_just_changed and update.distance.abs() > size
+      along = if gesture.direction.axis == :vertical { event.y } else { event.x }
+      is_mixed = has_just_changed and update.distance.abs() > along.abs()
       has_just_changed = false
     } else {
       expect gesture.steps == (before?.steps else 0) + update.steps

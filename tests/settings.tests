@@ -179,6 +179,14 @@ test "a tremor from before a change is in the gesture's distance, but earns no s
   expect viewer.totals() == [(distance, steps)]
 }
 
+test "a tremor from before a change earns no steps, even if it's what decides the axis" {
+  var viewer = Viewer()
+  _ = viewer.send([1.0])
+  viewer.scroll.change_settings(:scrolling, 1.0)
+  update = viewer.scroll.push(Event { time: viewer.now, x: 5.0, y: 4.0 })
+  expect update.gesture?.direction == :down and update.distance == 5.0 and update.steps == 4
+}
+
 test "nor does a slip from before it, once that turns out to be a reversal" {
   (after, distance, steps) = each(
     ([-2.0][..], -8.0, -2),
