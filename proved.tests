@@ -1,11 +1,10 @@
 // A law is true of anything that it leaves out, so these show what it doesn't leave out.
 
-import ./tests/streams { Stream, flick, paging, stream }
+import ./tests/streams { Stream, flick, known_wheel, paging, stream }
 
 // Whether the swipe law promises one page for these sizes, straight after those events.
-fn is_covered(before: Stream, sizes: [F64], gap: Duration) -> Bool {
-  var interpreter = Interpreter.new(paging)
-  for event in before.events { _ = interpreter.push(event) }
+fn is_covered(before: Stream, sizes: [F64], gap: Duration = 16ms) -> Bool {
+  var interpreter = before.play(paging).interpreter
   events = before.vertical(sizes, gap).events[before.events.size..]
   var swipe = begin_swipe(edit interpreter, events[0]) else return false
   for event in events[1..] {
@@ -19,35 +18,28 @@ fn is_covered(before: Stream, sizes: [F64], gap: Duration) -> Bool {
   not swipe.has_imitated_wheel
 }
 
-// The same, after a rest.
-fn is_plain_swipe(before: Stream, sizes: [F64], gap: Duration = 16ms) -> Bool {
-  is_covered(before.wait(2s), sizes, gap)
-}
-
 test "the swipe law covers tails that repeat a notch, and swipes that start at speed" {
-  before = each(stream(), stream().vertical([each(40.0, 120.0); 3], 80ms))
+  before = each(stream(), known_wheel(each(40.0, 120.0)))
   slow_tail = List.filled_by(600, n => (130.0 * F64.powi(0.997, n)).round())
   start = each(flick[..], [65.0, 100.0][..], [137.0][..])
-  expect is_plain_swipe(before, start + slow_tail, each(4ms, 33ms))
+  expect is_covered(before, start + slow_tail, each(4ms, 33ms))
 }
 
 test "it leaves out what a wheel would send" {
-  expect not is_plain_swipe(stream(), [100.0; 3])
-  expect not is_plain_swipe(stream(), [15.0; 3], 80ms)
-  expect not is_plain_swipe(stream().vertical([120.0; 3], 80ms), flick + [120.0; 3])
+  expect not is_covered(stream(), [100.0; 3])
+  expect not is_covered(stream(), [15.0; 3], 80ms)
+  expect not is_covered(known_wheel(120.0), flick + [120.0; 3])
 }
 
 test "after a tiny wheel, it covers slow whole notches until the third single one" {
-  known = stream().vertical([4.0; 3], 80ms)
-  expect is_plain_swipe(known, [8.0, 20.0, 20.0, 20.0, 12.0, 4.0, 4.0, 2.0], 50ms)
-  expect is_plain_swipe(known, [8.0, 20.0, 4.0, 4.0, 4.0], 44ms)
-  expect not is_plain_swipe(known, [8.0, 20.0, 4.0, 4.0, 4.0], 45ms)
+  known = known_wheel(4.0)
+  expect is_covered(known, [8.0, 20.0, 20.0, 20.0, 12.0, 4.0, 4.0, 2.0], 50ms)
+  expect is_covered(known, [8.0, 20.0, 4.0, 4.0, 4.0], 44ms)
+  expect not is_covered(known, [8.0, 20.0, 4.0, 4.0, 4.0], 45ms)
 }
 
 // A known wheel, and a drag whose fingers have landed again, so that a push may follow.
-fn dragged(notch: F64) -> Stream {
-  stream().vertical([notch; 3], 80ms).wait(2s).vertical(flick).vertical([4.0], 60ms)
-}
+fn dragged(notch: F64) -> Stream { known_wheel(notch).vertical(flick).vertical([4.0], 60ms) }
 
 test "it leaves out a returning wheel, whose notches rise and fall with no repeat" {
   // The first wheel's pages make up for its earlier notch. The second's were lost as it reversed.
@@ -100,8 +92,7 @@ test "the push law covers a fading tail and a landing, but not fingers that are 
     (stream().vertical(flick).events, false),
   )
 
-  var interpreter = Interpreter.new(paging)
-  for event in events[..events.size - 2] { _ = interpreter.push(event) }
+  var interpreter = Stream { events: events[..events.size - 2] }.play(paging).interpreter
   first = carry_on(edit interpreter, events[events.size - 2]) else panic("one gesture")
   expect (slow_down(edit interpreter, first, events[events.size - 1]) is not none) == is_covered
 }

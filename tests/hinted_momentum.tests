@@ -1,9 +1,7 @@
 // Events that the system says are momentum.
 
-import wheelstream { Event, Hint, Interpreter }
-import ./streams { Stream, fade, flick, known_wheel, paging, stream }
-
-const fingers: List<Hint?> = [:touchpad, none]
+import wheelstream { Event, Hint }
+import ./streams { Stream, fade, finger_hints, flick, known_wheel, paging, stream }
 
 // A swipe whose momentum begins after this silence.
 fn stalled_swipe(hint: Hint?, silence: Duration) -> Stream {
@@ -16,7 +14,7 @@ fn Stream.sideways_momentum(take self, x: F64) -> Stream {
 }
 
 test "momentum carries its swipe on after lost frames, at any size" {
-  swipe = stalled_swipe(each(fingers), each(16ms, 400ms, 1s))
+  swipe = stalled_swipe(each(finger_hints), each(16ms, 400ms, 1s))
   expect swipe.steps(paging) == [0, 0, 1, 0, 0, 0, 0, 0, 0]
   [gesture] = swipe.gestures(paging) else panic("one gesture")
   expect gesture.distance == 398.0 and gesture.momentum_distance == 228.0
@@ -24,14 +22,14 @@ test "momentum carries its swipe on after lost frames, at any size" {
 }
 
 test "after a pause it's a gesture of its own, which scrolls but turns no page" {
-  swipe = stalled_swipe(each(fingers), each(1001ms, 1500ms))
+  swipe = stalled_swipe(each(finger_hints), each(1001ms, 1500ms))
   expect swipe.causes() == [:pause, :pause] and swipe.pages() == [1, 0]
   tail = swipe.gestures()[1]
   expect tail.steps == 5 and tail.distance == 228.0 and tail.momentum_distance == 228.0
 }
 
 test "it can complete its swipe's page, after a stall or with a surge" {
-  nudge = stream().hinted(each(fingers), [5.0, 20.0])
+  nudge = stream().hinted(each(finger_hints), [5.0, 20.0])
   expect nudge.momentum([15.0], 900ms).pages() == [1]
   expect nudge.vertical([0.0]).momentum([2.0, 2.0, 30.0]).steps(paging).last() == 1
   expect nudge.hinted(nudge.events[0].hint, [-4.0]).momentum([19.0], 400ms).pages() == [1]
@@ -47,7 +45,7 @@ test "fingers that follow it are a push, whose gesture begins past the dead zone
   swipes = stream()
     .touchpad([5.0, 20.0])
     .momentum([30.0, 28.0])
-    .hinted(each(fingers), [2.0, 10.0, 20.0, 20.0])
+    .hinted(each(finger_hints), [2.0, 10.0, 20.0, 20.0])
   expect swipes.steps(paging) == [0, 0, 1, 0, 0, 0, 0, 1]
   updates = swipes.updates(paging)
   expect updates[4].ended?.distance == 83.0 and updates[4].gesture is none

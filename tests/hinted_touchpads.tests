@@ -1,7 +1,7 @@
 // Events that the system says are a touchpad's.
 
-import wheelstream { Event, Mode, Options }
-import ./streams { Stream, fade, flick, known_wheel, paging, stream }
+import wheelstream { Mode, Options }
+import ./streams { fade, flick, known_wheel, paging, stream }
 
 test "a hinted swipe that opens like the known wheel turns one page" {
   amounts = [120.0, 80.0, 40.0, 40.0, 40.0]
@@ -45,7 +45,7 @@ test "momentum, pushes, stalls and the axis are inferred as they are with no hin
   )
 
   options = Options { mode: each(Mode.all) }
-  hinted = Stream { events: plain.events.map(event => Event { ..event, hint: :touchpad }) }
+  hinted = plain.with_hint(:touchpad)
   expect hinted.gestures(options) == plain.gestures(options)
   expect hinted.steps(options) == plain.steps(options)
 }

@@ -1,13 +1,7 @@
 // Events that the system says are a wheel's, with a count of how far it turned.
 
 import wheelstream { BadEvent, Event, Interpreter, Mode, Options, interpret }
-import ./streams { Stream, flick, known_wheel, paging, stream }
-
-fn after_playing(played: Stream) -> Interpreter {
-  var interpreter = Interpreter.new(paging)
-  for event in played.events { _ = interpreter.push(event) }
-  interpreter
-}
+import ./streams { flick, known_wheel, paging, stream }
 
 test "a wheel that sends each notch in eight parts takes a step at every eighth" {
   options = Options { mode: each(Mode.all) }
@@ -32,7 +26,7 @@ test "a reversal drops the remainder, and so does a finish" {
   expect turns.causes() == [:pause, :reversal, :reversal]
   expect turns.wheel([60]).steps(paging).last() == 1
 
-  var interpreter = after_playing(turns)
+  var interpreter = turns.play(paging).interpreter
   _ = interpreter.finish()
   expect interpreter.push(Event { time: turns.now + 16ms, y: 60.0, hint: :wheel(60) }).steps == 0
 }
@@ -44,7 +38,7 @@ test "the smallest change of direction begins a gesture" {
 }
 
 test "the remainder is kept through ticks and empty events" {
-  var interpreter = after_playing(stream().wheel([40]))
+  var interpreter = stream().wheel([40]).play(paging).interpreter
   expect interpreter.tick(1h)?.distance == 40.0
   _ = interpreter.push(Event { time: 2h, y: 40.0, hint: :wheel(40) })
   expect interpreter.push(Event { time: 3h }).ended?.distance == 40.0

@@ -1,6 +1,6 @@
 // Streams in which the hint changes.
 
-import wheelstream { Event, Interpreter }
+import wheelstream { Event }
 import ./streams { fade, flick, known_wheel, stream }
 
 test "a change to or from no hint ends the gesture, and discards its fraction" {
@@ -25,8 +25,7 @@ test "a real pause is the cause, before the change or after it" {
 }
 
 test "so it is after a finish" {
-  var interpreter = Interpreter.new()
-  for event in stream().touchpad(flick).vertical([1.0]).events { _ = interpreter.push(event) }
+  var interpreter = stream().touchpad(flick).vertical([1.0]).play().interpreter
   expect interpreter.finish() is none
   expect interpreter.push(Event { time: 0s, y: 9.0 }).gesture?.cause == :pause
 }

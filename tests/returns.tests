@@ -1,7 +1,7 @@
 // Going back to a known wheel after using the touchpad.
 
 import wheelstream { Mode, Options }
-import ./streams { Stream, paging, rounded_wheel, stream }
+import ./streams { Stream, known_wheel, paging, rounded_wheel, whole_pixels }
 
 // Smaller notches aren't remembered. A notch of so many thirds may be rounded to whole pixels.
 type NotchThirds = Int where 90 <= it <= 720
@@ -17,7 +17,7 @@ type GapMs = Int where 45 <= it <= 200
 type Merged = Int where 1 <= it <= 4
 
 fn after_touch(notch: F64, touch: Touch) -> Stream {
-  known = stream().vertical([notch; 3], 80ms).wait(2s)
+  known = known_wheel(notch)
   match touch {
     :swipe(last) => known.swipe(F64(last))
     :drag(size, frames) => known.vertical(List.filled(frames, F64(size)))
@@ -58,7 +58,7 @@ test "nor do notches that are rounded to whole pixels get lost" (
   mode: Mode,
 ) {
   before = after_touch(F64(thirds / 3), touch)
-  amounts = List.filled_by(9, n => F64((n + 1) * thirds / 3 - n * thirds / 3))
+  amounts = whole_pixels([1; 9], thirds, parts: 3)
   turns = before.vertical(amounts[..1], silence * 1ms).vertical(amounts[1..], gap * 1ms)
   expect turns.steps(Options { mode })[before.events.size..].sum() == 9
 }

@@ -1,5 +1,5 @@
-import wheelstream { Direction, Event, Hint, Interpreter, Options }
-import ./streams { Stream, fade, flick, heading, paging, stream }
+import wheelstream { Direction, Hint, Options }
+import ./streams { Stream, fade, finger_hints, flick, heading, known_wheel, paging, stream }
 
 test "a stall as the page turns doesn't turn another" {
   expect stream().vertical(flick).vertical([1011.0], 400ms).vertical(fade(19.0)).pages() == [1]
@@ -17,15 +17,13 @@ test "a drag after a pause isn't taken for the end of a stall" {
 }
 
 test "nor is a known wheel" {
-  turns =
-    stream().vertical([120.0; 3], 80ms).wait(2s).vertical([10.0; 9]).vertical([120.0; 2], 300ms)
+  turns = known_wheel(120.0).vertical([10.0; 9]).vertical([120.0; 2], 300ms)
   expect turns.pages() == [3, 1, 1, 1]
 }
 
 test "a tick waits a second for a swipe that stopped at speed" {
-  var interpreter = Interpreter.new()
   swipe = stream().vertical(flick)
-  for event in swipe.events { _ = interpreter.push(event) }
+  var interpreter = swipe.play().interpreter
   expect interpreter.tick(swipe.now + 1s) is none
   expect interpreter.tick(swipe.now + 1001ms) is not none
 }
@@ -38,9 +36,8 @@ test "a stall late in a long fade doesn't let the rest of it turn a page" {
 }
 
 test "a tick doesn't wait for a usual tail that has died away" {
-  var interpreter = Interpreter.new()
   swipe = stream().swipe()
-  for event in swipe.events { _ = interpreter.push(event) }
+  var interpreter = swipe.play().interpreter
   expect interpreter.tick(swipe.now + 201ms) is not none
 }
 
@@ -55,7 +52,7 @@ test "nor does a stall late in a tail, when steps are small" {
 }
 
 test "a known wheel's rounded notch isn't taken for the end of a stall" {
-  dragged = stream().vertical([53.0; 3], 80ms).wait(2s).vertical([5.0; 9])
+  dragged = known_wheel(53.0).vertical([5.0; 9])
   expect dragged.vertical([54.0], 500ms).pages() == [3, 1, 1]
 }
 
@@ -89,7 +86,7 @@ test "after a pause, a known wheel's single notch is a step, however the touchpa
   notch: Notch,
   silence: SilenceMs,
 ) {
-  known = stream().vertical([F64(notch); 3], 80ms).wait(2s)
+  known = known_wheel(F64(notch))
   for last in [1.0, 3.0, 10.0, 25.0, 60.0] {
     for touched in [known.swipe(last), known.vertical([2.0, 5.0] + [last + 0.5; 9])] {
       for rounding in -1..=1 {
@@ -102,26 +99,26 @@ test "after a pause, a known wheel's single notch is a step, however the touchpa
 
 // The direction, distance and pages of each gesture, with this hint on every event.
 fn Stream.totals(self, hint: Hint? = none) -> List<(Direction, F64, Int)> {
-  hinted = Stream { events: @events.map(event => Event { ..event, hint }) }
-  hinted.gestures(paging).map(gesture => (gesture.direction, gesture.distance, gesture.steps))
+  @with_hint(hint)
+    .gestures(paging)
+    .map(gesture => (gesture.direction, gesture.distance, gesture.steps))
 }
 
-const fingers: List<Hint?> = [none, :touchpad]
 const arc = [(1.0, 3.0), (4.0, 8.0), (12.0, 19.0), (30.0, 37.0)]
 
 test "a swipe that crosses the diagonal during a stall is one gesture" {
   stalled = stream().moves(arc).moves([(944.0, 764.0)], 304ms)
-  expect stalled.moves([(29.0, 23.0), (28.0, 22.0), (26.0, 21.0)]).totals(each(fingers))
+  expect stalled.moves([(29.0, 23.0), (28.0, 22.0), (26.0, 21.0)]).totals(each(finger_hints))
     == [(:down, 897.0, 1)]
 }
 
 test "so is one whose fingers slip back just before a stall" {
   stalled = stream().vertical(flick + [-1.0]).vertical([871.0], 304ms)
-  expect stalled.vertical([26.0, 25.0, 24.0]).totals(each(fingers)) == [(:down, 1141.0, 1)]
+  expect stalled.vertical([26.0, 25.0, 24.0]).totals(each(finger_hints)) == [(:down, 1141.0, 1)]
 }
 
 test "a fresh swipe across a diagonal one turns its own page" {
-  expect stream().moves(arc).wait(288ms).horizontal(flick + fade(70.0)).totals(each(fingers))
+  expect stream().moves(arc).wait(288ms).horizontal(flick + fade(70.0)).totals(each(finger_hints))
     == [(:down, 67.0, 1), (:right, 1588.0, 1)]
 }
 
@@ -176,7 +173,7 @@ test "after a silence, a fresh swipe or each click turns its own page, whichever
 ) {
   stopped = stream().moves(bent_swipe(degrees, bend, slip)[..flick.size + slip.frames])
   swiped = stopped.wait(silence * 1ms).moves(bent_swipe(next_degrees, 0, Slip {}))
-  expect fingers.all(hint => swiped.page_count(hint) == stopped.page_count(hint) + 1)
+  expect finger_hints.all(hint => swiped.page_count(hint) == stopped.page_count(hint) + 1)
   for click in [(0.0, 120.0), (0.0, -120.0), (120.0, 0.0), (-120.0, 0.0)] {
     steps = stopped.moves([click; 3], silence * 1ms).steps(paging)
     expect steps.last_items(3).map(step => step.abs()) == [1, 1, 1]
@@ -185,7 +182,7 @@ test "after a silence, a fresh swipe or each click turns its own page, whichever
 
 test "a swipe whose first event is merged is one gesture through a stall" {
   stalled = stream().vertical([196.0]).vertical([871.0], 304ms)
-  expect stalled.vertical([26.0, 25.0, 24.0]).totals(each(fingers)) == [(:down, 1142.0, 1)]
+  expect stalled.vertical([26.0, 25.0, 24.0]).totals(each(finger_hints)) == [(:down, 1142.0, 1)]
 }
 
 test "a click or a fresh swipe after a single event turns its own page" {
@@ -248,8 +245,7 @@ test "fingers that have landed again haven't just slipped" {
 test "a tick waits for a stall only if the movement had kept 100 pixels a second" {
   (last, wait) = each((1.6, 1001ms), (1.59, 201ms))
   slowed = stream().vertical([5.0, 20.0, last])
-  var interpreter = Interpreter.new(paging)
-  for event in slowed.events { _ = interpreter.push(event) }
+  var interpreter = slowed.play(paging).interpreter
   for silence in [201ms, 1000ms].filter(silence => silence < wait) {
     expect interpreter.tick(slowed.now + silence) is none
   }

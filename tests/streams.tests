@@ -4,6 +4,9 @@ import wheelstream { Cause, Event, Gesture, Hint, Interpreter, Options, Update, 
 
 pub const paging = Options { mode: :paging }
 
+// The hints that the fingers' events can have.
+pub const finger_hints: List<Hint?> = [none, :touchpad]
+
 pub data Stream { events: List<Event> = [], now: Duration = 0s }
 
 pub fn stream() -> Stream { Stream {} }
@@ -32,6 +35,11 @@ pub fn Stream.hinted(take self, hint: Hint?, amounts: [F64], gap: Duration = 16m
   self
 }
 
+// The same events, all with this hint.
+pub fn Stream.with_hint(self, hint: Hint?) -> Stream {
+  Stream { ..self, events: @events.map(event => Event { ..event, hint }) }
+}
+
 pub fn Stream.send(take self, event: Event) -> Stream {
   @now = event.time
   @events.push(event)
@@ -57,9 +65,21 @@ pub fn Stream.wait(take self, silence: Duration) -> Stream {
   self
 }
 
+// The interpreter at the end of a stream, and each event's update and the notch size after it.
+pub data Replay { interpreter: Interpreter, updates: List<Update>, notch_sizes: List<F64?> }
+
+pub fn Stream.play(self, options: Options = Options {}) -> Replay {
+  var replay = Replay { interpreter: Interpreter.new(options), updates: [], notch_sizes: [] }
+  for event in @events {
+    replay.updates.push(replay.interpreter.push(event))
+    replay.notch_sizes.push(replay.interpreter.notch_size())
+  }
+
+  replay
+}
+
 pub fn Stream.updates(self, options: Options = Options {}) -> List<Update> {
-  var interpreter = Interpreter.new(options)
-  @events.map(event => interpreter.push(event))
+  @play(options).updates
 }
 
 // The steps that each event gave.
@@ -74,11 +94,7 @@ pub fn Stream.gestures(self, options: Options = Options {}) -> List<Gesture> {
 pub fn Stream.causes(self) -> List<Cause> { @gestures().map(gesture => gesture.cause) }
 
 // The notch size that's known at the end.
-pub fn Stream.notch_size(self) -> F64? {
-  var interpreter = Interpreter.new()
-  for event in @events { _ = interpreter.push(event) }
-  interpreter.notch_size()
-}
+pub fn Stream.notch_size(self) -> F64? { @play().interpreter.notch_size() }
 
 // The pages that each gesture turned.
 pub fn Stream.pages(self) -> List<Int> { @gestures(paging).map(gesture => gesture.steps) }
@@ -91,6 +107,18 @@ pub fn rounded_wheel(notch: F64) -> Stream {
   stream().vertical([notch, notch + 1.0, notch, notch], 80ms).wait(2s)
 }
 
+// What a wheel sends in whole pixels, for events of so many notches each. Its notch, and the
+// fraction that it starts with, are measured in these parts of a pixel.
+pub fn whole_pixels(counts: [Int], notch: Int, parts: Int, carried: Int = 0) -> List<F64> {
+  var amounts = List<F64>(), position = carried
+  for count in counts {
+    amounts.push(F64((position + count * notch) / parts - position / parts))
+    position += count * notch
+  }
+
+  amounts
+}
+
 // One frame's amounts, at an angle from straight down.
 pub fn heading(degrees: Int, speed: F64) -> (F64, F64) {
   angle = F64(degrees).to_radians()
@@ -100,12 +128,13 @@ pub fn heading(degrees: Int, speed: F64) -> (F64, F64) {
 // What the fingers send in a brisk swipe.
 pub const flick = [3.0, 8.0, 19.0, 37.0, 58.0, 71.0]
 
-// Momentum in whole pixels, which loses 5% each frame until it's below the last size.
-pub fn fade(first: F64, last: F64 = 0.5) -> List<F64> {
+// Momentum in whole pixels, which loses so many thousandths of its speed each frame until it's
+// below the last size.
+pub fn fade(first: F64, last: F64 = 0.5, loss: Int = 50) -> List<F64> {
   var amounts = List<F64>(), amount = first
   while amount >= last {
     amounts.push(amount.round())
-    amount *= 0.95
+    amount *= 1.0 - F64(loss) / 1000.0
   }
 
   amounts

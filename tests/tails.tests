@@ -1,6 +1,6 @@
 // Swipes without noise, whose tails fade so slowly that whole pixels repeat.
 
-import ./streams { Stream, flick, stream }
+import ./streams { fade, flick, known_wheel, stream }
 
 type Notch = Int where 3 <= it <= 240
 type FrameMs = Int where 1 <= it <= 44
@@ -8,31 +8,23 @@ type FrameMs = Int where 1 <= it <= 44
 // How many thousandths of its speed the tail loses each frame.
 type Loss = Int where 1 <= it <= 50
 
-fn known_wheel(notch: Notch) -> Stream { stream().vertical([F64(notch); 3], 80ms).wait(2s) }
-
-// A tail in whole pixels. From 250, it passes through every notch.
-fn tail(loss: Loss, first: F64 = 250.0) -> List<F64> {
-  var amounts = List<F64>(), amount = first
-  while amount >= 0.5 {
-    amounts.push(amount.round())
-    amount *= 1.0 - F64(loss) / 1000.0
-  }
-
-  amounts
-}
+// A fade from this size passes through every notch.
+const fastest = 250.0
 
 test "a tail that repeats a known notch isn't the wheel" (notch: Notch, ms: FrameMs, loss: Loss) {
-  swipe = known_wheel(notch).vertical([2.0] + flick + [260.0] + tail(loss), ms * 1ms)
+  swipe =
+    known_wheel(F64(notch)).vertical([2.0] + flick + [260.0] + fade(fastest, loss: loss), ms * 1ms)
   expect swipe.pages() == [3, 1]
 }
 
 test "nor is one that repeats the usual notches" {
-  notch = each(40, 53, 100, 120)
-  expect known_wheel(notch).vertical(flick + tail(2), each(16ms, 33ms)).pages() == [3, 1]
+  notch = each(40.0, 53.0, 100.0, 120.0)
+  expect known_wheel(notch).vertical(flick + fade(fastest, loss: 2), each(16ms, 33ms)).pages()
+    == [3, 1]
 }
 
 test "nor is one that comes near the notch just after a merged frame" {
-  merged = known_wheel(120).vertical(flick + [125.0, 125.0]).vertical([247.0], 33ms)
+  merged = known_wheel(120.0).vertical(flick + [125.0, 125.0]).vertical([247.0], 33ms)
   expect merged.vertical([121.0, 121.0, 119.0, 119.0, 117.0]).pages() == [3, 1]
 }
 
@@ -43,7 +35,7 @@ test "a swipe counts anywhere in a tail that has lost half its speed" (
   loss: Loss,
   share: Share,
 ) {
-  amounts = tail(loss)
+  amounts = fade(fastest, loss: loss)
   halved = amounts.count(amount => amount > 125.0)
 
   // A fade isn't labeled until it has lasted a while, however steep it is.
@@ -68,7 +60,7 @@ test "a swipe that starts at speed turns one page, apart from an opening that a 
   ms: AnyFrameMs,
 ) {
   for loss in 1..=50 {
-    amounts = tail(loss, F64(start) / 10.0)
+    amounts = fade(F64(start) / 10.0, loss: loss)
 
     // A wheel sends one amount three times, and strays from it by at most a pixel.
     notch = [amounts[0], amounts[0] - 1.0].first_where(size => amounts.count(y => y == size) >= 3)

@@ -1,25 +1,14 @@
 // Wheels with a notch under 10 pixels, whose merged notches look like the start of a swipe.
 
-import wheelstream { Interpreter, Mode, Options }
-import ./streams { Stream, known_wheel, paging }
-
-// The notch size after each event.
-fn notch_sizes(turns: Stream, options: Options = Options {}) -> List<F64?> {
-  var interpreter = Interpreter.new(options), sizes = List<F64?>()
-  for event in turns.events {
-    _ = interpreter.push(event)
-    sizes.push(interpreter.notch_size())
-  }
-
-  sizes
-}
+import wheelstream { Mode, Options }
+import ./streams { known_wheel, paging }
 
 test "a tiny wheel that starts with merged notches stays known, and makes up its steps" {
   options = each(Options {}, paging)
   turns = known_wheel(4.0).vertical([8.0, 4.0, 4.0, 4.0, 4.0], 80ms)
   steps = turns.steps(options)[3..]
   expect steps[..4].sum() == 5 and steps[4] == 1
-  expect notch_sizes(turns, options)[3..].all(size => size == 4.0)
+  expect turns.play(options).notch_sizes[3..].all(size => size == 4.0)
 }
 
 test "so does one that merges them after its first notch" {
@@ -43,17 +32,17 @@ test "a multiple that keeps coming is learned as the new notch" {
 
   turns = known_wheel(4.0).vertical(amounts, gap)
   expect turns.steps(each(Options {}, paging))[3..] == steps
-  expect notch_sizes(turns).last() == 8.0
+  expect turns.notch_size() == 8.0
 }
 
 test "so is a large one whose own multiples are rounded" {
-  expect notch_sizes(known_wheel(3.0).vertical([33.0, 102.0, 33.0, 33.0], 50ms)).last() == 33.0
+  expect known_wheel(3.0).vertical([33.0, 102.0, 33.0, 33.0], 50ms).notch_size() == 33.0
 }
 
 test "later in an opening, only equal amounts that leap out of a fade are a new notch" {
   slowing = known_wheel(4.0).vertical([40.0, 36.0, 32.0, 28.0, 24.0, 20.0, 16.0, 12.0, 8.0], 80ms)
-  expect notch_sizes(slowing.vertical([40.0, 40.0, 40.0], 80ms)).last() == 40.0
-  expect notch_sizes(slowing.vertical([40.0, 80.0, 40.0, 40.0], 80ms)).last() == 4.0
+  expect slowing.vertical([40.0, 40.0, 40.0], 80ms).notch_size() == 40.0
+  expect slowing.vertical([40.0, 80.0, 40.0, 40.0], 80ms).notch_size() == 4.0
 }
 
 test "an opening that strays from the notch, its direction or a wheel's rate is a touchpad's" {
@@ -61,7 +50,7 @@ test "an opening that strays from the notch, its direction or a wheel's rate is 
     each(((0.0, 13.0), 80ms), ((1.0, 12.0), 80ms), ((0.0, -12.0), 80ms), ((0.0, 12.0), 44ms))
   strayed = known_wheel(4.0).vertical([8.0, 4.0], 80ms).moves([amount], gap)
   expect strayed.gestures().last()?.source == :smooth
-  expect notch_sizes(strayed.vertical([4.0; 3], 80ms))[5..].all(size => size is none)
+  expect strayed.vertical([4.0; 3], 80ms).play().notch_sizes[5..].all(size => size is none)
 }
 
 test "a slow swipe in whole notches turns one page, short of a third single notch" {
@@ -79,7 +68,7 @@ test "a tiny wheel stays known through a pause or a stall in its opening" {
 
   // With steps this small, the opening hasn't come to rest, so a short silence is a stall.
   options = Options { step_size: 10.0 }
-  expect notch_sizes(turns, options)[3..].all(size => size == 4.0)
+  expect turns.play(options).notch_sizes[3..].all(size => size == 4.0)
   notches = if first == 4.0 { 6 } else { 7 }
   expect turns.steps(options)[5..].sum() == notches + if silence < 1s { 3 } else { 0 }
 }
@@ -112,7 +101,7 @@ test "a tiny wheel never has more steps than notches, and has as many from its t
 
   options = Options { mode, step_size: F64(step) }
   steps = turns.steps(options)[3..].map(taken => if x + y < 0.0 { -taken } else { taken })
-  sizes = notch_sizes(turns, options)[3..]
+  sizes = turns.play(options).notch_sizes[3..]
   for at, size in sizes {
     sent = counts[..=at]
     expect steps[at] >= 0 and steps[..=at].sum() <= sent.sum()

@@ -3,7 +3,7 @@
 
 import random
 import wheelstream { Event, Hint }
-import ./streams { Stream, stream }
+import ./streams { Stream, known_wheel, stream }
 
 fn between(edit rng: random.Rng, low: F64, high: F64) -> F64 { low + (high - low) * rng.float() }
 
@@ -131,7 +131,7 @@ const runs = 2000
 fn history(conditions: Conditions, seed: Int) -> Stream {
   if seed % 2 == 0 or conditions.notches.is_empty() { return stream() }
   notch = conditions.notches[seed % conditions.notches.size]
-  stream().vertical([notch; 3], 80ms).wait(2s)
+  known_wheel(notch)
 }
 
 // The seeds of the runs in which the touchpad didn't turn exactly these pages.
@@ -192,7 +192,7 @@ test "a swipe turns one page after a wheel of any notch from 10 to 99 pixels" {
   var tried = 0
   for seed in 0..runs {
     notch = F64(10 + seed % 90)
-    var touchpad = Touchpad.new(seed, conditions, stream().vertical([notch; 3], 80ms).wait(2s))
+    var touchpad = Touchpad.new(seed, conditions, known_wheel(notch))
     touchpad.swipe(1.0, F64.infinity())
     if opens_like_wheel(touchpad.sent.events[3..], notch) { continue }
     expect (seed, touchpad.sent.pages().filter(turned => turned != 0)) == (seed, [3, 1])

@@ -1,5 +1,5 @@
 import wheelstream { Event, Interpreter, Options }
-import ./streams { fade, known_wheel, paging, stream }
+import ./streams { fade, known_wheel, paging, stream, whole_pixels }
 
 test "ten notches are ten steps, whatever their size and the mode" {
   notch = each(3.0, 4.000244, 15.0, 53.0, 100.0, 120.0)
@@ -106,12 +106,7 @@ test "in a spin, rounded notches are a step each, merged by up to a quarter of t
   gap: GapMs,
 ) {
   counts = [1; 8] + List.filled_by(notch / 400, n => n + 1) + [1, 1]
-  var amounts = List<F64>(), position: Int = carried
-  for count in counts {
-    amounts.push(F64((position + count * notch) / 100 - position / 100))
-    position += count * notch
-  }
-
+  amounts = whole_pixels(counts, notch, 100, carried)
   spin = stream().vertical(amounts[..8], 80ms).vertical(amounts[8..], gap * 1ms)
   expect spin.steps(each(Options {}, paging))[8..] == counts[8..]
 }

@@ -1,6 +1,6 @@
 // A known wheel whose notch grows, as it does after a zoom.
 
-import ./streams { Stream, paging, rounded_wheel, stream }
+import ./streams { Stream, paging, rounded_wheel, stream, whole_pixels }
 
 // The steps of each turn, when these notches come in turns of so many, with a rest after each.
 fn Stream.turns(self, notches: [F64], length: Int) -> (List<Int>, F64?) {
@@ -26,12 +26,6 @@ test "merged notches in the middle of a turn count in full, however many turns h
   }
 }
 
-// What a wheel sends in whole pixels. Its notch, and the fraction that it starts with, are in
-// hundredths of a pixel.
-fn whole_pixels(notch: Int, carried: Int, count: Size) -> List<F64> {
-  List.filled_by(count, n => F64((carried + (n + 1) * notch) / 100 - (carried + n * notch) / 100))
-}
-
 type NotchHundredths = Int where 1000 <= it <= 15000
 type Hundredths = Int where 0 <= it <= 99
 type Zoom = Int where 2 <= it <= 8
@@ -48,8 +42,9 @@ test "however a larger notch is rounded, each is one step from the sixth turn on
     for fraction in [0, 25, 33, 50, old_notch % 100] {
       before = if whole < 3000 { whole } else { whole + fraction }
       after = if whole * zoom < 3000 { whole * zoom } else { (whole + fraction) * zoom }
-      known = stream().vertical(whole_pixels(before, carried, 8), 80ms).wait(2s)
-      (steps, learned) = known.turns(whole_pixels(after, carried, 9 * length), length)
+      known = stream().vertical(whole_pixels([1; 8], before, 100, carried), 80ms).wait(2s)
+      notches = whole_pixels(List.filled(9 * length, 1), after, 100, carried)
+      (steps, learned) = known.turns(notches, length)
       expect (before, after, steps[5..]) == (before, after, [length; 4][..])
       expect ((learned else 0.0) - F64(after) / 100.0).abs() < 1.0
     }
