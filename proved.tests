@@ -25,13 +25,13 @@ test "the swipe law covers tails that repeat a notch, and swipes that start at s
   expect is_covered(before, start + slow_tail, each(4ms, 33ms))
 }
 
-test "it leaves out what a wheel would send" {
+test "the swipe law leaves out what a wheel would send" {
   expect not is_covered(stream(), [100.0; 3])
   expect not is_covered(stream(), [15.0; 3], 80ms)
   expect not is_covered(known_wheel(120.0), flick + [120.0; 3])
 }
 
-test "after a tiny wheel, it covers slow whole notches until the third single one" {
+test "after a tiny wheel, the swipe law covers slow whole notches until the third single one" {
   known = known_wheel(4.0)
   expect is_covered(known, [8.0, 20.0, 20.0, 20.0, 12.0, 4.0, 4.0, 2.0], 50ms)
   expect is_covered(known, [8.0, 20.0, 4.0, 4.0, 4.0], 44ms)
@@ -41,7 +41,7 @@ test "after a tiny wheel, it covers slow whole notches until the third single on
 // A known wheel, and a drag whose fingers have landed again, so that a push may follow.
 fn dragged(notch: F64) -> Stream { known_wheel(notch).vertical(flick).vertical([4.0], 60ms) }
 
-test "it leaves out a returning wheel, whose notches rise and fall with no repeat" {
+test "the swipe law leaves out a returning wheel, whose notches rise and fall with no repeat" {
   // The first wheel's pages make up for its earlier notch. The second's were lost as it reversed.
   (earlier, sizes, pages) = each(
     ([120.0][..], [120.0, 240.0, 120.0][..], 5),
@@ -57,7 +57,7 @@ test "it leaves out a returning wheel, whose notches rise and fall with no repea
   expect updates.sum(update => update.steps) == pages
 }
 
-test "after a suspected wheel, it covers whole notches unless they bring that wheel back" {
+test "after a suspected wheel, the swipe law covers whole notches unless they bring it back" {
   notch = each(40.0, 120.0)
   var covered = 0, returns = 0
   for earlier in [[1.0][..], [1.0, 1.0][..], [1.0, 2.0][..]] {

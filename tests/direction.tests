@@ -12,7 +12,7 @@ test "the old direction's fraction counts neither for a reversal nor against it"
   expect stream().vertical([7.0, 33.0, leftover, -11.0, -28.0, -1.0]).steps() == [0, 1, 0, 0, 0, -1]
 }
 
-test "the fraction doesn't come back with the old direction" {
+test "a fraction that a reversal dropped doesn't come back with the old direction" {
   expect stream().vertical([9.0, 30.0, -11.0, 25.0]).pages() == [0, 0, 0]
 }
 
@@ -45,7 +45,7 @@ test "drifting back along a curve doesn't make a later reversal jump" {
   expect curve.vertical([-1.0; 8]).gestures().map(gesture => gesture.distance) == [50.0, -8.0]
 }
 
-test "only 8 pixels of that drift have to be made up" {
+test "only 8 pixels of a drift back along a curve have to be made up" {
   curve = stream().vertical([9.0, 41.0]).moves([(30.0, -10.0); 20])
   expect curve.vertical([20.0]).gestures().map(gesture => gesture.distance) == [62.0]
 }

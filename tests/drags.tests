@@ -27,7 +27,7 @@ test "once a gap has reached 45 ms, a suspected notch puts off steps until the n
   expect drag.steps().last_items(2) == [1, 6]
 }
 
-test "so it does once momentum has been labeled, even in the next gesture" {
+test "once momentum has been labeled, a suspected notch puts off steps, even in the next gesture" {
   swipe = known_wheel(120.0).swipe(10.0)
   expect swipe.vertical([120.0]).steps().last() == 1
   expect swipe.vertical([-10.0, -30.0, -120.0]).steps().last() == -1

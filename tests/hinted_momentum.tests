@@ -13,7 +13,7 @@ fn Stream.sideways_momentum(take self, x: F64) -> Stream {
   @send(Event { time: @now + 16ms, x, hint: :momentum })
 }
 
-test "momentum carries its swipe on after lost frames, at any size" {
+test "hinted momentum carries its swipe on after lost frames, at any size" {
   swipe = stalled_swipe(each(finger_hints), each(16ms, 400ms, 1s))
   expect swipe.steps(paging) == [0, 0, 1, 0, 0, 0, 0, 0, 0]
   [gesture] = swipe.gestures(paging) else panic("one gesture")
@@ -21,14 +21,14 @@ test "momentum carries its swipe on after lost frames, at any size" {
   expect gesture.source == :smooth and gesture.is_momentum
 }
 
-test "after a pause it's a gesture of its own, which scrolls but turns no page" {
+test "hinted momentum after a pause is a gesture of its own, which scrolls but turns no page" {
   swipe = stalled_swipe(each(finger_hints), each(1001ms, 1500ms))
   expect swipe.causes() == [:pause, :pause] and swipe.pages() == [1, 0]
   tail = swipe.gestures()[1]
   expect tail.steps == 5 and tail.distance == 228.0 and tail.momentum_distance == 228.0
 }
 
-test "it can complete its swipe's page, after a stall or with a surge" {
+test "hinted momentum can complete its swipe's page, after a stall or with a surge" {
   nudge = stream().hinted(each(finger_hints), [5.0, 20.0])
   expect nudge.momentum([15.0], 900ms).pages() == [1]
   expect nudge.vertical([0.0]).momentum([2.0, 2.0, 30.0]).steps(paging).last() == 1
@@ -41,7 +41,7 @@ test "a silence after movement that had come to rest is no stall, with or withou
   expect rested.wait(185ms).vertical([0.0]).momentum([50.0], 0ms).pages() == [0, 0]
 }
 
-test "fingers that follow it are a push, whose gesture begins past the dead zone" {
+test "fingers that follow hinted momentum are a push, whose gesture begins past the dead zone" {
   swipes = stream()
     .touchpad([5.0, 20.0])
     .momentum([30.0, 28.0])
@@ -66,14 +66,14 @@ test "a known wheel with no hint is back at once during the fade, and isn't a pu
   expect mixed.causes()[2..] == [:new_device, :new_device]
 }
 
-test "it's never a notch, and takes the steps that were put off for one" {
+test "hinted momentum is never a notch, and takes the steps that were put off for one" {
   coasting =
     known_wheel(120.0).vertical([5.0, 35.0]).vertical([120.0], 80ms).momentum([120.0; 3], 80ms)
   expect coasting.steps()[3..] == [0, 1, 1, 5, 3, 3] and coasting.pages() == [3, 1]
   expect stream().vertical([100.0]).momentum([100.0; 3]).notch_size() is none
 }
 
-test "it's never a push, even after a tremor has ended its gesture" {
+test "hinted momentum is never a push, even after a tremor has ended its gesture" {
   resumed = stream().touchpad(flick).momentum([70.0]).touchpad([1.0]).momentum([66.0])
   expect resumed.causes() == [:pause, :new_device] and resumed.pages() == [1, 0]
   expect stream().swipe(10.0).momentum([100.0, 200.0, 300.0]).pages() == [1]
@@ -88,7 +88,7 @@ test "only hinted momentum makes a change of hint a push" {
   expect stream().swipe(10.0).touchpad(flick).causes() == [:pause, :new_device]
 }
 
-test "a reversal or a turn ends the gesture, and turns no page" {
+test "hinted momentum that reverses or turns ends the gesture, and turns no page" {
   lifted = stream().touchpad(flick)
   expect lifted.momentum(fade(70.0).map(y => -y)).causes() == [:pause, :reversal]
   expect lifted.momentum([-70.0], 400ms).causes() == [:pause, :pause]
@@ -103,12 +103,12 @@ test "momentum that sets off across a locked axis carries on a swipe that may ha
   expect curved.pages() == [1]
 }
 
-test "it stays labeled as momentum while its pace holds" {
+test "hinted momentum stays labeled as momentum while its pace holds" {
   updates = stream().touchpad(flick).momentum([30.0; 40]).updates()
   expect updates[flick.size..].all(update => update.gesture?.is_momentum == true)
 }
 
-test "a tremor is no gesture to carry on" {
+test "a tremor is no gesture for hinted momentum to carry on" {
   [gesture] =
     stream().touchpad([2.0]).momentum([1.0, 60.0]).gestures(paging) else panic("one gesture")
   expect gesture.distance == 61.0 and gesture.steps == 0

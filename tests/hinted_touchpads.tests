@@ -12,19 +12,19 @@ test "a hinted swipe that opens like the known wheel turns one page" {
   expect known_wheel(40.0).vertical(amounts).steps(paging)[3..] == [3, 2, 1, 1, 1]
 }
 
-test "it's smooth from its first event, and teaches no notch size" {
+test "a hinted drag is smooth from its first event, and teaches no notch size" {
   drag = stream().touchpad([120.0; 5], 80ms)
   expect drag.updates().all(update => update.gesture?.source == :smooth)
   expect drag.steps() == [3; 5] and drag.notch_size() is none
 }
 
-test "it puts off no steps, even if the known wheel was suspected just before" {
+test "a hinted drag puts off no steps, even if the known wheel was suspected just before" {
   suspected = known_wheel(120.0).vertical([5.0, 20.0]).vertical([120.0], 80ms)
   expect suspected.steps().last() == 1
   expect suspected.touchpad([120.0; 3], 80ms).steps().last_items(3) == [3, 3, 3]
 }
 
-test "even a tiny notch stays known through it, and is back at once" {
+test "even a tiny notch stays known through a hinted swipe, and is back at once" {
   turns = known_wheel(4.0).touchpad(flick).vertical([4.0; 2])
   expect turns.steps(paging).last_items(2) == [1, 1] and turns.notch_size() == 4.0
   expect turns.causes() == [:pause, :pause, :new_device]
@@ -36,7 +36,7 @@ test "a wheel with no hints is recognized between hinted drags, as it is between
   expect turns.notch_size() == 100.0
 }
 
-test "momentum, pushes, stalls and the axis are inferred as they are with no hint" {
+test "the touchpad hint leaves momentum, pushes, stalls and the axis to be inferred" {
   plain = each(
     stream().swipe(10.0).swipe(),
     stream().swipe(40.0).vertical([520.0], 350ms).vertical(fade(13.0)),

@@ -20,7 +20,7 @@ test "an accelerated wheel takes a step for each notch" {
   expect turns.gestures(options).map(gesture => gesture.distance) == [559.5]
 }
 
-test "a reversal drops the remainder, and so does a finish" {
+test "a reversal drops a hinted wheel's remainder, and so does a finish" {
   turns = stream().wheel([90, -90, -30, 30, 270])
   expect turns.steps(paging) == [0, 0, -1, 0, 2]
   expect turns.causes() == [:pause, :reversal, :reversal]
@@ -31,13 +31,13 @@ test "a reversal drops the remainder, and so does a finish" {
   expect interpreter.push(Event { time: turns.now + 16ms, y: 60.0, hint: :wheel(60) }).steps == 0
 }
 
-test "the smallest change of direction begins a gesture" {
+test "a hinted wheel's smallest change of direction begins a gesture" {
   sideways = Event { time: 1s, x: 0.000002, y: -0.000001, hint: :wheel(119) }
   turns = stream().wait(900ms).wheel([119]).hinted(:wheel(119), [-0.000001]).send(sideways)
   expect turns.causes() == [:pause, :reversal, :turn] and turns.pages() == [0, 0, 0]
 }
 
-test "the remainder is kept through ticks and empty events" {
+test "a hinted wheel's remainder is kept through ticks and empty events" {
   var interpreter = stream().wheel([40]).play(paging).interpreter
   expect interpreter.tick(1h)?.distance == 40.0
   _ = interpreter.push(Event { time: 2h, y: 40.0, hint: :wheel(40) })
@@ -45,7 +45,7 @@ test "the remainder is kept through ticks and empty events" {
   expect interpreter.push(Event { time: 4h, y: 40.0, hint: :wheel(40) }).steps == 1
 }
 
-test "it's kept through other devices' events, unless they begin a gesture another way" {
+test "a hinted wheel's remainder outlasts other devices, unless they begin a gesture another way" {
   half = known_wheel(120.0).wheel([60])
   kept = each(half.touchpad(flick), half.vertical([120.0]), half.touchpad([-2.0]))
   expect kept.wheel([60]).steps().last() == 1
@@ -70,7 +70,7 @@ test "a count that's out of range is refused, and an empty event's adds nothing"
   expect interpreter.push(Event { time: 96ms, y: 1.0, hint: :wheel(120_000) }).steps == 1000
 }
 
-test "so it is in a recording, even with no movement" {
+test "a count that's out of range is refused in a recording, even with no movement" {
   count = each(Int.min_value(), -1, 120_001, Int.max_value())
   expect interpret([Event { time: 0s, y: each(0.0, 1.0), hint: :wheel(count) }]) fails :bad_count
   expect "{BadEvent.bad_count}" == "a wheel's count has to be from 0 to 120,000"

@@ -9,7 +9,7 @@ test "a change to or from no hint ends the gesture, and discards its fraction" {
   expect mixed.pages() == [0, 0, 0]
 }
 
-test "the next gesture is a reversal or a turn if its direction differs, even after a tremor" {
+test "a change of hint and of direction is a reversal or a turn, even after a tremor" {
   drag = stream().touchpad([10.0, 20.0])
   expect drag.vertical([-1.0, -2.0]).causes() == [:pause, :reversal]
   expect drag.horizontal([1.0, 2.0]).causes() == [:pause, :turn]
@@ -17,14 +17,14 @@ test "the next gesture is a reversal or a turn if its direction differs, even af
   expect drag.vertical([1.0]).touchpad([-5.0]).causes() == [:pause, :reversal]
 }
 
-test "a real pause is the cause, before the change or after it" {
+test "a real pause is the next gesture's cause, before a change of hint or after it" {
   swipe = stream().touchpad(flick)
   expect swipe.vertical([900.0], 200ms).causes() == [:pause, :new_device]
   expect swipe.vertical([900.0], 201ms).causes() == [:pause, :pause]
   expect swipe.vertical([1.0]).vertical([9.0], 201ms).causes() == [:pause, :pause]
 }
 
-test "so it is after a finish" {
+test "a finish after a change of hint makes the next gesture's cause a pause" {
   var interpreter = stream().touchpad(flick).vertical([1.0]).play().interpreter
   expect interpreter.finish() is none
   expect interpreter.push(Event { time: 0s, y: 9.0 }).gesture?.cause == :pause
@@ -40,7 +40,7 @@ test "an empty event's hint changes nothing" {
   expect stream().vertical([19.0]).touchpad([0.0]).vertical([21.0]).pages() == [1]
 }
 
-test "so it doesn't take the steps that an event with no hint put off" {
+test "an empty hinted event doesn't take the steps that an event with no hint put off" {
   suspected =
     known_wheel(127.0).horizontal(flick).horizontal(fade(70.0, 1.0)).vertical([7743.0], 0ms)
   [before, after] = suspected.touchpad([0.0], 0ms).updates().last_items(2) else panic("two updates")

@@ -50,7 +50,7 @@ test "back on a known wheel, each notch is one step" (
   expect steps.last() == sign
 }
 
-test "nor do notches that are rounded to whole pixels get lost" (
+test "back on a known wheel, no notch is lost for being rounded to whole pixels" (
   thirds: NotchThirds,
   touch: Touch,
   silence: SilenceMs,

@@ -55,7 +55,7 @@ test "a page is turned at the first step size after the change" {
   expect viewer.totals() == [(170.0, 1)]
 }
 
-test "a later gesture simply uses the new settings" {
+test "a gesture that begins after a change simply uses the new settings" {
   var viewer = Viewer()
   expect viewer.send([10.0, 20.0, 30.0]) == [0, 0, 1]
   viewer.scroll.change_settings(:paging, 100.0)
@@ -75,7 +75,7 @@ test "a change that's refused changes nothing, and nor does one to the same sett
   expect viewer.send([25.0, 30.0]) == [1, 1]
 }
 
-test "a known notch stays known" {
+test "a known notch stays known through a change of settings" {
   var viewer = Viewer(paging)
   expect viewer.send([4.0; 3], 80ms) == [0, 0, 3]
   viewer.scroll.change_settings(:scrolling, 100.0)
@@ -90,7 +90,7 @@ test "notches from before a change get their steps when the wheel is recognized"
   expect viewer.send([4.0], 80ms) == [3]
 }
 
-test "so do those of a known wheel that has cut into a drag" {
+test "a known wheel that has cut into a drag gets the steps for its notches from before a change" {
   var viewer = Viewer(paging)
   _ = viewer.send([120.0; 3], 80ms)
   expect viewer.send([5.0], 2s) + viewer.send([20.0, 55.0, 90.0]) == [0, 0, 1, 0]
@@ -99,7 +99,7 @@ test "so do those of a known wheel that has cut into a drag" {
   expect viewer.send([120.0; 2], 80ms) == [3, 1]
 }
 
-test "a hinted wheel keeps its counts, and an older event is still refused" {
+test "after a change, a hinted wheel has its counts, and an older event is still refused" {
   var viewer = Viewer(paging)
   expect viewer.send([60.0], hint: :wheel(60)) == [0]
   viewer.scroll.change_settings(:scrolling, 10.0)
@@ -109,7 +109,7 @@ test "a hinted wheel keeps its counts, and an older event is still refused" {
   expect viewer.totals() == [(120.0, 1)]
 }
 
-test "the pause stays as it was set" {
+test "a change of settings leaves the pause as it was set" {
   var viewer = Viewer(Options { pause: 2s })
   _ = viewer.send([38.0, 1.0])
   viewer.scroll.change_settings(:paging, 10.0)
@@ -117,7 +117,7 @@ test "the pause stays as it was set" {
   expect viewer.totals() == [(44.0, 0), (5.0, 0)]
 }
 
-test "steps that a drag has put off are dropped" {
+test "a change of settings drops the steps that a drag has put off" {
   var viewer = Viewer()
   _ = viewer.send([120.0; 3], 80ms)
   _ = viewer.send([10.0], 2s) + viewer.send([10.0], 45ms)
@@ -140,7 +140,7 @@ test "a swipe that has turned its page turns no other, even by way of scrolling"
   expect viewer.send(flick, hint: fingers).sum() == 1
 }
 
-test "nor does one whose page was taken for a notch" {
+test "a swipe whose page was taken for a notch turns no other after a change" {
   var viewer = Viewer(paging)
   _ = viewer.send([40.0; 3], 80ms)
   expect viewer.send([40.0], 2s) == [1]
@@ -148,7 +148,7 @@ test "nor does one whose page was taken for a notch" {
   expect viewer.send([58.0, 71.0] + fade(70.0)).sum() == 0
 }
 
-test "a swipe that has only scrolled still turns its page" {
+test "a swipe that has only scrolled still turns its page after a change to paging" {
   var viewer = Viewer()
   expect viewer.send(flick).sum() == 4
   viewer.scroll.change_settings(:paging, 100.0)
@@ -156,7 +156,7 @@ test "a swipe that has only scrolled still turns its page" {
   expect steps[..2] == [0, 1] and steps.sum() == 1
 }
 
-test "a gesture that hinted momentum began still turns none" {
+test "a gesture that hinted momentum began turns no page after a change to paging" {
   var viewer = Viewer()
   expect viewer.send([70.0], hint: :momentum) == [1]
   viewer.scroll.change_settings(:paging, 40.0)
@@ -187,7 +187,7 @@ test "a tremor from before a change earns no steps, even if it's what decides th
   expect update.gesture?.direction == :down and update.distance == 5.0 and update.steps == 4
 }
 
-test "nor does a slip from before it, once that turns out to be a reversal" {
+test "a slip from before a change earns no steps, once it turns out to be a reversal" {
   (after, distance, steps) = each(
     ([-2.0][..], -8.0, -2),
     ([-1.0, -1.0][..], -8.0, -2),

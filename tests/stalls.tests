@@ -16,7 +16,7 @@ test "a drag after a pause isn't taken for the end of a stall" {
   expect stream().swipe(30.0).wait(300ms).vertical([2.0; 20]).pages() == [1, 1]
 }
 
-test "nor is a known wheel" {
+test "a known wheel's notch isn't taken for the end of a stall" {
   turns = known_wheel(120.0).vertical([10.0; 9]).vertical([120.0; 2], 300ms)
   expect turns.pages() == [3, 1, 1, 1]
 }
@@ -46,7 +46,7 @@ test "a stall that most of the tail fades in doesn't turn another page" {
   expect stalled.pages() == [1]
 }
 
-test "nor does a stall late in a tail, when steps are small" {
+test "a stall late in a tail doesn't turn another page, when steps are small" {
   stalled = stream().swipe(1.4).vertical([14.0], 250ms).vertical([1.0; 6])
   expect stalled.steps(Options { mode: :paging, step_size: 10.0 }).sum() == 1
 }
@@ -112,7 +112,7 @@ test "a swipe that crosses the diagonal during a stall is one gesture" {
     == [(:down, 897.0, 1)]
 }
 
-test "so is one whose fingers slip back just before a stall" {
+test "a swipe whose fingers slip back just before a stall is one gesture" {
   stalled = stream().vertical(flick + [-1.0]).vertical([871.0], 304ms)
   expect stalled.vertical([26.0, 25.0, 24.0]).totals(each(finger_hints)) == [(:down, 1141.0, 1)]
 }
@@ -231,7 +231,7 @@ test "what follows a silence is a new gesture if it bends too far, or straight o
   expect stream().moves(arc).horizontal([944.0], 304ms).pages() == [1, 1]
 }
 
-test "or if it's not half as large again as a first event, or that was only a nudge" {
+test "a stall after a first event needs half as much again, and more than a nudge before it" {
   expect stream().vertical([200.0, 300.0], 304ms).pages() == [1]
   expect stream().vertical([200.0, 299.0], 304ms).pages() == [1, 1]
   expect stream().vertical([39.0, 120.0], 304ms).pages() == [0, 1]

@@ -17,13 +17,13 @@ test "a tail that repeats a known notch isn't the wheel" (notch: Notch, ms: Fram
   expect swipe.pages() == [3, 1]
 }
 
-test "nor is one that repeats the usual notches" {
+test "a tail that repeats one of the usual notches isn't the wheel" {
   notch = each(40.0, 53.0, 100.0, 120.0)
   expect known_wheel(notch).vertical(flick + fade(fastest, loss: 2), each(16ms, 33ms)).pages()
     == [3, 1]
 }
 
-test "nor is one that comes near the notch just after a merged frame" {
+test "a tail that comes near the notch just after a merged frame isn't the wheel" {
   merged = known_wheel(120.0).vertical(flick + [125.0, 125.0]).vertical([247.0], 33ms)
   expect merged.vertical([121.0, 121.0, 119.0, 119.0, 117.0]).pages() == [3, 1]
 }

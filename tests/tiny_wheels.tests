@@ -11,7 +11,7 @@ test "a tiny wheel that starts with merged notches stays known, and makes up its
   expect turns.play(options).notch_sizes[3..].all(size => size == 4.0)
 }
 
-test "so does one that merges them after its first notch" {
+test "a tiny wheel that merges notches after its first one makes up its steps" {
   turns = known_wheel(4.0).vertical([-4.0, -12.0, -4.0, -8.0, -4.0, -4.0], 45ms)
   steps = turns.steps(each(Options {}, paging))[3..]
   expect steps[0] == -1 and steps[..5].sum() == -8 and steps[5] == -1
@@ -35,7 +35,7 @@ test "a multiple that keeps coming is learned as the new notch" {
   expect turns.notch_size() == 8.0
 }
 
-test "so is a large one whose own multiples are rounded" {
+test "a large multiple of a tiny notch is learned, though its own multiples are rounded" {
   expect known_wheel(3.0).vertical([33.0, 102.0, 33.0, 33.0], 50ms).notch_size() == 33.0
 }
 

@@ -166,7 +166,7 @@ test "a second swipe during the fade turns a second page, if its start is delive
   expect misread(conditions, [1, 1], (edit touchpad) => touchpad.swipe_twice(1.0)) == []
 }
 
-test "it nearly always does even if its start is merged away" {
+test "a second swipe nearly always turns a second page, even if its start is merged away" {
   // In these two, a busy program merged the second swipe's slow start into one event, and the rest
   // is hardly faster than the tail was. A tail that loses frames in a stall looks the same, and
   // every threshold that caught these turned more extra pages there than it saved here.
@@ -216,7 +216,7 @@ fn Touchpad.lose_momentum(edit self) {
   @sent.events.retain(event => event.hint != :momentum or not (from <= event.time < until))
 }
 
-test "and a swipe turns no second page, whichever run of its momentum is lost" {
+test "a swipe turns no second page, whichever run of its hinted momentum is lost" {
   hints: (Hint?, Hint?) = (each(none, Hint.touchpad), :momentum)
   conditions = Conditions { ..each(usual, low_rate, long_fade), hints }
   for seed in 0..runs {
