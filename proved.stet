@@ -533,7 +533,7 @@ pub fn a_gesture_goes_as_far_as_the_fingers(
     invariant interpreter.current_track() is some(held)
       and held.direction == start.direction
       and held.distance == furthest
-      and held.lag == furthest - position
+      and held.slip_to_make_up == furthest - position
 
     position += Motion.from_event(event).along(start.direction)
     furthest = max(furthest, position)
@@ -548,11 +548,11 @@ pub fn a_gesture_goes_as_far_as_the_fingers(
 // This is just a push, which returns whether the gesture goes on.
 fn goes_on(edit interpreter: Interpreter, event: Event) -> Bool {
   claim if succeeds and result and (old interpreter).current_track() is some(before) {
-    ahead = Motion.from_event(event).along(before.direction) - before.lag
+    ahead = Motion.from_event(event).along(before.direction) - before.slip_to_make_up
     interpreter.current_track() is some(after)
       and after.direction == before.direction
       and after.distance == before.distance + max(ahead, 0)
-      and after.lag == (-ahead).clamp(0, 8 * pixel)
+      and after.slip_to_make_up == (-ahead).clamp(0, 8 * pixel)
   }
 
   interpreter.push(event).ended is none
@@ -588,7 +588,7 @@ pub fn a_slow_reversal_starts_afresh(edit interpreter: Interpreter, events: [Eve
     invariant interpreter.current_track() is some(held)
       and held.direction == before.direction
       and held.distance == before.distance
-      and held.behind == before.behind + sent
+      and held.slip_toward_reversal == before.slip_toward_reversal + sent
 
     next = Motion.from_event(event)
     if next.size() == 0 or not next.direction().opposes(before.direction) { break }
@@ -601,7 +601,11 @@ pub fn a_slow_reversal_starts_afresh(edit interpreter: Interpreter, events: [Eve
     if update.ended is not none {
       return after.direction == next.direction()
         and after.distance
-          == (if after.source == :smooth { before.behind + sent } else { next.size() })
+          == (if after.source == :smooth {
+            before.slip_toward_reversal + sent
+          } else {
+            next.size()
+          })
         and has_own_steps(after, interpreter, next)
     }
 
@@ -865,7 +869,7 @@ spec fn is_swiping(interpreter: Interpreter, last: Motion, has_peaked: Bool) -> 
     and interpreter.is_following(last)
     and (has_peaked or interpreter.has_never_slowed())
     and interpreter.current_track() is some(held)
-    and held.lag == 0
+    and held.slip_to_make_up == 0
     and held.mark.steps == 0
     and held.steps == if fresh_distance(held) >= interpreter.step_size { 1 } else { 0 }
 }
@@ -1125,7 +1129,8 @@ pub fn momentum_carries_a_gesture_on(edit interpreter: Interpreter, event: Event
   if event.hint != :momentum or next.size() == 0 { return true }
   if before.source == :wheel or next.direction() != before.direction { return true }
   update.ended is none
-    and interpreter.current_track()?.distance == before.distance + max(next.size() - before.lag, 0)
+    and interpreter.current_track()?.distance
+      == before.distance + max(next.size() - before.slip_to_make_up, 0)
 }
 
 // A gesture is only a tail if hinted momentum began it.
@@ -1305,7 +1310,7 @@ fn count_steps(edit interpreter: Interpreter, event: Event) -> Update {
 
   claim if succeeds and interpreter.current_track() is some(after) {
     if result.ended is none and (old interpreter).current_track() is some(before) {
-      after.mark == Mark { ..before.mark, slip: after.mark.slip }
+      after.mark == Mark { ..before.mark, stale_slip: after.mark.stale_slip }
         and after.steps == before.steps + result.steps.abs()
     } else {
       after.mark.steps == 0 and after.steps == result.steps.abs()
@@ -1371,7 +1376,7 @@ fn count_event(edit interpreter: Interpreter, start: Track, pages: Int, event: E
   update = interpreter.push(event)
   prove if update.ended is none and before is some(earlier) {
     interpreter.current_track() is some(held)
-      and held.mark == Mark { ..earlier.mark, slip: held.mark.slip }
+      and held.mark == Mark { ..earlier.mark, stale_slip: held.mark.stale_slip }
       and held.distance >= earlier.distance
       and held.source == update.gesture?.source
   } by {
@@ -1456,7 +1461,7 @@ pub fn only_a_change_leaves_a_mark(edit interpreter: Interpreter, event: Event) 
   if interpreter.has_stale_lead() and not was_stale { return false }
   mark = interpreter.current_track()?.mark else return true
   if update.ended is none and before is some(held) {
-    return mark == Mark { ..held.mark, slip: mark.slip }
+    return mark == Mark { ..held.mark, stale_slip: mark.stale_slip }
   }
 
   if was_stale { mark.steps == 0 and mark.distance <= 8 * pixel } else { mark == Mark {} }

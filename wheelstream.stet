@@ -366,8 +366,8 @@ fn Interpreter.carry_on(edit self, active: Active, next: Motion, sender: Device)
   if active.boundary(next, gap, source) is some(cause) {
     // The slip that led up to the fingers' reversal was the new gesture's beginning.
     has_slipped = cause == :reversal and source == :smooth
-    first = if has_slipped { next.longer_by(active.track.behind) } else { next }
-    stale = if has_slipped { active.track.mark.slip } else { 0 }
+    first = if has_slipped { next.longer_by(active.track.slip_toward_reversal) } else { next }
+    stale = if has_slipped { active.track.mark.stale_slip } else { 0 }
     begun = Track.new(next.direction(), cause, next.time, stale)
     update = @advance(Active { ..Active.new(begun, next, gap), missed }, first, sender)
     return Update { ..update, ended: active.track.gesture() }
@@ -490,7 +490,7 @@ spec fn Interpreter.has_just_begun(self, first: Motion) -> Bool {
   active.last == first
     and active.pace.is_settled_at(first)
     and (first.hint == :momentum or active.pace.has_never_slowed())
-    and active.track.lag == 0
+    and active.track.slip_to_make_up == 0
     and active.track.mark.steps == 0
     and if @mode == :paging and first.hint != :momentum and active.track.source != :wheel {
       active.track.steps
@@ -521,7 +521,7 @@ internal fn Interpreter.has_stale_lead(self) -> Bool {
   match @state {
     :idle => false
     :drifting(drift) => drift.is_stale()
-    :active(active) => active.track.mark.slip > 0
+    :active(active) => active.track.mark.stale_slip > 0
   }
 }
 

@@ -71,10 +71,10 @@ fn is_same_notch(size: Length, notch: Notch) -> Bool {
   (size - notch).abs() <= if scale_of(notch).is_distinct { pixel } else { 0 }
 }
 
-type Count = Int where 0 <= it <= repeats_to_recognize
+type Repeats = Int where 0 <= it <= repeats_to_recognize
 
 // A notch size that would explain the latest events.
-data Guess { notch: Notch, last_size: Length, repeats: Count = 0 }
+data Guess { notch: Notch, last_size: Length, repeats: Repeats = 0 }
 
 fn Guess.starting_at(size: Length) -> Guess? {
   Guess { notch: try Notch.of(size), last_size: size }
@@ -132,6 +132,10 @@ data Opening {
 const singles_to_confirm = 3
 pub type Singles = Int where 0 <= it <= singles_to_confirm
 
+// A wheel is spinning once it has sent this many events since a pause.
+const spinning_run = 2
+type Run = Int where 0 <= it <= spinning_run
+
 // It only follows the motions that have no hint, so "the latest motion" is the latest of those.
 pub type Device {
   pub readonly source: Source = :unknown,
@@ -140,7 +144,7 @@ pub type Device {
   guess: Guess? = none,
   opening: Opening? = none,
   // How many events the wheel has sent since a pause, up to the most that matters.
-  run: Count = 0,
+  run: Run = 0,
 }
   claim @source != :wheel or (@notch is not none and @run > 0)
   claim if @source == :smooth and @notch is some(notch) { scale_of(notch).is_distinct }
@@ -165,7 +169,7 @@ pub fn Device.observe(edit self, next: Motion, gap: Duration, context: Context) 
     if @source == :smooth { @guess = none }
     @opening = none
     @source = :wheel
-    @run = if context == :at_rest { 1 } else { min(@run + 1, repeats_to_recognize) }
+    @run = if context == :at_rest { 1 } else { min(@run + 1, spinning_run) }
     @guess = @coarser_guess(next.size(), context)
   } else if @returning_guess(next, gap, context) is some(guess) {
     @guess = guess
@@ -184,12 +188,12 @@ pub fn Device.observe(edit self, next: Motion, gap: Duration, context: Context) 
   }
 
   if @opening?.singles == singles_to_confirm {
-    self = Device { source: :wheel, notch: @notch, run: repeats_to_recognize }
+    self = Device { source: :wheel, notch: @notch, run: spinning_run }
   }
 
   if @guess is some(guess) and guess.repeats == repeats_to_recognize {
     notch = @returning_notch() else guess.notch
-    run: Count = if context == :at_rest { 1 } else { repeats_to_recognize }
+    run: Run = if context == :at_rest { 1 } else { spinning_run }
     self = Device { source: :wheel, notch, run }
   }
 
@@ -242,7 +246,7 @@ fn Device.is_known_wheel(self, next: Motion, context: Context) -> Bool {
 
   // Once the wheel is spinning, its rounding can add up over any number of merged notches.
   count = nearest_notches(next.size(), notch)
-  is_spinning = context != :at_rest and @run == repeats_to_recognize
+  is_spinning = context != :at_rest and @run == spinning_run
   if not is_whole_notches(next.size(), notch) {
     is_rounded = (next.size() - count * notch).abs() <= count * pixel
     return is_spinning and scale_of(notch).is_distinct and count > 0 and is_rounded
@@ -361,7 +365,7 @@ pub fn Device.suspect(self) -> Suspect? {
 // How many single notches a tiny wheel's opening has had, if one is under way.
 pub fn Device.opening_singles(self) -> Singles? { @opening?.singles }
 
-pub spec fn Device.is_spinning(self) -> Bool { @run == repeats_to_recognize }
+pub spec fn Device.is_spinning(self) -> Bool { @run == spinning_run }
 
 // Any suspicion is of at least this size, and has been counted at most this many times.
 pub spec fn Device.only_suspects_from(self, size: Int, count: Int) -> Bool {

@@ -17,7 +17,7 @@ pub table Unit | in_pixels: F64 {
 // A hinted wheel counts how far it has turned in these parts of a notch.
 pub const notch_parts = 120
 pub const most_notches = 1000
-pub type Count = Int where 0 <= it <= most_notches * notch_parts
+pub type WheelCount = Int where 0 <= it <= most_notches * notch_parts
 
 // What the system says sent an event. A wheel's has a count, in 120ths of a notch.
 pub type Hint = wheel(Int) | touchpad | momentum
@@ -57,7 +57,13 @@ pub table Direction | axis: Axis  | sign: Int {
 pub fn Direction.opposes(self, other: Direction) -> Bool { @axis == other.axis and self != other }
 
 // An event whose amounts and count have been checked.
-pub data Motion { time: Duration, x: Offset, y: Offset, hint: HintKind? = none, count: Count = 0 }
+pub data Motion {
+  time: Duration,
+  x: Offset,
+  y: Offset,
+  hint: HintKind? = none,
+  count: WheelCount = 0,
+}
 
 pub fn Motion.from_event(event: Event) -> Motion fails BadEvent {
   Motion {
@@ -65,7 +71,11 @@ pub fn Motion.from_event(event: Event) -> Motion fails BadEvent {
     x: read_amount(event.x, event.unit),
     y: read_amount(event.y, event.unit),
     hint: event.hint?.kind(),
-    count: if event.hint is some(:wheel(count)) { Count.of(count) else fail :bad_count } else { 0 },
+    count: if event.hint is some(:wheel(count)) {
+      WheelCount.of(count) else fail :bad_count
+    } else {
+      0
+    },
   }
 }
 

@@ -105,15 +105,15 @@ type Course {
   level: Level,
   // Whether it had a gap before it. If not, it may be many frames merged, and much slower.
   is_timed: Bool = true,
-  // How far the fingers have slipped back or aside since.
-  slip: Int where 0 <= it < clear_change = 0,
+  // How far the slips since that motion add up to, whether they went back or aside.
+  strayed: Int where 0 <= it < clear_change = 0,
 }
 
 // The course after this motion, if it's only a slip.
 fn Course.slipped_by(self, next: Motion) -> Course? {
-  slip = @slip + next.size()
-  is_slip = slip < clear_change and next.size() < @level.size and not next.goes_with(@motion)
-  if is_slip { Course { ..self, slip } } else { none }
+  strayed = @strayed + next.size()
+  is_slip = strayed < clear_change and next.size() < @level.size and not next.goes_with(@motion)
+  if is_slip { Course { ..self, strayed } } else { none }
 }
 
 // Whether frames that went on from here could add up to this motion. If they had curved to another
@@ -191,7 +191,7 @@ pub fn Pace.is_resumed_by(self, next: Motion, gap: Duration, step_size: Length) 
   if @fade is none { return is_merged or @course.is_start_of(next, step_size) }
 
   // Momentum that has only lost frames neither slips nor curves.
-  is_steady = @course.slip == 0 and next.direction() == @course.motion.direction()
+  is_steady = @course.strayed == 0 and next.direction() == @course.motion.direction()
   is_next_frame = is_steady and level.size > crawl and before.size / 4 <= level.size <= before.size
   is_next_frame or (is_merged and not level.surges_over(before))
 }

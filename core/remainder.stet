@@ -1,6 +1,6 @@
 // The part of a notch that a hinted wheel has turned, and that hasn't yet made a step.
 
-import ./motion { Count, Direction, most_notches, notch_parts }
+import ./motion { WheelCount, Direction, most_notches, notch_parts }
 
 type Parts = Int where 0 <= it < notch_parts
 pub type Notches = Int where 0 <= it <= most_notches
@@ -15,7 +15,7 @@ pub fn Remainder.face(edit self, direction: Direction) {
 }
 
 // Returns how many notches this count completes.
-pub fn Remainder.add(edit self, count: Count) -> Notches {
+pub fn Remainder.add(edit self, count: WheelCount) -> Notches {
   total = @parts + count
   @parts = total % notch_parts
   total / notch_parts

@@ -10,7 +10,10 @@ pub const clear_change = 8 * pixel
 // A gesture that has gone less far than this may have taken its axis from a wobble.
 const lock_distance = 16 * pixel
 
+// How far the fingers have gone back, and how far sideways, up to the most that matters.
 type Slip = Int where 0 <= it <= clear_change
+type Aside = Int where 0 <= it <= clear_change
+
 type Lean = Int where -lock_distance <= it <= lock_distance
 type Veer = Int where 0 <= it <= lock_distance
 
@@ -49,8 +52,8 @@ pub data Mark {
   steps: Steps = 0,
   // How many of those steps it had taken in paging mode.
   pages: Steps = 0,
-  // How much of the slip that it had then hasn't been made up since.
-  slip: Slip = 0,
+  // How much of its slip toward a reversal came before the change, and so can earn no steps.
+  stale_slip: Slip = 0,
 }
 
 // Unlike a Gesture's, these numbers are exact, and are measured in the gesture's own direction.
@@ -67,11 +70,11 @@ pub type Track {
   // How far it has gone while its source was unknown.
   pub readonly unknown_distance: Length = 0,
   // How far the fingers have slipped back from the furthest point that they reached.
-  pub readonly lag: Slip = 0,
-  // How much of that counts toward a reversal.
-  pub readonly behind: Slip = 0,
-  // How far its latest unbroken run of sideways events went, up to the most that matters.
-  aside: Slip = 0,
+  pub readonly slip_to_make_up: Slip = 0,
+  // How much of that counts toward a reversal. A drift back along a curve doesn't.
+  pub readonly slip_toward_reversal: Slip = 0,
+  // How far its latest unbroken run of sideways events went.
+  aside: Aside = 0,
   // How far it has lately gone right or down on the other axis, up to the most that matters.
   lean: Lean = 0,
   // How much further it has lately gone sideways than along its axis, likewise.
@@ -80,9 +83,9 @@ pub type Track {
 }
   claim @steps <= @distance * most_notches
   claim @momentum_distance <= @distance and @unknown_distance <= @distance
-  claim @source == :smooth or @lag == 0
+  claim @source == :smooth or @slip_to_make_up == 0
   claim @mark.pages <= @mark.steps <= @steps and @mark.steps <= @mark.distance * most_notches
-  claim @mark.slip <= @behind <= @lag
+  claim @mark.stale_slip <= @slip_toward_reversal <= @slip_to_make_up
 
 // Its first motion may include a tremor or a slip, and this much of that came before a change of
 // settings.
@@ -101,7 +104,7 @@ fn Track.is_opposed_by(self, motion: Motion) -> Bool {
 
 // Whether this motion, with the slip before it, clearly goes the other way.
 pub fn Track.is_reversed_by(self, motion: Motion) -> Bool {
-  @is_opposed_by(motion) and @behind - motion.along(@direction) >= clear_change
+  @is_opposed_by(motion) and @slip_toward_reversal - motion.along(@direction) >= clear_change
 }
 
 // Whether this motion, with the sideways ones before it, clearly goes along the other axis.
@@ -131,7 +134,7 @@ pub spec fn Track.can_take(self, motion: Motion, source: Source) -> Bool {
 fn Track.advance(edit self, motion: Motion, is_momentum: Bool) {
   proved require @can_take(motion, @source)
 
-  ahead = motion.along(@direction) - @lag
+  ahead = motion.along(@direction) - @slip_to_make_up
   @end = motion.time
   @distance += max(ahead, 0)
   @is_momentum = is_momentum
@@ -141,10 +144,15 @@ fn Track.advance(edit self, motion: Motion, is_momentum: Bool) {
   // A swipe that has curved off to one side can drift back a long way. That's no start of a
   // reversal.
   is_opposed = @is_opposed_by(motion)
-  back = @behind - motion.along(@direction)
-  @behind = if @has_veered() and not is_opposed { 0 } else { back.clamp(0, clear_change) }
-  @lag = (-ahead).clamp(0, clear_change)
-  @mark.slip = min(@mark.slip, @behind)
+  back = @slip_toward_reversal - motion.along(@direction)
+  @slip_toward_reversal = if @has_veered() and not is_opposed {
+    0
+  } else {
+    back.clamp(0, clear_change)
+  }
+
+  @slip_to_make_up = (-ahead).clamp(0, clear_change)
+  @mark.stale_slip = min(@mark.stale_slip, @slip_toward_reversal)
 
   sideways = motion.beside(@direction.axis)
   if not is_opposed {
@@ -205,7 +213,12 @@ pub fn Track.pages(self, mode: Mode) -> Int {
 
 // The settings are changing from this mode, so the distance so far earns no more smooth steps.
 pub fn Track.count_afresh(edit self, mode: Mode) {
-  @mark = Mark { distance: @distance, steps: @steps, pages: @pages(mode), slip: @behind }
+  @mark = Mark {
+    distance: @distance,
+    steps: @steps,
+    pages: @pages(mode),
+    stale_slip: @slip_toward_reversal,
+  }
 }
 
 // Takes the steps that the distance since the mark has earned. If the latest motion may yet turn
@@ -242,5 +255,6 @@ pub fn Track.gesture(self) -> Gesture {
 
 // For the laws in proved.stet: the distance and the slip since the mark that have made no step.
 pub spec fn Track.unspent(self, step_size: StepSize) -> Int {
-  max(@distance - @mark.distance - (@steps - @mark.steps) * step_size, 0) + @behind - @mark.slip
+  fresh_slip = @slip_toward_reversal - @mark.stale_slip
+  max(@distance - @mark.distance - (@steps - @mark.steps) * step_size, 0) + fresh_slip
 }
