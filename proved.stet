@@ -4,10 +4,9 @@
 // A law holds whatever changes of settings came before it. Where one speaks of the steps that a
 // distance earns, that's the distance since the gesture's mark, which is at zero with no change.
 
-import ./core/device {
-  Context, Device, Notch, Suspect, continuing, is_whole_notches, nearest_notches,
-}
+import ./core/device { Context, Device, Suspect, continuing }
 import ./core/motion { Direction, Length, Motion, max_length, pixel, to_pixels }
+import ./core/notch { Notch, is_whole_notches, nearest_notches }
 import ./core/track { Mark, Mode, Track }
 import ./wheelstream { Event, Interpreter, Options, Update }
 

@@ -5,9 +5,10 @@ pub module
 
 must not panic
 
-import ./core/device { Context, Device, continuing, longest_frame, nearest_notches }
+import ./core/device { Context, Device, continuing, longest_frame }
 import ./core/drift { Drift, Tremor }
 import ./core/motion { HintKind, Length, Motion, from_pixels, max_length, pixel, to_pixels }
+import ./core/notch { nearest_notches }
 import ./core/pace { Pace }
 import ./core/remainder { Remainder }
 import ./core/track { Missed, StepSize, Track, clear_change, most_missed }

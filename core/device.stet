@@ -5,6 +5,10 @@
 // scrolling slower. So the easier a notch is for a touchpad to imitate, the more is asked of it.
 
 import ./motion { Length, Motion, pixel }
+import ./notch {
+  Notch, Scale, is_about_one_notch, is_same_notch, is_spun_notches, is_whole_notches,
+  nearest_notches, scale_of,
+}
 
 pub type Source = unknown | wheel | smooth
 
@@ -21,55 +25,8 @@ pub fn continuing(last: Motion, next: Motion) -> Context {
 // A touchpad's frames come sooner than this, unless they're merged.
 pub const longest_frame = 45ms
 
-// A finger that creeps sends the same one or two pixels again and again, at any rhythm.
-const smallest_notch = 3 * pixel
-
-pub type Notch = Length where it >= smallest_notch
-
 // The first event and two repeats of it.
 const repeats_to_recognize = 2
-
-// shortest_gap: events that are closer than this are a touchpad's, unless the wheel is known.
-// is_distinct: a touchpad seldom starts this large, so the notch may be rounded to whole pixels,
-// and is remembered while the touchpad is in use.
-table Scale | shortest_gap: Duration | is_distinct: Bool {
-  tiny      | 45ms                   | false
-  small     | 45ms                   | false
-  medium    | 25ms                   | true
-  large     | 0ms                    | true
-}
-
-fn scale_of(size: Length) -> Scale {
-  if size < 10 * pixel { return :tiny }
-  if size < 30 * pixel { return :small }
-  if size < 90 * pixel { :medium } else { :large }
-}
-
-pub fn nearest_notches(size: Length, notch: Notch) -> Length {
-  claim if size % notch == 0 { result == size / notch and result * notch == size }
-  claim if size == notch { result == 1 }
-
-  (size + notch / 2) / notch
-}
-
-pub fn is_whole_notches(size: Length, notch: Notch) -> Bool {
-  count = nearest_notches(size, notch)
-
-  // Amounts have often been through a 32-bit float. The allowance for whole pixels stops growing
-  // before it would let any large amount pass.
-  float_error = count + size / 1_000_000
-  rounding = if scale_of(notch).is_distinct { min(count, 4) * pixel } else { 0 }
-  count > 0 and (size - count * notch).abs() <= float_error + rounding
-}
-
-fn is_about_one_notch(size: Length, notch: Notch) -> Bool {
-  nearest_notches(size, notch) == 1 and is_whole_notches(size, notch)
-}
-
-// Whether one wheel could send both sizes for a notch, by rounding it to whole pixels.
-fn is_same_notch(size: Length, notch: Notch) -> Bool {
-  (size - notch).abs() <= if scale_of(notch).is_distinct { pixel } else { 0 }
-}
 
 type Repeats = Int where 0 <= it <= repeats_to_recognize
 
@@ -244,13 +201,12 @@ fn Device.is_known_wheel(self, next: Motion, context: Context) -> Bool {
     return context is :turned | :interrupted and next.size() == notch
   }
 
-  // Once the wheel is spinning, its rounding can add up over any number of merged notches.
-  count = nearest_notches(next.size(), notch)
   is_spinning = context != :at_rest and @run == spinning_run
   if not is_whole_notches(next.size(), notch) {
-    is_rounded = (next.size() - count * notch).abs() <= count * pixel
-    return is_spinning and scale_of(notch).is_distinct and count > 0 and is_rounded
+    return is_spinning and is_spun_notches(next.size(), notch)
   }
+
+  count = nearest_notches(next.size(), notch)
 
   // A swipe's first frames may be merged into something near a multiple, such as 359. A notch
   // that's a round number wouldn't have needed that rounding.

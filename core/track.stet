@@ -1,7 +1,8 @@
 // The running account of one gesture: how far it has gone, and how many steps that has earned.
 
-import ./device { Notch, Source, nearest_notches }
+import ./device { Source }
 import ./motion { Axis, Direction, Length, Motion, max_length, most_notches, pixel, to_pixels }
+import ./notch { Notch, nearest_notches }
 import ./remainder { Notches }
 
 // Going back this far, or off to one side, is deliberate. Less is a slip.
