@@ -4,7 +4,8 @@
 // A law holds whatever changes of settings came before it. Where one speaks of the steps that a
 // distance earns, that's the distance since the gesture's mark, which is at zero with no change.
 
-import ./core/device { Context, Device, Suspect, continuing }
+import ./core/context { Context, continuing }
+import ./core/device { Device, Evidence, Suspect }
 import ./core/motion { Direction, Length, Motion, max_length, pixel, to_pixels }
 import ./core/notch { Notch, is_whole_notches, nearest_notches }
 import ./core/track { Mark, Mode, Track }
@@ -427,9 +428,6 @@ fn turn_one_notch(
     is_coming_back(interpreter, notch, direction, notches + 1, steps + result)
   }
 
-  spec next = Motion.from_event(event)
-  spec before = interpreter.device
-  prove before.unrounded(next) == next
   update = interpreter.push(event)
   prove interpreter.device.notch == notch and interpreter.last_hint() is none
   prove interpreter.device.source == :wheel
@@ -838,12 +836,12 @@ fn continue_swipe(edit interpreter: Interpreter, swipe: Swipe, event: Event) -> 
 }
 
 fn observed(device: Device, last: Motion, next: Motion) -> Device {
-  observed_in(device, next, next.time - last.time, continuing(last, next))
+  observed_in(device, next, next.time - last.time, continuing(last, next.size()))
 }
 
 fn observed_in(device: Device, next: Motion, gap: Duration, context: Context) -> Device {
   var after = copy device
-  after.observe(next, gap, context)
+  after.weigh(Evidence { size: next.size(), is_straight: next.is_straight(), gap, context })
   after
 }
 

@@ -5,7 +5,8 @@ pub module
 
 must not panic
 
-import ./core/device { Context, Device, continuing, longest_frame }
+import ./core/context { Flow, longest_frame }
+import ./core/device { Device }
 import ./core/drift { Drift, Tremor }
 import ./core/motion { HintKind, Length, Motion, from_pixels, max_length, pixel, to_pixels }
 import ./core/notch { nearest_notches }
@@ -310,21 +311,18 @@ fn Interpreter.follow(edit self, next: Motion) -> Update {
   var sender = copy @device
   match @state {
     :idle => {
-      sender.observe(next, 0s, :at_rest)
+      sender.observe(next, 0s, :pause)
       @begin(Drift.new(next.time), next, sender)
     }
     :drifting(drift) => {
-      // What came only a frame ago may have been a swipe's start, and not a tremor.
-      gap = next.time - drift.net.time
-      seen = if gap < longest_frame { next } else { @device.unrounded(next) }
-      sender.observe(seen, gap, if gap < longest_frame { :moving } else { :interrupted })
+      sender.observe(next, next.time - drift.net.time, :tremor)
       is_notch = sender.source_of(next) == :wheel
       @begin(if is_notch { Drift.new(next.time) } else { drift }, next, sender)
     }
     :active(active) => {
       gap = next.time - active.last.time
-      seen = active.as_seen_by(@device, next)
-      sender.observe(seen, gap, if gap > @pause { :stalled } else { active.context(seen, gap) })
+      flow = Flow { direction: active.track.direction, last: active.last, pace: active.pace }
+      sender.observe(next, gap, if gap > @pause { :stall } else { :gesture(flow) })
       @carry_on(active, next, sender)
     }
   }
@@ -377,27 +375,6 @@ fn Interpreter.carry_on(edit self, active: Active, next: Motion, sender: Device)
   var continued = Active { ..active, last: next, missed }
   continued.pace.observe(next, gap, active.track.heading(next))
   @advance(continued, next, sender)
-}
-
-// The next motion as the device should judge it. A known wheel's notch counts as exact, however it
-// was rounded, if it breaks away from the gesture or rises straight out of its fade. Anywhere else,
-// a swipe and its tail come near a notch too easily.
-fn Active.as_seen_by(self, device: Device, next: Motion) -> Motion {
-  exact = device.unrounded(next)
-  may_be_back = if next.direction() == @track.direction {
-    is_rise = exact.size() > @last.size() and continuing(@last, exact) != :easing
-    is_rise and @pace.fade is not none and not @pace.is_surging()
-  } else {
-    @context(exact, next.time - @last.time) is :turned | :interrupted
-  }
-
-  if may_be_back { exact } else { next }
-}
-
-// How the next motion follows on, if it comes with no pause.
-fn Active.context(self, next: Motion, gap: Duration) -> Context {
-  if next.direction() != @last.direction() { return :turned }
-  if @pace.is_interrupted_by(next, gap) { :interrupted } else { continuing(@last, next) }
 }
 
 // Why the next motion begins a new gesture, if it does.

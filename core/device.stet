@@ -4,6 +4,7 @@
 // multiples. Mistaking a touchpad for a wheel skips pages, while the other mistake only makes
 // scrolling slower. So the easier a notch is for a touchpad to imitate, the more is asked of it.
 
+import ./context { Backdrop, Context, longest_frame }
 import ./motion { Length, Motion, pixel }
 import ./notch {
   Notch, Scale, is_about_one_notch, is_same_notch, is_spun_notches, is_whole_notches,
@@ -11,19 +12,6 @@ import ./notch {
 }
 
 pub type Source = unknown | wheel | smooth
-
-// What came before an event: a pause, movement that it turns from or otherwise breaks with, or
-// movement that it continues. It's easing if it continues as a slow fade would, at nearly the same
-// size. It's stalled if it follows a pause, but could be the rest of the movement before that.
-pub type Context = at_rest | stalled | turned | interrupted | moving | easing
-
-// The context of a motion that doesn't break with the one before it.
-pub fn continuing(last: Motion, next: Motion) -> Context {
-  if (next.size() - last.size()).abs() <= 3 * pixel { :easing } else { :moving }
-}
-
-// A touchpad's frames come sooner than this, unless they're merged.
-pub const longest_frame = 45ms
 
 // The first event and two repeats of it.
 const repeats_to_recognize = 2
@@ -115,26 +103,44 @@ pub type Device {
 
 pub fn Device.new() -> Device { Device {} }
 
-// The gap is the time since the motion before, and is ignored at rest.
-pub fn Device.observe(edit self, next: Motion, gap: Duration, context: Context) {
+// What a motion with no hint shows of the device that sent it.
+pub data Evidence { size: Length, is_straight: Bool, gap: Duration, context: Context }
+
+// The gap is the time since the motion before, and is ignored after a pause.
+pub fn Device.observe(edit self, next: Motion, gap: Duration, before: Backdrop) {
   // A hinted motion leaves nothing to infer, and says nothing of the devices that have no hints.
   if next.hint is not none { return }
 
-  if @is_known_wheel(next, context) {
+  size = @rounded_notch(next, gap, before) else next.size()
+  context = before.context(next.direction(), size, gap)
+  @weigh(Evidence { size, is_straight: next.is_straight(), gap, context })
+}
+
+// The known notch, if this motion may be its return, rounded to whole pixels. It then counts as
+// exact. That takes a break with what came before, since a swipe and its tail come near a notch too
+// easily.
+fn Device.rounded_notch(self, next: Motion, gap: Duration, before: Backdrop) -> Notch? {
+  notch = try @notch
+  is_near = next.is_straight() and is_same_notch(next.size(), notch)
+  if is_near and before.is_broken_by(next.direction(), notch, gap) { notch } else { none }
+}
+
+pub fn Device.weigh(edit self, next: Evidence) {
+  if @is_known_wheel(next) {
     // A new notch may pass for the known one's multiple only when it's rounded one way, so a guess
     // lasts through events that are labeled unknown.
     if @source == :smooth { @guess = none }
     @opening = none
     @source = :wheel
-    @run = if context == :at_rest { 1 } else { min(@run + 1, spinning_run) }
-    @guess = @coarser_guess(next.size(), context)
-  } else if @returning_guess(next, gap, context) is some(guess) {
+    @run = if next.context == :at_rest { 1 } else { min(@run + 1, spinning_run) }
+    @guess = @coarser_guess(next)
+  } else if @returning_guess(next) is some(guess) {
     @guess = guess
     @source = :smooth
   } else {
-    guess = @next_guess(next, gap, context)
-    opening = @next_opening(next, gap, context)
-    is_open = context == :at_rest or @source != :smooth
+    guess = @next_guess(next)
+    opening = @next_opening(next)
+    is_open = next.context == :at_rest or @source != :smooth
     may_be_wheel = opening is not none or (is_open and guess is not none)
     self = Device {
       source: if may_be_wheel { :unknown } else { :smooth },
@@ -150,7 +156,7 @@ pub fn Device.observe(edit self, next: Motion, gap: Duration, context: Context) 
 
   if @guess is some(guess) and guess.repeats == repeats_to_recognize {
     notch = @returning_notch() else guess.notch
-    run: Run = if context == :at_rest { 1 } else { spinning_run }
+    run: Run = if next.context == :at_rest { 1 } else { spinning_run }
     self = Device { source: :wheel, notch, run }
   }
 
@@ -181,37 +187,27 @@ pub fn Device.opening_notch(self) -> Notch? {
   if @opening is none { none } else { @notch }
 }
 
-// The motion as exactly one notch of the known wheel, if it may be that rounded to whole pixels.
-pub fn Device.unrounded(self, next: Motion) -> Motion {
-  notch = @notch else return next
-  if next.is_straight() and is_same_notch(next.size(), notch) {
-    next.with_size(notch)
-  } else {
-    next
-  }
-}
-
-fn Device.is_known_wheel(self, next: Motion, context: Context) -> Bool {
+fn Device.is_known_wheel(self, next: Evidence) -> Bool {
   notch = @notch else return false
-  if not next.is_straight() { return false }
+  if not next.is_straight { return false }
 
   // A tail passes through many sizes, so being one of them isn't enough.
-  if @source != :wheel and context != :at_rest {
-    if context == :stalled { return is_about_one_notch(next.size(), notch) }
-    return context is :turned | :interrupted and next.size() == notch
+  if @source != :wheel and next.context != :at_rest {
+    if next.context == :stalled { return is_about_one_notch(next.size, notch) }
+    return next.context is :turned | :interrupted and next.size == notch
   }
 
-  is_spinning = context != :at_rest and @run == spinning_run
-  if not is_whole_notches(next.size(), notch) {
-    return is_spinning and is_spun_notches(next.size(), notch)
+  is_spinning = next.context != :at_rest and @run == spinning_run
+  if not is_whole_notches(next.size, notch) {
+    return is_spinning and is_spun_notches(next.size, notch)
   }
 
-  count = nearest_notches(next.size(), notch)
+  count = nearest_notches(next.size, notch)
 
   // A swipe's first frames may be merged into something near a multiple, such as 359. A notch
   // that's a round number wouldn't have needed that rounding.
-  if context == :at_rest and count > 1 and notch % (10 * pixel) == 0 {
-    return next.size() % notch == 0
+  if next.context == :at_rest and count > 1 and notch % (10 * pixel) == 0 {
+    return next.size % notch == 0
   }
 
   // Too many swipes begin like 3 6 12.
@@ -220,25 +216,26 @@ fn Device.is_known_wheel(self, next: Motion, context: Context) -> Bool {
 
 // The guess, if this motion may be the known wheel's, in the middle of another device's movement.
 // It starts at a single notch, and can go on through merged and rounded ones.
-fn Device.returning_guess(self, next: Motion, gap: Duration, context: Context) -> Guess? {
+fn Device.returning_guess(self, next: Evidence) -> Guess? {
   notch = try @notch
-  size = next.size()
-  if @source == :wheel or context == :at_rest or not next.is_straight() { return none }
+  size = next.size
+  if @source == :wheel or next.context == :at_rest or not next.is_straight { return none }
   if not scale_of(notch).is_distinct or not scale_of(size).is_distinct { return none }
 
   // At a touchpad's rate, a slow tail looks like rounded or merged notches, so only exact ones
   // count.
-  is_frame = gap < longest_frame
+  is_frame = next.gap < longest_frame
   if @guess is some(guess) and @returning_notch() is not none {
     if not is_whole_notches(size, notch) { return none }
-    is_exact = size == guess.notch and size % notch == 0 and gap >= scale_of(notch).shortest_gap
+    is_exact =
+      size == guess.notch and size % notch == 0 and next.gap >= scale_of(notch).shortest_gap
     return if is_exact or not is_frame { guess.counting(size) } else { Guess.starting_at(size) }
   }
 
   // A swipe's second frame can leap to any size, and comes sooner than a hand can change devices.
-  is_second_frame = @source == :unknown and gap < Scale.medium.shortest_gap
+  is_second_frame = @source == :unknown and next.gap < Scale.medium.shortest_gap
   is_one_notch = if is_frame {
-    size == notch and context != :easing
+    size == notch and next.context != :easing
   } else {
     is_about_one_notch(size, notch)
   }
@@ -246,15 +243,15 @@ fn Device.returning_guess(self, next: Motion, gap: Duration, context: Context) -
   if is_one_notch and not is_second_frame { Guess.starting_at(size) } else { none }
 }
 
-fn Device.next_guess(self, next: Motion, gap: Duration, context: Context) -> Guess? {
-  if not next.is_straight() { return none }
-  size = next.size()
+fn Device.next_guess(self, next: Evidence) -> Guess? {
+  if not next.is_straight { return none }
+  size = next.size
 
   // A guess that began in the middle of other movement has to keep to one size.
   is_midway = @source == :smooth or @opening?.had_no_rival == true
   if @guess is some(guess) and (not is_midway or size == guess.notch) {
-    if context != :at_rest {
-      if guess.extended(size, gap) is some(extended) { return extended }
+    if next.context != :at_rest {
+      if guess.extended(size, next.gap) is some(extended) { return extended }
     } else if is_about_one_notch(size, guess.notch) {
       // Across a pause, a multiple could as well be another device's.
       return guess.counting(size)
@@ -262,7 +259,7 @@ fn Device.next_guess(self, next: Motion, gap: Duration, context: Context) -> Gue
   }
 
   // A touchpad repeats itself too, but only in the middle of its movement.
-  may_start = match context {
+  may_start = match next.context {
     :at_rest => true
     :stalled | :turned | :interrupted => @source == :wheel or scale_of(size).is_distinct
     :moving => @source == :wheel
@@ -273,17 +270,17 @@ fn Device.next_guess(self, next: Motion, gap: Duration, context: Context) -> Gue
 }
 
 // The opening, if this motion begins one or keeps to it: one way, and at a wheel's rate.
-fn Device.next_opening(self, next: Motion, gap: Duration, context: Context) -> Opening? {
+fn Device.next_opening(self, next: Evidence) -> Opening? {
   notch = try @notch
-  if scale_of(notch) != :tiny or not next.is_straight() { return none }
-  if not is_whole_notches(next.size(), notch) { return none }
-  if context == :at_rest { return Opening {} }
-  if context == :turned or gap < Scale.tiny.shortest_gap { return none }
+  if scale_of(notch) != :tiny or not next.is_straight { return none }
+  if not is_whole_notches(next.size, notch) { return none }
+  if next.context == :at_rest { return Opening {} }
+  if next.context == :turned or next.gap < Scale.tiny.shortest_gap { return none }
 
   // A wheel that's in use but isn't spinning yet has sent one single notch.
   if @source == :wheel { return Opening { singles: 1 } }
   var opening = try @opening
-  if next.size() == notch {
+  if next.size == notch {
     opening.singles = min(opening.singles + 1, singles_to_confirm)
   }
 
@@ -293,15 +290,16 @@ fn Device.next_opening(self, next: Motion, gap: Duration, context: Context) -> O
 
 // If whole gestures keep being made of one multiple, such as 107 106 107 from a notch of 53, then
 // the user has zoomed the page or picked up another mouse.
-fn Device.coarser_guess(self, size: Length, context: Context) -> Guess? {
+fn Device.coarser_guess(self, next: Evidence) -> Guess? {
+  size = next.size
   if nearest_notches(size, try @notch) == 1 { return none }
   latest = try Guess.starting_at(size)
   if @guess is some(guess) and is_same_notch(size, guess.notch) {
-    repeats = guess.repeats + if context == :at_rest { 1 } else { 0 }
+    repeats = guess.repeats + if next.context == :at_rest { 1 } else { 0 }
     return Guess { ..latest, repeats: min(repeats, repeats_to_recognize) }
   }
 
-  if context == :at_rest { latest } else { none }
+  if next.context == :at_rest { latest } else { none }
 }
 
 // The rest is for the laws in proved.stet.

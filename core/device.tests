@@ -5,7 +5,8 @@ fn Device.play(edit self, amounts: [F64], gap: Duration = 80ms) -> List<Source> 
   var sources = List<Source>()
   for at, y in amounts {
     next = Motion.from_event(Event { time: 0s, y })
-    if at == 0 { @observe(next, 1s, :at_rest) } else { @observe(next, gap, :moving) }
+    context: Context = if at == 0 { :at_rest } else { :moving }
+    @weigh(Evidence { size: next.size(), is_straight: true, gap, context })
     sources.push(@source)
   }
 
@@ -51,7 +52,7 @@ test "what a touchpad sends isn't a wheel" {
 test "a wheel doesn't move on both axes at once" {
   var device = Device {}
   _ = device.play([120.0; 3])
-  device.observe(Motion { time: 0s, x: pixel, y: 120 * pixel }, 1s, :at_rest)
+  device.observe(Motion { time: 0s, x: pixel, y: 120 * pixel }, 1s, :pause)
   expect device.source == :smooth
 }
 

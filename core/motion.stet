@@ -150,16 +150,6 @@ pub fn Motion.longer_by(self, extra: Length) -> Motion {
   }
 }
 
-// A motion of this size that goes straight in the same direction.
-pub fn Motion.with_size(self, size: Length) -> Motion {
-  match @direction() {
-    :up => Motion { ..self, x: 0, y: -size }
-    :down => Motion { ..self, x: 0, y: size }
-    :left => Motion { ..self, x: -size, y: 0 }
-    :right => Motion { ..self, x: size, y: 0 }
-  }
-}
-
 // Whether it goes more than twice as far across this axis as along it. A diagonal doesn't.
 pub fn Motion.is_across(self, axis: Axis) -> Bool {
   match axis {

@@ -34,9 +34,9 @@ const frame = 16ms
 // The speed is in millionths of a pixel each millisecond.
 data Level { size: Length, speed: Length }
 
-fn Level.new(motion: Motion, gap: Duration) -> Level {
+fn Level.new(size: Length, gap: Duration) -> Level {
   // Many clocks only count milliseconds, and give two events the same time.
-  Level { size: motion.size(), speed: motion.size() * 1000 / max(gap, 1ms).micros() }
+  Level { size, speed: size * 1000 / max(gap, 1ms).micros() }
 }
 
 fn higher(a: Level, b: Level) -> Level {
@@ -150,7 +150,7 @@ pub type Pace {
 }
 
 pub fn Pace.new(first: Motion, gap: Duration?) -> Pace {
-  level = Level.new(first, gap else frame)
+  level = Level.new(first.size(), gap else frame)
 
   // The first event may be many frames merged, so it can't be the peak by itself.
   Pace {
@@ -165,12 +165,12 @@ pub fn Pace.new(first: Motion, gap: Duration?) -> Pace {
 pub fn Pace.is_surging(self) -> Bool { @trough is some(trough) and @last.surges_over(trough) }
 
 pub fn Pace.is_pushed_by(self, next: Motion, gap: Duration) -> Bool {
-  @trough is some(trough) and lower(@last, Level.new(next, gap)).surges_over(trough)
+  @trough is some(trough) and lower(@last, Level.new(next.size(), gap)).surges_over(trough)
 }
 
-// Whether this one event leaps out of the momentum, as a wheel's would.
-pub fn Pace.is_interrupted_by(self, next: Motion, gap: Duration) -> Bool {
-  @fade is not none and next.size() >= 3 * @last.size and Level.new(next, gap).surges_over(@last)
+// Whether one event of this size leaps out of the momentum, as a wheel's would.
+pub fn Pace.is_interrupted_by(self, size: Length, gap: Duration) -> Bool {
+  @fade is not none and size >= 3 * @last.size and Level.new(size, gap).surges_over(@last)
 }
 
 // Whether enough of the movement may be left to take a step by itself.
@@ -184,10 +184,10 @@ pub fn Pace.is_moving(self, step_size: Length) -> Bool {
 pub fn Pace.is_resumed_by(self, next: Motion, gap: Duration, step_size: Length) -> Bool {
   if not @course.may_lead_to(next) { return false }
   before = @course.level
-  level = Level.new(next, gap)
+  level = Level.new(next.size(), gap)
 
   // The missed frames kept a quarter of the speed, unless the stall outlasted most of the fade.
-  is_merged = Level.new(next, min(gap, shortest_reach * 4)).speed * 4 >= before.speed
+  is_merged = Level.new(next.size(), min(gap, shortest_reach * 4)).speed * 4 >= before.speed
   if @fade is none { return is_merged or @course.is_start_of(next, step_size) }
 
   // Momentum that has only lost frames neither slips nor curves.
@@ -205,7 +205,7 @@ pub fn Pace.observe(edit self, next: Motion, gap: Duration, heading: Axis) {
     @has_never_slowed() or next.hint == :momentum
   }
 
-  level = Level.new(next, gap)
+  level = Level.new(next.size(), gap)
   at_least = lower(@last, level)
   at_most = higher(@last, level)
 
