@@ -5,6 +5,7 @@
 // scrolling slower. So the easier a notch is for a touchpad to imitate, the more is asked of it.
 
 import ./context { Backdrop, Context, longest_frame }
+import ./guess { Guess, repeats_to_recognize }
 import ./motion { Length, Motion, pixel }
 import ./notch {
   Notch, Scale, is_about_one_notch, is_same_notch, is_spun_notches, is_whole_notches,
@@ -13,56 +14,21 @@ import ./notch {
 
 pub type Source = unknown | wheel | smooth
 
-// The first event and two repeats of it.
-const repeats_to_recognize = 2
+// What the latest events will turn out to be, if their guess gets enough repeats.
+type Suspicion =
+  | new_wheel(Guess)      // A wheel that isn't known.
+  | known_wheel(Guess)    // The known wheel, coming back in the middle of smooth movement.
+  | coarser_notch(Guess)  // The wheel in use, with a multiple of its notch as a new one.
 
-type Repeats = Int where 0 <= it <= repeats_to_recognize
-
-// A notch size that would explain the latest events.
-data Guess { notch: Notch, last_size: Length, repeats: Repeats = 0 }
-
-fn Guess.starting_at(size: Length) -> Guess? {
-  Guess { notch: try Notch.of(size), last_size: size }
+// In the middle of smooth movement, a guess is of the known wheel if that could have sent it.
+fn Suspicion.midway(guess: Guess, known: Notch?) -> Suspicion {
+  is_known = known is some(notch) and is_whole_notches(guess.notch, notch)
+  if is_known { :known_wheel(guess) } else { :new_wheel(guess) }
 }
 
-// The guess after one more event, or none if no wheel would have sent that.
-fn Guess.extended(self, size: Length, gap: Duration) -> Guess? {
-  next = if not is_whole_notches(size, @notch) {
-    try @refined(size)
-  } else if @repeats > 0 and @is_rounded_pair(size) {
-    self  // A rounded notch only doubles one of its two sizes, so 100 100 99 99 is a fade.
-  } else {
-    @counting(size)
-  }
-
-  if gap >= scale_of(next.notch).shortest_gap { next } else { none }
-}
-
-// Whether this size repeats the one before, and is a pixel or less away from the notch.
-fn Guess.is_rounded_pair(self, size: Length) -> Bool {
-  size == @last_size and size != @notch and is_about_one_notch(size, @notch)
-}
-
-// Only exact repeats are evidence, since a slow fade is a run of near ones.
-fn Guess.counting(self, size: Length) -> Guess {
-  // Of a rounded notch's two sizes, the one that comes in pairs is the nearer.
-  if @is_rounded_pair(size) and Notch.of(size) is some(notch) {
-    return Guess { notch, last_size: size, repeats: 1 }
-  }
-
-  is_repeat = size == @notch or (size == @last_size and scale_of(@notch).is_distinct)
-  repeats = if is_repeat { min(@repeats + 1, repeats_to_recognize) } else { @repeats }
-  Guess { notch: @notch, last_size: size, repeats }
-}
-
-// The first event may have been several notches, as in 240 120 or 240 360.
-fn Guess.refined(self, size: Length) -> Guess? {
-  notch = try Notch.of(min(size, (size - @notch).abs()))
-  explains_both = is_whole_notches(size, notch) and is_whole_notches(@notch, notch)
-  if explains_both and scale_of(notch).is_distinct {
-    Guess { notch, last_size: size }
-  } else {
-    none
+fn Suspicion.guess(self) -> Guess {
+  match self {
+    :new_wheel(guess) | :known_wheel(guess) | :coarser_notch(guess) => guess
   }
 }
 
@@ -86,14 +52,21 @@ pub type Device {
   pub readonly source: Source = :unknown,
   // The notch of the wheel that was last recognized.
   pub readonly notch: Notch? = none,
-  guess: Guess? = none,
+  suspicion: Suspicion? = none,
   opening: Opening? = none,
   // How many events the wheel has sent since a pause, up to the most that matters.
   run: Run = 0,
 }
   claim @source != :wheel or (@notch is not none and @run > 0)
   claim if @source == :smooth and @notch is some(notch) { scale_of(notch).is_distinct }
-  claim if @source == :smooth and @guess is some(guess) { scale_of(guess.notch).is_distinct }
+  claim if @source == :smooth and @guess() is some(guess) { scale_of(guess.notch).is_distinct }
+  claim if @suspicion is some(suspicion) {
+    match @source {
+      :unknown => suspicion is :new_wheel(_)
+      :smooth => suspicion == Suspicion.midway(suspicion.guess(), @notch)
+      :wheel => suspicion is :coarser_notch(_)
+    }
+  }
   claim if @opening is some(opening) {
     opening.singles < singles_to_confirm
       and @source == :unknown
@@ -125,45 +98,47 @@ fn Device.rounded_notch(self, next: Motion, gap: Duration, before: Backdrop) -> 
   if is_near and before.is_broken_by(next.direction(), notch, gap) { notch } else { none }
 }
 
+// Labels the motion and updates the suspicion, and then recognizes a wheel if there's enough to.
 pub fn Device.weigh(edit self, next: Evidence) {
   if @is_known_wheel(next) {
-    // A new notch may pass for the known one's multiple only when it's rounded one way, so a guess
-    // lasts through events that are labeled unknown.
-    if @source == :smooth { @guess = none }
-    @opening = none
-    @source = :wheel
-    @run = if next.context == :at_rest { 1 } else { min(@run + 1, spinning_run) }
-    @guess = @coarser_guess(next)
+    run = if next.context == :at_rest { 1 } else { min(@run + 1, spinning_run) }
+    suspicion = @coarser_guess(next).map(guess => Suspicion.coarser_notch(guess))
+    self = Device { source: :wheel, notch: @notch, suspicion, run }
   } else if @returning_guess(next) is some(guess) {
-    @guess = guess
-    @source = :smooth
+    self = Device { source: :smooth, notch: @notch, suspicion: :known_wheel(guess) }
   } else {
-    guess = @next_guess(next)
-    opening = @next_opening(next)
-    is_open = next.context == :at_rest or @source != :smooth
-    may_be_wheel = opening is not none or (is_open and guess is not none)
-    self = Device {
-      source: if may_be_wheel { :unknown } else { :smooth },
-      notch: @notch,
-      guess,
-      opening,
-    }
+    self = @in_doubt_after(next)
   }
 
-  if @opening?.singles == singles_to_confirm {
-    self = Device { source: :wheel, notch: @notch, run: spinning_run }
-  }
-
-  if @guess is some(guess) and guess.repeats == repeats_to_recognize {
-    notch = @returning_notch() else guess.notch
+  if @suspicion is some(suspicion) and suspicion.guess().repeats == repeats_to_recognize {
+    notch = if suspicion is :known_wheel(_) { @notch } else { suspicion.guess().notch }
     run: Run = if next.context == :at_rest { 1 } else { spinning_run }
     self = Device { source: :wheel, notch, run }
   }
-
-  if @source == :smooth and @notch is some(notch) and not scale_of(notch).is_distinct {
-    @notch = none
-  }
 }
+
+// The device after a motion that doesn't pass for the known wheel's by itself.
+fn Device.in_doubt_after(self, next: Evidence) -> Device {
+  guess = @next_guess(next)
+  opening = @next_opening(next)
+  if opening?.singles == singles_to_confirm {
+    return Device { source: :wheel, notch: @notch, run: spinning_run }
+  }
+
+  is_open = next.context == :at_rest or @source != :smooth
+  if opening is not none or (is_open and guess is not none) {
+    suspicion = guess.map(guessed => Suspicion.new_wheel(guessed))
+    return Device { source: :unknown, notch: @notch, suspicion, opening }
+  }
+
+  // Slow fingers send a small notch's amounts, so only a distinct one is remembered.
+  notch = if @notch is some(known) and scale_of(known).is_distinct { @notch } else { none }
+  suspicion = guess.map(guessed => Suspicion.midway(guessed, notch))
+  Device { source: :smooth, notch, suspicion }
+}
+
+// The guess behind any suspicion. One kind can take it over from another.
+fn Device.guess(self) -> Guess? { @suspicion?.guess() }
 
 // The label for the motion that it has just observed.
 pub fn Device.source_of(self, latest: Motion) -> Source {
@@ -178,8 +153,7 @@ pub fn Device.turning_notch(self) -> Notch? {
 
 // The notch size, if the latest motion is labeled smooth but may be the known wheel coming back.
 pub fn Device.returning_notch(self) -> Notch? {
-  notch = try @notch
-  if @source == :smooth and is_whole_notches(try @guess?.notch, notch) { notch } else { none }
+  if @suspicion is some(:known_wheel(_)) { @notch } else { none }
 }
 
 // The notch size, if the latest motion is labeled unknown but its gesture is all whole notches.
@@ -187,6 +161,7 @@ pub fn Device.opening_notch(self) -> Notch? {
   if @opening is none { none } else { @notch }
 }
 
+// Whether this motion is the known wheel's, with no need to wait for more.
 fn Device.is_known_wheel(self, next: Evidence) -> Bool {
   notch = @notch else return false
   if not next.is_straight { return false }
@@ -225,7 +200,7 @@ fn Device.returning_guess(self, next: Evidence) -> Guess? {
   // At a touchpad's rate, a slow tail looks like rounded or merged notches, so only exact ones
   // count.
   is_frame = next.gap < longest_frame
-  if @guess is some(guess) and @returning_notch() is not none {
+  if @suspicion is some(:known_wheel(guess)) {
     if not is_whole_notches(size, notch) { return none }
     is_exact =
       size == guess.notch and size % notch == 0 and next.gap >= scale_of(notch).shortest_gap
@@ -243,13 +218,14 @@ fn Device.returning_guess(self, next: Evidence) -> Guess? {
   if is_one_notch and not is_second_frame { Guess.starting_at(size) } else { none }
 }
 
+// The guess at a wheel of any notch, if this motion goes on with one or may start one.
 fn Device.next_guess(self, next: Evidence) -> Guess? {
   if not next.is_straight { return none }
   size = next.size
 
   // A guess that began in the middle of other movement has to keep to one size.
   is_midway = @source == :smooth or @opening?.had_no_rival == true
-  if @guess is some(guess) and (not is_midway or size == guess.notch) {
+  if @guess() is some(guess) and (not is_midway or size == guess.notch) {
     if next.context != :at_rest {
       if guess.extended(size, next.gap) is some(extended) { return extended }
     } else if is_about_one_notch(size, guess.notch) {
@@ -284,17 +260,21 @@ fn Device.next_opening(self, next: Evidence) -> Opening? {
     opening.singles = min(opening.singles + 1, singles_to_confirm)
   }
 
-  if @guess is none { opening.had_no_rival = true }
+  if @suspicion is none { opening.had_no_rival = true }
   opening
 }
 
-// If whole gestures keep being made of one multiple, such as 107 106 107 from a notch of 53, then
-// the user has zoomed the page or picked up another mouse.
+// The guess at a coarser notch, after one of the known wheel's motions. If whole gestures keep
+// being made of one multiple, such as 107 106 107 from a notch of 53, then the user has zoomed the
+// page or picked up another mouse.
 fn Device.coarser_guess(self, next: Evidence) -> Guess? {
   size = next.size
   if nearest_notches(size, try @notch) == 1 { return none }
   latest = try Guess.starting_at(size)
-  if @guess is some(guess) and is_same_notch(size, guess.notch) {
+
+  // A new notch may pass for the known one's multiple only when it's rounded one way, so a guess
+  // lasts through events that are labeled unknown.
+  if @source != :smooth and @guess() is some(guess) and is_same_notch(size, guess.notch) {
     repeats = guess.repeats + if next.context == :at_rest { 1 } else { 0 }
     return Guess { ..latest, repeats: min(repeats, repeats_to_recognize) }
   }
@@ -305,7 +285,7 @@ fn Device.coarser_guess(self, next: Evidence) -> Guess? {
 // The rest is for the laws in proved.stet.
 
 // Whether the latest motions would fit a wheel, other than the one that's in use.
-pub fn Device.suspects_a_wheel(self) -> Bool { @guess is not none }
+pub fn Device.suspects_a_wheel(self) -> Bool { @suspicion is not none }
 
 // An amount that's suspected of being a wheel's, and how often it has been counted.
 pub data Suspect { size: Notch, sightings: Sightings }
@@ -313,7 +293,7 @@ pub data Suspect { size: Notch, sightings: Sightings }
 type Sightings = Int where 1 <= it <= repeats_to_recognize + 1
 
 pub fn Device.suspect(self) -> Suspect? {
-  @guess.map(guess => Suspect { size: guess.notch, sightings: guess.repeats + 1 })
+  @guess().map(guess => Suspect { size: guess.notch, sightings: guess.repeats + 1 })
 }
 
 // How many single notches a tiny wheel's opening has had, if one is under way.
@@ -323,13 +303,13 @@ pub spec fn Device.is_spinning(self) -> Bool { @run == spinning_run }
 
 // Any suspicion is of at least this size, and has been counted at most this many times.
 pub spec fn Device.only_suspects_from(self, size: Int, count: Int) -> Bool {
-  guess = @guess else return true
+  guess = @guess() else return true
   guess.notch >= size and guess.repeats < min(count, repeats_to_recognize)
 }
 
 // Any suspicion comes from this motion, which was the latest.
 pub spec fn Device.suspects_from(self, last: Motion) -> Bool {
-  guess = @guess else return true
+  guess = @guess() else return true
   size = last.size()
   guess.last_size == size
     and if @source == :smooth {
@@ -341,17 +321,17 @@ pub spec fn Device.suspects_from(self, last: Motion) -> Bool {
 
 // No wheel can be recognized in sizes that rise and then fall from here, unless one is repeated.
 pub spec fn Device.needs_a_repeat(self, last: Motion, has_peaked: Bool) -> Bool {
-  guess = @guess else return true
+  guess = @guess() else return true
   if guess.repeats == 0 { return has_peaked or guess.notch <= last.size() }
   guess.repeats == 1 and has_peaked and guess.notch >= last.size()
 }
 
 // Any suspicion is of this size, and has been counted at most this many times.
 pub spec fn Device.has_seen_at_most(self, count: Int, size: Int) -> Bool {
-  guess = @guess else return true
+  guess = @guess() else return true
   guess.notch == size and guess.repeats < count
 }
 
 pub spec fn Device.has_seen_exactly(self, count: Int, size: Int) -> Bool {
-  @guess is some(guess) and guess.notch == size and guess.repeats + 1 == count
+  @guess() is some(guess) and guess.notch == size and guess.repeats + 1 == count
 }
