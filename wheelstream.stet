@@ -5,14 +5,14 @@ pub module
 
 must not panic
 
-import ./core/context { Flow, longest_frame }
+import ./core/active { Active }
+import ./core/context { longest_frame }
 import ./core/device { Device }
 import ./core/drift { Drift, Tremor }
 import ./core/motion { HintKind, Length, Motion, from_pixels, max_length, pixel, to_pixels }
-import ./core/notch { nearest_notches }
 import ./core/pace { Pace }
 import ./core/remainder { Remainder }
-import ./core/track { Missed, StepSize, Track, clear_change, most_missed }
+import ./core/track { StepSize, Track, clear_change }
 
 pub type Event = motion.Event
 pub type Unit = motion.Unit
@@ -85,20 +85,6 @@ pub type Interpreter {
   }
 
 type State = idle | drifting(Drift) | active(Active)
-
-// A gesture that's under way, and its latest event.
-data Active {
-  track: Track,
-  pace: Pace,
-  last: Motion,
-  missed: Missed = 0,
-  // Whether hinted momentum began it, so that it's only the tail of an earlier swipe.
-  is_tail: Bool,
-}
-
-fn Active.new(track: Track, first: Motion, gap: Duration?) -> Active {
-  Active { track, pace: Pace.new(first, gap), last: first, is_tail: first.hint == :momentum }
-}
 
 // What the next gesture's cause depends on, when a change of hint has ended one.
 data CutOff { direction: Direction, hint: HintKind? }
@@ -247,19 +233,6 @@ fn Interpreter.has_paused_before(self, next: Motion) -> Bool {
   gap > @pause and not active.is_resumed_by(next, gap, @finest_step)
 }
 
-// Whether the next motion makes the long silence before it a stall.
-fn Active.is_resumed_by(self, next: Motion, gap: Duration, step_size: StepSize) -> Bool {
-  if next.hint == :momentum { return @is_carried_on_by(next) }
-  next.hint == @last.hint and @pace.is_resumed_by(next, gap, step_size)
-}
-
-// Hinted momentum carries on any gesture but a wheel's, unless it reverses or turns.
-fn Active.is_carried_on_by(self, next: Motion) -> Bool {
-  next.hint == :momentum
-    and @track.source != :wheel
-    and @boundary(next, next.time - @last.time, :smooth) is none
-}
-
 // Whether the next motion's hint ends the movement that's under way.
 fn Interpreter.is_cut_off_by(self, next: Motion) -> Bool {
   next.hint != @last_hint() and not (@state is :active(active) and active.is_carried_on_by(next))
@@ -321,8 +294,7 @@ fn Interpreter.follow(edit self, next: Motion) -> Update {
     }
     :active(active) => {
       gap = next.time - active.last.time
-      flow = Flow { direction: active.track.direction, last: active.last, pace: active.pace }
-      sender.observe(next, gap, if gap > @pause { :stall } else { :gesture(flow) })
+      sender.observe(next, gap, if gap > @pause { :stall } else { active.backdrop() })
       @carry_on(active, next, sender)
     }
   }
@@ -360,8 +332,7 @@ fn Interpreter.carry_on(edit self, active: Active, next: Motion, sender: Device)
 
   gap = next.time - active.last.time
   source = sender.source_of(next)
-  has_missed = active.missed > 0 and next.direction() == active.last.direction()
-  missed = if has_missed { active.missed } else { 0 }
+  missed = active.missed_before(next)
   if active.boundary(next, gap, source) is some(cause) {
     // The slip that led up to the fingers' reversal was the new gesture's beginning.
     has_slipped = cause == :reversal and source == :smooth
@@ -377,70 +348,52 @@ fn Interpreter.carry_on(edit self, active: Active, next: Motion, sender: Device)
   @advance(continued, next, sender)
 }
 
-// Why the next motion begins a new gesture, if it does.
-fn Active.boundary(self, next: Motion, gap: Duration, source: Source) -> Cause? {
-  is_backward = next.direction().opposes(@track.direction)
-
-  // A wheel doesn't slip, so each of its changes of direction is meant.
-  if source != :smooth and next.direction() != @track.direction {
-    return if is_backward { :reversal } else { :turn }
-  }
-
-  if @track.is_reversed_by(next) { return :reversal }
-  if source == :wheel {
-    return if @track.source == :smooth { :new_device } else { none }
-  }
-
-  // A single notch may have been the start of this swipe, which then has had its page.
-  if @track.source == :wheel and @track.steps > 1 { return :new_device }
-  if source == :unknown { return none }
-
-  // Fingers can curve, but momentum can't, so whatever crosses it is new.
-  may_turn = not @track.is_locked() or @pace.fade == @track.direction.axis
-  if may_turn and @track.is_turned_by(next) { return :turn }
-
-  // A push the other way waits until it's a clear reversal.
-  may_push = not is_backward and next.hint != :momentum
-  if may_push and @pace.is_pushed_by(next, gap) { :push } else { none }
-}
-
-// Whether the latest motion may complete the gesture's page. If the start of a push could, or a
-// tail by itself, that swipe would turn two.
-fn Active.may_turn_page(self) -> Bool {
-  if @last.hint == :momentum { not @is_tail } else { not @pace.is_surging() }
-}
-
-// Moves a gesture on, and makes it the one that's under way.
+// Moves a gesture on by its latest motion, and makes it the one that's under way. If that motion
+// began it, `next` includes the tremor or slip that led up to it.
 fn Interpreter.advance(edit self, active: Active, next: Motion, sender: Device) -> Update {
   proved require active.track.can_take(next, sender.source_of(next))
   proved require next.time == active.last.time and next.hint == active.last.hint
   proved require can_be_from(next, sender)
   proved require sender.source_of(next) == :wheel or active.track.pages(@mode) <= 1
 
-  before = active.track
-  var after = before, missed: Missed = 0
-  @remainder.face(before.direction)
+  @remainder.face(active.track.direction)
+  suspected = sender.suspected_notches(active.last)
+  var track = active.track
   if next.hint == :wheel {
-    after.turn_hinted_wheel(next, @remainder.add(next.count))
+    track.turn_hinted_wheel(next, @remainder.add(next.count))
   } else if next.hint is none and sender.turning_notch() is some(notch) {
-    after.turn_wheel(next, notch, active.missed, is_all_notches: @device.opening_notch() == notch)
+    track.turn_wheel(next, notch, active.missed, is_all_notches: @device.opening_notch() == notch)
   } else {
-    after.glide(next, sender.source_of(next), active.pace.fade is not none)
-    if after.is_momentum { @may_have_switched = true }
-    suspected = if next.hint is none { sender.returning_notch() } else { none }
-    notches = suspected.map(notch => nearest_notches(active.last.size(), notch))
-
-    if @mode == :scrolling or active.may_turn_page() {
-      after.count_distance(@mode, @step_size, if @may_have_switched { notches } else { none })
-    }
-
-    if notches is some(count) {
-      missed = (active.missed + count - (after.steps - before.steps)).clamp(0, most_missed)
-    }
+    track = @glide(active, next, sender.source_of(next), suspected)
   }
 
   @device = sender
-  @state = :active(Active { ..active, track: after, missed })
+  @state = :active(Active { ..active, track, missed: active.missed_after(track, suspected) })
+  Update.between(active.track, track)
+}
+
+// The track after a motion that isn't known to be a wheel's, with the steps that it may take. It
+// only puts steps off for suspected notches if the hand has had time to reach the wheel.
+fn Interpreter.glide(
+  edit self,
+  active: Active,
+  next: Motion,
+  source: Source,
+  suspected: Length?,
+) -> Track {
+  proved require active.track.can_take(next, source)
+
+  var track = active.track
+  track.glide(next, source, active.pace.fade is not none)
+  if track.is_momentum { @may_have_switched = true }
+  if @mode == :scrolling or active.may_turn_page() {
+    track.count_distance(@mode, @step_size, if @may_have_switched { suspected } else { none })
+  }
+
+  track
+}
+
+fn Update.between(before: Track, after: Track) -> Update {
   sign = after.direction.sign
   Update {
     distance: to_pixels(sign * (after.distance - before.distance)),

@@ -156,6 +156,11 @@ pub fn Device.returning_notch(self) -> Notch? {
   if @suspicion is some(:known_wheel(_)) { @notch } else { none }
 }
 
+// How many notches the motion that it has just observed is, if it's that wheel's.
+pub fn Device.suspected_notches(self, latest: Motion) -> Length? {
+  if latest.hint is none { nearest_notches(latest.size(), try @returning_notch()) } else { none }
+}
+
 // The notch size, if the latest motion is labeled unknown but its gesture is all whole notches.
 pub fn Device.opening_notch(self) -> Notch? {
   if @opening is none { none } else { @notch }
