@@ -25,10 +25,6 @@ pub type Mode = track.Mode
 pub type Cause = track.Cause
 pub type Gesture = track.Gesture
 
-// Turning a page can keep a program too busy to take events. A swipe that stops at speed is given
-// this long to carry on, or the rest of it would turn another page.
-const longest_stall = 1s
-
 pub data Options {
   mode: Mode = :scrolling,
   // How many pixels of smooth movement make a step.
@@ -220,17 +216,14 @@ internal fn Interpreter.last_hint(self) -> HintKind? {
 fn Interpreter.is_over_by(self, now: Duration) -> Bool {
   silence = now - (@last_moved() else return false)
   if silence <= @pause { return false }
-  may_be_stalled = @state is :active(active)
-    and active.track.source != :wheel
-    and active.pace.is_moving(@finest_step)
-  silence > longest_stall or not may_be_stalled
+  not (@state is :active(active) and active.may_be_stalled(silence, @finest_step))
 }
 
+// Whether the silence before the next motion was a pause, and not a stall or just a gap.
 fn Interpreter.has_paused_before(self, next: Motion) -> Bool {
-  if @is_over_by(next.time) { return true }
-  :active(active) = @state else return false
-  gap = next.time - active.last.time
-  gap > @pause and not active.is_resumed_by(next, gap, @finest_step)
+  silence = next.time - (@last_moved() else return false)
+  if silence <= @pause { return false }
+  not (@state is :active(active) and active.is_resumed_by(next, silence, @finest_step))
 }
 
 // Whether the next motion's hint ends the movement that's under way.
@@ -332,19 +325,19 @@ fn Interpreter.carry_on(edit self, active: Active, next: Motion, sender: Device)
 
   gap = next.time - active.last.time
   source = sender.source_of(next)
-  missed = active.missed_before(next)
   if active.boundary(next, gap, source) is some(cause) {
     // The slip that led up to the fingers' reversal was the new gesture's beginning.
     has_slipped = cause == :reversal and source == :smooth
     first = if has_slipped { next.longer_by(active.track.slip_toward_reversal) } else { next }
     stale = if has_slipped { active.track.mark.stale_slip } else { 0 }
     begun = Track.new(next.direction(), cause, next.time, stale)
+    missed = active.missed_before(next)
     update = @advance(Active { ..Active.new(begun, next, gap), missed }, first, sender)
     return Update { ..update, ended: active.track.gesture() }
   }
 
-  var continued = Active { ..active, last: next, missed }
-  continued.pace.observe(next, gap, active.track.heading(next))
+  var continued = copy active
+  continued.observe(next, gap)
   @advance(continued, next, sender)
 }
 

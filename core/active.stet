@@ -1,14 +1,18 @@
 // A gesture that's under way, and what the next motion does to it.
 
+part stall
+
 import ./context { Backdrop, Flow }
 import ./device { Source }
-import ./motion { Length, Motion }
+import ./level { Level, rounding_noise }
+import ./motion { Length, Motion, pixel }
 import ./pace { Pace }
-import ./track { Cause, Missed, StepSize, Track, most_missed }
+import ./track { Cause, Missed, StepSize, Track, clear_change, most_missed }
 
 pub data Active {
   track: Track,
   pace: Pace,
+  course: Course,
   last: Motion,
   // The latest suspected notches that took no step. They get theirs if the wheel is back.
   missed: Missed = 0,
@@ -17,7 +21,18 @@ pub data Active {
 }
 
 pub fn Active.new(track: Track, first: Motion, gap: Duration?) -> Active {
-  Active { track, pace: Pace.new(first, gap), last: first, is_tail: first.hint == :momentum }
+  pace = Pace.new(first, gap)
+  course = Course { motion: first, level: pace.last, is_timed: gap is not none }
+  Active { track, pace, course, last: first, is_tail: first.hint == :momentum }
+}
+
+// Takes the next motion as its latest, but leaves the track to be moved on.
+pub fn Active.observe(edit self, next: Motion, gap: Duration) {
+  has_landed = @pace.has_landed_by(next, gap)
+  @pace.observe(next, gap, @track.heading(next))
+  @course = @course.after(next, @pace.last, has_landed)
+  @missed = @missed_before(next)
+  @last = next
 }
 
 // What it is to a motion that follows it with no pause.
@@ -56,12 +71,6 @@ pub fn Active.boundary(self, next: Motion, gap: Duration, source: Source) -> Cau
 // tail by itself, that swipe would turn two.
 pub fn Active.may_turn_page(self) -> Bool {
   if @last.hint == :momentum { not @is_tail } else { not @pace.is_surging() }
-}
-
-// Whether the next motion makes the long silence before it a stall.
-pub fn Active.is_resumed_by(self, next: Motion, gap: Duration, step_size: StepSize) -> Bool {
-  if next.hint == :momentum { return @is_carried_on_by(next) }
-  next.hint == @last.hint and @pace.is_resumed_by(next, gap, step_size)
 }
 
 // Hinted momentum carries on any gesture but a wheel's, unless it reverses or turns.

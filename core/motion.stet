@@ -162,11 +162,11 @@ pub fn Motion.is_across(self, axis: Axis) -> Bool {
 pub fn Motion.goes_with(self, other: Motion) -> Bool { @dot(other) > 0 }
 
 // Whether it goes at most twice as far across the other's way as along it, which is 63 degrees.
-pub fn Motion.keeps_near(self, other: Motion) -> Bool {
-  @dot(Motion { ..other, x: other.y, y: -other.x }).abs() <= 2 * @dot(other)
-}
+pub fn Motion.keeps_near(self, other: Motion) -> Bool { @cross(other).abs() <= 2 * @dot(other) }
 
+// How far it goes along the other's way, and how far across it, each times the other's length.
 fn Motion.dot(self, other: Motion) -> i128 { i128(@x) * i128(other.x) + i128(@y) * i128(other.y) }
+fn Motion.cross(self, other: Motion) -> i128 { i128(@x) * i128(other.y) - i128(@y) * i128(other.x) }
 
 // Whether it keeps exactly to one axis.
 pub fn Motion.is_straight(self) -> Bool { @x == 0 or @y == 0 }

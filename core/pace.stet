@@ -4,62 +4,25 @@
 // Single events can't be trusted. A busy program gets several frames merged into one event, which
 // is larger but no faster, or a burst of late ones, which are faster but no larger. So a change of
 // pace only counts if it shows in both size and speed, for two events in a row.
+//
+// Whether a long silence was a stall is decided in stall.stet, from the pace before it.
 
+import ./level { Level, higher, lower, rounding_noise }
 import ./motion { Axis, Length, Motion, pixel }
-import ./track { clear_change }
 
 // Fingers slow down for a few frames as they lift. A fade has to outlast that.
 const shortest_fade = 60ms
 const fewest_falls = 4
 
 // Momentum keeps falling, so a pace that holds for this long is the fingers'. The exception is a
-// tail's last crawl, where rounding to whole pixels hides the fall.
+// tail's last pixel or two, where rounding to whole pixels hides the fall.
 const longest_plateau = 300ms
-const crawl = 2 * pixel
 
 // Fingers take at least this long to land and start moving again.
 const shortest_landing = 30ms
 
-// What's left of a fade is what its present speed would cover in some time: at least the first of
-// these, and seldom more than the second, or than two fifths of the time that it has lasted.
-const shortest_reach = 100ms
-const usual_reach = 400ms
-
-// Movement with this far to go isn't at rest, however large the steps are.
-const most_at_rest = 40 * pixel
-
 // The first event has no gap before it, and is taken to cover one frame.
 const frame = 16ms
-
-// The speed is in millionths of a pixel each millisecond.
-data Level { size: Length, speed: Length }
-
-fn Level.new(size: Length, gap: Duration) -> Level {
-  // Many clocks only count milliseconds, and give two events the same time.
-  Level { size, speed: size * 1000 / max(gap, 1ms).micros() }
-}
-
-fn higher(a: Level, b: Level) -> Level {
-  Level { size: max(a.size, b.size), speed: max(a.speed, b.speed) }
-}
-
-fn lower(a: Level, b: Level) -> Level {
-  Level { size: min(a.size, b.size), speed: min(a.speed, b.speed) }
-}
-
-// Whether both its size and its speed are at least this percentage of the other's.
-fn Level.reaches(self, percent: Percent, other: Level) -> Bool {
-  @size * 100 >= other.size * percent and @speed * 100 >= other.speed * percent
-}
-
-// Whether it's further above the other than noise or rounding would explain. Rounding to whole
-// pixels can double the speed of a small event.
-fn Level.surges_over(self, other: Level) -> Bool {
-  percent = if @size < 8 * pixel { 250 } else { 150 }
-  @reaches(percent, other) and @size >= other.size + crawl
-}
-
-type Percent = Int where 0 <= it <= 1000
 
 // A stretch of events in which the pace hasn't clearly risen.
 type Descent {
@@ -98,44 +61,8 @@ fn Descent.is_fade(self, now: Duration) -> Bool {
   is_steady or is_deep or is_long
 }
 
-// The way and the pace of the latest motion that wasn't a slip. Fingers can slip as they lift, and
-// the momentum then goes the way that they went before.
-type Course {
-  motion: Motion,
-  level: Level,
-  // Whether it had a gap before it. If not, it may be many frames merged, and much slower.
-  is_timed: Bool = true,
-  // How far the slips since that motion add up to, whether they went back or aside.
-  strayed: Int where 0 <= it < clear_change = 0,
-}
-
-// The course after this motion, if it's only a slip.
-fn Course.slipped_by(self, next: Motion) -> Course? {
-  strayed = @strayed + next.size()
-  is_slip = strayed < clear_change and next.size() < @level.size and not next.goes_with(@motion)
-  if is_slip { Course { ..self, strayed } } else { none }
-}
-
-// Whether frames that went on from here could add up to this motion. If they had curved to another
-// direction, they'd have moved on both axes, which a wheel never does.
-fn Course.may_lead_to(self, next: Motion) -> Bool {
-  next.direction() == @motion.direction() or (next.keeps_near(@motion) and not next.is_straight())
-}
-
-// Whether a first event that could take a step was only the start of this motion. Its speed isn't
-// known, so sizes have to tell. A fresh swipe starts small, and a wheel's next click is the same
-// size, or double if two were merged.
-fn Course.is_start_of(self, next: Motion, step_size: Length) -> Bool {
-  first = @level.size
-  if @is_timed or first < min(step_size, most_at_rest) { return false }
-  is_double = (next.size() - 2 * first).abs() <= 2 * pixel
-  is_two_clicks = is_double and next.hint is none and next.is_straight()
-  next.size() * 2 >= first * 3 and not is_two_clicks
-}
-
 pub type Pace {
-  last: Level,
-  course: Course,
+  pub readonly last: Level,
   // The shortest gap so far, which is about one of the device's frames. Until there is one, any gap
   // may be a frame.
   shortest_gap: Duration = 1h,
@@ -146,7 +73,7 @@ pub type Pace {
   // of the same swipe.
   trough: Level? = none,
   // How long there has been a trough.
-  coasted: Duration = 0s,
+  pub readonly coasted: Duration = 0s,
 }
 
 pub fn Pace.new(first: Motion, gap: Duration?) -> Pace {
@@ -155,7 +82,6 @@ pub fn Pace.new(first: Motion, gap: Duration?) -> Pace {
   // The first event may be many frames merged, so it can't be the peak by itself.
   Pace {
     last: level,
-    course: Course { motion: first, level, is_timed: gap is not none },
     descent: Descent.new(Level { size: 0, speed: 0 }, first.time),
     fade: if first.hint == :momentum { first.direction().axis } else { none },
   }
@@ -173,31 +99,16 @@ pub fn Pace.is_interrupted_by(self, size: Length, gap: Duration) -> Bool {
   @fade is not none and size >= 3 * @last.size and Level.new(size, gap).surges_over(@last)
 }
 
-// Whether enough of the movement may be left to take a step by itself.
-pub fn Pace.is_moving(self, step_size: Length) -> Bool {
-  reach_ms = max(usual_reach.ms(), @coasted.ms() * 2 / 5)
-  @course.level.speed >= min(step_size, most_at_rest) / reach_ms
-}
-
-// Whether an event after a long silence is the same movement, held up by a busy program. A new
-// swipe starts from rest, so it's much smaller than either the missed frames or the momentum.
-pub fn Pace.is_resumed_by(self, next: Motion, gap: Duration, step_size: Length) -> Bool {
-  if not @course.may_lead_to(next) { return false }
-  before = @course.level
-  level = Level.new(next.size(), gap)
-
-  // The missed frames kept a quarter of the speed, unless the stall outlasted most of the fade.
-  is_merged = Level.new(next.size(), min(gap, shortest_reach * 4)).speed * 4 >= before.speed
-  if @fade is none { return is_merged or @course.is_start_of(next, step_size) }
-
-  // Momentum that has only lost frames neither slips nor curves.
-  is_steady = @course.strayed == 0 and next.direction() == @course.motion.direction()
-  is_next_frame = is_steady and level.size > crawl and before.size / 4 <= level.size <= before.size
-  is_next_frame or (is_merged and not level.surges_over(before))
-}
-
 // Whether this gap is too short for a frame to have been missed, as far as is known.
 fn Pace.is_one_frame(self, gap: Duration) -> Bool { gap < @shortest_gap * 2 }
+
+// Whether the fingers have landed again, which stops the movement for a moment.
+pub fn Pace.has_landed_by(self, next: Motion, gap: Duration) -> Bool {
+  gap >= shortest_landing
+    and not @is_one_frame(gap)
+    and next.size() < @last.size
+    and Level.new(next.size(), gap).speed * 4 <= @last.speed
+}
 
 // The heading is the axis that the movement is now along.
 pub fn Pace.observe(edit self, next: Motion, gap: Duration, heading: Axis) {
@@ -209,12 +120,8 @@ pub fn Pace.observe(edit self, next: Motion, gap: Duration, heading: Axis) {
   at_least = lower(@last, level)
   at_most = higher(@last, level)
 
-  // Fingers that land stop the movement for a moment. If it then starts small, that one event needs
-  // no second one to back it up.
-  has_landed = gap >= shortest_landing
-    and not @is_one_frame(gap)
-    and level.speed * 4 <= @last.speed
-    and level.size < @last.size
+  // If the movement starts small after a landing, that one event needs no second one to back it up.
+  has_landed = @has_landed_by(next, gap)
   slowest = if has_landed and @last.reaches(300, level) { level } else { at_most }
 
   // Momentum never rises. If a single frame does, then the falls before it were unsteady fingers'.
@@ -222,8 +129,6 @@ pub fn Pace.observe(edit self, next: Motion, gap: Duration, heading: Axis) {
     and level.reaches(115, @descent.floor)
     and level.size > @descent.floor.size + pixel
 
-  slipped = if has_landed { none } else { @course.slipped_by(next) }
-  @course = slipped else Course { motion: next, level }
   @last = level
   @shortest_gap = min(gap, @shortest_gap)
   @descent.extend(at_most, next.time)
@@ -233,7 +138,7 @@ pub fn Pace.observe(edit self, next: Motion, gap: Duration, heading: Axis) {
   } else if @fade is not none {
     // A stall isn't a plateau.
     if gap > longest_plateau / 3 { @descent.last_fall = next.time }
-    if at_least.size > crawl and next.time - @descent.last_fall > longest_plateau {
+    if at_least.size > rounding_noise and next.time - @descent.last_fall > longest_plateau {
       @fade = none
       @descent = Descent.new(at_least, next.time)
     }
