@@ -1,7 +1,9 @@
 // The package's laws, in a file for each rule that README.md calls proved. Users can't import them.
 //
 // Each `pub fn` in those files is a law, and makes real calls. Most return whether their law held,
-// and claim that it always does. They return true for any input that they don't cover.
+// and claim that it always does. They return true for any input that they don't cover. A law about
+// a run of events may make each call through a `push_for_` or `call_for_` helper. That makes just
+// the one call, and its claims carry the proof from one event to the next.
 //
 // These conditions go for all of them:
 // - An event's direction is that of its larger amount, and amounts are read to a millionth of a
@@ -54,7 +56,7 @@ fn is_short(interpreter: Interpreter) -> Bool {
 
 type Call = push(Event) | tick(Duration) | change(Mode, F64)
 
-fn make(edit interpreter: Interpreter, call: Call) -> Update {
+fn make_call(edit interpreter: Interpreter, call: Call) -> Update {
   match call {
     :push(event) => interpreter.push(event)
     :tick(now) => Update { ended: interpreter.tick(now) }
@@ -67,7 +69,7 @@ fn make(edit interpreter: Interpreter, call: Call) -> Update {
 
 type Few = Int where 0 <= it <= 3
 
-fn observed_in(device: Device, next: Motion, gap: Duration, context: Context) -> Device {
+fn device_after(device: Device, next: Motion, gap: Duration, context: Context) -> Device {
   var after = copy device
   after.weigh(Evidence { size: next.size(), is_straight: next.is_straight(), gap, context })
   after

@@ -93,6 +93,6 @@ test "the push law covers a fading tail and a landing, but not fingers that are 
   )
 
   var interpreter = Stream { events: events[..events.size - 2] }.play(paging).interpreter
-  first = carry_on(edit interpreter, events[events.size - 2]) else panic("one gesture")
-  expect (slow_down(edit interpreter, first, events[events.size - 1]) is not none) == is_covered
+  first = next_stride(edit interpreter, events[events.size - 2]) else panic("one gesture")
+  expect (slowed_stride(edit interpreter, first, events[events.size - 1]) is not none) == is_covered
 }

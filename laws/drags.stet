@@ -59,7 +59,7 @@ pub fn a_gesture_goes_as_far_as_the_fingers(
     position += Motion.from_event(event).along(start.direction)
     furthest = max(furthest, position)
     if furthest - position >= 8 * pixel { break }
-    if not goes_on(edit interpreter, event) { break }
+    if not push_for_furthest_reach(edit interpreter, event) { break }
     if interpreter.current_track()?.distance != furthest { return false }
   }
 
@@ -70,10 +70,10 @@ pub fn a_gesture_goes_as_far_as_the_fingers(
 
 fn is_coasting(interpreter: Interpreter) -> Bool { interpreter.gesture()?.is_momentum == true }
 
-// ---- The proofs. Nothing below changes what a law says, and each `push_for_` only pushes.
+// ---- The proofs, which add nothing to what the laws say.
 
-// This is just a push, which returns whether the gesture goes on.
-fn goes_on(edit interpreter: Interpreter, event: Event) -> Bool {
+// One event of `a_gesture_goes_as_far_as_the_fingers`. Returns whether the gesture goes on.
+fn push_for_furthest_reach(edit interpreter: Interpreter, event: Event) -> Bool {
   claim if succeeds and result and (old interpreter).current_track() is some(before) {
     ahead = Motion.from_event(event).along(before.direction) - before.slip_to_make_up
     interpreter.current_track() is some(after)

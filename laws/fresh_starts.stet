@@ -73,8 +73,8 @@ pub fn a_push_begins_a_gesture(
 ) -> Bool {
   claim if succeeds { result }
 
-  first = carry_on(edit interpreter, earlier) else return true
-  (base, slow_stride) = slow_down(edit interpreter, first, slow) else return true
+  first = next_stride(edit interpreter, earlier) else return true
+  (base, slow_stride) = slowed_stride(edit interpreter, first, slow) else return true
   var last = slow_stride
   for event in rest {
     invariant is_watching(interpreter, base, last)
@@ -83,7 +83,7 @@ pub fn a_push_begins_a_gesture(
     gesture = interpreter.gesture() else return false
     if next.size() == 0 or next.direction().opposes(gesture.direction) { break }
     stride = Stride.new(next, gesture.end)
-    if ends_gesture(edit interpreter, base, last, event) { return true }
+    if push_for_fresh_swipe(edit interpreter, base, last, event) { return true }
     if last.outruns(base) and stride.outruns(base) and next.hint != :momentum { return false }
     last = stride
   }
@@ -114,7 +114,7 @@ fn Stride.outruns(self, base: Stride) -> Bool {
 }
 
 // Pushes the event, and returns its stride if it moved and didn't end the gesture under way.
-fn carry_on(edit interpreter: Interpreter, event: Event) -> Stride? {
+fn next_stride(edit interpreter: Interpreter, event: Event) -> Stride? {
   claim if succeeds and result is some(taken) { taken.is_latest(interpreter) }
 
   stride = Stride.new(Motion.from_event(event), try interpreter.gesture()?.end)
@@ -122,12 +122,12 @@ fn carry_on(edit interpreter: Interpreter, event: Event) -> Stride? {
 }
 
 // Pushes the event. If it fits the law, returns the stride that a push has to outrun, and its own.
-fn slow_down(edit interpreter: Interpreter, first: Stride, slow: Event) -> (Stride, Stride)? {
+fn slowed_stride(edit interpreter: Interpreter, first: Stride, slow: Event) -> (Stride, Stride)? {
   proved require first.is_latest(interpreter)
 
   claim if succeeds and result is some((base, last)) { is_watching(interpreter, base, last) }
 
-  second = try carry_on(edit interpreter, slow)
+  second = try next_stride(edit interpreter, slow)
   gesture = try interpreter.gesture()
   has_landed = second.gap >= max(30ms, first.gap * 2)
     and second.size * 3 <= first.size
@@ -141,10 +141,15 @@ fn slow_down(edit interpreter: Interpreter, first: Stride, slow: Event) -> (Stri
   )
 }
 
-// ---- The proofs. Nothing below changes what a law says, and each `push_for_` only pushes.
+// ---- The proofs, which add nothing to what the laws say.
 
-// This is just a push, which returns whether it ended the gesture.
-fn ends_gesture(edit interpreter: Interpreter, base: Stride, last: Stride, event: Event) -> Bool {
+// One event of `a_push_begins_a_gesture`. Returns whether it ended the gesture.
+fn push_for_fresh_swipe(
+  edit interpreter: Interpreter,
+  base: Stride,
+  last: Stride,
+  event: Event,
+) -> Bool {
   spec next = Motion.from_event(event)
   spec stride = Stride.new(next, (old interpreter).last_moved() else next.time)
 

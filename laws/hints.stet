@@ -42,7 +42,7 @@ pub fn a_hinted_wheel_steps_by_its_counts(
   for call in calls {
     invariant steps >= 0 and counts == steps * 120 + interpreter.remainder.toward(direction)
 
-    taken = make(edit interpreter, call).steps * direction.sign
+    taken = make_call(edit interpreter, call).steps * direction.sign
     :push(event) = call else continue
     next = Motion.from_event(event)
     if next.size() == 0 { continue }
@@ -88,7 +88,7 @@ pub fn momentum_turns_no_second_page(edit interpreter: Interpreter, calls: [Call
   for call in calls {
     invariant is_page_due or not lacks_page(interpreter) or interpreter.is_in_tail()
 
-    update = make(edit interpreter, call)
+    update = make_call(edit interpreter, call)
     if update.ended is not none { is_page_due = false }
     :push(event) = call else continue
     if event.hint == :momentum {

@@ -60,7 +60,7 @@ pub fn no_change_turns_a_second_page(edit interpreter: Interpreter, calls: [Call
   for call in calls {
     invariant pages == interpreter.pages()
 
-    update = count_pages(edit interpreter, call)
+    update = call_for_second_page(edit interpreter, call)
     if update.ended is not none { pages = 0 }
     if interpreter.mode == :paging { pages += update.steps.abs() }
     if pages > 1 and interpreter.gesture()?.source != :wheel { return false }
@@ -83,11 +83,11 @@ pub fn a_gesture_is_counted_afresh(
 
   start = interpreter.current_track() else return true
   pages = start.pages(interpreter.mode)
-  if not alter(edit interpreter, mode, step_size) { return true }
+  if not change_to_new_settings(edit interpreter, mode, step_size) { return true }
   for event in events {
     invariant interpreter.mode == mode and is_counted_from(interpreter, start, pages)
 
-    if not count_event(edit interpreter, start, pages, event) { break }
+    if not push_for_counting_afresh(edit interpreter, start, pages, event) { break }
     if Motion.from_event(event).size() == 0 { continue }
     held = interpreter.current_track() else return false
     taken = held.steps - start.steps
@@ -109,13 +109,13 @@ pub fn no_change_makes_a_jump(
 ) -> Bool {
   claim if succeeds { result }
 
-  if not alter(edit interpreter, mode, step_size) { return true }
+  if not change_to_new_settings(edit interpreter, mode, step_size) { return true }
   var unspent = 0
   for event in events {
     invariant 0 <= interpreter.unspent() <= unspent
 
     unspent += Motion.from_event(event).size()
-    unspent -= smooth_steps(edit interpreter, event) * interpreter.step_size
+    unspent -= push_for_no_jump(edit interpreter, event) * interpreter.step_size
     if unspent < 0 { return false }
   }
 
@@ -142,7 +142,7 @@ pub fn only_a_change_leaves_a_mark(edit interpreter: Interpreter, event: Event) 
 // ---- The terms that these laws use. Read them as part of the laws.
 
 // Changes the settings, and returns whether they're new.
-fn alter(edit interpreter: Interpreter, mode: Mode, step_size: F64) -> Bool {
+fn change_to_new_settings(edit interpreter: Interpreter, mode: Mode, step_size: F64) -> Bool {
   before = (interpreter.mode, interpreter.step_size)
   interpreter.change_settings(mode, step_size)
   (interpreter.mode, interpreter.step_size) != before
@@ -158,16 +158,16 @@ fn may_wait(interpreter: Interpreter) -> Bool {
     and (interpreter.device.source == :unknown or interpreter.device.returning_notch() is not none)
 }
 
-// ---- The proofs. Nothing below changes what a law says, and each `push_for_` only pushes.
+// ---- The proofs, which add nothing to what the laws say.
 
-// This is just the call.
-fn count_pages(edit interpreter: Interpreter, call: Call) -> Update {
+// One call of `no_change_turns_a_second_page`.
+fn call_for_second_page(edit interpreter: Interpreter, call: Call) -> Update {
   claim if succeeds {
     before = if result.ended is none { (old interpreter).pages() } else { 0 }
     interpreter.pages() == before + if interpreter.mode == :paging { result.steps.abs() } else { 0 }
   }
 
-  :push(event) = call else return make(edit interpreter, call)
+  :push(event) = call else return make_call(edit interpreter, call)
   count_steps(edit interpreter, event)
 }
 
@@ -192,8 +192,14 @@ fn count_steps(edit interpreter: Interpreter, event: Event) -> Update {
   interpreter.push(event)
 }
 
-// This is just a push, which returns whether the gesture goes on with no wheel's label.
-fn count_event(edit interpreter: Interpreter, start: Track, pages: Int, event: Event) -> Bool {
+// One event of `a_gesture_is_counted_afresh`. Returns whether the gesture goes on with no wheel's
+// label.
+fn push_for_counting_afresh(
+  edit interpreter: Interpreter,
+  start: Track,
+  pages: Int,
+  event: Event,
+) -> Bool {
   proved require is_counted_from(interpreter, start, pages)
 
   claim interpreter.mode == old interpreter.mode
@@ -239,8 +245,8 @@ spec fn is_counted_from(interpreter: Interpreter, start: Track, pages: Int) -> B
     and fresh_steps(held) <= steps_due(held, interpreter)
 }
 
-// This is just a push, which returns how many steps it took, unless they're a wheel's.
-fn smooth_steps(edit interpreter: Interpreter, event: Event) -> Int {
+// One event of `no_change_makes_a_jump`. Returns how many steps it took, unless they're a wheel's.
+fn push_for_no_jump(edit interpreter: Interpreter, event: Event) -> Int {
   claim if succeeds {
     interpreter.unspent() + result * interpreter.step_size
       <= (old interpreter).unspent() + Motion.from_event(event).size()

@@ -107,7 +107,7 @@ pub fn a_tiny_start_that_doubles_is_no_wheel(
 
   spec before = interpreter.device
   _ = interpreter.push(first)
-  prove interpreter.device == observed_in(before, start, 0s, :at_rest)
+  prove interpreter.device == device_after(before, start, 0s, :at_rest)
   prove interpreter.last_hint() is none and interpreter.last_moved() == start.time
   _ = interpreter.push(second)
   interpreter.device.source != :wheel
@@ -244,7 +244,7 @@ fn is_opening(interpreter: Interpreter, start: Motion, next: Motion) -> Bool {
     and gap <= interpreter.pause
 }
 
-// ---- The proofs. Nothing below changes what a law says, and each `push_for_` only pushes.
+// ---- The proofs, which add nothing to what the laws say.
 
 // This is just a push. Its clauses carry the proof from one event to the next.
 fn continue_swipe(edit interpreter: Interpreter, swipe: Swipe, event: Event) -> Update {
@@ -302,7 +302,7 @@ fn continue_hinted_swipe(
 }
 
 fn observed(device: Device, last: Motion, next: Motion) -> Device {
-  observed_in(device, next, next.time - last.time, continuing(last, next.size()))
+  device_after(device, next, next.time - last.time, continuing(last, next.size()))
 }
 
 proof fn only_an_imitation_is_a_wheel(swipe: Swipe, next: Motion, before: Device) {

@@ -82,7 +82,7 @@ pub fn a_tiny_wheel_keeps_its_steps(
 
     next = Motion.from_event(event)
     if not spin.fits(interpreter, next) { break }
-    steps += turn_tiny_wheel(edit interpreter, spin, steps, event)
+    steps += push_for_tiny_wheel(edit interpreter, spin, steps, event)
     spin = spin.after(next)
     if steps > spin.notches { return false }
     if interpreter.device.notch != notch {
@@ -137,7 +137,7 @@ pub fn a_wheel_is_back_by_its_third_notch(
 
     next = Motion.from_event(event)
     if not fits_return(interpreter, notch, direction, notches, next) { break }
-    steps += turn_one_notch(edit interpreter, notch, direction, notches, steps, event)
+    steps += push_for_returning_wheel(edit interpreter, notch, direction, notches, steps, event)
     notches += 1
   }
 
@@ -198,7 +198,7 @@ fn fits_return(
     and (gap <= interpreter.pause or notches == 0)
 }
 
-// ---- The proofs. Nothing below changes what a law says, and each `push_for_` only pushes.
+// ---- The proofs, which add nothing to what the laws say.
 
 proof fn multiples_are_apart(first: Int, second: Int, notch: Notch) {
   require first % notch == 0 and second % notch == 0
@@ -206,8 +206,8 @@ proof fn multiples_are_apart(first: Int, second: Int, notch: Notch) {
   claim first == second or (first - second).abs() >= notch
 }
 
-// This is just a push, which returns its steps in the wheel's direction.
-fn turn_tiny_wheel(edit interpreter: Interpreter, spin: Spin, steps: Int, event: Event) -> Int {
+// One event of `a_tiny_wheel_keeps_its_steps`. Returns its steps in the wheel's direction.
+fn push_for_tiny_wheel(edit interpreter: Interpreter, spin: Spin, steps: Int, event: Event) -> Int {
   spec next = Motion.from_event(event)
 
   proved require spin.is_followed_by(interpreter, steps) and spin.explains(interpreter.device)
@@ -251,10 +251,10 @@ fn turn_tiny_wheel(edit interpreter: Interpreter, spin: Spin, steps: Int, event:
 
 // The device sees the first event at rest. A later one can only leap out of a fade if it's merged.
 spec fn Spin.may_lead_to(self, before: Device, next: Motion, gap: Duration, after: Device) -> Bool {
-  if @notches == 0 { return after == observed_in(before, next, 0s, :at_rest) }
-  after == observed_in(before, next, gap, :moving)
-    or after == observed_in(before, next, gap, :easing)
-    or (after == observed_in(before, next, gap, :interrupted) and next.size() != @notch)
+  if @notches == 0 { return after == device_after(before, next, 0s, :at_rest) }
+  after == device_after(before, next, gap, :moving)
+    or after == device_after(before, next, gap, :easing)
+    or (after == device_after(before, next, gap, :interrupted) and next.size() != @notch)
 }
 
 proof fn a_tiny_wheel_is_kept(
@@ -318,8 +318,8 @@ spec fn Spin.allows(self, device: Device) -> Bool {
       and @merged >= 3)
 }
 
-// This is just a push, which returns its steps in the wheel's direction.
-fn turn_one_notch(
+// One event of `a_wheel_is_back_by_its_third_notch`. Returns its steps in the wheel's direction.
+fn push_for_returning_wheel(
   edit interpreter: Interpreter,
   notch: Notch,
   direction: Direction,
