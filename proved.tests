@@ -4,18 +4,22 @@ import ./tests/streams { Stream, flick, known_wheel, paging, stream }
 
 // Whether the swipe law promises one page for these sizes, straight after those events.
 fn is_covered(before: Stream, sizes: [F64], gap: Duration = 16ms) -> Bool {
-  var interpreter = before.play(paging).interpreter
+  earlier = before.play(paging).interpreter
+  var interpreter = copy earlier
   events = before.vertical(sizes, gap).events[before.events.size..]
   var swipe = begin_swipe(edit interpreter, events[0]) else return false
+  if interpreter.gesture()?.source == :wheel { return false }
+  var likeness = Likeness.new(earlier, swipe.last, interpreter.device)
   for event in events[1..] {
     next = Motion.from_event(event)
     if not swipe.fits(next, interpreter.pause) { return false }
     device = interpreter.device
     _ = interpreter.push(event)
-    swipe = swipe.after(next, device, interpreter.device)
+    likeness = likeness.after(swipe.last, next, device, interpreter.device)
+    swipe = swipe.after(next)
   }
 
-  not swipe.has_imitated_wheel
+  not likeness.has_imitated_wheel
 }
 
 test "the swipe law covers tails that repeat a notch, and swipes that start at speed" {

@@ -1,31 +1,40 @@
 // One swipe, one page.
+//
+// A clean swipe goes one way with no pause, and its sizes rise and then fall. It's counted from the
+// event that begins its gesture. That a swipe does begin one is only proved in fresh_starts.stet.
+// That a gesture turns at most one page, whatever its shape, is `no_change_turns_a_second_page`.
 
 part of proved
 
-// In paging mode, a swipe with no hints whose sizes rise and then fall is one gesture, and turns
-// one page if it goes a step's distance and none otherwise. The only way out is to be labeled as a
-// wheel, and after its first event that only happens if it imitates one. `first` is the event that
-// begins the gesture, and the law stops at any event that doesn't fit the shape.
+// In paging mode, a clean swipe with no hints is one gesture, and turns one page if it goes a
+// step's distance and none otherwise, at any rate and from any starting size. The only way out is
+// to be labeled as a wheel, and after its first event that only happens if it imitates one, as
+// `Likeness.after` defines. The law stops at any event that doesn't fit the shape.
 pub fn a_swipe_turns_one_page(edit interpreter: Interpreter, first: Event, rest: [Event]) -> Bool {
   claim if succeeds { result }
 
-  if interpreter.mode != :paging { return true }
+  if interpreter.mode != :paging or first.hint is not none { return true }
+  earlier = interpreter
   var swipe = begin_swipe(edit interpreter, first) else return true
   begun = interpreter.current_track() else return false
+  if begun.source == :wheel { return true }
+  var likeness = Likeness.new(earlier, swipe.last, interpreter.device)
   var pages: Int = begun.steps, distance = fresh_distance(begun)
 
   for event in rest {
-    invariant swipe.is_followed_by(interpreter) and swipe.explains(interpreter.device)
+    invariant swipe.last.hint is none and swipe.is_followed_by(interpreter)
+    invariant likeness.explains(swipe, interpreter.device)
     invariant interpreter.current_track()?.steps == pages
     invariant interpreter.current_track() is some(held) and fresh_distance(held) == distance
 
     next = Motion.from_event(event)
     if not swipe.fits(next, interpreter.pause) { break }
     before = interpreter.device
-    update = continue_swipe(edit interpreter, swipe, event)
-    proof only_an_imitation_is_a_wheel(swipe, next, before)
-    swipe = swipe.after(next, before, interpreter.device)
-    if interpreter.device.source == :wheel { return swipe.has_imitated_wheel }
+    update = push_for_swipe(edit interpreter, swipe, event)
+    proof only_an_imitation_is_a_wheel(swipe, likeness, next, before)
+    likeness = likeness.after(swipe.last, next, before, interpreter.device)
+    swipe = swipe.after(next)
+    if interpreter.device.source == :wheel { return likeness.has_imitated_wheel }
     if update.ended is not none { return false }
     pages += update.steps * next.direction().sign
     distance += next.size()
@@ -34,8 +43,8 @@ pub fn a_swipe_turns_one_page(edit interpreter: Interpreter, first: Event, rest:
   pages == if distance >= interpreter.step_size { 1 } else { 0 }
 }
 
-// In paging mode, a swipe that's hinted as a touchpad's, and whose sizes rise and then fall, is one
-// gesture. It turns one page if it goes a step's distance and none otherwise, whatever it imitates.
+// In paging mode, a clean swipe that's hinted as a touchpad's is one gesture. It turns one page if
+// it goes a step's distance and none otherwise, whatever it imitates.
 pub fn a_hinted_swipe_turns_one_page(
   edit interpreter: Interpreter,
   first: Event,
@@ -44,27 +53,23 @@ pub fn a_hinted_swipe_turns_one_page(
   claim if succeeds { result }
 
   if interpreter.mode != :paging or first.hint != :touchpad { return true }
-  var last = begin_hinted_swipe(edit interpreter, first) else return true
+  var swipe = begin_swipe(edit interpreter, first) else return true
   begun = interpreter.current_track() else return false
-  var pages: Int = begun.steps, distance = fresh_distance(begun), has_peaked = false
+  var pages: Int = begun.steps, distance = fresh_distance(begun)
 
   for event in rest {
     // The swipe is still the gesture under way, and has the page that it has earned.
-    invariant last.hint == :touchpad and is_swiping(interpreter, last, has_peaked)
+    invariant swipe.last.hint == :touchpad and swipe.is_followed_by(interpreter)
     invariant interpreter.current_track()?.steps == pages
     invariant interpreter.current_track() is some(held) and fresh_distance(held) == distance
 
     next = Motion.from_event(event)
-    if event.hint != :touchpad or not keeps_shape(last, has_peaked, next, interpreter.pause) {
-      break
-    }
-
-    update = continue_hinted_swipe(edit interpreter, last, has_peaked, event)
+    if not swipe.fits(next, interpreter.pause) { break }
+    update = push_for_swipe(edit interpreter, swipe, event)
+    swipe = swipe.after(next)
     if update.ended is not none { return false }
     pages += update.steps * next.direction().sign
     distance += next.size()
-    has_peaked = has_peaked or next.size() < last.size()
-    last = next
   }
 
   pages == if distance >= interpreter.step_size { 1 } else { 0 }
@@ -115,48 +120,55 @@ pub fn a_tiny_start_that_doubles_is_no_wheel(
 
 // ---- The terms that these laws use. Read them as part of the laws.
 
-// Pushes the event, and returns the swipe if it began a gesture that isn't labeled as a wheel's.
+// A clean swipe so far.
+data Swipe { last: Motion, has_peaked: Bool = false }
+
+// Pushes the event, and returns the swipe if it began a gesture that goes its way.
 fn begin_swipe(edit interpreter: Interpreter, first: Event) -> Swipe? {
-  proved require interpreter.mode == :paging
+  spec next = Motion.from_event(first)
 
-  claim if succeeds and result is some(swipe) { swipe.is_followed_by(interpreter) }
-  claim if succeeds and result is some(swipe) { swipe.explains(interpreter.device) }
+  proved require interpreter.mode == :paging and (first.hint is none or first.hint == :touchpad)
 
-  next = Motion.from_event(first)
-  was_idle = interpreter.gesture() is none
-  is_rested = follows_rest(interpreter, next)
-  follows_suspect = interpreter.device.suspects_a_wheel()
-  update = interpreter.push(first)
-  gesture = try update.gesture
-  has_begun = (was_idle or update.ended is not none) and gesture.direction == next.direction()
-  if next.hint is not none or not has_begun or gesture.source == :wheel { return none }
-  is_in_doubt = gesture.source == :unknown or next.size() >= 30 * pixel
-  singles = interpreter.device.opening_singles().map(count => if is_rested { 0 } else { count })
-  suspect = if follows_suspect { interpreter.device.suspect() } else { none }
-  Swipe { last: next, is_in_doubt, suspect, singles }
-}
-
-// Pushes the event, and returns its motion if it began a gesture that goes its way.
-fn begin_hinted_swipe(edit interpreter: Interpreter, first: Event) -> Motion? {
-  proved require interpreter.mode == :paging and first.hint == :touchpad
-
-  claim if succeeds and result is some(last) {
-    last.hint == :touchpad and is_swiping(interpreter, last, false)
+  claim if succeeds and result is some(swipe) {
+    swipe == Swipe { last: next }
+      and interpreter.current_track()?.source == interpreter.device.source_of(next)
   }
 
-  next = Motion.from_event(first)
+  claim if succeeds and result is some(swipe) and interpreter.device.source_of(next) != :wheel {
+    swipe.is_followed_by(interpreter)
+  }
+
+  claim if succeeds
+      and result is some(swipe)
+      and next.hint is none
+      and interpreter.device.source != :wheel {
+    Likeness.new(old interpreter, next, interpreter.device).explains(swipe, interpreter.device)
+  }
+
+  last = Motion.from_event(first)
   was_idle = interpreter.gesture() is none
   update = interpreter.push(first)
   gesture = try update.gesture
-  has_begun = (was_idle or update.ended is not none) and gesture.direction == next.direction()
-  if not has_begun { return none }
-  next
+  has_begun = (was_idle or update.ended is not none) and gesture.direction == last.direction()
+  if has_begun { Swipe { last } } else { none }
 }
 
-// What the swipe law knows of a swipe so far.
-data Swipe {
-  last: Motion,
-  has_peaked: Bool = false,
+// Whether it goes on with the same hint, the same way and with no pause, and doesn't rise again
+// once it has fallen.
+fn Swipe.fits(self, next: Motion, pause: Duration) -> Bool {
+  next.hint == @last.hint
+    and next.size() > 0
+    and next.direction() == @last.direction()
+    and next.time - @last.time <= pause
+    and (next.size() <= @last.size() or not @has_peaked)
+}
+
+fn Swipe.after(self, next: Motion) -> Swipe {
+  Swipe { last: next, has_peaked: @has_peaked or next.size() < @last.size() }
+}
+
+// How much a swipe with no hints has looked like a wheel so far.
+data Likeness {
   // Whether its latest event could be a wheel's.
   is_in_doubt: Bool,
   // The wheel that was suspected before it began, for as long as it could still be that wheel.
@@ -166,16 +178,14 @@ data Swipe {
   has_imitated_wheel: Bool = false,
 }
 
-fn Swipe.fits(self, next: Motion, pause: Duration) -> Bool {
-  next.hint is none and keeps_shape(@last, @has_peaked, next, pause)
-}
-
-// Whether a swipe goes on the same way with no pause, and doesn't rise again once it has fallen.
-fn keeps_shape(last: Motion, has_peaked: Bool, next: Motion, pause: Duration) -> Bool {
-  next.size() > 0
-    and next.direction() == last.direction()
-    and next.time - last.time <= pause
-    and (next.size() <= last.size() or not has_peaked)
+// The likeness of a swipe's first event, from the interpreter before it and the device after it.
+fn Likeness.new(before: Interpreter, first: Motion, after: Device) -> Likeness {
+  is_rested = follows_rest(before, first)
+  Likeness {
+    is_in_doubt: after.source == :unknown or first.size() >= 30 * pixel,
+    suspect: if before.device.suspects_a_wheel() { after.suspect() } else { none },
+    singles: after.opening_singles().map(count => if is_rested { 0 } else { count }),
+  }
 }
 
 // A swipe is in doubt while it's labeled unknown and a new wheel is suspected, and for as long as
@@ -184,17 +194,17 @@ fn keeps_shape(last: Motion, has_peaked: Bool, next: Motion, pause: Duration) ->
 // wheel by repeating a size while it's in doubt, though not in under 45 ms after an event of at
 // most 25 pixels. It also does by bringing an earlier suspect's third sighting, or a tiny wheel's
 // third single notch.
-fn Swipe.after(self, next: Motion, before: Device, after: Device) -> Swipe {
+fn Likeness.after(self, last: Motion, next: Motion, before: Device, after: Device) -> Likeness {
   size = next.size()
-  is_late = next.time - @last.time >= 45ms
-  is_repeat = size == @last.size()
+  is_late = next.time - last.time >= 45ms
+  is_repeat = size == last.size()
   is_notches = before.notch is some(notch) and is_whole_notches(size, notch)
-  has_jumped = before.notch == size and (size - @last.size()).abs() > 3 * pixel
+  has_jumped = before.notch == size and (size - last.size()).abs() > 3 * pixel
   arrives = has_jumped or (is_late and is_notches)
   lingers = @is_in_doubt and (is_repeat or is_notches)
-  is_gentle = @last.size() <= 25 * pixel and not is_late
+  is_gentle = last.size() <= 25 * pixel and not is_late
   is_unknown = after.source == :unknown and after.suspects_a_wheel() and not is_gentle
-  suspect = if is_gentle { none } else { @suspect_after(next, before) }
+  suspect = if is_gentle { none } else { @suspect_after(last, next, before) }
   singles: Few? = if @singles is some(count) and is_late and is_notches {
     if before.notch == size { min(count + 1, 3) } else { count }
   } else {
@@ -202,9 +212,7 @@ fn Swipe.after(self, next: Motion, before: Device, after: Device) -> Swipe {
   }
 
   imitates = (lingers and is_repeat and not is_gentle) or suspect?.sightings == 3 or singles == 3
-  Swipe {
-    last: next,
-    has_peaked: @has_peaked or size < @last.size(),
+  Likeness {
     is_in_doubt: is_unknown or (size >= 30 * pixel and (arrives or lingers)),
     suspect,
     singles,
@@ -215,10 +223,10 @@ fn Swipe.after(self, next: Motion, before: Device, after: Device) -> Swipe {
 // A suspect stands while the swipe sends what that wheel would. If it's labeled unknown, that's any
 // multiple of the suspected amount. If it's labeled smooth, it's whole notches of the known wheel,
 // and under 45 ms apart only the suspected amount itself, if that's exact and not too soon.
-fn Swipe.suspect_after(self, next: Motion, before: Device) -> Suspect? {
+fn Likeness.suspect_after(self, last: Motion, next: Motion, before: Device) -> Suspect? {
   suspect = try @suspect
   size = next.size()
-  gap = next.time - @last.time
+  gap = next.time - last.time
   is_kept = if before.source == :unknown {
     is_whole_notches(size, suspect.size)
   } else {
@@ -246,24 +254,23 @@ fn is_opening(interpreter: Interpreter, start: Motion, next: Motion) -> Bool {
 
 // ---- The proofs, which add nothing to what the laws say.
 
-// This is just a push. Its clauses carry the proof from one event to the next.
-fn continue_swipe(edit interpreter: Interpreter, swipe: Swipe, event: Event) -> Update {
+// One event of either swipe law.
+fn push_for_swipe(edit interpreter: Interpreter, swipe: Swipe, event: Event) -> Update {
   spec next = Motion.from_event(event)
 
   proved require swipe.is_followed_by(interpreter)
   proved require swipe.fits(next, interpreter.pause)
 
-  claim if succeeds {
-    interpreter.device == observed(old interpreter.device, swipe.last, next)
+  claim if succeeds and next.hint is none {
+    interpreter.device == device_going_on(old interpreter.device, swipe.last, next)
   }
 
-  claim if succeeds and interpreter.device.source != :wheel {
-    result.ended is none
-      and swipe.after(next, old interpreter.device, interpreter.device).is_followed_by(interpreter)
+  claim if succeeds and interpreter.device.source_of(next) != :wheel {
+    result.ended is none and swipe.after(next).is_followed_by(interpreter)
   }
 
   claim if succeeds
-      and interpreter.device.source != :wheel
+      and interpreter.device.source_of(next) != :wheel
       and (old interpreter).current_track() is some(before)
       and interpreter.current_track() is some(after) {
     after.steps == before.steps + result.steps * next.direction().sign
@@ -274,71 +281,47 @@ fn continue_swipe(edit interpreter: Interpreter, swipe: Swipe, event: Event) -> 
   interpreter.push(event)
 }
 
-// This is just a push.
-fn continue_hinted_swipe(
-  edit interpreter: Interpreter,
-  last: Motion,
-  has_peaked: Bool,
-  event: Event,
-) -> Update {
-  spec next = Motion.from_event(event)
-
-  proved require last.hint == :touchpad and is_swiping(interpreter, last, has_peaked)
-  proved require event.hint == :touchpad and keeps_shape(last, has_peaked, next, interpreter.pause)
-
-  claim if succeeds {
-    result.ended is none and is_swiping(interpreter, next, has_peaked or next.size() < last.size())
-  }
-
-  claim if succeeds
-      and (old interpreter).current_track() is some(before)
-      and interpreter.current_track() is some(after) {
-    after.steps == before.steps + result.steps * next.direction().sign
-      and after.distance == before.distance + next.size()
-      and after.mark == before.mark
-  }
-
-  interpreter.push(event)
-}
-
-fn observed(device: Device, last: Motion, next: Motion) -> Device {
+// The device after a motion that doesn't break with the one before it.
+fn device_going_on(device: Device, last: Motion, next: Motion) -> Device {
   device_after(device, next, next.time - last.time, continuing(last, next.size()))
 }
 
-proof fn only_an_imitation_is_a_wheel(swipe: Swipe, next: Motion, before: Device) {
-  require next.hint is none and before.source != :wheel and swipe.explains(before)
+proof fn only_an_imitation_is_a_wheel(
+  swipe: Swipe,
+  likeness: Likeness,
+  next: Motion,
+  before: Device,
+) {
+  spec after = device_going_on(before, swipe.last, next)
+
+  require before.source != :wheel and likeness.explains(swipe, before)
   require next.size() <= swipe.last.size() or not swipe.has_peaked
 
-  claim swipe.after(next, before, observed(before, swipe.last, next))
-    .explains(observed(before, swipe.last, next))
+  claim likeness.after(swipe.last, next, before, after).explains(swipe.after(next), after)
 }
 
+// The swipe is the gesture under way, isn't labeled as a wheel's, has the page that it has earned,
+// and doesn't look like the start of a push.
 spec fn Swipe.is_followed_by(self, interpreter: Interpreter) -> Bool {
-  @last.hint is none
-    and interpreter.device.source != :wheel
-    and is_swiping(interpreter, @last, @has_peaked)
-}
-
-// The swipe is the gesture under way, has the page that it has earned, and doesn't look like the
-// start of a push.
-spec fn is_swiping(interpreter: Interpreter, last: Motion, has_peaked: Bool) -> Bool {
   interpreter.mode == :paging
-    and interpreter.is_following(last)
-    and (has_peaked or interpreter.has_never_slowed())
+    and @last.hint != :momentum
+    and interpreter.device.source_of(@last) != :wheel
+    and interpreter.is_following(@last)
+    and (@has_peaked or interpreter.has_never_slowed())
     and interpreter.current_track() is some(held)
     and held.slip_to_make_up == 0
     and held.mark.steps == 0
     and held.steps == if fresh_distance(held) >= interpreter.step_size { 1 } else { 0 }
 }
 
-// Until it imitates a wheel, the device only suspects one while the swipe is in doubt, and is short
+// Until the swipe imitates a wheel, the device only suspects one while it's in doubt, and is short
 // of the evidence to recognize it.
-spec fn Swipe.explains(self, device: Device) -> Bool {
+spec fn Likeness.explains(self, swipe: Swipe, device: Device) -> Bool {
   @has_imitated_wheel
     or (device.source != :wheel
       and (@is_in_doubt or not device.suspects_a_wheel())
-      and device.suspects_from(@last)
+      and device.suspects_from(swipe.last)
       and (device.opening_singles() is none or device.opening_singles() == @singles)
-      and (device.needs_a_repeat(@last, @has_peaked)
+      and (device.needs_a_repeat(swipe.last, swipe.has_peaked)
         or (device.suspect() == @suspect and @suspect?.sightings != 3)))
 }
