@@ -123,20 +123,37 @@ pub fn no_change_makes_a_jump(
 }
 
 // Only a change moves a gesture's mark. A new gesture's is at zero, unless a change came during the
-// tremor or the slip that led up to it. So with no change, every mark is at zero.
-pub fn only_a_change_leaves_a_mark(edit interpreter: Interpreter, event: Event) -> Bool {
-  claim if succeeds { result }
+// tremor or the slip that led up to it. So with no change, every mark is at zero. The proofs
+// below make their pushes through this law, so that they needn't state it again.
+pub fn only_a_change_leaves_a_mark(edit interpreter: Interpreter, event: Event) -> Update {
+  spec was_stale = (old interpreter).has_stale_lead()
+  spec earlier = (old interpreter).current_track()
 
-  before = interpreter.current_track()
-  was_stale = interpreter.has_stale_lead()
-  update = interpreter.push(event)
-  if interpreter.has_stale_lead() and not was_stale { return false }
-  mark = interpreter.current_track()?.mark else return true
-  if update.ended is none and before is some(held) {
-    return mark == Mark { ..held.mark, stale_slip: mark.stale_slip }
+  claim interpreter.mode == old interpreter.mode
+  claim if succeeds and interpreter.has_stale_lead() { was_stale }
+  claim if succeeds and interpreter.current_track()?.mark is some(mark) {
+    if result.ended is none and earlier is some(before) {
+      mark == Mark { ..before.mark, stale_slip: mark.stale_slip }
+    } else if was_stale {
+      mark.steps == 0 and mark.distance <= 8 * pixel
+    } else {
+      mark == Mark {}
+    }
   }
 
-  if was_stale { mark.steps == 0 and mark.distance <= 8 * pixel } else { mark == Mark {} }
+  // The steps that are counted from the mark grow by just the update's.
+  claim if succeeds {
+    continued = if result.ended is none { earlier } else { none }
+    if interpreter.current_track() is some(after) {
+      after.steps == (continued?.steps else 0) + result.steps.abs()
+    } else {
+      result.steps == 0 and continued is none
+    }
+  } by {
+    unfold Interpreter.push
+  }
+
+  interpreter.push(event)
 }
 
 // ---- The terms that these laws use. Read them as part of the laws.
@@ -168,28 +185,7 @@ fn call_for_second_page(edit interpreter: Interpreter, call: Call) -> Update {
   }
 
   :push(event) = call else return make_call(edit interpreter, call)
-  count_steps(edit interpreter, event)
-}
-
-// This is just a push.
-fn count_steps(edit interpreter: Interpreter, event: Event) -> Update {
-  claim interpreter.mode == old interpreter.mode
-  claim if succeeds and interpreter.current_track() is none {
-    result.steps == 0 and (result.ended is not none or (old interpreter).current_track() is none)
-  }
-
-  claim if succeeds and interpreter.current_track() is some(after) {
-    if result.ended is none and (old interpreter).current_track() is some(before) {
-      after.mark == Mark { ..before.mark, stale_slip: after.mark.stale_slip }
-        and after.steps == before.steps + result.steps.abs()
-    } else {
-      after.mark.steps == 0 and after.steps == result.steps.abs()
-    }
-  } by {
-    unfold Interpreter.push
-  }
-
-  interpreter.push(event)
+  only_a_change_leaves_a_mark(edit interpreter, event)
 }
 
 // One event of `a_gesture_is_counted_afresh`. Returns whether the gesture goes on with no wheel's
@@ -212,14 +208,11 @@ fn push_for_counting_afresh(
   }
 
   spec before = interpreter.current_track()
-  update = interpreter.push(event)
+  update = only_a_change_leaves_a_mark(edit interpreter, event)
   prove if update.ended is none and before is some(earlier) {
     interpreter.current_track() is some(held)
-      and held.mark == Mark { ..earlier.mark, stale_slip: held.mark.stale_slip }
       and held.distance >= earlier.distance
       and held.source == update.gesture?.source
-  } by {
-    unfold Interpreter.push
   }
 
   update.ended is none and update.gesture?.source != :wheel
