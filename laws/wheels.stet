@@ -29,6 +29,8 @@ pub fn merged_notches_are_steps(edit interpreter: Interpreter, event: Event) -> 
   next = Motion.from_event(event)
   if notch < 10 * pixel or not could_be_notches(next) or next.size() % notch != 0 { return true }
   steps = interpreter.push(event).steps
+  prove interpreter.device.turning_notch() == notch
+    or interpreter.device.turning_notch() == next.size()
   if interpreter.device.turning_notch() == next.size() { return steps == next.direction().sign }
   steps == next.direction().sign * (next.size() / notch)
 }
