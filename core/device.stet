@@ -287,7 +287,7 @@ fn Device.coarser_guess(self, next: Evidence) -> Guess? {
   if next.context == :at_rest { latest } else { none }
 }
 
-// The rest is for the laws in proved.stet.
+// The rest is for the laws in laws/.
 
 // Whether the latest motions would fit a wheel, other than the one that's in use.
 pub fn Device.suspects_a_wheel(self) -> Bool { @suspicion is not none }

@@ -50,7 +50,7 @@ pub fn Drift.stale(self, direction: Direction) -> Length {
   max(@against(direction) + @fresh.start(direction), 0)
 }
 
-// The rest is for the laws in proved.stet.
+// The rest is for the laws in laws/.
 
 pub fn Drift.is_stale(self) -> Bool { @fresh != @whole }
 

@@ -158,7 +158,7 @@ pub fn Pace.observe(edit self, next: Motion, gap: Duration, heading: Axis) {
   }
 }
 
-// The rest is for the laws in proved.stet.
+// The rest is for the laws in laws/.
 
 // This was the latest motion, and it's no larger than the trough, so no push is under way.
 pub spec fn Pace.is_settled_at(self, last: Motion) -> Bool {

@@ -21,7 +21,7 @@ pub fn Remainder.add(edit self, count: WheelCount) -> Notches {
   total / notch_parts
 }
 
-// For the laws in proved.stet: how much is left that would count in this direction.
+// For the laws in laws/: how much is left that would count in this direction.
 pub fn Remainder.toward(self, direction: Direction) -> Parts {
   if direction == @direction { @parts } else { 0 }
 }

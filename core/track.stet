@@ -254,7 +254,7 @@ pub fn Track.gesture(self) -> Gesture {
   }
 }
 
-// For the laws in proved.stet: the distance and the slip since the mark that have made no step.
+// For the laws in laws/: the distance and the slip since the mark that have made no step.
 pub spec fn Track.unspent(self, step_size: StepSize) -> Int {
   fresh_slip = @slip_toward_reversal - @mark.stale_slip
   max(@distance - @mark.distance - (@steps - @mark.steps) * step_size, 0) + fresh_slip

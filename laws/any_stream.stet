@@ -43,8 +43,8 @@ pub fn steps_add_up(edit interpreter: Interpreter, event: Event) -> Bool {
     and update.steps * after.direction.sign >= 0
 }
 
-// So is its distance, before each is rounded to a float. A gesture is reported as ended just as it
-// was last seen.
+// An update's distance is what its gesture's grew by, before each is rounded to a float. A gesture
+// is reported as ended just as it was last seen.
 pub fn distances_add_up(edit interpreter: Interpreter, event: Event) -> Update {
   spec before = (old interpreter).current_track()
 

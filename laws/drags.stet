@@ -3,8 +3,9 @@
 part of proved
 
 // In scrolling mode, from a pause until momentum is labeled or a gap reaches 45 ms, every event
-// that's labeled smooth leaves its gesture with all the steps that its distance earns. That's in
-// any direction, over any number of gestures, and whichever wheel is known.
+// that's labeled smooth leaves its gesture with all the steps that its distance earns. That's at
+// any step size, in any direction, over any number of gestures, and whichever wheel is known. Empty
+// events may come between. It doesn't start again at a stall that the gesture carries on over.
 pub fn a_drag_has_its_steps(edit interpreter: Interpreter, first: Event, rest: [Event]) -> Bool {
   claim if succeeds { result }
 
@@ -36,7 +37,8 @@ pub fn a_drag_has_its_steps(edit interpreter: Interpreter, first: Event, rest: [
 
 // Trembling fingers never creep. From any event that begins a gesture or moves it on, its distance
 // is the furthest that the events have reached along its axis, whatever they do on the other. That
-// lasts until it ends, or they've gone 8 pixels back from there.
+// lasts until it ends, or they've gone 8 pixels back from there. Empty events and stalls may come
+// between.
 pub fn a_gesture_goes_as_far_as_the_fingers(
   edit interpreter: Interpreter,
   first: Event,

@@ -18,10 +18,10 @@ pub fn a_reversal_starts_afresh(edit interpreter: Interpreter, event: Event) -> 
     and has_own_steps(after, interpreter, next)
 }
 
-// Events that go the other way end the gesture by the time that they add up to 8 pixels, and until
-// then don't move it. The new one has exactly their distance and any slip that came before them, or
-// if the last isn't labeled smooth, just its distance. If the last changes the hint, it's read as
-// after a pause, so this only says that it ends the gesture.
+// Events that go the other way with no pause end the gesture by the time that they add up to 8
+// pixels, and until then don't move it. The new one has exactly their distance and any slip that
+// came before them, or if the last isn't labeled smooth, just its distance. If the last changes the
+// hint, it's read as after a pause, so this only says that it ends the gesture.
 pub fn a_slow_reversal_starts_afresh(edit interpreter: Interpreter, events: [Event]) -> Bool {
   claim if succeeds { result }
 
@@ -59,12 +59,18 @@ pub fn a_slow_reversal_starts_afresh(edit interpreter: Interpreter, events: [Eve
   true
 }
 
-// A fresh swipe ends the gesture, however long after the fade or the landing it comes, and whatever
-// comes between. `earlier` and `slow` are any two events in a row of one smooth gesture, where the
-// second is labeled as momentum or is the fingers' landing. Any two later events in a row that have
-// 8 pixels, and are half as large and fast again as that, have begun a new gesture by the second.
-// That's unless the second is hinted momentum, which is never a push. In paging mode, the swipe law
-// then gives that its own page.
+// A push ends a smooth gesture that has slowed, however long afterward it comes, and whatever comes
+// between that doesn't go backward. In paging mode, the swipe law then gives the new gesture its
+// page.
+//
+// `earlier` and `slow` are any two events in a row of the gesture, after its first. It has slowed
+// in one of two ways, and a fresh swipe after a drag that did neither can be missed:
+// - `slow` is labeled as momentum.
+// - The fingers landed: after a gap of at least 30 ms and twice the gap before, `slow` has at most
+//   a third of the size and a quarter of the speed of `earlier`.
+//
+// A push is two events in a row, of 8 pixels or more, that are half as large and fast again as that
+// landing, or as that momentum event and the one before it. The second can't be hinted momentum.
 pub fn a_push_begins_a_gesture(
   edit interpreter: Interpreter,
   earlier: Event,

@@ -2,9 +2,10 @@
 
 part of proved
 
-// A hinted event gets its hint's label, and teaches nothing about the notch size. A wheel's is in a
-// gesture that goes its own way, however small it is. The others put off no steps in scrolling
-// mode, and momentum is never a push.
+// A hinted event teaches nothing about the notch size. If it moves, it gets its hint's label,
+// unless it's a tremor of under 6 pixels that begins no gesture. A wheel's is in a gesture that
+// goes its own way, however small it is. The others put off no steps in scrolling mode, and a
+// gesture that momentum begins is never a push.
 pub fn a_hint_is_believed(edit interpreter: Interpreter, event: Event) -> Bool {
   claim if succeeds { result }
 
@@ -29,8 +30,9 @@ pub fn a_hint_is_believed(edit interpreter: Interpreter, event: Event) -> Bool {
 }
 
 // After each of its events, a hinted wheel that's turned one way has taken a step for each full 120
-// of its counts and of what was left before. Any ticks, changes of settings and other events may
-// come between, until a gesture goes another way.
+// of its counts and of what was left before, whatever its amounts and timing. An event with no
+// movement adds none. Any ticks, changes of settings and other events may come between, until a
+// gesture goes another way.
 pub fn a_hinted_wheel_steps_by_its_counts(
   edit interpreter: Interpreter,
   direction: Direction,
@@ -59,7 +61,8 @@ pub fn a_hinted_wheel_steps_by_its_counts(
   true
 }
 
-// Nothing is left of those counts after a finish, or once a gesture has gone another way.
+// Nothing is left of a hinted wheel's counts after a finish, or once a gesture has gone another
+// way.
 pub fn a_remainder_is_dropped(
   edit interpreter: Interpreter,
   direction: Direction,

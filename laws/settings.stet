@@ -2,8 +2,8 @@
 
 part of proved
 
-// A change of settings is refused just if a new interpreter's would be, and otherwise gives the
-// mode and step size that that would have. One to the settings in force changes nothing.
+// A change of settings is refused just if a new interpreter's would be, with the same error, and
+// otherwise gives the settings that that would have. One to the settings in force changes nothing.
 pub fn a_change_is_checked_as_at_the_start(
   edit interpreter: Interpreter,
   mode: Mode,

@@ -188,12 +188,19 @@ fn Likeness.new(before: Interpreter, first: Motion, after: Device) -> Likeness {
   }
 }
 
-// A swipe is in doubt while it's labeled unknown and a new wheel is suspected, and for as long as
-// it keeps to its first size, if that's 30 pixels or more. It's in doubt again if it jumps to a
-// known wheel's notch or comes to it late, for as long as it keeps to whole notches. It imitates a
-// wheel by repeating a size while it's in doubt, though not in under 45 ms after an event of at
-// most 25 pixels. It also does by bringing an earlier suspect's third sighting, or a tiny wheel's
-// third single notch.
+// A swipe imitates a wheel in one of these ways:
+// - It repeats a size while it's in doubt, though not in under 45 ms after an event of at most 25
+//   pixels.
+// - It brings the third sighting of a wheel that was already suspected when it began, and has sent
+//   nothing that this wheel wouldn't.
+// - It sends the third single notch of a known wheel under 10 pixels, after nothing but whole
+//   notches that are 45 ms or more apart.
+//
+// It's in doubt while it's labeled unknown and a new wheel is suspected, and for as long as it
+// keeps to its first size, if that's 30 pixels or more. It's in doubt again if it jumps by over 3
+// pixels onto a known wheel's notch, or comes to whole notches after 45 ms or more, for as long as
+// it keeps to whole notches. So a swipe that starts with at most 25 pixels, and goes on in under 45
+// ms, can only imitate a known wheel.
 fn Likeness.after(self, last: Motion, next: Motion, before: Device, after: Device) -> Likeness {
   size = next.size()
   is_late = next.time - last.time >= 45ms
@@ -240,7 +247,8 @@ fn Likeness.suspect_after(self, last: Motion, next: Motion, before: Device) -> S
   Suspect { size: suspect.size, sightings: min(suspect.sightings + 1, 3) }
 }
 
-// Whether these are the first two frames of a movement from rest, with no hints.
+// Whether these are the first two frames of a movement from rest: with no hints, the same way,
+// under 45 ms apart and with no pause.
 fn is_opening(interpreter: Interpreter, start: Motion, next: Motion) -> Bool {
   gap = next.time - start.time
   follows_rest(interpreter, start)

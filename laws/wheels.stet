@@ -1,6 +1,6 @@
 // One notch, one step.
 //
-// These laws are for events with no hint and nothing on the other axis, whatever hints came before.
+// A wheel's events here have no hint and nothing on the other axis, whatever hints came before.
 // A notch is what `notch_size` reports, which isn't proved to be the real wheel's. A wheel is in
 // use if the latest movement with no hint was labeled as its own.
 
@@ -19,9 +19,9 @@ pub fn a_notch_is_a_step(edit interpreter: Interpreter, event: Event) -> Bool {
     and interpreter.device.turning_notch() == notch
 }
 
-// Several notches in one event are as many steps, unless they've just been taken for one notch of a
-// coarser wheel, which the next law limits. Notches under 10 pixels are left out, since a swipe may
-// begin with their multiples.
+// An exact multiple of the notch of the wheel in use is that many steps, unless it has just been
+// taken for one notch of a coarser wheel, which the next law limits. Notches under 10 pixels are
+// left out, since a swipe may begin with their multiples.
 pub fn merged_notches_are_steps(edit interpreter: Interpreter, event: Event) -> Bool {
   claim if succeeds { result }
 
@@ -35,8 +35,9 @@ pub fn merged_notches_are_steps(edit interpreter: Interpreter, event: Event) -> 
   steps == next.direction().sign * (next.size() / notch)
 }
 
-// After a single notch, the notch size outlasts any stream of its multiples, until one multiple has
-// followed three pauses with no other size in between. A hinted event counts as a pause.
+// After a single notch of 10 pixels or more, the notch size outlasts any stream of its exact
+// multiples, until one multiple has followed three pauses with no other size in between. A hinted
+// event counts as a pause.
 pub fn a_notch_outlasts_its_multiples(edit interpreter: Interpreter, events: [Event]) -> Bool {
   claim if succeeds { result }
 
@@ -64,9 +65,9 @@ pub fn a_notch_outlasts_its_multiples(edit interpreter: Interpreter, events: [Ev
 }
 
 // After a pause, a wheel in use whose notch is under 10 pixels stays known through exact whole
-// notches that go one way, at least 45 ms apart. It never takes more steps than notches, and has
-// taken exactly as many from its third single notch on. Until then, a third merged event may get a
-// coarser wheel recognized.
+// notches that go one way, at least 45 ms apart and with no pause. It never takes more steps than
+// notches, and has taken exactly as many from its third single notch on. That's unless another
+// wheel was already suspected, or a third merged event gets a coarser one recognized first.
 pub fn a_tiny_wheel_keeps_its_steps(
   edit interpreter: Interpreter,
   direction: Direction,
@@ -106,7 +107,7 @@ pub fn a_large_notch_is_remembered(edit interpreter: Interpreter, event: Event) 
   notch < 30 * pixel or interpreter.device.notch == notch or interpreter.device.source == :wheel
 }
 
-// Whatever was used in between, a known wheel's first notch after a rest is one step.
+// Whatever was used in between, a known wheel's first exact notch after a rest is one step.
 pub fn a_wheel_is_back_after_a_rest(edit interpreter: Interpreter, event: Event) -> Bool {
   claim if succeeds { result }
 
@@ -117,9 +118,9 @@ pub fn a_wheel_is_back_after_a_rest(edit interpreter: Interpreter, event: Event)
     and interpreter.device.turning_notch() == notch
 }
 
-// A known wheel that cuts into a smooth gesture, on its axis and with notches that are at least
-// 45 ms apart, never takes more steps than notches. From its third notch it has taken exactly as
-// many.
+// A known wheel that cuts into a smooth gesture never takes more steps than notches, and has taken
+// exactly as many from its third. That's for exact single notches that go one way along the
+// gesture's axis, at least 45 ms apart and with no pause, if no wheel was suspected already.
 pub fn a_wheel_is_back_by_its_third_notch(
   edit interpreter: Interpreter,
   direction: Direction,
