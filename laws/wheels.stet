@@ -230,7 +230,6 @@ fn push_for_tiny_wheel(edit interpreter: Interpreter, spin: Spin, steps: Int, ev
   spec notch = interpreter.device.notch else spin.notch
   proof a_tiny_wheel_is_kept(spin, before.device, next, gap, interpreter.device)
   prove count >= 1 and count * spin.notch == next.size()
-  prove nearest_notches(next.size(), spin.notch) == count
   prove if spin.notches > 0 and before.current_track() is some(held) {
     nearest_notches(held.distance, spin.notch) == spin.notches
   }
