@@ -87,9 +87,9 @@ fn Interpreter.follow(edit self, next: Motion) -> Update {
   proved require next.size() <= @room_at(next.time) and not @is_over_by(next.time)
   proved require next.size() > 0 and (@state is :idle or not @is_cut_off_by(next))
 
-  // These claims are for the swipe laws, which start from a gesture's first event. This is the one
-  // function that sees both the device judge that event and the gesture begin, and the prover
-  // doesn't find that from as far away as `push`.
+  // The swipe laws start from a gesture's first event, and these claims say what that leaves.
+  // They're here because only this function sees both the device judge the event and the gesture
+  // begin.
   spec has_begun = (old self).current_track() is none or result.ended is not none
 
   claim if has_begun { @has_just_begun(next) }
