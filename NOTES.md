@@ -1,7 +1,7 @@
 # Notes
 
 ## Open questions
-There are none.
+- **Should a notch that's rounded both ways in turn be recognized sooner?** Single clicks of 38 39 38 39 39 38 39 are only recognized at the seventh, since the pair of 39s starts the count again. The first six are each under a step, so they turn nothing. The drawn test in tests/zooms.tests asks for a step from the sixth, so `stet test --for` can fail on it. It stays as built for now.
 
 ## Rules that must always hold
 "The limits" are those in README.md and those that are marked below. The events can't settle them, so the owner has.

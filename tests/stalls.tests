@@ -225,7 +225,7 @@ test "a new wheel's click is no swipe's start, whether clicks or a swipe come ne
   expect swiped.page_count(none) == 2
 }
 
-test "what follows a silence is a new gesture if it bends too far, or straight onto the other axis" {
+test "what follows a silence is a new gesture if it bends too far, or straight to the other axis" {
   expect stream().vertical(flick).moves([(800.0, 400.0)], 304ms).pages() == [1]
   expect stream().vertical(flick).moves([(801.0, 400.0)], 304ms).pages() == [1, 1]
   expect stream().moves(arc).horizontal([944.0], 304ms).pages() == [1, 1]

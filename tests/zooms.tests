@@ -1,6 +1,6 @@
 // A known wheel whose notch grows, as it does after a zoom.
 
-import ./streams { Stream, paging, rounded_wheel, stream, whole_pixels }
+import ./streams { Stream, known_wheel, paging, rounded_wheel, stream, whole_pixels }
 
 // The steps of each turn, when these notches come in turns of so many, with a rest after each.
 fn Stream.turns(self, notches: [F64], length: Int) -> (List<Int>, F64?) {
@@ -24,6 +24,14 @@ test "merged notches in the middle of a turn count in full, however many turns h
     turns = turns.vertical([53.0, 107.0, 106.0, 107.0, 53.0], 80ms).wait(2s)
     expect turns.steps(paging).last_items(5) == [1, 2, 2, 2, 1] and turns.notch_size() == 53.0
   }
+}
+
+// This is today's behavior, and the open question in NOTES.md. The drawn test below asks for more,
+// so a long search of it can fail with such a notch.
+test "a notch under a step that's rounded both ways in turn can take seven clicks to learn" {
+  clicks = [38.0, 39.0, 38.0, 39.0, 39.0, 38.0, 39.0, 38.0, 39.0]
+  before = each(stream(), known_wheel(12.0))
+  expect before.turns(clicks, 1) == ([0, 0, 0, 0, 0, 0, 1, 1, 1], 39.0)
 }
 
 type NotchHundredths = Int where 1000 <= it <= 15000
